@@ -1,0 +1,90 @@
+// Checks the user's declarations, and numbers the components so that their relations can be
+// followed in both directions.
+
+import graph
+
+// A component, and the names of those that it's related to.
+pub data Component {
+  name: Text,
+  // These have to be running before it starts, and until it has stopped.
+  requires: List<Text> = [],
+  // These are started along with it if they can be.
+  wants: List<Text> = [],
+  // These never run at the same time as it. It's enough for one side to say so.
+  conflicts: List<Text> = [],
+}
+
+pub type DeclarationError =
+  | declared_twice(Text)
+  | undeclared(Text)
+  | conflicts_with_itself(Text)
+  | requirement_cycle(List<Text>)
+
+DeclarationError is Shown {
+  fn text(self) -> Text {
+    match self {
+      :declared_twice(name) => "{name} is declared twice"
+      :undeclared(name) => "{name} is named in a relation, but isn't declared"
+      :conflicts_with_itself(name) => "{name} conflicts with itself"
+      :requirement_cycle(names) => "requirements form a cycle through {names.join(", ")}"
+    }
+  }
+}
+
+// A component's position among the declarations.
+pub type Id = Size
+
+pub data Node {
+  name: Text,
+  requires: List<Id> = [],
+  required_by: List<Id> = [],
+  wants: List<Id> = [],
+  wanted_by: List<Id> = [],
+  conflicts: List<Id> = [],
+}
+
+pub type Relations { pub readonly nodes: List<Node>, ids: Map<Text, Id> }
+
+pub fn Relations.new(components: [Component]) -> Relations fails DeclarationError {
+  var ids = Map<Text, Id>()
+  for id, component in components {
+    if ids.has(component.name) { fail :declared_twice(component.name) }
+    ids[component.name] = id
+  }
+
+  var nodes = components.map(component => Node { name: component.name })
+  for id, component in components {
+    for other in resolve(ids, component.requires) {
+      nodes[id].requires.push(other)
+      nodes[other].required_by.push(id)
+    }
+
+    for other in resolve(ids, component.wants) {
+      nodes[id].wants.push(other)
+      nodes[other].wanted_by.push(id)
+    }
+
+    for other in resolve(ids, component.conflicts) {
+      if other == id { fail :conflicts_with_itself(component.name) }
+      nodes[id].conflicts.push(other)
+      nodes[other].conflicts.push(id)
+    }
+  }
+
+  refuse_requirement_cycle(nodes)
+  Relations { nodes, ids }
+}
+
+pub fn Relations.find(self, name: Str) -> Id? { @ids.get(name) }
+
+fn resolve(ids: Map<Text, Id>, names: [Text]) -> List<Id> fails DeclarationError {
+  names.map(name => ids.get(name) else fail DeclarationError.undeclared(name))
+}
+
+// No component on such a cycle could ever be the first to start.
+fn refuse_requirement_cycle(nodes: [Node]) fails DeclarationError {
+  requirements = graph.Graph.of(nodes, (edit edges, node) => edges.add_all(node.requires))
+  _ = requirements.reverse_toposort() catch cycle {
+    fail :requirement_cycle(cycle.nodes.map(id => nodes[id].name))
+  }
+}
