@@ -1,0 +1,47 @@
+// Drives a Manager through its public calls, and keeps the actions so that a test can name them.
+
+import ondemand { Action, Component, Manager, Update }
+
+pub data Driver { manager: Manager, outstanding: List<Action> = [] }
+
+pub fn Driver.new(components: [Component]) -> Driver { Driver { manager: Manager.new(components) } }
+
+pub fn Driver.start(edit self, name: Str) -> Text { @accept(@manager.start(name)) }
+
+pub fn Driver.finish(edit self, action: Str) -> Text {
+  @accept(@manager.report(@take_action(action)))
+}
+
+// Finishes all the outstanding actions, round after round, and returns the rounds that followed.
+pub fn Driver.settle(edit self) -> List<Text> {
+  var rounds = List<Text>()
+  while not @outstanding.is_empty() {
+    round = @outstanding.map(action => "{action}")
+    for action in round { _ = @finish(action) }
+    if not @outstanding.is_empty() { rounds.push(describe(@outstanding)) }
+  }
+
+  rounds
+}
+
+fn Driver.take_action(edit self, wanted: Str) -> Action {
+  at = @outstanding.find_where(action => "{action}" == wanted) else panic("no such action")
+  @outstanding.remove(at)
+}
+
+fn Driver.accept(edit self, update: Update) -> Text {
+  @outstanding.extend(update.actions)
+  describe(update.actions)
+}
+
+fn describe(actions: [Action]) -> Text { actions.map(action => "{action}").join(", ") }
+
+// Two servers that share a database, which is on a disk.
+pub fn shop() -> List<Component> {
+  [
+    Component { name: "disk" },
+    Component { name: "db", requires: ["disk"] },
+    Component { name: "web", requires: ["db"] },
+    Component { name: "api", requires: ["db"] },
+  ]
+}
