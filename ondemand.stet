@@ -11,16 +11,22 @@ import ./relations { Id, Relations }
 pub type Component = relations.Component
 pub type DeclarationError = relations.DeclarationError
 
-// A component is starting from when its action is handed out until it's reported.
-pub type State = stopped | starting | running
+// A component is starting or stopping from when its action is handed out until it's reported.
+pub type State = stopped | starting | running | stopping
 
 // Work that's planned for a component, and hasn't been handed out yet.
-pub type Job = start
+pub type Job = start | stop
 
-pub type Operation = start
+pub type Operation = start | stop
 
 // Something for you to do, and then to pass to `report`.
-pub type Action { pub readonly component: Text, pub readonly operation: Operation, id: Id }
+pub type Action {
+  pub readonly component: Text,
+  pub readonly operation: Operation,
+  id: Id,
+  // This tells the action from the component's earlier ones, so that a repeated report is refused.
+  number: Int,
+}
 
 Action is Equal
 
@@ -31,7 +37,11 @@ Action is Shown {
 pub data Update {
   // These can all run now, in any order or at once. No later call returns them again.
   actions: List<Action>,
+  // The jobs of earlier requests that won't be done after all.
+  canceled: List<Canceled>,
 }
+
+pub data Canceled { component: Text, job: Job }
 
 pub data UnknownComponent { name: Text }
 
@@ -46,30 +56,46 @@ NotOutstanding is Shown {
   fn text(self) -> Text { "no report is awaited for the action to {@action}" }
 }
 
-pub type Manager { relations: Relations, plan: Plan, states: List<State> }
+pub type Manager { relations: Relations, plan: Plan, progress: List<Progress> }
+
+type Progress {
+  state: State = :stopped,
+  action_count: Int = 0,
+  // What the component's next action was last found to be waiting for.
+  waits: List<Wait> = [],
+}
+
+// What has to become of another component before an action can be handed out.
+type Wait = until_steady(Id) | until_stopped(Id)
 
 // Every component begins stopped.
 pub fn Manager.new(components: [Component]) -> Manager fails DeclarationError {
   Manager {
     relations: Relations.new(components),
     plan: Plan.new(components.size),
-    states: List.filled(components.size, State.stopped),
+    progress: List.filled(components.size, Progress {}),
   }
 }
 
 pub fn Manager.start(edit self, name: Str) -> Update fails UnknownComponent {
   @plan.start(@relations.nodes, @id_of(name))
-  Update { actions: @hand_out(@plan.take_changes().keys()) }
+  @follow_plan()
+}
+
+// Stops a component, after all those that require it.
+pub fn Manager.stop(edit self, name: Str) -> Update fails UnknownComponent {
+  @plan.stop(@relations.nodes, @id_of(name))
+  @follow_plan()
 }
 
 // Says that an action has finished.
 pub fn Manager.report(edit self, action: Action) -> Update fails NotOutstanding {
-  if @states.get(action.id) != :starting { fail NotOutstanding { action } }
-  @states[action.id] = :running
-  Update { actions: @hand_out([action.id]) }
+  if not @is_outstanding(action) { fail NotOutstanding { action } }
+  @progress[action.id].state = if action.operation == :start { :running } else { :stopped }
+  Update { actions: @hand_out([action.id]), canceled: [] }
 }
 
-pub fn Manager.state(self, name: Str) -> State fails UnknownComponent { @states[@id_of(name)] }
+pub fn Manager.state(self, name: Str) -> State fails UnknownComponent { @state_of(@id_of(name)) }
 
 pub fn Manager.job(self, name: Str) -> Job? fails UnknownComponent { @job_of(@id_of(name)) }
 
@@ -77,26 +103,96 @@ fn Manager.id_of(self, name: Str) -> Id fails UnknownComponent {
   @relations.find(name) else fail UnknownComponent { name }
 }
 
-fn Manager.job_of(self, id: Id) -> Job? { job_for(@states[id], @plan.goals[id]) }
+fn Manager.state_of(self, id: Id) -> State { @progress[id].state }
 
-fn job_for(state: State, goal: Goal) -> Job? {
-  if state == :stopped and goal.is_up { :start } else { none }
+fn Manager.job_of(self, id: Id) -> Job? { job_for(@state_of(id), @plan.goals[id].is_up) }
+
+// An outstanding action can't be called back, so a job takes over from where that will end.
+table job_for(state: State, should_be_up: Bool) -> Job? {
+  :stopped or :stopping | true  => :start
+  :starting or :running | false => :stop
+  _                     | _     => none
+}
+
+fn state_during(operation: Operation) -> State {
+  if operation == :start { :starting } else { :stopping }
+}
+
+fn Manager.is_outstanding(self, action: Action) -> Bool {
+  progress = @progress.get(action.id) else return false
+  progress.state == state_during(action.operation)
+    and progress.action_count == action.number
+    and @relations.nodes[action.id].name == action.component
+}
+
+// Acts on the changes that have been made to the plan.
+fn Manager.follow_plan(edit self) -> Update {
+  earlier = @plan.take_changes()
+  changed = earlier.keys().sorted()
+  var canceled = List<Canceled>()
+  for id in changed {
+    if job_for(@state_of(id), earlier[id].is_up) is some(job) and @job_of(id) != job {
+      canceled.push(Canceled { component: @relations.nodes[id].name, job })
+    }
+  }
+
+  Update { actions: @hand_out(changed), canceled }
 }
 
 // Hands out every action that has become possible since these components changed, in the order of
 // the declarations.
 fn Manager.hand_out(edit self, changed: [Id]) -> List<Action> {
   var candidates = Set.of(changed)
-  for id in changed { candidates.extend(@relations.nodes[id].required_by) }
+  for id in changed {
+    node = @relations.nodes[id]
+    candidates.extend(node.requires)
+    candidates.extend(node.required_by)
+  }
 
   var actions = List<Action>()
   for id in candidates.keys().sorted() {
-    node = @relations.nodes[id]
-    if @job_of(id) == :start and node.requires.all(other => @states[other] == :running) {
-      @states[id] = :starting
-      actions.push(Action { component: node.name, operation: :start, id })
-    }
+    if @try_action(id) is some(action) { actions.push(action) }
   }
 
   actions
+}
+
+// Hands out the component's next action, if it has one that needn't wait.
+fn Manager.try_action(edit self, id: Id) -> Action? {
+  if @job_of(id) is none { return none }
+  operation: Operation = match @state_of(id) {
+    :stopped => :start
+    :running => :stop
+    :starting | :stopping => return none
+  }
+
+  // A component may wait for thousands of others, and is tried each time that one of them changes.
+  // Going through them all again only when the remembered waits are over keeps that linear.
+  while @progress[id].waits.last() is some(wait) {
+    if not @is_over(wait) { return none }
+    _ = @progress[id].waits.pop()
+  }
+
+  @progress[id].waits = @waits_before(id, operation).filter(wait => not @is_over(wait))
+  if not @progress[id].waits.is_empty() { return none }
+
+  edit progress = @progress[id]
+  progress.state = state_during(operation)
+  progress.action_count += 1
+  Action { component: @relations.nodes[id].name, operation, id, number: progress.action_count }
+}
+
+fn Manager.waits_before(self, id: Id, operation: Operation) -> List<Wait> {
+  node = @relations.nodes[id]
+  match operation {
+    :start => node.requires.map(other => Wait.until_steady(other))
+    :stop => node.required_by.map(other => Wait.until_stopped(other))
+  }
+}
+
+fn Manager.is_over(self, wait: Wait) -> Bool {
+  match wait {
+    :until_steady(id) => @state_of(id) == :running and @job_of(id) is none
+    :until_stopped(id) => @state_of(id) == :stopped
+  }
 }

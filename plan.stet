@@ -24,6 +24,11 @@ pub fn Plan.start(edit self, nodes: [Node], id: Id) {
   @set_goal(id, :requested)
 }
 
+pub fn Plan.stop(edit self, nodes: [Node], id: Id) {
+  leaving = graph.reachable([id], each => nodes[each].required_by.filter(other => @is_up(other)))
+  for each in leaving { @set_goal(each, :stopped) }
+}
+
 // Returns the components that were touched since the last call, each with what it had before.
 pub fn Plan.take_changes(edit self) -> Map<Id, Goal> { replace(edit @earlier, Map()) }
 

@@ -8,6 +8,14 @@ pub fn Driver.new(components: [Component]) -> Driver { Driver { manager: Manager
 
 pub fn Driver.start(edit self, name: Str) -> Text { @accept(@manager.start(name)) }
 
+pub fn Driver.stop(edit self, name: Str) -> Text { @accept(@manager.stop(name)) }
+
+// Starts some components, and finishes all the actions that this takes.
+pub fn Driver.run(edit self, names: [Str]) {
+  for name in names { _ = @start(name) }
+  _ = @settle()
+}
+
 pub fn Driver.finish(edit self, action: Str) -> Text {
   @accept(@manager.report(@take_action(action)))
 }
@@ -29,9 +37,12 @@ fn Driver.take_action(edit self, wanted: Str) -> Action {
   @outstanding.remove(at)
 }
 
+// Describes an update in words such as "stop web, cancel start api".
 fn Driver.accept(edit self, update: Update) -> Text {
   @outstanding.extend(update.actions)
-  describe(update.actions)
+  actions = update.actions.map(action => "{action}")
+  canceled = update.canceled.map(each => "cancel {each.job.name} {each.component}")
+  (actions + canceled).join(", ")
 }
 
 fn describe(actions: [Action]) -> Text { actions.map(action => "{action}").join(", ") }
