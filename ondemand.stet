@@ -5,11 +5,15 @@
 
 pub module
 
-import ./plan { Goal, Plan }
+import ./plan { Plan, Targets }
 import ./relations { Id, Relations }
 
 pub type Component = relations.Component
 pub type DeclarationError = relations.DeclarationError
+pub type Contradiction = plan.Contradiction
+
+// One part of a request.
+pub type Change = start(Text) | stop(Text)
 
 // A component is starting or stopping from when its action is handed out until it's reported.
 pub type State = stopped | starting | running | stopping
@@ -77,15 +81,30 @@ pub fn Manager.new(components: [Component]) -> Manager fails DeclarationError {
   }
 }
 
-pub fn Manager.start(edit self, name: Str) -> Update fails UnknownComponent {
-  @plan.start(@relations.nodes, @id_of(name))
+// Merges several changes into the pending work as one request, so that all are accepted or none is.
+// Their order doesn't matter.
+pub fn Manager.request(edit self, changes: [Change]) -> Update
+    fails UnknownComponent | Contradiction {
+  var targets = Targets {}
+  for change in changes {
+    match change {
+      :start(name) => targets.starts.add(@id_of(name))
+      :stop(name) => targets.stops.add(@id_of(name))
+    }
+  }
+
+  @plan.apply(@relations.nodes, targets)
   @follow_plan()
 }
 
+// Starts a component and all that it requires, after stopping whatever conflicts with those.
+pub fn Manager.start(edit self, name: Str) -> Update fails UnknownComponent | Contradiction {
+  @request([:start(name)])
+}
+
 // Stops a component, after all those that require it.
-pub fn Manager.stop(edit self, name: Str) -> Update fails UnknownComponent {
-  @plan.stop(@relations.nodes, @id_of(name))
-  @follow_plan()
+pub fn Manager.stop(edit self, name: Str) -> Update fails UnknownComponent | Contradiction {
+  @request([:stop(name)])
 }
 
 // Says that an action has finished.
@@ -147,6 +166,7 @@ fn Manager.hand_out(edit self, changed: [Id]) -> List<Action> {
     node = @relations.nodes[id]
     candidates.extend(node.requires)
     candidates.extend(node.required_by)
+    candidates.extend(node.conflicts)
   }
 
   var actions = List<Action>()
@@ -186,6 +206,7 @@ fn Manager.waits_before(self, id: Id, operation: Operation) -> List<Wait> {
   node = @relations.nodes[id]
   match operation {
     :start => node.requires.map(other => Wait.until_steady(other))
+      + node.conflicts.map(other => Wait.until_stopped(other))
     :stop => node.required_by.map(other => Wait.until_stopped(other))
   }
 }

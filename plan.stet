@@ -12,27 +12,66 @@ pub table Goal | is_up: Bool {
   stopped      | false
 }
 
-// Whatever a component that should be up requires should be up too.
+// The components that one request names.
+pub data Targets { starts: Set<Id> = Set(), stops: Set<Id> = Set() }
+
+pub type Contradiction =
+  // The request needs this component to be running, and also asks for it to stop.
+  | needed_and_stopped(Text)
+  // The request needs both of these components to be running.
+  | conflict(Text, Text)
+
+Contradiction is Shown {
+  fn text(self) -> Text {
+    match self {
+      :needed_and_stopped(name) => "the request both needs and stops {name}"
+      :conflict(first, second) => "the request needs {first} and {second}, which conflict"
+    }
+  }
+}
+
+// Of the components that should be up, no two conflict, and none requires one that shouldn't be.
 pub type Plan { pub readonly goals: List<Goal>, earlier: Map<Id, Goal> = Map() }
 
 pub fn Plan.new(component_count: Size) -> Plan {
   Plan { goals: List.filled(component_count, Goal.stopped) }
 }
 
-pub fn Plan.start(edit self, nodes: [Node], id: Id) {
-  for required in with_requirements(nodes, [id]) { @bring_up(required) }
-  @set_goal(id, :requested)
+// Merges a request into the plan. Where it contradicts earlier requests, it wins.
+pub fn Plan.apply(edit self, nodes: [Node], targets: Targets) fails Contradiction {
+  required = with_requirements(nodes, targets.starts.keys())
+  if contradiction(nodes, required, targets.stops) is some(found) { fail found }
+
+  for id in required { @bring_up(id) }
+  for id in targets.starts { @set_goal(id, :requested) }
+  rivals = required.keys().flat_map(id => @up_among(nodes[id].conflicts))
+  @take_down(nodes, targets.stops.keys() + rivals)
 }
 
-pub fn Plan.stop(edit self, nodes: [Node], id: Id) {
-  leaving = graph.reachable([id], each => nodes[each].required_by.filter(other => @is_up(other)))
-  for each in leaving { @set_goal(each, :stopped) }
+// Says why a group of components, which includes all that they require, can't be up together.
+fn contradiction(nodes: [Node], group: Set<Id>, stops: Set<Id>) -> Contradiction? {
+  for id in group {
+    if stops.has(id) { return :needed_and_stopped(nodes[id].name) }
+    if nodes[id].conflicts.first_where(other => group.has(other)) is some(rival) {
+      return :conflict(nodes[id].name, nodes[rival].name)
+    }
+  }
+
+  none
+}
+
+// Plans to stop these components, and all that require them.
+fn Plan.take_down(edit self, nodes: [Node], ids: [Id]) {
+  leaving = graph.reachable(ids, id => @up_among(nodes[id].required_by))
+  for id in leaving { @set_goal(id, :stopped) }
 }
 
 // Returns the components that were touched since the last call, each with what it had before.
 pub fn Plan.take_changes(edit self) -> Map<Id, Goal> { replace(edit @earlier, Map()) }
 
 fn Plan.is_up(self, id: Id) -> Bool { @goals[id].is_up }
+
+fn Plan.up_among(self, ids: [Id]) -> List<Id> { ids.filter(id => @is_up(id)) }
 
 fn Plan.bring_up(edit self, id: Id) {
   if not @is_up(id) { @set_goal(id, :helper) }

@@ -1,6 +1,6 @@
 // Drives a Manager through its public calls, and keeps the actions so that a test can name them.
 
-import ondemand { Action, Component, Manager, Update }
+import ondemand { Action, Change, Component, Manager, Update }
 
 pub data Driver { manager: Manager, outstanding: List<Action> = [] }
 
@@ -9,6 +9,8 @@ pub fn Driver.new(components: [Component]) -> Driver { Driver { manager: Manager
 pub fn Driver.start(edit self, name: Str) -> Text { @accept(@manager.start(name)) }
 
 pub fn Driver.stop(edit self, name: Str) -> Text { @accept(@manager.stop(name)) }
+
+pub fn Driver.request(edit self, changes: [Change]) -> Text { @accept(@manager.request(changes)) }
 
 // Starts some components, and finishes all the actions that this takes.
 pub fn Driver.run(edit self, names: [Str]) {
