@@ -43,6 +43,8 @@ pub data Update {
   actions: List<Action>,
   // The jobs of earlier requests that won't be done after all.
   canceled: List<Canceled>,
+  // The components that the request wanted, but left out to avoid a contradiction.
+  shed: List<Text> = [],
 }
 
 pub data Canceled { component: Text, job: Job }
@@ -82,7 +84,7 @@ pub fn Manager.new(components: [Component]) -> Manager fails DeclarationError {
 }
 
 // Merges several changes into the pending work as one request, so that all are accepted or none is.
-// Their order doesn't matter.
+// Their order only matters if they want components that conflict, and then the earlier one wins.
 pub fn Manager.request(edit self, changes: [Change]) -> Update
     fails UnknownComponent | Contradiction {
   var targets = Targets {}
@@ -93,11 +95,12 @@ pub fn Manager.request(edit self, changes: [Change]) -> Update
     }
   }
 
-  @plan.apply(@relations.nodes, targets)
-  @follow_plan()
+  shed = @plan.apply(@relations.nodes, targets)
+  Update { ..@follow_plan(), shed: shed.map(id => @relations.nodes[id].name) }
 }
 
-// Starts a component and all that it requires, after stopping whatever conflicts with those.
+// Starts a component and all that it requires, after stopping whatever conflicts with those. What
+// they want is started too, unless that would take a stop.
 pub fn Manager.start(edit self, name: Str) -> Update fails UnknownComponent | Contradiction {
   @request([:start(name)])
 }

@@ -37,8 +37,9 @@ pub fn Plan.new(component_count: Size) -> Plan {
   Plan { goals: List.filled(component_count, Goal.stopped) }
 }
 
-// Merges a request into the plan. Where it contradicts earlier requests, it wins.
-pub fn Plan.apply(edit self, nodes: [Node], targets: Targets) fails Contradiction {
+// Merges a request into the plan. Where it contradicts earlier requests, it wins. Returns the
+// wanted components that were shed.
+pub fn Plan.apply(edit self, nodes: [Node], targets: Targets) -> List<Id> fails Contradiction {
   required = with_requirements(nodes, targets.starts.keys())
   if contradiction(nodes, required, targets.stops) is some(found) { fail found }
 
@@ -46,9 +47,34 @@ pub fn Plan.apply(edit self, nodes: [Node], targets: Targets) fails Contradictio
   for id in targets.starts { @set_goal(id, :requested) }
   rivals = required.keys().flat_map(id => @up_among(nodes[id].conflicts))
   @take_down(nodes, targets.stops.keys() + rivals)
+  @add_wants(nodes, required, targets.stops)
 }
 
-// Says why a group of components, which includes all that they require, can't be up together.
+// Brings up what the included components want, then what those want, and so on. A wanted component
+// comes with all that it requires or not at all. Returns those that were shed.
+fn Plan.add_wants(edit self, nodes: [Node], take included: Set<Id>, stops: Set<Id>) -> List<Id> {
+  var shed = Set<Id>(), visited = 0
+  while visited < included.size {
+    wanter = included.key_at(visited)
+    visited += 1
+    for wanted in nodes[wanter].wants {
+      if included.has(wanted) or shed.has(wanted) { continue }
+      group =
+        graph.reachable([wanted], id => nodes[id].requires.filter(each => not included.has(each)))
+      if contradiction(nodes, group, stops) is none
+          and not group.any(id => @has_rival_up(nodes[id])) {
+        for id in group { @bring_up(id) }
+        included.add_all(group)
+      } else {
+        shed.add(wanted)
+      }
+    }
+  }
+
+  shed.into_list()
+}
+
+// Says why a request with these stops can't bring up the whole group.
 fn contradiction(nodes: [Node], group: Set<Id>, stops: Set<Id>) -> Contradiction? {
   for id in group {
     if stops.has(id) { return :needed_and_stopped(nodes[id].name) }
@@ -72,6 +98,8 @@ pub fn Plan.take_changes(edit self) -> Map<Id, Goal> { replace(edit @earlier, Ma
 fn Plan.is_up(self, id: Id) -> Bool { @goals[id].is_up }
 
 fn Plan.up_among(self, ids: [Id]) -> List<Id> { ids.filter(id => @is_up(id)) }
+
+fn Plan.has_rival_up(self, node: Node) -> Bool { node.conflicts.any(id => @is_up(id)) }
 
 fn Plan.bring_up(edit self, id: Id) {
   if not @is_up(id) { @set_goal(id, :helper) }

@@ -44,7 +44,7 @@ fn Driver.accept(edit self, update: Update) -> Text {
   @outstanding.extend(update.actions)
   actions = update.actions.map(action => "{action}")
   canceled = update.canceled.map(each => "cancel {each.job.name} {each.component}")
-  (actions + canceled).join(", ")
+  (actions + canceled + update.shed.map(name => "shed {name}")).join(", ")
 }
 
 fn describe(actions: [Action]) -> Text { actions.map(action => "{action}").join(", ") }
