@@ -72,7 +72,7 @@ type Progress {
 }
 
 // What has to become of another component before an action can be handed out.
-type Wait = until_steady(Id) | until_stopped(Id)
+type Wait = until_steady(Id) | until_stopped(Id) | while_leaving(Id)
 
 // Every component begins stopped.
 pub fn Manager.new(components: [Component]) -> Manager fails DeclarationError {
@@ -105,7 +105,7 @@ pub fn Manager.start(edit self, name: Str) -> Update fails UnknownComponent | Co
   @request([:start(name)])
 }
 
-// Stops a component, after all those that require it.
+// Stops a component, after all those that require it, and then the helpers that nobody else needs.
 pub fn Manager.stop(edit self, name: Str) -> Update fails UnknownComponent | Contradiction {
   @request([:stop(name)])
 }
@@ -169,6 +169,7 @@ fn Manager.hand_out(edit self, changed: [Id]) -> List<Action> {
     node = @relations.nodes[id]
     candidates.extend(node.requires)
     candidates.extend(node.required_by)
+    candidates.extend(node.wants)
     candidates.extend(node.conflicts)
   }
 
@@ -211,6 +212,7 @@ fn Manager.waits_before(self, id: Id, operation: Operation) -> List<Wait> {
     :start => node.requires.map(other => Wait.until_steady(other))
       + node.conflicts.map(other => Wait.until_stopped(other))
     :stop => node.required_by.map(other => Wait.until_stopped(other))
+      + node.outlasts.map(other => Wait.while_leaving(other))
   }
 }
 
@@ -218,5 +220,6 @@ fn Manager.is_over(self, wait: Wait) -> Bool {
   match wait {
     :until_steady(id) => @state_of(id) == :running and @job_of(id) is none
     :until_stopped(id) => @state_of(id) == :stopped
+    :while_leaving(id) => @state_of(id) != :stopping and @job_of(id) != :stop
   }
 }

@@ -6,6 +6,7 @@
 import graph
 import ./relations { Id, Node }
 
+// A requested component was asked for by name. A helper is only up for the sake of others.
 pub table Goal | is_up: Bool {
   requested    | true
   helper       | true
@@ -31,6 +32,7 @@ Contradiction is Shown {
 }
 
 // Of the components that should be up, no two conflict, and none requires one that shouldn't be.
+// Each helper is reached from a requested component, by requirements and wants among those.
 pub type Plan { pub readonly goals: List<Goal>, earlier: Map<Id, Goal> = Map() }
 
 pub fn Plan.new(component_count: Size) -> Plan {
@@ -47,6 +49,8 @@ pub fn Plan.apply(edit self, nodes: [Node], targets: Targets) -> List<Id> fails 
   for id in targets.starts { @set_goal(id, :requested) }
   rivals = required.keys().flat_map(id => @up_among(nodes[id].conflicts))
   @take_down(nodes, targets.stops.keys() + rivals)
+
+  // Wants come last, so that none is shed for a rival that's no longer needed.
   @add_wants(nodes, required, targets.stops)
 }
 
@@ -86,10 +90,29 @@ fn contradiction(nodes: [Node], group: Set<Id>, stops: Set<Id>) -> Contradiction
   none
 }
 
-// Plans to stop these components, and all that require them.
+// Plans to stop these components, all that require them, and the helpers that only they needed.
 fn Plan.take_down(edit self, nodes: [Node], ids: [Id]) {
   leaving = graph.reachable(ids, id => @up_among(nodes[id].required_by))
   for id in leaving { @set_goal(id, :stopped) }
+  @release_helpers(nodes, leaving.keys())
+}
+
+// Helpers can want each other in a cycle, so counting their users wouldn't do. This takes all the
+// helpers that served the leavers, and keeps those that something outside that set leads to.
+fn Plan.release_helpers(edit self, nodes: [Node], leavers: [Id]) {
+  served = leavers.flat_map(id => @helpers_of(nodes[id]))
+  in_doubt = graph.reachable(served, id => @helpers_of(nodes[id]))
+  used_outside = in_doubt.keys().filter(id => {
+    users = nodes[id].required_by + nodes[id].wanted_by
+    users.any(user => @is_up(user) and not in_doubt.has(user))
+  })
+
+  needed = graph.reachable(used_outside, id => @helpers_of(nodes[id]))
+  for id in in_doubt.difference(needed) { @set_goal(id, :stopped) }
+}
+
+fn Plan.helpers_of(self, node: Node) -> List<Id> {
+  (node.requires + node.wants).filter(id => @goals[id] == :helper)
 }
 
 // Returns the components that were touched since the last call, each with what it had before.

@@ -41,6 +41,9 @@ pub data Node {
   wants: List<Id> = [],
   wanted_by: List<Id> = [],
   conflicts: List<Id> = [],
+  // The wanters that stop first if they're stopping too. Those on a cycle with it are left out,
+  // since each would wait for the other.
+  outlasts: List<Id> = [],
 }
 
 pub type Relations { pub readonly nodes: List<Node>, ids: Map<Text, Id> }
@@ -72,6 +75,11 @@ pub fn Relations.new(components: [Component]) -> Relations fails DeclarationErro
   }
 
   refuse_requirement_cycle(nodes)
+  cycles = cycle_labels(nodes)
+  for id, edit node in nodes {
+    node.outlasts = node.wanted_by.filter(other => cycles[other] != cycles[id])
+  }
+
   Relations { nodes, ids }
 }
 
@@ -87,4 +95,10 @@ fn refuse_requirement_cycle(nodes: [Node]) fails DeclarationError {
   _ = requirements.reverse_toposort() catch cycle {
     fail :requirement_cycle(cycle.nodes.map(id => nodes[id].name))
   }
+}
+
+// Two components get the same label if each leads to the other, by requirements and wants.
+fn cycle_labels(nodes: [Node]) -> List<u32> {
+  needs = graph.Graph.of(nodes, (edit edges, node) => edges.add_all(node.requires + node.wants))
+  needs.strongly_connected_components().labels
 }

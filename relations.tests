@@ -8,7 +8,7 @@ test "each relation can be followed from both ends, whichever is declared first"
   expect relations.nodes == [
     Node { name: "web", requires: [1], wants: [2] },
     Node { name: "db", required_by: [0], conflicts: [2] },
-    Node { name: "cache", wanted_by: [0], conflicts: [1] },
+    Node { name: "cache", wanted_by: [0], conflicts: [1], outlasts: [0] },
   ]
 
   expect relations.find("cache") == 2 and relations.find("mail") is none
@@ -46,5 +46,5 @@ test "a cycle with a want in it is allowed" {
     Component { name: "plugin", requires: ["editor"] },
   ])
 
-  expect relations.nodes.size == 2
+  expect relations.nodes[1].wanted_by == [0] and relations.nodes[1].outlasts == []
 }

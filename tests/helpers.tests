@@ -1,0 +1,60 @@
+import ondemand { Component }
+import ./driver { Driver, shop }
+
+test "a helper stops after the last component that needs it" {
+  var app = Driver.new(shop())
+  app.run(["web", "api"])
+  expect app.stop("web") == "stop web"
+  expect app.settle() == []
+  expect app.stop("api") == "stop api"
+  expect app.settle() == ["stop db", "stop disk"]
+}
+
+test "a component that was asked for by name stays, even if it began as a helper" {
+  var app = Driver.new(shop())
+  app.run(["web", "db"])
+  expect app.stop("web") == "stop web"
+  expect app.settle() == []
+}
+
+test "a helper that hasn't begun to start never does" {
+  var app = Driver.new(shop())
+  expect app.start("web") == "start disk"
+  expect app.stop("web") == "cancel start db, cancel start web"
+  expect app.settle() == ["stop disk"]
+}
+
+test "a helper passes to a new user without stopping" {
+  var app = Driver.new(shop())
+  app.run(["web"])
+  expect app.stop("web") == "stop web"
+  expect app.start("api") == "start api, cancel stop disk, cancel stop db"
+  expect app.settle() == []
+}
+
+fn editor() -> List<Component> {
+  [
+    Component { name: "editor", wants: ["log", "spelling"] },
+    Component { name: "spelling", wants: ["grammar"] },
+    Component { name: "grammar", requires: ["spelling"] },
+    Component { name: "log" },
+    Component { name: "viewer", wants: ["log", "preview"], conflicts: ["editor"] },
+    Component { name: "preview", conflicts: ["spelling"] },
+  ]
+}
+
+test "wanted helpers outlast their wanter, and a cycle doesn't keep itself running" {
+  var app = Driver.new(editor())
+  app.run(["editor"])
+  expect app.stop("editor") == "stop editor, stop grammar"
+  expect app.finish("stop grammar") == ""
+  expect app.finish("stop editor") == "stop spelling, stop log"
+}
+
+test "a want isn't shed for a helper that the same request makes unneeded" {
+  var app = Driver.new(editor())
+  app.run(["editor"])
+  expect app.start("viewer") == "stop editor, stop grammar"
+  expect app.settle() == ["start viewer, stop spelling", "start preview"]
+  expect app.manager.state("log") == :running
+}
