@@ -5,7 +5,7 @@
 
 pub module
 
-import ./plan { Plan, Targets }
+import ./plan { Intent, Plan, Targets }
 import ./relations { Id, Relations }
 
 pub type Component = relations.Component
@@ -13,13 +13,14 @@ pub type DeclarationError = relations.DeclarationError
 pub type Contradiction = plan.Contradiction
 
 // One part of a request.
-pub type Change = start(Text) | stop(Text)
+pub type Change = start(Text) | stop(Text) | restart(Text)
 
 // A component is starting or stopping from when its action is handed out until it's reported.
 pub type State = stopped | starting | running | stopping
 
-// Work that's planned for a component, and hasn't been handed out yet.
-pub type Job = start | stop
+// Work that's planned for a component, and hasn't been handed out yet. A restart turns into a
+// start when its stop is handed out.
+pub type Job = start | stop | restart
 
 pub type Operation = start | stop
 
@@ -71,6 +72,8 @@ type Progress {
   waits: List<Wait> = [],
 }
 
+fn Progress.has_run(self) -> Bool { @state is :starting | :running }
+
 // What has to become of another component before an action can be handed out.
 type Wait = until_steady(Id) | until_stopped(Id) | while_leaving(Id)
 
@@ -90,12 +93,14 @@ pub fn Manager.request(edit self, changes: [Change]) -> Update
   var targets = Targets {}
   for change in changes {
     match change {
-      :start(name) => targets.starts.add(@id_of(name))
+      :start(name) => targets.add_start(@id_of(name))
       :stop(name) => targets.stops.add(@id_of(name))
+      :restart(name) => targets.add_restart(@id_of(name))
     }
   }
 
   shed = @plan.apply(@relations.nodes, targets)
+  @plan.end_runs(@relations.nodes, targets.restarts.keys(), id => @progress[id].has_run())
   Update { ..@follow_plan(), shed: shed.map(id => @relations.nodes[id].name) }
 }
 
@@ -108,6 +113,12 @@ pub fn Manager.start(edit self, name: Str) -> Update fails UnknownComponent | Co
 // Stops a component, after all those that require it, and then the helpers that nobody else needs.
 pub fn Manager.stop(edit self, name: Str) -> Update fails UnknownComponent | Contradiction {
   @request([:stop(name)])
+}
+
+// Stops a component and all that require it, and then starts them again. If it isn't running or on
+// its way, this is the same as `start`.
+pub fn Manager.restart(edit self, name: Str) -> Update fails UnknownComponent | Contradiction {
+  @request([:restart(name)])
 }
 
 // Says that an action has finished.
@@ -127,13 +138,15 @@ fn Manager.id_of(self, name: Str) -> Id fails UnknownComponent {
 
 fn Manager.state_of(self, id: Id) -> State { @progress[id].state }
 
-fn Manager.job_of(self, id: Id) -> Job? { job_for(@state_of(id), @plan.goals[id].is_up) }
+fn Manager.job_of(self, id: Id) -> Job? { job_for(@state_of(id), @plan.intents[id]) }
 
 // An outstanding action can't be called back, so a job takes over from where that will end.
-table job_for(state: State, should_be_up: Bool) -> Job? {
-  :stopped or :stopping | true  => :start
-  :starting or :running | false => :stop
-  _                     | _     => none
+fn job_for(state: State, intent: Intent) -> Job? {
+  match state {
+    :stopped | :stopping => if intent.goal.is_up { :start } else { none }
+    :starting | :running if not intent.goal.is_up => :stop
+    :starting | :running => if intent.is_stale { :restart } else { none }
+  }
 }
 
 fn state_during(operation: Operation) -> State {
@@ -153,7 +166,7 @@ fn Manager.follow_plan(edit self) -> Update {
   changed = earlier.keys().sorted()
   var canceled = List<Canceled>()
   for id in changed {
-    if job_for(@state_of(id), earlier[id].is_up) is some(job) and @job_of(id) != job {
+    if job_for(@state_of(id), earlier[id]) is some(job) and @job_of(id) != job {
       canceled.push(Canceled { component: @relations.nodes[id].name, job })
     }
   }
@@ -203,6 +216,7 @@ fn Manager.try_action(edit self, id: Id) -> Action? {
   edit progress = @progress[id]
   progress.state = state_during(operation)
   progress.action_count += 1
+  if operation == :stop { @plan.run_ended(id) }
   Action { component: @relations.nodes[id].name, operation, id, number: progress.action_count }
 }
 
@@ -220,6 +234,6 @@ fn Manager.is_over(self, wait: Wait) -> Bool {
   match wait {
     :until_steady(id) => @state_of(id) == :running and @job_of(id) is none
     :until_stopped(id) => @state_of(id) == :stopped
-    :while_leaving(id) => @state_of(id) != :stopping and @job_of(id) != :stop
+    :while_leaving(id) => @state_of(id) != :stopping and @job_of(id) is not some(:stop | :restart)
   }
 }

@@ -13,8 +13,30 @@ pub table Goal | is_up: Bool {
   stopped      | false
 }
 
+pub data Intent {
+  goal: Goal = :stopped,
+  // The component's present run has to end, even if its goal is to be up.
+  is_stale: Bool = false,
+}
+
 // The components that one request names.
-pub data Targets { starts: Set<Id> = Set(), stops: Set<Id> = Set() }
+pub data Targets {
+  // The starts and the restarts, in the request's order.
+  ups: Set<Id> = Set(),
+  starts: Set<Id> = Set(),
+  stops: Set<Id> = Set(),
+  restarts: Set<Id> = Set(),
+}
+
+pub fn Targets.add_start(edit self, id: Id) {
+  @ups.add(id)
+  @starts.add(id)
+}
+
+pub fn Targets.add_restart(edit self, id: Id) {
+  @ups.add(id)
+  @restarts.add(id)
+}
 
 pub type Contradiction =
   // The request needs this component to be running, and also asks for it to stop.
@@ -33,26 +55,40 @@ Contradiction is Shown {
 
 // Of the components that should be up, no two conflict, and none requires one that shouldn't be.
 // Each helper is reached from a requested component, by requirements and wants among those.
-pub type Plan { pub readonly goals: List<Goal>, earlier: Map<Id, Goal> = Map() }
+pub type Plan { pub readonly intents: List<Intent>, earlier: Map<Id, Intent> = Map() }
 
 pub fn Plan.new(component_count: Size) -> Plan {
-  Plan { goals: List.filled(component_count, Goal.stopped) }
+  Plan { intents: List.filled(component_count, Intent {}) }
 }
 
 // Merges a request into the plan. Where it contradicts earlier requests, it wins. Returns the
 // wanted components that were shed.
 pub fn Plan.apply(edit self, nodes: [Node], targets: Targets) -> List<Id> fails Contradiction {
-  required = with_requirements(nodes, targets.starts.keys())
+  required = with_requirements(nodes, targets.ups.keys())
   if contradiction(nodes, required, targets.stops) is some(found) { fail found }
 
+  // Restarting a helper leaves it a helper.
+  for id in targets.ups {
+    if targets.starts.has(id) or not @is_up(id) { @set_goal(id, :requested) }
+  }
+
   for id in required { @bring_up(id) }
-  for id in targets.starts { @set_goal(id, :requested) }
   rivals = required.keys().flat_map(id => @up_among(nodes[id].conflicts))
   @take_down(nodes, targets.stops.keys() + rivals)
 
   // Wants come last, so that none is shed for a rival that's no longer needed.
-  @add_wants(nodes, required, targets.stops)
+  @add_wants(nodes, required.filter(id => @is_up(id)), targets.stops)
 }
+
+// Ends the present runs of these components, and of all that require them. `has_run` says whether a
+// component is starting or running. Any other will get a new run anyway, if it gets one at all.
+pub fn Plan.end_runs(edit self, nodes: [Node], ids: [Id], has_run: fn(Id) -> Bool) {
+  runs = graph.reachable(ids.filter(has_run), id => nodes[id].required_by.filter(has_run))
+  for id in runs { @set_stale(id, true) }
+}
+
+// Notes that a component's stop has been handed out. That changes no job, so it isn't recorded.
+pub fn Plan.run_ended(edit self, id: Id) { @intents[id].is_stale = false }
 
 // Brings up what the included components want, then what those want, and so on. A wanted component
 // comes with all that it requires or not at all. Returns those that were shed.
@@ -112,13 +148,13 @@ fn Plan.release_helpers(edit self, nodes: [Node], leavers: [Id]) {
 }
 
 fn Plan.helpers_of(self, node: Node) -> List<Id> {
-  (node.requires + node.wants).filter(id => @goals[id] == :helper)
+  (node.requires + node.wants).filter(id => @intents[id].goal == :helper)
 }
 
 // Returns the components that were touched since the last call, each with what it had before.
-pub fn Plan.take_changes(edit self) -> Map<Id, Goal> { replace(edit @earlier, Map()) }
+pub fn Plan.take_changes(edit self) -> Map<Id, Intent> { replace(edit @earlier, Map()) }
 
-fn Plan.is_up(self, id: Id) -> Bool { @goals[id].is_up }
+fn Plan.is_up(self, id: Id) -> Bool { @intents[id].goal.is_up }
 
 fn Plan.up_among(self, ids: [Id]) -> List<Id> { ids.filter(id => @is_up(id)) }
 
@@ -129,8 +165,17 @@ fn Plan.bring_up(edit self, id: Id) {
 }
 
 fn Plan.set_goal(edit self, id: Id, goal: Goal) {
-  if not @earlier.has(id) { @earlier[id] = @goals[id] }
-  @goals[id] = goal
+  @remember(id)
+  @intents[id].goal = goal
+}
+
+fn Plan.set_stale(edit self, id: Id, is_stale: Bool) {
+  @remember(id)
+  @intents[id].is_stale = is_stale
+}
+
+fn Plan.remember(edit self, id: Id) {
+  if not @earlier.has(id) { @earlier[id] = @intents[id] }
 }
 
 fn with_requirements(nodes: [Node], ids: [Id]) -> Set<Id> {

@@ -10,6 +10,8 @@ pub fn Driver.start(edit self, name: Str) -> Text { @accept(@manager.start(name)
 
 pub fn Driver.stop(edit self, name: Str) -> Text { @accept(@manager.stop(name)) }
 
+pub fn Driver.restart(edit self, name: Str) -> Text { @accept(@manager.restart(name)) }
+
 pub fn Driver.request(edit self, changes: [Change]) -> Text { @accept(@manager.request(changes)) }
 
 // Starts some components, and finishes all the actions that this takes.
