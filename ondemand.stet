@@ -24,6 +24,8 @@ pub type Job = start | stop | restart
 
 pub type Operation = start | stop
 
+pub type Outcome = succeeded | failed
+
 // Something for you to do, and then to pass to `report`.
 pub type Action {
   pub readonly component: Text,
@@ -56,7 +58,7 @@ UnknownComponent is Shown {
   fn text(self) -> Text { "no component is called {@name}" }
 }
 
-// The action has already been reported.
+// The action has already been reported, or another Manager gave it.
 pub data NotOutstanding { action: Action }
 
 NotOutstanding is Shown {
@@ -101,7 +103,10 @@ pub fn Manager.request(edit self, changes: [Change]) -> Update
 
   shed = @plan.apply(@relations.nodes, targets)
   @plan.end_runs(@relations.nodes, targets.restarts.keys(), id => @progress[id].has_run())
-  Update { ..@follow_plan(), shed: shed.map(id => @relations.nodes[id].name) }
+  earlier = @plan.take_changes()
+  canceled = @canceled_since(earlier)
+  actions = @hand_out(earlier.keys())
+  Update { actions, canceled, shed: shed.map(id => @relations.nodes[id].name) }
 }
 
 // Starts a component and all that it requires, after stopping whatever conflicts with those. What
@@ -121,11 +126,23 @@ pub fn Manager.restart(edit self, name: Str) -> Update fails UnknownComponent | 
   @request([:restart(name)])
 }
 
-// Says that an action has finished.
-pub fn Manager.report(edit self, action: Action) -> Update fails NotOutstanding {
+// Says how an action ended. A component is stopped after a failed start, and still running after a
+// failed stop. Either way, the jobs that depended on the action are canceled.
+pub fn Manager.report(edit self, action: Action, outcome: Outcome) -> Update fails NotOutstanding {
   if not @is_outstanding(action) { fail NotOutstanding { action } }
-  @progress[action.id].state = if action.operation == :start { :running } else { :stopped }
-  Update { actions: @hand_out([action.id]), canceled: [] }
+  @progress[action.id].state = state_after(action.operation, outcome)
+  if outcome == :failed {
+    match action.operation {
+      :start => @plan.start_failed(@relations.nodes, action.id)
+      :stop => @plan.stop_failed(@relations.nodes, action.id, id => @progress[id].has_run())
+    }
+  }
+
+  // The reported component's own job was tried, so it doesn't count as canceled.
+  var earlier = @plan.take_changes()
+  _ = earlier.swap_remove(action.id)
+  canceled = @canceled_since(earlier)
+  Update { actions: @hand_out(earlier.keys() + [action.id]), canceled }
 }
 
 pub fn Manager.state(self, name: Str) -> State fails UnknownComponent { @state_of(@id_of(name)) }
@@ -153,6 +170,13 @@ fn state_during(operation: Operation) -> State {
   if operation == :start { :starting } else { :stopping }
 }
 
+table state_after(operation: Operation, outcome: Outcome) -> State {
+  :start | :succeeded => :running
+  :start | :failed    => :stopped
+  :stop  | :succeeded => :stopped
+  :stop  | :failed    => :running
+}
+
 fn Manager.is_outstanding(self, action: Action) -> Bool {
   progress = @progress.get(action.id) else return false
   progress.state == state_during(action.operation)
@@ -160,18 +184,12 @@ fn Manager.is_outstanding(self, action: Action) -> Bool {
     and @relations.nodes[action.id].name == action.component
 }
 
-// Acts on the changes that have been made to the plan.
-fn Manager.follow_plan(edit self) -> Update {
-  earlier = @plan.take_changes()
-  changed = earlier.keys().sorted()
-  var canceled = List<Canceled>()
-  for id in changed {
-    if job_for(@state_of(id), earlier[id]) is some(job) and @job_of(id) != job {
-      canceled.push(Canceled { component: @relations.nodes[id].name, job })
-    }
-  }
-
-  Update { actions: @hand_out(changed), canceled }
+// Returns the jobs that these earlier intents called for, and that the plan no longer does.
+fn Manager.canceled_since(self, earlier: Map<Id, Intent>) -> List<Canceled> {
+  earlier.keys().sorted().filter_map(id => {
+    job = try job_for(@state_of(id), earlier[id])
+    if @job_of(id) == job { none } else { Canceled { component: @relations.nodes[id].name, job } }
+  })
 }
 
 // Hands out every action that has become possible since these components changed, in the order of

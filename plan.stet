@@ -6,10 +6,12 @@
 import graph
 import ./relations { Id, Node }
 
-// A requested component was asked for by name. A helper is only up for the sake of others.
+// A requested component was asked for by name. A helper is only up for the sake of others. An
+// unneeded one was a helper, and nothing speaks against it apart from that nobody uses it.
 pub table Goal | is_up: Bool {
   requested    | true
   helper       | true
+  unneeded     | false
   stopped      | false
 }
 
@@ -65,19 +67,44 @@ pub fn Plan.new(component_count: Size) -> Plan {
 // wanted components that were shed.
 pub fn Plan.apply(edit self, nodes: [Node], targets: Targets) -> List<Id> fails Contradiction {
   required = with_requirements(nodes, targets.ups.keys())
-  if contradiction(nodes, required, targets.stops) is some(found) { fail found }
+  if targets.stops.keys().first_where(id => required.has(id)) is some(id) {
+    fail :needed_and_stopped(nodes[id].name)
+  }
+
+  if conflict_within(nodes, required) is some((first, second)) {
+    fail :conflict(nodes[first].name, nodes[second].name)
+  }
 
   // Restarting a helper leaves it a helper.
   for id in targets.ups {
     if targets.starts.has(id) or not @is_up(id) { @set_goal(id, :requested) }
   }
 
-  for id in required { @bring_up(id) }
-  rivals = required.keys().flat_map(id => @up_among(nodes[id].conflicts))
-  @take_down(nodes, targets.stops.keys() + rivals)
+  @make_room_for(nodes, required, targets.stops.keys())
 
   // Wants come last, so that none is shed for a rival that's no longer needed.
-  @add_wants(nodes, required.filter(id => @is_up(id)), targets.stops)
+  @add_wants(nodes, required.filter(id => @is_up(id)), (id, _) => not targets.stops.has(id))
+}
+
+// Gives up on a component whose start failed, unless a restart has since asked for a new attempt.
+pub fn Plan.start_failed(edit self, nodes: [Node], id: Id) {
+  if @intents[id].is_stale { @set_stale(id, false) } else { @take_down(nodes, [id]) }
+}
+
+// Accepts that a component is still running, and so gives up on all that waited for it to stop.
+pub fn Plan.stop_failed(edit self, nodes: [Node], id: Id, has_run: fn(Id) -> Bool) {
+  required = with_requirements(nodes, [id])
+  for each in required { @set_stale(each, false) }
+  if @is_up(id) { return }
+
+  // As a helper, it would be found unneeded and stopped again, perhaps forever.
+  @set_goal(id, :requested)
+  @make_room_for(nodes, required, [])
+  _ = @add_wants(
+    nodes,
+    required,
+    (each, goal) => goal.is_up or (goal == :unneeded and has_run(each)),
+  )
 }
 
 // Ends the present runs of these components, and of all that require them. `has_run` says whether a
@@ -87,22 +114,36 @@ pub fn Plan.end_runs(edit self, nodes: [Node], ids: [Id], has_run: fn(Id) -> Boo
   for id in runs { @set_stale(id, true) }
 }
 
-// Notes that a component's stop has been handed out. That changes no job, so it isn't recorded.
+// Notes that a component's stop has been handed out. That cancels no job, so it isn't recorded.
 pub fn Plan.run_ended(edit self, id: Id) { @intents[id].is_stale = false }
+
+// Brings up the required components, and takes down their rivals along with the stops.
+fn Plan.make_room_for(edit self, nodes: [Node], required: Set<Id>, stops: [Id]) {
+  for id in required { @bring_up(id) }
+  rivals = required.keys().flat_map(id => @up_among(nodes[id].conflicts))
+  @take_down(nodes, stops + rivals)
+}
 
 // Brings up what the included components want, then what those want, and so on. A wanted component
 // comes with all that it requires or not at all. Returns those that were shed.
-fn Plan.add_wants(edit self, nodes: [Node], take included: Set<Id>, stops: Set<Id>) -> List<Id> {
+fn Plan.add_wants(
+  edit self,
+  nodes: [Node],
+  take included: Set<Id>,
+  is_allowed: fn(Id, Goal) -> Bool,
+) -> List<Id> {
   var shed = Set<Id>(), visited = 0
   while visited < included.size {
     wanter = included.key_at(visited)
     visited += 1
     for wanted in nodes[wanter].wants {
       if included.has(wanted) or shed.has(wanted) { continue }
-      group =
-        graph.reachable([wanted], id => nodes[id].requires.filter(each => not included.has(each)))
-      if contradiction(nodes, group, stops) is none
-          and not group.any(id => @has_rival_up(nodes[id])) {
+      group = graph.reachable([wanted], id => {
+        nodes[id].requires.filter(each => not included.has(each))
+      })
+
+      fits = group.all(id => is_allowed(id, @intents[id].goal) and not @has_rival_up(nodes[id]))
+      if fits and conflict_within(nodes, group) is none {
         for id in group { @bring_up(id) }
         included.add_all(group)
       } else {
@@ -114,12 +155,10 @@ fn Plan.add_wants(edit self, nodes: [Node], take included: Set<Id>, stops: Set<I
   shed.into_list()
 }
 
-// Says why a request with these stops can't bring up the whole group.
-fn contradiction(nodes: [Node], group: Set<Id>, stops: Set<Id>) -> Contradiction? {
+fn conflict_within(nodes: [Node], group: Set<Id>) -> (Id, Id)? {
   for id in group {
-    if stops.has(id) { return :needed_and_stopped(nodes[id].name) }
     if nodes[id].conflicts.first_where(other => group.has(other)) is some(rival) {
-      return :conflict(nodes[id].name, nodes[rival].name)
+      return (id, rival)
     }
   }
 
@@ -144,7 +183,7 @@ fn Plan.release_helpers(edit self, nodes: [Node], leavers: [Id]) {
   })
 
   needed = graph.reachable(used_outside, id => @helpers_of(nodes[id]))
-  for id in in_doubt.difference(needed) { @set_goal(id, :stopped) }
+  for id in in_doubt.difference(needed) { @set_goal(id, :unneeded) }
 }
 
 fn Plan.helpers_of(self, node: Node) -> List<Id> {

@@ -21,7 +21,11 @@ pub fn Driver.run(edit self, names: [Str]) {
 }
 
 pub fn Driver.finish(edit self, action: Str) -> Text {
-  @accept(@manager.report(@take_action(action)))
+  @accept(@manager.report(@take_action(action), :succeeded))
+}
+
+pub fn Driver.botch(edit self, action: Str) -> Text {
+  @accept(@manager.report(@take_action(action), :failed))
 }
 
 // Finishes all the outstanding actions, round after round, and returns the rounds that followed.

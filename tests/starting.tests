@@ -41,6 +41,6 @@ test "an unknown name is refused" {
 test "an action can only be reported once" {
   var manager = Manager.new(shop())
   action = manager.start("disk").actions[0]
-  expect manager.report(action).actions.is_empty()
-  expect manager.report(action) fails NotOutstanding { .. }
+  expect manager.report(action, :succeeded).actions.is_empty()
+  expect manager.report(action, :succeeded) fails NotOutstanding { .. }
 }

@@ -39,9 +39,9 @@ test "a stop and a start that arrive during one action leave nothing to do" {
 test "a repeated report isn't taken for that of a later action" {
   var manager = Manager.new(shop())
   first = manager.start("disk").actions[0]
-  _ = manager.report(first)
-  _ = manager.report(manager.stop("disk").actions[0])
+  _ = manager.report(first, :succeeded)
+  _ = manager.report(manager.stop("disk").actions[0], :succeeded)
   _ = manager.start("disk")
-  expect manager.report(first) fails NotOutstanding { .. }
+  expect manager.report(first, :succeeded) fails NotOutstanding { .. }
   expect manager.state("disk") == :starting
 }

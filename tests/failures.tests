@@ -1,0 +1,70 @@
+import ondemand { Component }
+import ./driver { Driver, shop }
+
+fn bigger_shop() -> List<Component> {
+  shop() + [
+    Component { name: "front", wants: ["web", "log"] },
+    Component { name: "log" },
+    Component { name: "repair", conflicts: ["db"] },
+  ]
+}
+
+test "a failed start cancels its dependents, and releases their helpers" {
+  var app = Driver.new(shop())
+  _ = app.start("web")
+  expect app.finish("start disk") == "start db"
+  expect app.botch("start db") == "stop disk, cancel start web"
+  expect app.manager.state("db") == :stopped and app.manager.job("db") is none
+  expect app.settle() == []
+  expect app.start("web") == "start disk"
+}
+
+test "a wanter carries on when what it wants fails" {
+  var app = Driver.new(bigger_shop())
+  expect app.start("front") == "start disk, start front, start log"
+  expect app.botch("start disk") == "cancel start db, cancel start web"
+  expect app.settle() == []
+  expect app.manager.state("front") == :running
+}
+
+test "a restart that arrives during a start gets one attempt of its own" {
+  var app = Driver.new(shop())
+  _ = app.start("web")
+  expect app.restart("disk") == ""
+  expect app.botch("start disk") == "start disk"
+  expect app.botch("start disk") == "cancel start db, cancel start web"
+}
+
+test "a failed stop keeps its requirements running, and their rivals out" {
+  var app = Driver.new(bigger_shop())
+  app.run(["web"])
+  expect app.start("repair") == "stop web"
+  expect app.botch("stop web") == "cancel stop disk, cancel stop db, cancel start repair"
+  expect app.manager.state("web") == :running and app.manager.job("web") is none
+  expect app.start("repair") == "stop web"
+  expect app.settle() == ["stop db", "stop disk, start repair"]
+}
+
+test "a failed stop cancels the restart that waited for it, but others come back" {
+  var app = Driver.new(shop())
+  app.run(["web", "api"])
+  expect app.restart("db") == "stop web, stop api"
+  expect app.botch("stop web") == "cancel restart db"
+  expect app.settle() == ["start api"]
+}
+
+test "a helper that won't stop isn't tried again until it's asked" {
+  var app = Driver.new(shop())
+  app.run(["db"])
+  _ = app.stop("db")
+  expect app.finish("stop db") == "stop disk"
+  expect app.botch("stop disk") == ""
+  expect app.stop("disk") == "stop disk"
+}
+
+test "a failed stop keeps its wanted helpers, but not one that was asked to stop" {
+  var app = Driver.new(bigger_shop())
+  app.run(["front"])
+  expect app.request([:stop("front"), :stop("log")]) == "stop front"
+  expect app.botch("stop front") == "stop log, cancel stop disk, cancel stop db, cancel stop web"
+}
