@@ -75,15 +75,25 @@ pub fn Plan.apply(edit self, nodes: [Node], targets: Targets) -> List<Id> fails 
     fail :conflict(nodes[first].name, nodes[second].name)
   }
 
-  // Restarting a helper leaves it a helper.
-  for id in targets.ups {
-    if targets.starts.has(id) or not @is_up(id) { @set_goal(id, :requested) }
-  }
+  restarted_helpers =
+    targets.ups.keys().filter(id => { @intents[id].goal == :helper and not targets.starts.has(id) })
 
+  for id in targets.ups { @set_goal(id, :requested) }
   @make_room_for(nodes, required, targets.stops.keys())
 
-  // Wants come last, so that none is shed for a rival that's no longer needed.
-  @add_wants(nodes, required.filter(id => @is_up(id)), (id, _) => not targets.stops.has(id))
+  // Wants come after that, so that none is shed for a rival that's no longer needed.
+  shed = @add_wants(nodes, required, (id, _) => not targets.stops.has(id))
+  @return_to_helpers(nodes, restarted_helpers)
+  shed
+}
+
+// Restarting a helper leaves it a helper, unless the same request took its last user away.
+fn Plan.return_to_helpers(edit self, nodes: [Node], ids: [Id]) {
+  for id in ids { @set_goal(id, :helper) }
+  unused = @unused_helpers(nodes, ids)
+  for id in ids {
+    if unused.has(id) { @set_goal(id, :requested) }
+  }
 }
 
 // Gives up on a component whose start failed, unless a restart has since asked for a new attempt.
@@ -169,21 +179,20 @@ fn conflict_within(nodes: [Node], group: Set<Id>) -> (Id, Id)? {
 fn Plan.take_down(edit self, nodes: [Node], ids: [Id]) {
   leaving = graph.reachable(ids, id => @up_among(nodes[id].required_by))
   for id in leaving { @set_goal(id, :stopped) }
-  @release_helpers(nodes, leaving.keys())
+  served = leaving.keys().flat_map(id => @helpers_of(nodes[id]))
+  for id in @unused_helpers(nodes, served) { @set_goal(id, :unneeded) }
 }
 
-// Helpers can want each other in a cycle, so counting their users wouldn't do. This takes all the
-// helpers that served the leavers, and keeps those that something outside that set leads to.
-fn Plan.release_helpers(edit self, nodes: [Node], leavers: [Id]) {
-  served = leavers.flat_map(id => @helpers_of(nodes[id]))
-  in_doubt = graph.reachable(served, id => @helpers_of(nodes[id]))
+// Of these helpers and their own helpers, returns those that no requested component leads to.
+// Helpers can want each other in a cycle, so counting their users wouldn't do.
+fn Plan.unused_helpers(self, nodes: [Node], helpers: [Id]) -> Set<Id> {
+  in_doubt = graph.reachable(helpers, id => @helpers_of(nodes[id]))
   used_outside = in_doubt.keys().filter(id => {
     users = nodes[id].required_by + nodes[id].wanted_by
     users.any(user => @is_up(user) and not in_doubt.has(user))
   })
 
-  needed = graph.reachable(used_outside, id => @helpers_of(nodes[id]))
-  for id in in_doubt.difference(needed) { @set_goal(id, :unneeded) }
+  in_doubt.difference(graph.reachable(used_outside, id => @helpers_of(nodes[id])))
 }
 
 fn Plan.helpers_of(self, node: Node) -> List<Id> {

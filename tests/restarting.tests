@@ -50,3 +50,10 @@ test "a request can't both restart a component and stop what it requires" {
   app.run(["web"])
   expect app.request([:restart("web"), :stop("db")]) fails :needed_and_stopped("db")
 }
+
+test "a helper is restarted even if the same request stops its last user" {
+  var app = Driver.new(shop())
+  app.run(["web"])
+  expect app.request([:stop("web"), :restart("db")]) == "stop web"
+  expect app.settle() == ["stop db", "start db"]
+}

@@ -1,0 +1,44 @@
+// Makes up small, tangled applications, and requests for them.
+
+import ondemand { Change, Component, Outcome }
+import random { Rng }
+
+// Requirements only point at earlier components, since a cycle of them can't be declared. The
+// declarations are shuffled afterward.
+pub fn random_components(edit rng: Rng) -> List<Component> {
+  count = 2 + rng.below(8)
+  var components = List<Component>()
+  for id in 0..count {
+    components.push(Component {
+      name: "c{id}",
+      requires: some_names(edit rng, id, 3),
+      wants: some_names(edit rng, count, 3),
+      conflicts: some_names(edit rng, count, 2).filter(name => name != "c{id}"),
+    })
+  }
+
+  rng.shuffle(edit components)
+  components
+}
+
+fn some_names(edit rng: Rng, among: Int, fewer_than: Int) -> List<Text> {
+  if among == 0 { return [] }
+  count = rng.below(fewer_than)
+  List.filled_by(count, _ => "c{rng.below(among)}")
+}
+
+pub fn random_request(edit rng: Rng, component_count: Int) -> List<Change> {
+  size = if rng.below(4) == 0 { 2 + rng.below(2) } else { 1 }
+  List.filled_by(size, _ => {
+    name = "c{rng.below(component_count)}"
+    match rng.below(4) {
+      0 => Change.stop(name)
+      1 => Change.restart(name)
+      else => Change.start(name)
+    }
+  })
+}
+
+pub fn random_outcome(edit rng: Rng) -> Outcome {
+  if rng.below(5) == 0 { :failed } else { :succeeded }
+}
