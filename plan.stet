@@ -188,8 +188,8 @@ fn Plan.take_down(edit self, nodes: [Node], ids: [Id]) {
 fn Plan.unused_helpers(self, nodes: [Node], helpers: [Id]) -> Set<Id> {
   in_doubt = graph.reachable(helpers, id => @helpers_of(nodes[id]))
   used_outside = in_doubt.keys().filter(id => {
-    users = nodes[id].required_by + nodes[id].wanted_by
-    users.any(user => @is_up(user) and not in_doubt.has(user))
+    nodes[id].required_by.any(user => @is_up(user) and not in_doubt.has(user))
+      or nodes[id].wanted_by.any(user => @is_up(user) and not in_doubt.has(user))
   })
 
   in_doubt.difference(graph.reachable(used_outside, id => @helpers_of(nodes[id])))
@@ -199,8 +199,10 @@ fn Plan.helpers_of(self, node: Node) -> List<Id> {
   (node.requires + node.wants).filter(id => @intents[id].goal == :helper)
 }
 
-// Returns the components that were touched since the last call, each with what it had before.
-pub fn Plan.take_changes(edit self) -> Map<Id, Intent> { replace(edit @earlier, Map()) }
+// Returns the components whose intents differ since the last call, each with what it had before.
+pub fn Plan.take_changes(edit self) -> Map<Id, Intent> {
+  replace(edit @earlier, Map()).filter((id, intent) => intent != @intents[id])
+}
 
 fn Plan.is_up(self, id: Id) -> Bool { @intents[id].goal.is_up }
 

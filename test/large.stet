@@ -1,0 +1,88 @@
+// Runs 100,000 components in the shapes that would show deep recursion or quadratic work.
+
+import ondemand { Change, Component, Manager, Outcome, Update }
+
+const count = 100_000
+
+data WrongCount { expected: Int, found: Int }
+
+// Reports every action, newest first, and checks how many there were.
+fn drain(edit manager: Manager, update: Update, expected: Int, outcome: Outcome = :succeeded) {
+  var outstanding = copy update.actions, found = 0
+  while outstanding.pop() is some(action) {
+    found += 1
+    outstanding.extend(manager.report(action, outcome).actions)
+  }
+
+  if found != expected { fail WrongCount { expected, found } }
+}
+
+fn names() -> List<Text> { List.filled_by(count, n => "c{n}") }
+
+// Starts, restarts and stops an application in which the top needs all the others, and they all
+// need the base.
+fn cycle_through(components: [Component], top: Str, base: Str) {
+  var manager = Manager.new(components)
+  drain(edit manager, manager.start(top), components.size)
+  drain(edit manager, manager.restart(base), 2 * components.size)
+  drain(edit manager, manager.stop(top), components.size)
+}
+
+fn chain() {
+  components = List.filled_by(count, n => {
+    Component { name: "c{n}", requires: if n == 0 { [] } else { ["c{n - 1}"] } }
+  })
+
+  cycle_through(components, "c{count - 1}", "c0")
+}
+
+fn fan() {
+  middle = names().map(name => Component { name, requires: ["base"] })
+  ends = [Component { name: "base" }, Component { name: "top", requires: names() }]
+  cycle_through(middle + ends, "top", "base")
+}
+
+fn ring_of_wants() {
+  var manager = Manager.new(List.filled_by(count, n => {
+    Component { name: "c{n}", wants: ["c{(n + 1) % count}"] }
+  }))
+
+  drain(edit manager, manager.start("c0"), count)
+  drain(edit manager, manager.stop("c0"), count)
+}
+
+fn around_one_helper() -> Manager {
+  users = names().map(name => Component { name, requires: ["base"] })
+  Manager.new(users + [Component { name: "base" }])
+}
+
+fn request_for_each() {
+  var manager = around_one_helper()
+  for n, name in names() {
+    drain(edit manager, manager.start(name), if n == 0 { 2 } else { 1 })
+  }
+
+  for n, name in names() {
+    drain(edit manager, manager.stop(name), if n == count - 1 { 2 } else { 1 })
+  }
+}
+
+fn all_stops_fail() {
+  var manager = around_one_helper()
+  drain(edit manager, manager.request(names().map(name => Change.start(name))), count + 1)
+  drain(edit manager, manager.stop("base"), count, :failed)
+}
+
+fn timed<E>(name: Str, work: fn() fails E) fails E {
+  began = Clock.monotonic()
+  work()
+  Console.print("{name}: {(Clock.monotonic() - began).ms()} ms")
+}
+
+fn main() {
+  timed("a chain", () => chain())
+  timed("a fan", () => fan())
+  timed("a ring of wants", () => ring_of_wants())
+  timed("a request for each", () => request_for_each())
+  timed("all stops fail", () => all_stops_fail())
+}
