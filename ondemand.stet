@@ -66,6 +66,23 @@ NotOutstanding is Shown {
 }
 
 pub type Manager { relations: Relations, plan: Plan, progress: List<Progress> }
+  claim @progress.size == @relations.nodes.size
+
+  // From a component's start until it has stopped, all that it requires is running.
+  claim every id, node in @relations.nodes {
+    every other in node.requires {
+      @progress[id].state == :stopped or @progress[other].state == :running
+    }
+  }
+
+  // Of two components that conflict, at least one is fully stopped.
+  claim every id, node in @relations.nodes {
+    every other in node.conflicts {
+      @progress[id].state == :stopped or @progress[other].state == :stopped
+    }
+  }
+
+  claim every pub method { identical(@relations, old @relations) }
 
 type Progress {
   state: State = :stopped,
@@ -81,6 +98,11 @@ type Wait = until_steady(Id) | until_stopped(Id) | while_leaving(Id)
 
 // Every component begins stopped.
 pub fn Manager.new(components: [Component]) -> Manager fails DeclarationError {
+  claim if succeeds { relations.records(result.relations.nodes, components) }
+  claim if succeeds {
+    every progress in result.progress { progress.state == :stopped }
+  }
+
   Manager {
     relations: Relations.new(components),
     plan: Plan.new(components.size),

@@ -47,31 +47,23 @@ pub data Node {
 }
 
 pub type Relations { pub readonly nodes: List<Node>, ids: Map<Text, Id> }
+  claim is_two_way(@nodes)
 
 pub fn Relations.new(components: [Component]) -> Relations fails DeclarationError {
-  var ids = Map<Text, Id>()
-  for id, component in components {
-    if ids.has(component.name) { fail :declared_twice(component.name) }
-    ids[component.name] = id
-  }
+  claim if succeeds { records(result.nodes, components) }
 
+  ids = number(components)
   var nodes = components.map(component => Node { name: component.name })
   for id, component in components {
-    for other in resolve(ids, component.requires) {
-      nodes[id].requires.push(other)
-      nodes[other].required_by.push(id)
-    }
+    invariant is_two_way(nodes) and nodes.size == components.size
+    invariant every at, each in components { nodes[at].name == each.name }
+    invariant every at in 0..id { has_relations(nodes[at], components[at], components) }
 
-    for other in resolve(ids, component.wants) {
-      nodes[id].wants.push(other)
-      nodes[other].wanted_by.push(id)
-    }
-
-    for other in resolve(ids, component.conflicts) {
-      if other == id { fail :conflicts_with_itself(component.name) }
-      nodes[id].conflicts.push(other)
-      nodes[other].conflicts.push(id)
-    }
+    requires = resolve(ids, component.requires)
+    wants = resolve(ids, component.wants)
+    conflicts = resolve(ids, component.conflicts)
+    if conflicts.has(id) { fail :conflicts_with_itself(component.name) }
+    link(edit nodes, id, requires, wants, conflicts)
   }
 
   refuse_requirement_cycle(nodes)
@@ -85,7 +77,56 @@ pub fn Relations.new(components: [Component]) -> Relations fails DeclarationErro
 
 pub fn Relations.find(self, name: Str) -> Id? { @ids.get(name) }
 
+fn number(components: [Component]) -> Map<Text, Id> fails DeclarationError {
+  claim if succeeds {
+    every id, component in components { result.get(component.name) == id }
+  }
+
+  var ids = Map<Text, Id>()
+  for id, component in components {
+    invariant every at in 0..id { ids.get(components[at].name) == at }
+
+    if ids.has(component.name) { fail :declared_twice(component.name) }
+    ids[component.name] = id
+  }
+
+  ids
+}
+
+// Adds one component's relations, at both of their ends.
+fn link(edit nodes: [Node], id: Id, requires: [Id], wants: [Id], conflicts: [Id]) {
+  proved require is_two_way(nodes) and not conflicts.has(id)
+  claim is_two_way(nodes) and only_grew(old nodes, nodes)
+  claim every other in requires { nodes[id].requires.has(other) }
+  claim every other in conflicts { nodes[id].conflicts.has(other) }
+
+  for at, other in requires {
+    invariant is_two_way(nodes) and only_grew(old nodes, nodes)
+    invariant every done in requires[..at] { nodes[id].requires.has(done) }
+
+    nodes[id].requires.push(other)
+    nodes[other].required_by.push(id)
+  }
+
+  for other in wants {
+    nodes[id].wants.push(other)
+    nodes[other].wanted_by.push(id)
+  }
+
+  for at, other in conflicts {
+    invariant is_two_way(nodes) and only_grew(old nodes, nodes)
+    invariant every done in conflicts[..at] { nodes[id].conflicts.has(done) }
+
+    nodes[id].conflicts.push(other)
+    nodes[other].conflicts.push(id)
+  }
+}
+
 fn resolve(ids: Map<Text, Id>, names: [Text]) -> List<Id> fails DeclarationError {
+  claim if succeeds {
+    every name in names { ids.get(name) is some(id) and result.has(id) }
+  }
+
   names.map(name => ids.get(name) else fail DeclarationError.undeclared(name))
 }
 
@@ -101,4 +142,36 @@ fn refuse_requirement_cycle(nodes: [Node]) fails DeclarationError {
 fn cycle_labels(nodes: [Node]) -> List<u32> {
   needs = graph.Graph.of(nodes, (edit edges, node) => edges.add_all(node.requires + node.wants))
   needs.strongly_connected_components().labels
+}
+
+// Each requirement and conflict is also listed at its other end, and nothing is its own rival.
+pub spec fn is_two_way(nodes: [Node]) -> Bool {
+  every id, node in nodes {
+    (every other in node.requires { other < nodes.size and nodes[other].required_by.has(id) })
+      and every other in node.conflicts {
+        other < nodes.size and other != id and nodes[other].conflicts.has(id)
+      }
+  }
+}
+
+// No declared requirement or conflict is missing from the nodes.
+pub spec fn records(nodes: [Node], components: [Component]) -> Bool {
+  nodes.size == components.size and every id, component in components {
+    nodes[id].name == component.name and has_relations(nodes[id], component, components)
+  }
+}
+
+spec fn has_relations(node: Node, component: Component, components: [Component]) -> Bool {
+  every id, other in components {
+    (if component.requires.has(other.name) { node.requires.has(id) })
+      and if component.conflicts.has(other.name) { node.conflicts.has(id) }
+  }
+}
+
+spec fn only_grew(before: [Node], after: [Node]) -> Bool {
+  after.size == before.size and every id, node in before {
+    after[id].name == node.name
+      and (every other in node.requires { after[id].requires.has(other) })
+      and every other in node.conflicts { after[id].conflicts.has(other) }
+  }
 }
