@@ -58,7 +58,7 @@ UnknownComponent is Shown {
   fn text(self) -> Text { "no component is called {@name}" }
 }
 
-// The action has already been reported, or another Manager gave it.
+// The action has already been reported, or isn't one that this Manager is waiting for.
 pub data NotOutstanding { action: Action }
 
 NotOutstanding is Shown {
@@ -114,6 +114,9 @@ pub fn Manager.new(components: [Component]) -> Manager fails DeclarationError {
 // Their order only matters if they want components that conflict, and then the earlier one wins.
 pub fn Manager.request(edit self, changes: [Change]) -> Update
     fails UnknownComponent | Contradiction {
+  claim if fails { identical(self, old self) }
+  claim if succeeds { @has_handed_out(result.actions, (old self).states()) }
+
   var targets = Targets {}
   for change in changes {
     match change {
@@ -134,23 +137,42 @@ pub fn Manager.request(edit self, changes: [Change]) -> Update
 // Starts a component and all that it requires, after stopping whatever conflicts with those. What
 // they want is started too, unless that would take a stop.
 pub fn Manager.start(edit self, name: Str) -> Update fails UnknownComponent | Contradiction {
+  claim if fails { identical(self, old self) }
+  claim if succeeds { @has_handed_out(result.actions, (old self).states()) }
+
   @request([:start(name)])
 }
 
 // Stops a component, after all those that require it, and then the helpers that nobody else needs.
 pub fn Manager.stop(edit self, name: Str) -> Update fails UnknownComponent | Contradiction {
+  claim if fails { identical(self, old self) }
+  claim if succeeds { @has_handed_out(result.actions, (old self).states()) }
+
   @request([:stop(name)])
 }
 
 // Stops a component and all that require it, and then starts them again. If it isn't running or on
 // its way, this is the same as `start`.
 pub fn Manager.restart(edit self, name: Str) -> Update fails UnknownComponent | Contradiction {
+  claim if fails { identical(self, old self) }
+  claim if succeeds { @has_handed_out(result.actions, (old self).states()) }
+
   @request([:restart(name)])
 }
 
 // Says how an action ended. A component is stopped after a failed start, and still running after a
 // failed stop. Either way, the jobs that depended on the action are canceled.
 pub fn Manager.report(edit self, action: Action, outcome: Outcome) -> Update fails NotOutstanding {
+  claim if fails { identical(self, old self) }
+  claim if succeeds {
+    (old self).states().get(action.id)
+      == if action.operation == :start { :starting } else { :stopping }
+  }
+
+  claim if succeeds {
+    @has_handed_out(result.actions, reported((old self).states(), action, outcome))
+  }
+
   if not @is_outstanding(action) { fail NotOutstanding { action } }
   @progress[action.id].state = state_after(action.operation, outcome)
   if outcome == :failed {
@@ -217,6 +239,9 @@ fn Manager.canceled_since(self, earlier: Map<Id, Intent>) -> List<Canceled> {
 // Hands out every action that has become possible since these components changed, in the order of
 // the declarations.
 fn Manager.hand_out(edit self, changed: [Id]) -> List<Action> {
+  claim @has_handed_out(result, (old self).states())
+  claim identical(@relations, old @relations)
+
   var candidates = Set.of(changed)
   for id in changed {
     node = @relations.nodes[id]
@@ -228,6 +253,9 @@ fn Manager.hand_out(edit self, changed: [Id]) -> List<Action> {
 
   var actions = List<Action>()
   for id in candidates.keys().sorted() {
+    invariant @has_handed_out(actions, (old self).states())
+      and identical(@relations, old @relations)
+
     if @try_action(id) is some(action) { actions.push(action) }
   }
 
@@ -276,4 +304,36 @@ fn Manager.is_over(self, wait: Wait) -> Bool {
     :until_stopped(id) => @state_of(id) == :stopped
     :while_leaving(id) => @state_of(id) != :stopping and @job_of(id) is not some(:stop | :restart)
   }
+}
+
+// The claims above are written in terms of these definitions, which are never compiled.
+
+spec fn Manager.states(self) -> [State] { @progress.map(progress => progress.state) }
+
+// Each action is for a different component, which had none outstanding before and has that one now.
+// No other component's state has changed.
+spec fn Manager.has_handed_out(self, actions: [Action], before: [State]) -> Bool {
+  before.size == @progress.size
+    and (every action in actions {
+      action.id < before.size
+        and action.component == @relations.nodes[action.id].name
+        and match action.operation {
+          :start => before[action.id] == :stopped and @progress[action.id].state == :starting
+          :stop => before[action.id] == :running and @progress[action.id].state == :stopping
+        }
+    })
+    and (every i in 0..actions.size {
+      every j in 0..i { actions[i].id != actions[j].id }
+    })
+    and every id, state in before {
+      @progress[id].state == state or any action in actions { action.id == id }
+    }
+}
+
+// The states once an action's outcome has been noted, before anything else happens.
+spec fn reported(states: [State], action: Action, outcome: Outcome) -> [State] {
+  is_running = (action.operation == :start) == (outcome == :succeeded)
+  range_list(0, states.size).map(id => {
+    if id != action.id { states[id] } else if is_running { State.running } else { State.stopped }
+  })
 }
