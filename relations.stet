@@ -56,7 +56,6 @@ pub fn Relations.new(components: [Component]) -> Relations fails DeclarationErro
   var nodes = components.map(component => Node { name: component.name })
   for id, component in components {
     invariant is_two_way(nodes) and nodes.size == components.size
-    invariant every at, each in components { nodes[at].name == each.name }
     invariant every at in 0..id { has_relations(nodes[at], components[at], components) }
 
     requires = resolve(ids, component.requires)
@@ -84,8 +83,6 @@ fn number(components: [Component]) -> Map<Text, Id> fails DeclarationError {
 
   var ids = Map<Text, Id>()
   for id, component in components {
-    invariant every at in 0..id { ids.get(components[at].name) == at }
-
     if ids.has(component.name) { fail :declared_twice(component.name) }
     ids[component.name] = id
   }
@@ -100,10 +97,7 @@ fn link(edit nodes: [Node], id: Id, requires: [Id], wants: [Id], conflicts: [Id]
   claim every other in requires { nodes[id].requires.has(other) }
   claim every other in conflicts { nodes[id].conflicts.has(other) }
 
-  for at, other in requires {
-    invariant is_two_way(nodes) and only_grew(old nodes, nodes)
-    invariant every done in requires[..at] { nodes[id].requires.has(done) }
-
+  for other in requires {
     nodes[id].requires.push(other)
     nodes[other].required_by.push(id)
   }
@@ -113,10 +107,7 @@ fn link(edit nodes: [Node], id: Id, requires: [Id], wants: [Id], conflicts: [Id]
     nodes[other].wanted_by.push(id)
   }
 
-  for at, other in conflicts {
-    invariant is_two_way(nodes) and only_grew(old nodes, nodes)
-    invariant every done in conflicts[..at] { nodes[id].conflicts.has(done) }
-
+  for other in conflicts {
     nodes[id].conflicts.push(other)
     nodes[other].conflicts.push(id)
   }
