@@ -22,3 +22,26 @@ SPEC.md is silent on these. Each has the answer that the package gives today.
 5. Something that's merely wanted never gets my request refused, and never stops anything.
 6. Once I've reported every action, no job is left waiting.
 7. A helper is stopped when nobody needs it anymore, and not before.
+
+## Other rules
+- Actions and canceled jobs are listed in the order of the declarations.
+- Of two wants that conflict, the one that's nearer to the request wins, and then the one that's
+  listed first. A wanted component comes with all that it requires, or not at all.
+- A start or a restart pulls in the wants of all that it requires, even of what's already running.
+  That retries a want that was shed or failed, and brings back one that an earlier request stopped.
+  Nothing else retries them.
+- A component that was pushed out by a rival, or stopped with its requirement, doesn't come back by
+  itself, even if the rival then fails to start.
+- When a component and one that wants it are both stopping, the wanter goes first, unless they're on
+  a cycle of requirements and wants. Helpers that only need each other are stopped.
+- A stop that hasn't been handed out is undone by a start, so the component never goes down. A
+  restart isn't, even by a stop and then a start.
+- A restart of what isn't meant to be running counts as a start by name. A restart of a helper leaves
+  it a helper, unless the same request takes its last user away.
+- A restart that arrives while a component is starting gets a start of its own, whether the first
+  one succeeds or fails. Nothing else is retried after a failure.
+- A component that was meant to stay down and fails to stop counts as started by name. What it
+  requires stays as its helpers. So do the helpers that it wants, unless they've begun to stop, were
+  asked to, or are in a rival's way.
+- If nothing fails, what ends up running depends only on the order of the requests, and not on how
+  quickly actions finish.

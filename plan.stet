@@ -7,7 +7,7 @@ import graph
 import ./relations { Id, Node }
 
 // A requested component was asked for by name. A helper is only up for the sake of others. An
-// unneeded one was a helper, and nothing speaks against it apart from that nobody uses it.
+// unneeded one is a helper whose users are leaving, and may be kept if one of them fails to stop.
 pub table Goal | is_up: Bool {
   requested    | true
   helper       | true
