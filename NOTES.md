@@ -25,6 +25,8 @@ SPEC.md is silent on these. Each has the answer that the package gives today.
 
 ## Other rules
 - Actions and canceled jobs are listed in the order of the declarations.
+- Another Manager's action is refused, unless it's the same as one that's awaited: the same
+  component, declared in the same place, with the same operation and as many actions before it.
 - Of two wants that conflict, the one that's nearer to the request wins, and then the one that's
   listed first. A wanted component comes with all that it requires, or not at all.
 - A start or a restart pulls in the wants of all that it requires, even of what's already running.
