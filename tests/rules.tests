@@ -1,5 +1,5 @@
-// Watches for the harms that NOTES.md rules out, knowing only the declarations, the requests and
-// the actions, as a user would.
+// Watches for the harms that NOTES.md rules out, knowing only the declarations, the requests, the
+// actions and what `job` returns, as a user would.
 
 import ondemand { Action, Change, Component, Manager, Outcome, Update }
 import random
@@ -10,8 +10,12 @@ type Watcher {
   manager: Manager,
   running: Set<Text> = Set(),
   outstanding: List<Action> = [],
-  // Those that were asked to be up, or wouldn't stop, and haven't been asked to stop since.
+  // Those that are running or on their way, and have no stop ahead of them.
+  meant_to_run: Set<Text> = Set(),
+  // Those of them that aren't helpers.
   asked_for: Set<Text> = Set(),
+  // Those whose present run a restart has given cause to end.
+  to_restart: Set<Text> = Set(),
 }
 
 fn Watcher.new(components: [Component]) -> Watcher {
@@ -36,11 +40,24 @@ fn Watcher.closure(self, names: [Text], next: fn(Component) -> List<Text>) -> Se
   found
 }
 
+fn Watcher.needs(self, names: [Text]) -> Set<Text> { @closure(names, each => each.requires) }
+
+// Returns the users, and what they require or want among the given components, and so on.
+fn Watcher.used_by(self, users: Set<Text>, among: Set<Text>) -> Set<Text> {
+  @closure(users.keys(), each => (each.requires + each.wants).filter(name => among.has(name)))
+}
+
+fn Watcher.are_rivals(self, first: Str, second: Str) -> Bool {
+  @declared(first).conflicts.has(second) or @declared(second).conflicts.has(first)
+}
+
 fn Watcher.request(edit self, changes: [Change]) {
-  stops = changes.filter_map(change => if change is :stop(name) { name } else { none })
-  ups: List<Text> =
-    changes.filter_map(change => if change is :start(name) | :restart(name) { name } else { none })
-  needed = @closure(ups, each => each.requires)
+  starts: List<Text> =
+    changes.filter_map(change => if change is :start(name) { name } else { none })
+  stops: List<Text> = changes.filter_map(change => if change is :stop(name) { name } else { none })
+  restarts: List<Text> =
+    changes.filter_map(change => if change is :restart(name) { name } else { none })
+  needed = @needs(starts + restarts)
   is_contradictory = needed.any(name => {
     stops.has(name) or @declared(name).conflicts.any(rival => needed.has(rival))
   })
@@ -53,22 +70,73 @@ fn Watcher.request(edit self, changes: [Change]) {
 
   expect not is_contradictory
   expect update.shed.all(name => not needed.has(name))
-  @asked_for.retain(name => not stops.has(name))
-  @asked_for.extend(ups)
+  @asked_for.extend(starts + restarts.filter(name => not @meant_to_run.has(name)))
+  @expect_no_needless_loss(needed, stops)
+  expect not stops.any(name => @meant_to_run.has(name))
+
+  // A restarted helper that has lost its last user counts as started by name.
+  in_use = @used_by(@asked_for, @meant_to_run)
+  @asked_for.extend(restarts.filter(name => not in_use.has(name)))
+  starting = @outstanding.filter(action => action.operation == :start).map(each => each.component)
+  for name in @running.keys() + starting {
+    if @needs([name]).any(each => restarts.has(each)) { @to_restart.add(name) }
+  }
+
   @accept(update)
 }
 
 fn Watcher.report(edit self, at: Int, outcome: Outcome) {
   action = @outstanding.remove(at)
-  if (action.operation == :start) == (outcome == :succeeded) { @running.add(action.component) }
-  if action.operation == :stop and outcome == :failed { @asked_for.add(action.component) }
-  @accept(@manager.report(action, outcome))
+  name = action.component
+  if (action.operation == :start) == (outcome == :succeeded) { @running.add(name) }
+  update = @manager.report(action, outcome)
+  if outcome == :succeeded {
+    @expect_no_needless_loss(Set(), [])
+  } else if action.operation == :start {
+    is_tried_again = @to_restart.swap_remove(name)
+    @expect_no_needless_loss(Set(), if is_tried_again { [] } else { [name] })
+  } else {
+    if not @meant_to_run.has(name) { @asked_for.add(name) }
+    @to_restart.remove_all(@needs([name]))
+    @expect_no_needless_loss(@needs([name]), [])
+  }
+
+  @accept(update)
+}
+
+// Looks at what's meant to run after a call that needed some components and barred others. Only
+// those two give cause to give anything up, and what the call merely wants never does.
+fn Watcher.expect_no_needless_loss(edit self, needed: Set<Text>, barred: [Text]) {
+  spared = @meant_to_run.union(needed).filter(name => {
+    not @needs([name])
+      .any(each => barred.has(each) or needed.any(other => @are_rivals(each, other)))
+  })
+
+  @asked_for.retain_all(spared)
+  @meant_to_run = Set()
+  for each in @components {
+    is_meant_to_run = match @manager.job(each.name) {
+      some(job) => job != :stop
+      none => @manager.state(each.name) is :starting | :running
+    }
+
+    if is_meant_to_run { @meant_to_run.add(each.name) }
+  }
+
+  expect @meant_to_run.has_all(@used_by(@asked_for.union(needed), spared))
 }
 
 fn Watcher.accept(edit self, update: Update) {
+  expect @meant_to_run == @used_by(@asked_for, @meant_to_run)
   for action in update.actions {
-    expect not @is_busy(action.component)
-    expect @running.swap_remove(action.component) == (action.operation == :stop)
+    name = action.component
+    expect not @is_busy(name)
+    expect @running.swap_remove(name) == (action.operation == :stop)
+    match action.operation {
+      :start => expect @meant_to_run.has(name)
+      :stop => expect @to_restart.swap_remove(name) or not @meant_to_run.has(name)
+    }
+
     @outstanding.push(action)
   }
 
@@ -81,11 +149,7 @@ fn Watcher.accept(edit self, update: Update) {
 
   if @outstanding.is_empty() {
     expect @components.all(each => @manager.job(each.name) is none)
-    in_use = @closure(@asked_for.intersection(@running).keys(), each => {
-      (each.requires + each.wants).filter(name => @running.has(name))
-    })
-
-    expect in_use == @running
+    expect @running == @meant_to_run and @to_restart.is_empty()
   }
 }
 
@@ -99,6 +163,7 @@ fn Watcher.settle(edit self) {
 }
 
 test "no harm is done, however requests overlap and whichever actions fail" {
+  set_time_limit(120s)
   for seed in 0..1500 {
     var rng = random.new(u64(seed))
     var watcher = Watcher.new(random_components(edit rng))
@@ -115,6 +180,7 @@ test "no harm is done, however requests overlap and whichever actions fail" {
 }
 
 test "if nothing fails, what ends up running doesn't depend on how quickly actions finish" {
+  set_time_limit(120s)
   for seed in 0..1000 {
     var rng = random.new(u64(seed))
     components = random_components(edit rng)
@@ -131,6 +197,25 @@ test "if nothing fails, what ends up running doesn't depend on how quickly actio
 
     hasty.settle()
     expect hasty.running == patient.running
+  }
+}
+
+// Restarts are left out, since restarting a wanted helper leaves it a helper, while without the
+// want it would count as a start by name.
+test "whatever would be meant to run if there were no wants is meant to run with them" {
+  set_time_limit(120s)
+  for seed in 0..500 {
+    var rng = random.new(u64(seed))
+    components = random_components(edit rng)
+    var wanting = Watcher.new(components)
+    var content = Watcher.new(components.map(each => Component { ..each, wants: [] }))
+    for _ in 0..12 {
+      changes = random_request(edit rng, components.size).filter(each => each is not :restart(_))
+      wanting.request(changes)
+      content.request(changes)
+      expect wanting.meant_to_run.has_all(content.meant_to_run)
+      if rng.below(2) == 0 { wanting.settle() }
+    }
   }
 }
 
