@@ -6,7 +6,7 @@
 pub module
 
 import ./plan { Intent, Plan, Targets }
-import ./relations { Id, Relations }
+import ./relations { Id, Relations, is_declared }
 
 pub type Component = relations.Component
 pub type DeclarationError = relations.DeclarationError
@@ -98,7 +98,7 @@ type Wait = until_steady(Id) | until_stopped(Id) | while_leaving(Id)
 
 // Every component begins stopped.
 pub fn Manager.new(components: [Component]) -> Manager fails DeclarationError {
-  claim if succeeds { relations.records(result.relations.nodes, components) }
+  claim if succeeds { result.is_for(components) }
   claim if succeeds {
     every progress in result.progress { progress.state == :stopped }
   }
@@ -163,6 +163,7 @@ pub fn Manager.restart(edit self, name: Str) -> Update fails UnknownComponent | 
 // Says how an action ended. A component is stopped after a failed start, and still running after a
 // failed stop. Either way, the jobs that depended on the action are canceled.
 pub fn Manager.report(edit self, action: Action, outcome: Outcome) -> Update fails NotOutstanding {
+  claim succeeds == (old self).awaits(action)
   claim if fails { identical(self, old self) }
   claim if succeeds {
     (old self).states().get(action.id)
@@ -189,9 +190,23 @@ pub fn Manager.report(edit self, action: Action, outcome: Outcome) -> Update fai
   Update { actions: @hand_out(earlier.keys() + [action.id]), canceled }
 }
 
-pub fn Manager.state(self, name: Str) -> State fails UnknownComponent { @state_of(@id_of(name)) }
+pub fn Manager.state(self, name: Str) -> State fails UnknownComponent {
+  claim succeeds == is_declared(@relations.nodes, name)
+  claim every id, node in @relations.nodes {
+    if node.name == name { succeeds and result == @progress[id].state }
+  }
 
-pub fn Manager.job(self, name: Str) -> Job? fails UnknownComponent { @job_of(@id_of(name)) }
+  @state_of(@id_of(name))
+}
+
+pub fn Manager.job(self, name: Str) -> Job? fails UnknownComponent {
+  claim succeeds == is_declared(@relations.nodes, name)
+  claim every id, node in @relations.nodes {
+    if node.name == name { succeeds and result == @job_of(id) }
+  }
+
+  @job_of(@id_of(name))
+}
 
 fn Manager.id_of(self, name: Str) -> Id fails UnknownComponent {
   @relations.find(name) else fail UnknownComponent { name }
@@ -308,19 +323,30 @@ fn Manager.is_over(self, wait: Wait) -> Bool {
 
 // The claims above are written in terms of these definitions, which are never compiled.
 
+// It was made from these declarations. `new` claims this, and no method changes the relations.
+pub spec fn Manager.is_for(self, components: [Component]) -> Bool {
+  relations.records(@relations.nodes, components)
+}
+
 spec fn Manager.states(self) -> [State] { @progress.map(progress => progress.state) }
+
+// The action is the latest that was handed out for its component, and hasn't been reported.
+spec fn Manager.awaits(self, action: Action) -> Bool {
+  action.id < @progress.size
+    and action.component == @relations.nodes[action.id].name
+    and action.number == @progress[action.id].action_count
+    and @progress[action.id].state == if action.operation == :start { :starting } else { :stopping }
+}
 
 // Each action is for a different component, which had none outstanding before and has that one now.
 // No other component's state has changed.
 spec fn Manager.has_handed_out(self, actions: [Action], before: [State]) -> Bool {
   before.size == @progress.size
     and (every action in actions {
-      action.id < before.size
-        and action.component == @relations.nodes[action.id].name
-        and match action.operation {
-          :start => before[action.id] == :stopped and @progress[action.id].state == :starting
-          :stop => before[action.id] == :running and @progress[action.id].state == :stopping
-        }
+      action.id < before.size and @awaits(action) and match action.operation {
+        :start => before[action.id] == :stopped and @progress[action.id].state == :starting
+        :stop => before[action.id] == :running and @progress[action.id].state == :stopping
+      }
     })
     and (every i in 0..actions.size {
       every j in 0..i { actions[i].id != actions[j].id }

@@ -48,6 +48,8 @@ pub data Node {
 
 pub type Relations { pub readonly nodes: List<Node>, ids: Map<Text, Id> }
   claim is_two_way(@nodes)
+  claim every id, node in @nodes { @ids.get(node.name) == id }
+  claim every name, id in @ids { id < @nodes.size and @nodes[id].name == name }
 
 pub fn Relations.new(components: [Component]) -> Relations fails DeclarationError {
   claim if succeeds { records(result.nodes, components) }
@@ -56,6 +58,7 @@ pub fn Relations.new(components: [Component]) -> Relations fails DeclarationErro
   var nodes = components.map(component => Node { name: component.name })
   for id, component in components {
     invariant is_two_way(nodes) and nodes.size == components.size
+    invariant every at, node in nodes { node.name == components[at].name }
     invariant every at in 0..id { has_relations(nodes[at], components[at], components) }
 
     requires = resolve(ids, component.requires)
@@ -74,11 +77,20 @@ pub fn Relations.new(components: [Component]) -> Relations fails DeclarationErro
   Relations { nodes, ids }
 }
 
-pub fn Relations.find(self, name: Str) -> Id? { @ids.get(name) }
+pub fn Relations.find(self, name: Str) -> Id? {
+  claim (result is not none) == is_declared(@nodes, name)
+  claim if result is some(id) { id < @nodes.size and @nodes[id].name == name }
+
+  @ids.get(name)
+}
 
 fn number(components: [Component]) -> Map<Text, Id> fails DeclarationError {
   claim if succeeds {
     every id, component in components { result.get(component.name) == id }
+  }
+
+  claim if succeeds {
+    every name, id in result { id < components.size and components[id].name == name }
   }
 
   var ids = Map<Text, Id>()
@@ -133,6 +145,10 @@ fn refuse_requirement_cycle(nodes: [Node]) fails DeclarationError {
 fn cycle_labels(nodes: [Node]) -> List<u32> {
   needs = graph.Graph.of(nodes, (edit edges, node) => edges.add_all(node.requires + node.wants))
   needs.strongly_connected_components().labels
+}
+
+pub spec fn is_declared(nodes: [Node], name: Str) -> Bool {
+  any node in nodes { node.name == name }
 }
 
 // Each requirement and conflict is also listed at its other end, and nothing is its own rival.
