@@ -57,9 +57,7 @@ pub fn Relations.new(components: [Component]) -> Relations fails DeclarationErro
   ids = number(components)
   var nodes = components.map(component => Node { name: component.name })
   for id, component in components {
-    invariant is_two_way(nodes) and nodes.size == components.size
-    invariant every at, node in nodes { node.name == components[at].name }
-    invariant every at in 0..id { has_relations(nodes[at], components[at], components) }
+    invariant is_two_way(nodes) and records_first(nodes, components, id)
 
     requires = resolve(ids, component.requires)
     wants = resolve(ids, component.wants)
@@ -105,21 +103,26 @@ fn number(components: [Component]) -> Map<Text, Id> fails DeclarationError {
 // Adds one component's relations, at both of their ends.
 fn link(edit nodes: [Node], id: Id, requires: [Id], wants: [Id], conflicts: [Id]) {
   proved require is_two_way(nodes) and not conflicts.has(id)
-  claim is_two_way(nodes) and only_grew(old nodes, nodes)
-  claim every other in requires { nodes[id].requires.has(other) }
-  claim every other in conflicts { nodes[id].conflicts.has(other) }
+  claim is_two_way(nodes) and has_gained(old nodes, nodes, id, requires, wants, conflicts)
 
-  for other in requires {
+  for at, other in requires {
+    invariant is_two_way(nodes) and has_gained(old nodes, nodes, id, requires[..at], [], [])
+
     nodes[id].requires.push(other)
     nodes[other].required_by.push(id)
   }
 
-  for other in wants {
+  for at, other in wants {
+    invariant is_two_way(nodes) and has_gained(old nodes, nodes, id, requires, wants[..at], [])
+
     nodes[id].wants.push(other)
     nodes[other].wanted_by.push(id)
   }
 
-  for other in conflicts {
+  for at, other in conflicts {
+    invariant is_two_way(nodes)
+      and has_gained(old nodes, nodes, id, requires, wants, conflicts[..at])
+
     nodes[id].conflicts.push(other)
     nodes[other].conflicts.push(id)
   }
@@ -128,6 +131,12 @@ fn link(edit nodes: [Node], id: Id, requires: [Id], wants: [Id], conflicts: [Id]
 fn resolve(ids: Map<Text, Id>, names: [Text]) -> List<Id> fails DeclarationError {
   claim if succeeds {
     every name in names { ids.get(name) is some(id) and result.has(id) }
+  }
+
+  claim if succeeds {
+    every id in result {
+      any name in names { ids.get(name) == id }
+    }
   }
 
   names.map(name => ids.get(name) else fail DeclarationError.undeclared(name))
@@ -151,34 +160,55 @@ pub spec fn is_declared(nodes: [Node], name: Str) -> Bool {
   any node in nodes { node.name == name }
 }
 
-// Each requirement and conflict is also listed at its other end, and nothing is its own rival.
+// Each relation is listed at both of its ends, and nothing is its own rival.
 pub spec fn is_two_way(nodes: [Node]) -> Bool {
   every id, node in nodes {
     (every other in node.requires { other < nodes.size and nodes[other].required_by.has(id) })
+      and (every other in node.required_by { other < nodes.size and nodes[other].requires.has(id) })
+      and (every other in node.wants { other < nodes.size and nodes[other].wanted_by.has(id) })
+      and (every other in node.wanted_by { other < nodes.size and nodes[other].wants.has(id) })
       and every other in node.conflicts {
         other < nodes.size and other != id and nodes[other].conflicts.has(id)
       }
   }
 }
 
-// No declared requirement or conflict is missing from the nodes.
+// The nodes have the declared names and relations, and no others.
 pub spec fn records(nodes: [Node], components: [Component]) -> Bool {
-  nodes.size == components.size and every id, component in components {
-    nodes[id].name == component.name and has_relations(nodes[id], component, components)
+  records_first(nodes, components, components.size)
+}
+
+// The same, when only the first `count` components' relations have been added.
+spec fn records_first(nodes: [Node], components: [Component], count: Int) -> Bool {
+  nodes.size == components.size and every id, one in components {
+    nodes[id].name == one.name and every at, other in components {
+      nodes[id].requires.has(at) == (id < count and one.requires.has(other.name))
+        and nodes[id].wants.has(at) == (id < count and one.wants.has(other.name))
+        and nodes[id].conflicts.has(at)
+          == ((id < count and one.conflicts.has(other.name))
+            or (at < count and other.conflicts.has(one.name)))
+    }
   }
 }
 
-spec fn has_relations(node: Node, component: Component, components: [Component]) -> Bool {
-  every id, other in components {
-    (if component.requires.has(other.name) { node.requires.has(id) })
-      and if component.conflicts.has(other.name) { node.conflicts.has(id) }
-  }
-}
-
-spec fn only_grew(before: [Node], after: [Node]) -> Bool {
-  after.size == before.size and every id, node in before {
-    after[id].name == node.name
-      and (every other in node.requires { after[id].requires.has(other) })
-      and every other in node.conflicts { after[id].conflicts.has(other) }
+// One component has gained these relations, and its new rivals have gained it. That's all.
+spec fn has_gained(
+  before: [Node],
+  after: [Node],
+  id: Id,
+  requires: [Id],
+  wants: [Id],
+  conflicts: [Id],
+) -> Bool {
+  after.size == before.size and every at, node in before {
+    after[at].name == node.name
+      and after[at].requires == (if at == id { node.requires + requires } else { node.requires })
+      and after[at].wants == (if at == id { node.wants + wants } else { node.wants })
+      and every other in 0..before.size {
+        after[at].conflicts.has(other)
+          == (node.conflicts.has(other)
+            or (at == id and conflicts.has(other))
+            or (other == id and conflicts.has(at)))
+      }
   }
 }
