@@ -6,7 +6,7 @@
 pub module
 
 import ./plan { Intent, Plan, Targets }
-import ./relations { Id, Relations, is_declared }
+import ./relations { Id, Relations, can_run_together, is_declared }
 
 pub type Component = relations.Component
 pub type DeclarationError = relations.DeclarationError
@@ -114,18 +114,13 @@ pub fn Manager.new(components: [Component]) -> Manager fails DeclarationError {
 // Their order only matters if they want components that conflict, and then the earlier one wins.
 pub fn Manager.request(edit self, changes: [Change]) -> Update
     fails UnknownComponent | Contradiction {
+  claim succeeds == (old self).is_possible(changes)
+  claim (fails UnknownComponent)
+    == any change in changes { not is_declared(@relations.nodes, name_in(change)) }
   claim if fails { identical(self, old self) }
   claim if succeeds { @has_handed_out(result.actions, (old self).states()) }
 
-  var targets = Targets {}
-  for change in changes {
-    match change {
-      :start(name) => targets.add_start(@id_of(name))
-      :stop(name) => targets.stops.add(@id_of(name))
-      :restart(name) => targets.add_restart(@id_of(name))
-    }
-  }
-
+  targets = @targets_of(changes)
   shed = @plan.apply(@relations.nodes, targets)
   @plan.end_runs(@relations.nodes, targets.restarts.keys(), id => @progress[id].has_run())
   earlier = @plan.take_changes()
@@ -137,6 +132,7 @@ pub fn Manager.request(edit self, changes: [Change]) -> Update
 // Starts a component and all that it requires, after stopping whatever conflicts with those. What
 // they want is started too, unless that would take a stop.
 pub fn Manager.start(edit self, name: Str) -> Update fails UnknownComponent | Contradiction {
+  claim succeeds == (old self).is_possible([:start(name)])
   claim if fails { identical(self, old self) }
   claim if succeeds { @has_handed_out(result.actions, (old self).states()) }
 
@@ -145,6 +141,7 @@ pub fn Manager.start(edit self, name: Str) -> Update fails UnknownComponent | Co
 
 // Stops a component, after all those that require it, and then the helpers that nobody else needs.
 pub fn Manager.stop(edit self, name: Str) -> Update fails UnknownComponent | Contradiction {
+  claim succeeds == (old self).is_possible([:stop(name)])
   claim if fails { identical(self, old self) }
   claim if succeeds { @has_handed_out(result.actions, (old self).states()) }
 
@@ -154,6 +151,7 @@ pub fn Manager.stop(edit self, name: Str) -> Update fails UnknownComponent | Con
 // Stops a component and all that require it, and then starts them again. If it isn't running or on
 // its way, this is the same as `start`.
 pub fn Manager.restart(edit self, name: Str) -> Update fails UnknownComponent | Contradiction {
+  claim succeeds == (old self).is_possible([:restart(name)])
   claim if fails { identical(self, old self) }
   claim if succeeds { @has_handed_out(result.actions, (old self).states()) }
 
@@ -206,6 +204,25 @@ pub fn Manager.job(self, name: Str) -> Job? fails UnknownComponent {
   }
 
   @job_of(@id_of(name))
+}
+
+fn Manager.targets_of(self, changes: [Change]) -> Targets fails UnknownComponent {
+  claim succeeds == every change in changes { is_declared(@relations.nodes, name_in(change)) }
+  claim if succeeds { @are_targets_of(result, changes) }
+
+  var targets = Targets {}
+  for at, change in changes {
+    invariant every done in changes[..at] { is_declared(@relations.nodes, name_in(done)) }
+    invariant @are_targets_of(targets, changes[..at])
+
+    match change {
+      :start(name) => targets.add_start(@id_of(name))
+      :stop(name) => targets.stops.add(@id_of(name))
+      :restart(name) => targets.add_restart(@id_of(name))
+    }
+  }
+
+  targets
 }
 
 fn Manager.id_of(self, name: Str) -> Id fails UnknownComponent {
@@ -326,6 +343,38 @@ fn Manager.is_over(self, wait: Wait) -> Bool {
 // It was made from these declarations. `new` claims this, and no method changes the relations.
 pub spec fn Manager.is_for(self, components: [Component]) -> Bool {
   relations.records(@relations.nodes, components)
+}
+
+// Every name is declared, and some group of components could run together that has all that the
+// changes start or restart, and none that they stop. Neither wants nor pending work play a part.
+spec fn Manager.is_possible(self, changes: [Change]) -> Bool {
+  (every change in changes { is_declared(@relations.nodes, name_in(change)) })
+    and any group: [Id] { @fulfills(group, changes) }
+}
+
+spec fn Manager.fulfills(self, group: [Id], changes: [Change]) -> Bool {
+  can_run_together(@relations.nodes, group) and every change in changes {
+    every id, node in @relations.nodes {
+      if node.name == name_in(change) { group.has(id) == (change is not :stop(_)) }
+    }
+  }
+}
+
+spec fn name_in(change: Change) -> Text {
+  match change {
+    :start(name) | :stop(name) | :restart(name) => name
+  }
+}
+
+spec fn Manager.are_targets_of(self, targets: Targets, changes: [Change]) -> Bool {
+  (every id in targets.ups { id < @progress.size })
+    and (every id in targets.stops { id < @progress.size })
+    and every id, node in @relations.nodes {
+      targets.ups.has(id)
+          == (any change in changes { name_in(change) == node.name and change is not :stop(_) })
+        and targets.stops.has(id)
+          == any change in changes { name_in(change) == node.name and change is :stop(_) }
+    }
 }
 
 spec fn Manager.states(self) -> [State] { @progress.map(progress => progress.state) }

@@ -3,8 +3,10 @@
 // There's no queue of jobs. A component's job is the difference between its state and its goal, so
 // requests that overlap merge just by setting the same goals.
 
+part proofs/plan
+
 import graph
-import ./relations { Id, Node }
+import ./relations { Id, Node, can_run_together, is_two_way, stay_inside }
 
 // A requested component was asked for by name. A helper is only up for the sake of others. An
 // unneeded one is a helper whose users are leaving, and may be kept if one of them fails to stop.
@@ -40,6 +42,13 @@ pub fn Targets.add_restart(edit self, id: Id) {
   @restarts.add(id)
 }
 
+// The group could run together, and has all that's to be up and nothing that's to stop.
+pub spec fn Targets.are_met_by(self, nodes: [Node], group: [Id]) -> Bool {
+  can_run_together(nodes, group)
+    and (every id in @ups { group.has(id) })
+    and every id in @stops { not group.has(id) }
+}
+
 pub type Contradiction =
   // The request needs this component to be running, and also asks for it to stop.
   | needed_and_stopped(Text)
@@ -66,7 +75,19 @@ pub fn Plan.new(component_count: Size) -> Plan {
 // Merges a request into the plan. Where it contradicts earlier requests, it wins. Returns the
 // wanted components that were shed.
 pub fn Plan.apply(edit self, nodes: [Node], targets: Targets) -> List<Id> fails Contradiction {
+  proved require is_two_way(nodes) and every id in targets.ups { id < nodes.size }
+  claim if fails { identical(self, old self) }
+  claim succeeds == any group: [Id] { targets.are_met_by(nodes, group) }
+
   required = with_requirements(nodes, targets.ups.keys())
+  prove every group: [Id] {
+    if targets.are_met_by(nodes, group) {
+      every id in required { group.has(id) }
+    }
+  } by {
+    has_all_required(nodes, required.keys(), targets.ups.keys(), group)
+  }
+
   if targets.stops.keys().first_where(id => required.has(id)) is some(id) {
     fail :needed_and_stopped(nodes[id].name)
   }
@@ -75,6 +96,8 @@ pub fn Plan.apply(edit self, nodes: [Node], targets: Targets) -> List<Id> fails 
     fail :conflict(nodes[first].name, nodes[second].name)
   }
 
+  proof keys_can_run_together(nodes, required)
+  prove targets.are_met_by(nodes, required.keys())
   restarted_helpers =
     targets.ups.keys().filter(id => { @intents[id].goal == :helper and not targets.starts.has(id) })
 
@@ -103,6 +126,8 @@ pub fn Plan.start_failed(edit self, nodes: [Node], id: Id) {
 
 // Accepts that a component is still running, and so gives up on all that waited for it to stop.
 pub fn Plan.stop_failed(edit self, nodes: [Node], id: Id, has_run: fn(Id) -> Bool) {
+  proved require is_two_way(nodes) and id < nodes.size
+
   required = with_requirements(nodes, [id])
   for each in required { @set_stale(each, false) }
   if @is_up(id) { return }
@@ -166,6 +191,19 @@ fn Plan.add_wants(
 }
 
 fn conflict_within(nodes: [Node], group: Set<Id>) -> (Id, Id)? {
+  claim if result is some((first, second)) {
+    first < nodes.size
+      and group.has(first)
+      and group.has(second)
+      and nodes[first].conflicts.has(second)
+  }
+
+  claim if result is none {
+    every id in group {
+      id < nodes.size and every other in nodes[id].conflicts { not group.has(other) }
+    }
+  }
+
   for id in group {
     if nodes[id].conflicts.first_where(other => group.has(other)) is some(rival) {
       return (id, rival)
@@ -229,5 +267,23 @@ fn Plan.remember(edit self, id: Id) {
 }
 
 fn with_requirements(nodes: [Node], ids: [Id]) -> Set<Id> {
+  proved require stay_inside(nodes) and every id in ids { id < nodes.size }
+  claim every id in ids { result.has(id) }
+  claim every id in result {
+    id < nodes.size and every other in nodes[id].requires { result.has(other) }
+  }
+
+  claim is_required_by(nodes, result.keys(), ids)
+
   graph.reachable(ids, id => nodes[id].requires)
+}
+
+// Each component in the list is one of the roots, or is required by an earlier one.
+spec fn is_required_by(nodes: [Node], order: [Id], roots: [Id]) -> Bool {
+  every at, id in order {
+    id < nodes.size
+      and (roots.has(id) or any earlier in 0..at {
+        order[earlier] < nodes.size and nodes[order[earlier]].requires.has(id)
+      })
+  }
 }

@@ -160,6 +160,25 @@ pub spec fn is_declared(nodes: [Node], name: Str) -> Bool {
   any node in nodes { node.name == name }
 }
 
+// The group has all that its members require, and no two of them conflict. Wants play no part.
+pub spec fn can_run_together(nodes: [Node], group: [Id]) -> Bool {
+  every id in group {
+    id < nodes.size
+      and (every other in nodes[id].requires { group.has(other) })
+      and every other in nodes[id].conflicts { not group.has(other) }
+  }
+}
+
+// This follows from `is_two_way`. It's all that a search needs, and is quicker to prove things
+// from.
+pub spec fn stay_inside(nodes: [Node]) -> Bool {
+  every node in nodes {
+    (every id in node.requires { id < nodes.size })
+      and (every id in node.required_by { id < nodes.size })
+      and every id in node.wants { id < nodes.size }
+  }
+}
+
 // Each relation is listed at both of its ends, and nothing is its own rival.
 pub spec fn is_two_way(nodes: [Node]) -> Bool {
   every id, node in nodes {
