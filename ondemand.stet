@@ -5,7 +5,7 @@
 
 pub module
 
-import ./plan { Intent, Plan, Targets }
+import ./plan { Intent, Plan, Targets, is_sound }
 import ./relations { Id, Relations, can_run_together, is_declared }
 
 pub type Component = relations.Component
@@ -82,6 +82,7 @@ pub type Manager { relations: Relations, plan: Plan, progress: List<Progress> }
     }
   }
 
+  claim is_sound(@relations.nodes, @plan.goals())
   claim every pub method { identical(@relations, old @relations) }
 
 type Progress {
@@ -173,6 +174,8 @@ pub fn Manager.report(edit self, action: Action, outcome: Outcome) -> Update fai
   }
 
   if not @is_outstanding(action) { fail NotOutstanding { action } }
+  spec active = @active_below(@progress.size)
+  prove can_run_together(@relations.nodes, active) and active.has(action.id)
   @progress[action.id].state = state_after(action.operation, outcome)
   if outcome == :failed {
     match action.operation {
@@ -375,6 +378,22 @@ spec fn Manager.are_targets_of(self, targets: Targets, changes: [Change]) -> Boo
         and targets.stops.has(id)
           == any change in changes { name_in(change) == node.name and change is :stop(_) }
     }
+}
+
+// The components before `end` that aren't stopped.
+spec fn Manager.active_below(self, end: Size) -> [Id] {
+  claim result.size <= end
+  claim every id: Id {
+    result.has(id) == (id < end and id < @progress.size and @progress[id].state != :stopped)
+  }
+
+  if end == 0 { return [] }
+  last: Id = end - 1
+  if last < @progress.size and @progress[last].state != :stopped {
+    @active_below(last) + [last]
+  } else {
+    @active_below(last)
+  }
 }
 
 spec fn Manager.states(self) -> [State] { @progress.map(progress => progress.state) }

@@ -64,18 +64,22 @@ Contradiction is Shown {
   }
 }
 
-// Of the components that should be up, no two conflict, and none requires one that shouldn't be.
 // Each helper is reached from a requested component, by requirements and wants among those.
 pub type Plan { pub readonly intents: List<Intent>, earlier: Map<Id, Intent> = Map() }
 
 pub fn Plan.new(component_count: Size) -> Plan {
+  claim result.goals().size == component_count and every goal in result.goals() { goal == :stopped }
+
   Plan { intents: List.filled(component_count, Intent {}) }
 }
 
 // Merges a request into the plan. Where it contradicts earlier requests, it wins. Returns the
 // wanted components that were shed.
 pub fn Plan.apply(edit self, nodes: [Node], targets: Targets) -> List<Id> fails Contradiction {
-  proved require is_two_way(nodes) and every id in targets.ups { id < nodes.size }
+  proved require is_two_way(nodes) and is_sound(nodes, @goals())
+  proved require every id in targets.ups { id < nodes.size }
+  proved require every id in targets.stops { id < nodes.size }
+  claim is_sound(nodes, @goals())
   claim if fails { identical(self, old self) }
   claim succeeds == any group: [Id] { targets.are_met_by(nodes, group) }
 
@@ -101,8 +105,7 @@ pub fn Plan.apply(edit self, nodes: [Node], targets: Targets) -> List<Id> fails 
   restarted_helpers =
     targets.ups.keys().filter(id => { @intents[id].goal == :helper and not targets.starts.has(id) })
 
-  for id in targets.ups { @set_goal(id, :requested) }
-  @make_room_for(nodes, required, targets.stops.keys())
+  @make_room_for(nodes, targets.ups.keys(), required, targets.stops.keys())
 
   // Wants come after that, so that none is shed for a rival that's no longer needed.
   shed = @add_wants(nodes, required, (id, _) => not targets.stops.has(id))
@@ -112,29 +115,48 @@ pub fn Plan.apply(edit self, nodes: [Node], targets: Targets) -> List<Id> fails 
 
 // Restarting a helper leaves it a helper, unless the same request took its last user away.
 fn Plan.return_to_helpers(edit self, nodes: [Node], ids: [Id]) {
-  for id in ids { @set_goal(id, :helper) }
+  proved require is_two_way(nodes) and is_sound(nodes, @goals())
+  proved require every id in ids { is_up(@goals(), id) }
+  claim is_sound(nodes, @goals())
+
+  @set_goals(ids, :helper)
   unused = @unused_helpers(nodes, ids)
-  for id in ids {
-    if unused.has(id) { @set_goal(id, :requested) }
-  }
+  @set_goals(ids.filter(id => unused.has(id)), :requested)
 }
 
 // Gives up on a component whose start failed, unless a restart has since asked for a new attempt.
 pub fn Plan.start_failed(edit self, nodes: [Node], id: Id) {
+  proved require is_two_way(nodes) and is_sound(nodes, @goals()) and id < nodes.size
+  claim is_sound(nodes, @goals())
+
   if @intents[id].is_stale { @set_stale(id, false) } else { @take_down(nodes, [id]) }
 }
 
 // Accepts that a component is still running, and so gives up on all that waited for it to stop.
 pub fn Plan.stop_failed(edit self, nodes: [Node], id: Id, has_run: fn(Id) -> Bool) {
-  proved require is_two_way(nodes) and id < nodes.size
+  proved require is_two_way(nodes) and is_sound(nodes, @goals())
+  proved require any group: [Id] { can_run_together(nodes, group) and group.has(id) }
+  claim is_sound(nodes, @goals())
 
   required = with_requirements(nodes, [id])
-  for each in required { @set_stale(each, false) }
+  prove every group: [Id] {
+    if can_run_together(nodes, group) and group.has(id) {
+      every each in required { group.has(each) }
+    }
+  } by {
+    has_all_required(nodes, required.keys(), [id], group)
+  }
+
+  for each in required {
+    invariant @goals() == (old self).goals()
+
+    @set_stale(each, false)
+  }
+
   if @is_up(id) { return }
 
   // As a helper, it would be found unneeded and stopped again, perhaps forever.
-  @set_goal(id, :requested)
-  @make_room_for(nodes, required, [])
+  @make_room_for(nodes, [id], required, [])
   _ = @add_wants(
     nodes,
     required,
@@ -145,18 +167,66 @@ pub fn Plan.stop_failed(edit self, nodes: [Node], id: Id, has_run: fn(Id) -> Boo
 // Ends the present runs of these components, and of all that require them. `has_run` says whether a
 // component is starting or running. Any other will get a new run anyway, if it gets one at all.
 pub fn Plan.end_runs(edit self, nodes: [Node], ids: [Id], has_run: fn(Id) -> Bool) {
+  claim @goals() == (old self).goals()
+
   runs = graph.reachable(ids.filter(has_run), id => nodes[id].required_by.filter(has_run))
   for id in runs { @set_stale(id, true) }
 }
 
 // Notes that a component's stop has been handed out. That cancels no job, so it isn't recorded.
-pub fn Plan.run_ended(edit self, id: Id) { @intents[id].is_stale = false }
+pub fn Plan.run_ended(edit self, id: Id) {
+  claim @goals() == (old self).goals()
 
-// Brings up the required components, and takes down their rivals along with the stops.
-fn Plan.make_room_for(edit self, nodes: [Node], required: Set<Id>, stops: [Id]) {
-  for id in required { @bring_up(id) }
-  rivals = required.keys().flat_map(id => @up_among(nodes[id].conflicts))
+  @intents[id].is_stale = false
+}
+
+// Brings up the named components and all that they require, and takes down their rivals along with
+// the stops.
+fn Plan.make_room_for(edit self, nodes: [Node], named: [Id], required: Set<Id>, stops: [Id]) {
+  proved require is_two_way(nodes) and is_sound(nodes, @goals())
+  proved require is_required_by(nodes, required.keys(), named)
+    and can_run_together(nodes, required.keys())
+  proved require every id in named { required.has(id) }
+  proved require every id in stops { id < nodes.size and not required.has(id) }
+  claim is_sound(nodes, @goals())
+  claim every id in required { is_up(@goals(), id) }
+
+  @set_goals(named, :requested)
+  @bring_up(required)
+  rivals = @rivals_up(nodes, required)
+  spec raised = @goals()
+  prove every id in named { raised[id] == :requested }
+  prove every id in 0..nodes.size {
+    is_up(raised, id) == (is_up((old self).goals(), id) or required.keys().has(id))
+  }
+
+  prove every id in stops + rivals { not required.keys().has(id) }
   @take_down(nodes, stops + rivals)
+  prove every id in required.keys() {
+    if raised[id] == :requested { @goals()[id] == :requested }
+  }
+
+  proof requirements_are_up(nodes, @goals(), required.keys(), named)
+  prove every id in required.keys() {
+    every other in nodes[id].conflicts { not is_up(@goals(), other) }
+  }
+
+  proof still_no_rivals(nodes, (old self).goals(), @goals(), required.keys())
+}
+
+fn Plan.rivals_up(self, nodes: [Node], group: Set<Id>) -> List<Id> {
+  proved require is_two_way(nodes)
+    and @intents.size == nodes.size
+    and every id in group { id < nodes.size }
+  claim every id in result {
+    id < nodes.size and any other in group { nodes[other].conflicts.has(id) }
+  }
+
+  claim every id in group {
+    every other in nodes[id].conflicts { result.has(other) or not is_up(@goals(), other) }
+  }
+
+  group.keys().flat_map(id => @up_among(nodes[id].conflicts))
 }
 
 // Brings up what the included components want, then what those want, and so on. A wanted component
@@ -167,19 +237,45 @@ fn Plan.add_wants(
   take included: Set<Id>,
   is_allowed: fn(Id, Goal) -> Bool,
 ) -> List<Id> {
+  proved require is_two_way(nodes) and is_sound(nodes, @goals())
+  proved require every id in included { is_up(@goals(), id) }
+  claim is_sound(nodes, @goals())
+
+  // A want never stops anything.
+  claim every id, goal in (old self).goals() {
+    if goal.is_up { @goals()[id] == goal }
+  }
+
   var shed = Set<Id>(), visited = 0
   while visited < included.size {
+    invariant is_sound(nodes, @goals()) and every id in included { is_up(@goals(), id) }
+    invariant every id, goal in (old self).goals() {
+      if goal.is_up { @goals()[id] == goal }
+    }
+
     wanter = included.key_at(visited)
     visited += 1
     for wanted in nodes[wanter].wants {
-      if included.has(wanted) or shed.has(wanted) { continue }
-      group = graph.reachable([wanted], id => {
-        nodes[id].requires.filter(each => not included.has(each))
-      })
+      invariant is_sound(nodes, @goals()) and every id in included { is_up(@goals(), id) }
+      invariant every id, goal in (old self).goals() {
+        if goal.is_up { @goals()[id] == goal }
+      }
 
+      if included.has(wanted) or shed.has(wanted) { continue }
+      group = with_missing_requirements(nodes, wanted, included)
       fits = group.all(id => is_allowed(id, @intents[id].goal) and not @has_rival_up(nodes[id]))
       if fits and conflict_within(nodes, group) is none {
-        for id in group { @bring_up(id) }
+        spec before = @goals()
+        prove every id in group.keys() {
+          every other in nodes[id].conflicts { not is_up(before, other) and not group.has(other) }
+        }
+
+        prove every id in group.keys() {
+          every other in nodes[id].requires { is_up(before, other) or group.has(other) }
+        }
+
+        @bring_up(group)
+        proof group_joined(nodes, before, @goals(), group)
         included.add_all(group)
       } else {
         shed.add(wanted)
@@ -215,41 +311,185 @@ fn conflict_within(nodes: [Node], group: Set<Id>) -> (Id, Id)? {
 
 // Plans to stop these components, all that require them, and the helpers that only they needed.
 fn Plan.take_down(edit self, nodes: [Node], ids: [Id]) {
-  leaving = graph.reachable(ids, id => @up_among(nodes[id].required_by))
-  for id in leaving { @set_goal(id, :stopped) }
-  served = leaving.keys().flat_map(id => @helpers_of(nodes[id]))
-  for id in @unused_helpers(nodes, served) { @set_goal(id, :unneeded) }
+  proved require is_two_way(nodes) and has_requirements(nodes, @goals())
+  proved require every id in ids { id < nodes.size }
+  claim has_requirements(nodes, @goals())
+  claim every id in ids { not is_up(@goals(), id) }
+  claim every id, goal in @goals() {
+    if goal.is_up { (old self).goals()[id] == goal }
+  }
+
+  claim every group: [Id] {
+    if can_run_together(nodes, group) and every id in ids { not group.has(id) } {
+      every id in group {
+        if (old self).goals()[id] == :requested { @goals()[id] == :requested }
+      }
+    }
+  }
+
+  leaving = @with_dependents(nodes, ids).keys()
+  prove every group: [Id] {
+    if can_run_together(nodes, group) and every id in ids { not group.has(id) } {
+      every id in leaving { not group.has(id) }
+    }
+  } by {
+    has_no_dependents(nodes, leaving, ids, group)
+  }
+
+  @set_goals(leaving, :stopped)
+  proof dependents_left(nodes, (old self).goals(), @goals(), leaving)
+  served = @helpers_of_all(nodes, leaving)
+  unused = @unused_helpers(nodes, served).keys()
+  spec before = @goals()
+  @set_goals(unused, :unneeded)
+  proof unneeded_left(nodes, before, @goals(), unused)
+}
+
+fn Plan.with_dependents(self, nodes: [Node], ids: [Id]) -> Set<Id> {
+  proved require stay_inside(nodes)
+    and @intents.size == nodes.size
+    and every id in ids { id < nodes.size }
+  claim every id in ids { result.has(id) }
+  claim every id in result { id < nodes.size }
+  claim depends_on(nodes, result.keys(), ids)
+  claim every id in result.keys() {
+    every user in nodes[id].required_by { result.has(user) or not is_up(@goals(), user) }
+  }
+
+  found = graph.reachable(ids, id => @up_among(nodes[id].required_by))
+  prove every id in found.keys() { id < nodes.size }
+  found
+}
+
+// Returns these components, their helpers, the helpers of those, and so on.
+fn Plan.with_helpers(self, nodes: [Node], ids: [Id]) -> Set<Id> {
+  proved require stay_inside(nodes)
+    and @intents.size == nodes.size
+    and every id in ids { id < nodes.size }
+  claim every id in ids { result.has(id) }
+  claim every id in result { id < nodes.size }
+  claim are_helpers_of(nodes, @goals(), result.keys(), ids)
+  claim every id in result.keys() {
+    every other, goal in @goals() {
+      if goal == :helper and is_user(nodes, id, other) { result.has(other) }
+    }
+  }
+
+  graph.reachable(ids, id => @helpers_of(nodes[id]))
+}
+
+fn Plan.helpers_of_all(self, nodes: [Node], ids: [Id]) -> List<Id> {
+  proved require stay_inside(nodes)
+    and @intents.size == nodes.size
+    and every id in ids { id < nodes.size }
+  claim every id in result { id < nodes.size and @goals()[id] == :helper }
+  claim every id in ids {
+    every other, goal in @goals() {
+      if goal == :helper and is_user(nodes, id, other) { result.has(other) }
+    }
+  }
+
+  ids.flat_map(id => @helpers_of(nodes[id]))
 }
 
 // Of these helpers and their own helpers, returns those that no requested component leads to.
 // Helpers can want each other in a cycle, so counting their users wouldn't do.
 fn Plan.unused_helpers(self, nodes: [Node], helpers: [Id]) -> Set<Id> {
-  in_doubt = graph.reachable(helpers, id => @helpers_of(nodes[id]))
-  used_outside = in_doubt.keys().filter(id => {
-    nodes[id].required_by.any(user => @is_up(user) and not in_doubt.has(user))
-      or nodes[id].wanted_by.any(user => @is_up(user) and not in_doubt.has(user))
-  })
+  proved require is_two_way(nodes) and @intents.size == nodes.size
+  proved require every id in helpers { id < nodes.size and @goals()[id] == :helper }
+  claim is_unneeded(nodes, @goals(), result.keys())
 
-  in_doubt.difference(graph.reachable(used_outside, id => @helpers_of(nodes[id])))
+  in_doubt = @with_helpers(nodes, helpers)
+  used_outside = @used_from_outside(nodes, in_doubt)
+  used = @with_helpers(nodes, used_outside)
+  unused = in_doubt.difference(used)
+  prove every id in in_doubt.keys() { id < nodes.size and @goals()[id] == :helper }
+  prove every id in unused.keys() { in_doubt.has(id) and not used.has(id) }
+  prove every id in in_doubt.keys() {
+    every user in used.keys() {
+      if is_user(nodes, user, id) { used.has(id) }
+    }
+  }
+
+  proof rest_is_unneeded(nodes, @goals(), in_doubt, used, unused)
+  unused
+}
+
+fn Plan.used_from_outside(self, nodes: [Node], group: Set<Id>) -> List<Id> {
+  proved require is_two_way(nodes) and every id in group { id < nodes.size }
+  claim every id in result {
+    group.has(id) and is_used_from_outside(nodes, @goals(), id, group.keys())
+  }
+
+  claim every id in group.keys() {
+    result.has(id) or not is_used_from_outside(nodes, @goals(), id, group.keys())
+  }
+
+  group.keys().filter(id => @has_user_outside(nodes, id, group))
+}
+
+fn Plan.has_user_outside(self, nodes: [Node], id: Id, group: Set<Id>) -> Bool {
+  proved require is_two_way(nodes) and id < nodes.size
+  claim result == is_used_from_outside(nodes, @goals(), id, group.keys())
+
+  nodes[id].required_by.any(user => @is_up(user) and not group.has(user))
+    or nodes[id].wanted_by.any(user => @is_up(user) and not group.has(user))
 }
 
 fn Plan.helpers_of(self, node: Node) -> List<Id> {
-  (node.requires + node.wants).filter(id => @intents[id].goal == :helper)
+  claim every id in result {
+    id < @goals().size and @goals()[id] == :helper and (node.requires.has(id) or node.wants.has(id))
+  }
+
+  claim every id, goal in @goals() {
+    if goal == :helper and (node.requires.has(id) or node.wants.has(id)) { result.has(id) }
+  }
+
+  (node.requires + node.wants).filter(id => @intents.get(id)?.goal == :helper)
 }
 
 // Returns the components whose intents differ since the last call, each with what it had before.
 pub fn Plan.take_changes(edit self) -> Map<Id, Intent> {
+  claim identical(@intents, old @intents)
+
   replace(edit @earlier, Map()).filter((id, intent) => intent != @intents[id])
 }
 
-fn Plan.is_up(self, id: Id) -> Bool { @intents[id].goal.is_up }
+fn Plan.is_up(self, id: Id) -> Bool {
+  claim result == is_up(@goals(), id)
 
-fn Plan.up_among(self, ids: [Id]) -> List<Id> { ids.filter(id => @is_up(id)) }
+  @intents.get(id) is some(intent) and intent.goal.is_up
+}
 
-fn Plan.has_rival_up(self, node: Node) -> Bool { node.conflicts.any(id => @is_up(id)) }
+fn Plan.up_among(self, ids: [Id]) -> List<Id> {
+  claim every id in ids { result.has(id) or not is_up(@goals(), id) }
+  claim every id in result { ids.has(id) }
 
-fn Plan.bring_up(edit self, id: Id) {
-  if not @is_up(id) { @set_goal(id, :helper) }
+  ids.filter(id => @is_up(id))
+}
+
+fn Plan.has_rival_up(self, node: Node) -> Bool {
+  claim result == any id in node.conflicts { is_up(@goals(), id) }
+
+  node.conflicts.any(id => @is_up(id))
+}
+
+fn Plan.bring_up(edit self, group: Set<Id>) {
+  claim @goals().size == (old self).goals().size
+  claim every id, goal in (old self).goals() {
+    @goals()[id] == if group.has(id) and not goal.is_up { :helper } else { goal }
+  }
+
+  @set_goals(group.keys().filter(id => not @is_up(id)), :helper)
+}
+
+fn Plan.set_goals(edit self, ids: [Id], goal: Goal) {
+  claim @goals().size == (old self).goals().size
+  claim every id, before in (old self).goals() {
+    @goals()[id] == if ids.has(id) { goal } else { before }
+  }
+
+  for id in ids { @set_goal(id, goal) }
 }
 
 fn Plan.set_goal(edit self, id: Id, goal: Goal) {
@@ -258,6 +498,8 @@ fn Plan.set_goal(edit self, id: Id, goal: Goal) {
 }
 
 fn Plan.set_stale(edit self, id: Id, is_stale: Bool) {
+  claim @goals() == (old self).goals()
+
   @remember(id)
   @intents[id].is_stale = is_stale
 }
@@ -276,6 +518,94 @@ fn with_requirements(nodes: [Node], ids: [Id]) -> Set<Id> {
   claim is_required_by(nodes, result.keys(), ids)
 
   graph.reachable(ids, id => nodes[id].requires)
+}
+
+// Returns a component, and those of its requirements that aren't included yet.
+fn with_missing_requirements(nodes: [Node], root: Id, included: Set<Id>) -> Set<Id> {
+  proved require stay_inside(nodes) and root < nodes.size
+  claim result.has(root)
+  claim every id in result { id < nodes.size }
+  claim is_required_by(nodes, result.keys(), [root])
+  claim every id in result.keys() {
+    every other in nodes[id].requires { result.has(other) or included.has(other) }
+  }
+
+  found = graph.reachable([root], id => missing_from(included, nodes[id].requires))
+  prove every id in found.keys() { id < nodes.size }
+  found
+}
+
+fn missing_from(included: Set<Id>, ids: [Id]) -> List<Id> {
+  claim every id in ids { result.has(id) or included.has(id) }
+  claim every id in result { ids.has(id) }
+
+  ids.filter(id => not included.has(id))
+}
+
+// The claims above are written in terms of these definitions, which are never compiled.
+
+pub spec fn Plan.goals(self) -> [Goal] { @intents.map(intent => intent.goal) }
+
+pub spec fn is_up(goals: [Goal], id: Id) -> Bool { id < goals.size and goals[id].is_up }
+
+// What a Plan always keeps.
+pub spec fn is_sound(nodes: [Node], goals: [Goal]) -> Bool {
+  has_requirements(nodes, goals) and has_no_rivals(nodes, goals)
+}
+
+// No component that should be up requires one that shouldn't be.
+spec fn has_requirements(nodes: [Node], goals: [Goal]) -> Bool {
+  goals.size == nodes.size and every id, node in nodes {
+    if is_up(goals, id) {
+      every other in node.requires { is_up(goals, other) }
+    }
+  }
+}
+
+// Of the components that should be up, no two conflict.
+spec fn has_no_rivals(nodes: [Node], goals: [Goal]) -> Bool {
+  every id, node in nodes {
+    if is_up(goals, id) {
+      every other in node.conflicts { not is_up(goals, other) }
+    }
+  }
+}
+
+spec fn is_user(nodes: [Node], user: Id, id: Id) -> Bool {
+  user < nodes.size and (nodes[user].requires.has(id) or nodes[user].wants.has(id))
+}
+
+// A component that should be up, and isn't in the group, requires or wants this one.
+spec fn is_used_from_outside(nodes: [Node], goals: [Goal], id: Id, group: [Id]) -> Bool {
+  any user: Id {
+    is_up(goals, user) and is_user(nodes, user, id) and not group.has(user)
+  }
+}
+
+// They're all helpers, and at most need each other.
+spec fn is_unneeded(nodes: [Node], goals: [Goal], group: [Id]) -> Bool {
+  every id in group {
+    id < goals.size and goals[id] == :helper and not is_used_from_outside(nodes, goals, id, group)
+  }
+}
+
+// Each component in the list is one of the roots, or requires an earlier one.
+spec fn depends_on(nodes: [Node], order: [Id], roots: [Id]) -> Bool {
+  every at, id in order {
+    roots.has(id) or any earlier in 0..at {
+      order[earlier] < nodes.size and nodes[order[earlier]].required_by.has(id)
+    }
+  }
+}
+
+// Each component in the list is one of the roots, or is a helper of an earlier one.
+spec fn are_helpers_of(nodes: [Node], goals: [Goal], order: [Id], roots: [Id]) -> Bool {
+  every at, id in order {
+    roots.has(id)
+      or (id < goals.size
+        and goals[id] == :helper
+        and any earlier in 0..at { is_user(nodes, order[earlier], id) })
+  }
 }
 
 // Each component in the list is one of the roots, or is required by an earlier one.

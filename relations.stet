@@ -45,6 +45,8 @@ pub data Node {
   // since each would wait for the other.
   outlasts: List<Id> = [],
 }
+  // No memory could hold more. This tells the proofs that the two lists can be joined.
+  where requires.size + wants.size <= 1 << 48
 
 pub type Relations { pub readonly nodes: List<Node>, ids: Map<Text, Id> }
   claim is_two_way(@nodes)
