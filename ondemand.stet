@@ -174,7 +174,7 @@ pub fn Manager.report(edit self, action: Action, outcome: Outcome) -> Update fai
   }
 
   if not @is_outstanding(action) { fail NotOutstanding { action } }
-  spec active = @active_below(@progress.size)
+  spec active = @active()
   prove can_run_together(@relations.nodes, active) and active.has(action.id)
   @progress[action.id].state = state_after(action.operation, outcome)
   if outcome == :failed {
@@ -299,6 +299,19 @@ fn Manager.hand_out(edit self, changed: [Id]) -> List<Action> {
 
 // Hands out the component's next action, if it has one that needn't wait.
 fn Manager.try_action(edit self, id: Id) -> Action? {
+  claim identical(@relations, old @relations) and @plan.goals() == (old self).plan.goals()
+  claim every other, before in old @progress {
+    (other == id and result is not none)
+      or (@progress[other].state == before.state
+        and @progress[other].action_count == before.action_count)
+  }
+
+  claim if result is some(action) {
+    action.id == id
+      and @awaits(action)
+      and (old @progress)[id].state == if action.operation == :start { :stopped } else { :running }
+  }
+
   if @job_of(id) is none { return none }
   operation: Operation = match @state_of(id) {
     :stopped => :start
@@ -380,20 +393,15 @@ spec fn Manager.are_targets_of(self, targets: Targets, changes: [Change]) -> Boo
     }
 }
 
-// The components before `end` that aren't stopped.
-spec fn Manager.active_below(self, end: Size) -> [Id] {
-  claim result.size <= end
+spec fn Manager.active(self) -> [Id] {
+  opaque
+
+  claim result.size <= @progress.size
   claim every id: Id {
-    result.has(id) == (id < end and id < @progress.size and @progress[id].state != :stopped)
+    result.has(id) == (id < @progress.size and @progress[id].state != :stopped)
   }
 
-  if end == 0 { return [] }
-  last: Id = end - 1
-  if last < @progress.size and @progress[last].state != :stopped {
-    @active_below(last) + [last]
-  } else {
-    @active_below(last)
-  }
+  relations.ids_below(@progress.size).filter(id => @progress[id].state != :stopped)
 }
 
 spec fn Manager.states(self) -> [State] { @progress.map(progress => progress.state) }

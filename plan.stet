@@ -6,7 +6,7 @@
 part proofs/plan
 
 import graph
-import ./relations { Id, Node, can_run_together, is_two_way, stay_inside }
+import ./relations { Id, Node, can_run_together, ids_below, is_two_way, stay_inside }
 
 // A requested component was asked for by name. A helper is only up for the sake of others. An
 // unneeded one is a helper whose users are leaving, and may be kept if one of them fails to stop.
@@ -64,7 +64,7 @@ Contradiction is Shown {
   }
 }
 
-// Each helper is reached from a requested component, by requirements and wants among those.
+// `is_sound` says what it always keeps.
 pub type Plan { pub readonly intents: List<Intent>, earlier: Map<Id, Intent> = Map() }
 
 pub fn Plan.new(component_count: Size) -> Plan {
@@ -120,8 +120,11 @@ fn Plan.return_to_helpers(edit self, nodes: [Node], ids: [Id]) {
   claim is_sound(nodes, @goals())
 
   @set_goals(ids, :helper)
+  spec between = @goals()
+  proof doubtful_after_demoting(nodes, (old self).goals(), between, ids)
   unused = @unused_helpers(nodes, ids)
   @set_goals(ids.filter(id => unused.has(id)), :requested)
+  proof none_idle_after_promoting(nodes, between, @goals(), ids, unused.keys())
 }
 
 // Gives up on a component whose start failed, unless a restart has since asked for a new attempt.
@@ -201,6 +204,7 @@ fn Plan.make_room_for(edit self, nodes: [Node], named: [Id], required: Set<Id>, 
   }
 
   prove every id in stops + rivals { not required.keys().has(id) }
+  proof none_idle_after_adding(nodes, (old self).goals(), raised, required.keys(), named)
   @take_down(nodes, stops + rivals)
   prove every id in required.keys() {
     if raised[id] == :requested { @goals()[id] == :requested }
@@ -256,6 +260,7 @@ fn Plan.add_wants(
     wanter = included.key_at(visited)
     visited += 1
     for wanted in nodes[wanter].wants {
+      invariant is_up(@goals(), wanter)
       invariant is_sound(nodes, @goals()) and every id in included { is_up(@goals(), id) }
       invariant every id, goal in (old self).goals() {
         if goal.is_up { @goals()[id] == goal }
@@ -276,6 +281,8 @@ fn Plan.add_wants(
 
         @bring_up(group)
         proof group_joined(nodes, before, @goals(), group)
+        prove is_up(before, wanter) and is_user(nodes, wanter, wanted)
+        proof none_idle_after_adding(nodes, before, @goals(), group.keys(), [wanted])
         included.add_all(group)
       } else {
         shed.add(wanted)
@@ -313,7 +320,8 @@ fn conflict_within(nodes: [Node], group: Set<Id>) -> (Id, Id)? {
 fn Plan.take_down(edit self, nodes: [Node], ids: [Id]) {
   proved require is_two_way(nodes) and has_requirements(nodes, @goals())
   proved require every id in ids { id < nodes.size }
-  claim has_requirements(nodes, @goals())
+  proved require has_no_idle_helpers(nodes, @goals())
+  claim has_requirements(nodes, @goals()) and has_no_idle_helpers(nodes, @goals())
   claim every id in ids { not is_up(@goals(), id) }
   claim every id, goal in @goals() {
     if goal.is_up { (old self).goals()[id] == goal }
@@ -339,10 +347,12 @@ fn Plan.take_down(edit self, nodes: [Node], ids: [Id]) {
   @set_goals(leaving, :stopped)
   proof dependents_left(nodes, (old self).goals(), @goals(), leaving)
   served = @helpers_of_all(nodes, leaving)
+  proof doubtful_after_leaving(nodes, (old self).goals(), @goals(), leaving, served)
   unused = @unused_helpers(nodes, served).keys()
   spec before = @goals()
   @set_goals(unused, :unneeded)
   proof unneeded_left(nodes, before, @goals(), unused)
+  proof none_idle_after_releasing(nodes, before, @goals(), unused)
 }
 
 fn Plan.with_dependents(self, nodes: [Node], ids: [Id]) -> Set<Id> {
@@ -397,7 +407,9 @@ fn Plan.helpers_of_all(self, nodes: [Node], ids: [Id]) -> List<Id> {
 fn Plan.unused_helpers(self, nodes: [Node], helpers: [Id]) -> Set<Id> {
   proved require is_two_way(nodes) and @intents.size == nodes.size
   proved require every id in helpers { id < nodes.size and @goals()[id] == :helper }
+  proved require is_only_doubtful(nodes, @goals(), helpers)
   claim is_unneeded(nodes, @goals(), result.keys())
+    and has_all_unneeded(nodes, @goals(), result.keys())
 
   in_doubt = @with_helpers(nodes, helpers)
   used_outside = @used_from_outside(nodes, in_doubt)
@@ -412,6 +424,15 @@ fn Plan.unused_helpers(self, nodes: [Node], helpers: [Id]) -> Set<Id> {
   }
 
   proof rest_is_unneeded(nodes, @goals(), in_doubt, used, unused)
+  proof unneeded_are_in_doubt(nodes, @goals(), helpers, in_doubt.keys())
+  proof unneeded_are_unused(
+    nodes,
+    @goals(),
+    in_doubt.keys(),
+    used_outside,
+    used.keys(),
+    unused.keys(),
+  )
   unused
 }
 
@@ -550,7 +571,38 @@ pub spec fn is_up(goals: [Goal], id: Id) -> Bool { id < goals.size and goals[id]
 
 // What a Plan always keeps.
 pub spec fn is_sound(nodes: [Node], goals: [Goal]) -> Bool {
-  has_requirements(nodes, goals) and has_no_rivals(nodes, goals)
+  opaque
+  has_requirements(nodes, goals)
+    and has_no_rivals(nodes, goals)
+    and has_no_idle_helpers(nodes, goals)
+}
+
+// Every group of helpers has a user outside it, so each leads back to a requested component.
+spec fn has_no_idle_helpers(nodes: [Node], goals: [Goal]) -> Bool {
+  opaque
+  every group: [Id] {
+    if is_unneeded(nodes, goals, group) { group.is_empty() }
+  }
+}
+
+// No group of helpers is unneeded, unless it has one of the suspects.
+spec fn is_only_doubtful(nodes: [Node], goals: [Goal], suspects: [Id]) -> Bool {
+  opaque
+  every group: [Id] {
+    if is_unneeded(nodes, goals, group) and every id in suspects { not group.has(id) } {
+      group.is_empty()
+    }
+  }
+}
+
+// Every helper that's unneeded is in the list.
+spec fn has_all_unneeded(nodes: [Node], goals: [Goal], list: [Id]) -> Bool {
+  opaque
+  every group: [Id] {
+    if is_unneeded(nodes, goals, group) {
+      every id in group { list.has(id) }
+    }
+  }
 }
 
 // No component that should be up requires one that shouldn't be.

@@ -158,6 +158,14 @@ fn cycle_labels(nodes: [Node]) -> List<u32> {
   needs.strongly_connected_components().labels
 }
 
+pub spec fn ids_below(end: Size) -> [Id] {
+  claim result.size == end and every id: Id { result.has(id) == (id < end) }
+
+  if end == 0 { return [] }
+  last: Id = end - 1
+  ids_below(last) + [last]
+}
+
 pub spec fn is_declared(nodes: [Node], name: Str) -> Bool {
   any node in nodes { node.name == name }
 }

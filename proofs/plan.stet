@@ -82,7 +82,7 @@ proof fn group_joined(nodes: [Node], before: [Goal], after: [Goal], group: Set<I
       and every other in nodes[id].conflicts { not is_up(before, other) and not group.has(other) }
   }
 
-  claim is_sound(nodes, after)
+  claim has_requirements(nodes, after) and has_no_rivals(nodes, after)
 
   still_no_rivals(nodes, before, after, group.keys())
 }
@@ -107,4 +107,206 @@ proof fn rest_is_unneeded(
   }
 
   claim is_unneeded(nodes, goals, rest.keys())
+}
+
+// The lemmas below each take a group of helpers that's unneeded after a change, and find one that
+// was unneeded before it.
+
+spec fn except(group: [Id], others: [Id]) -> [Id] {
+  claim result.size <= group.size
+  claim every id: Id { result.has(id) == (group.has(id) and not others.has(id)) }
+
+  group.filter(id => not others.has(id))
+}
+
+// The components of `order` were brought up, for roots that are requested or already had a user.
+proof fn none_idle_after_adding(
+  nodes: [Node],
+  before: [Goal],
+  after: [Goal],
+  order: [Id],
+  roots: [Id],
+) {
+  require has_no_idle_helpers(nodes, before), is_required_by(nodes, order, roots)
+  require after.size == before.size, every id in order { is_up(after, id) }
+  require every id, goal in before {
+    after[id] == goal or after[id] == :requested or (not goal.is_up and order.has(id))
+  }
+
+  require every id in roots {
+    id < after.size
+      and (after[id] == :requested
+        or any user: Id { is_up(before, user) and is_user(nodes, user, id) })
+  }
+
+  claim has_no_idle_helpers(nodes, after)
+
+  prove every group: [Id] {
+    if is_unneeded(nodes, after, group) { group.is_empty() }
+  } by {
+    spec earlier = group.filter(id => is_up(before, id))
+    prove is_unneeded(nodes, before, earlier)
+    prove earlier.is_empty()
+    prove every id in group { not is_up(before, id) and order.has(id) }
+    prove every id in roots { not group.has(id) }
+    requirements_are_needed(nodes, after, order, roots, group)
+    prove every id in group { false }
+  }
+}
+
+proof fn requirements_are_needed(
+  nodes: [Node],
+  goals: [Goal],
+  order: [Id],
+  roots: [Id],
+  group: [Id],
+) {
+  require is_required_by(nodes, order, roots), every id in order { is_up(goals, id) }
+  require is_unneeded(nodes, goals, group), every id in roots { not group.has(id) }
+  claim every at in 0..order.size { not group.has(order[at]) }
+}
+
+proof fn helpers_are_needed(nodes: [Node], goals: [Goal], order: [Id], roots: [Id], group: [Id]) {
+  require are_helpers_of(nodes, goals, order, roots), every id in roots { is_up(goals, id) }
+  require is_unneeded(nodes, goals, group), every id in roots { not group.has(id) }
+  claim every at in 0..order.size { not group.has(order[at]) }
+}
+
+proof fn doubtful_after_leaving(
+  nodes: [Node],
+  before: [Goal],
+  after: [Goal],
+  leaving: [Id],
+  served: [Id],
+) {
+  require has_no_idle_helpers(nodes, before), after.size == before.size
+  require every id, goal in before {
+    after[id] == if leaving.has(id) { :stopped } else { goal }
+  }
+
+  require every id in leaving {
+    every other, goal in after {
+      if goal == :helper and is_user(nodes, id, other) { served.has(other) }
+    }
+  }
+
+  claim is_only_doubtful(nodes, after, served)
+
+  prove every group: [Id] {
+    if is_unneeded(nodes, after, group) and every id in served { not group.has(id) } {
+      group.is_empty()
+    }
+  } by {
+    prove is_unneeded(nodes, before, group)
+  }
+}
+
+proof fn doubtful_after_demoting(nodes: [Node], before: [Goal], after: [Goal], ids: [Id]) {
+  require has_no_idle_helpers(nodes, before), after.size == before.size
+  require every id, goal in before {
+    after[id] == if ids.has(id) { :helper } else { goal }
+  }
+
+  claim is_only_doubtful(nodes, after, ids)
+
+  prove every group: [Id] {
+    if is_unneeded(nodes, after, group) and every id in ids { not group.has(id) } {
+      group.is_empty()
+    }
+  } by {
+    prove is_unneeded(nodes, before, group)
+  }
+}
+
+proof fn none_idle_after_promoting(
+  nodes: [Node],
+  before: [Goal],
+  after: [Goal],
+  ids: [Id],
+  unused: [Id],
+) {
+  require is_only_doubtful(nodes, before, ids), has_all_unneeded(nodes, before, unused)
+  require after.size == before.size
+  require every id, goal in before {
+    after[id] == if ids.has(id) and unused.has(id) { :requested } else { goal }
+  }
+
+  claim has_no_idle_helpers(nodes, after)
+
+  prove every group: [Id] {
+    if is_unneeded(nodes, after, group) { group.is_empty() }
+  } by {
+    prove is_unneeded(nodes, before, group)
+    prove every id in group { unused.has(id) }
+    prove every id in ids { not group.has(id) }
+  }
+}
+
+proof fn none_idle_after_releasing(nodes: [Node], before: [Goal], after: [Goal], unused: [Id]) {
+  require is_unneeded(nodes, before, unused), has_all_unneeded(nodes, before, unused)
+  require before.size <= Size.max_items()
+  require after.size == before.size
+  require every id, goal in before {
+    after[id] == if unused.has(id) { :unneeded } else { goal }
+  }
+
+  claim has_no_idle_helpers(nodes, after)
+
+  prove every group: [Id] {
+    if is_unneeded(nodes, after, group) { group.is_empty() }
+  } by {
+    spec both = ids_below(before.size).filter(id => group.has(id) or unused.has(id))
+    prove every id: Id { both.has(id) == (group.has(id) or unused.has(id)) }
+    prove is_unneeded(nodes, before, both)
+    prove every id in both { unused.has(id) }
+    prove every id in group { false }
+  }
+}
+
+proof fn unneeded_are_in_doubt(nodes: [Node], goals: [Goal], suspects: [Id], in_doubt: [Id]) {
+  require is_only_doubtful(nodes, goals, suspects), every id in suspects { in_doubt.has(id) }
+  require every id in in_doubt {
+    every other, goal in goals {
+      if goal == :helper and is_user(nodes, id, other) { in_doubt.has(other) }
+    }
+  }
+
+  claim has_all_unneeded(nodes, goals, in_doubt)
+
+  prove every group: [Id] {
+    if is_unneeded(nodes, goals, group) {
+      every id in group { in_doubt.has(id) }
+    }
+  } by {
+    spec rest = except(group, in_doubt)
+    prove is_unneeded(nodes, goals, rest)
+    prove rest.is_empty()
+    prove every id in group { not rest.has(id) }
+  }
+}
+
+proof fn unneeded_are_unused(
+  nodes: [Node],
+  goals: [Goal],
+  in_doubt: [Id],
+  roots: [Id],
+  used: [Id],
+  unused: [Id],
+) {
+  require has_all_unneeded(nodes, goals, in_doubt), are_helpers_of(nodes, goals, used, roots)
+  require every id in roots {
+    is_up(goals, id) and is_used_from_outside(nodes, goals, id, in_doubt)
+  }
+
+  require every id in in_doubt { used.has(id) or unused.has(id) }
+  claim has_all_unneeded(nodes, goals, unused)
+
+  prove every group: [Id] {
+    if is_unneeded(nodes, goals, group) {
+      every id in group { unused.has(id) }
+    }
+  } by {
+    prove every id in group { in_doubt.has(id) }
+    helpers_are_needed(nodes, goals, used, roots, group)
+  }
 }
