@@ -5,7 +5,7 @@
 
 pub module
 
-import ./plan { Intent, Plan, Targets, is_sound }
+import ./plan { Goal, Intent, Plan, Targets, is_sound, is_up, spares }
 import ./relations { Id, Relations, can_run_together, is_declared }
 
 pub type Component = relations.Component
@@ -92,7 +92,9 @@ type Progress {
   waits: List<Wait> = [],
 }
 
-fn Progress.has_run(self) -> Bool { @state is :starting | :running }
+fn has_run(progress: [Progress], id: Id) -> Bool {
+  progress.get(id)?.state is some(:starting | :running)
+}
 
 // What has to become of another component before an action can be handed out.
 type Wait = until_steady(Id) | until_stopped(Id) | while_leaving(Id)
@@ -120,10 +122,11 @@ pub fn Manager.request(edit self, changes: [Change]) -> Update
     == any change in changes { not is_declared(@relations.nodes, name_in(change)) }
   claim if fails { identical(self, old self) }
   claim if succeeds { @has_handed_out(result.actions, (old self).states()) }
+  claim if succeeds { @has_granted(changes, (old self).plan.goals()) }
 
   targets = @targets_of(changes)
   shed = @plan.apply(@relations.nodes, targets)
-  @plan.end_runs(@relations.nodes, targets.restarts.keys(), id => @progress[id].has_run())
+  @plan.end_runs(@relations.nodes, targets.restarts.keys(), id => has_run(@progress, id))
   earlier = @plan.take_changes()
   canceled = @canceled_since(earlier)
   actions = @hand_out(earlier.keys())
@@ -136,6 +139,7 @@ pub fn Manager.start(edit self, name: Str) -> Update fails UnknownComponent | Co
   claim succeeds == (old self).is_possible([:start(name)])
   claim if fails { identical(self, old self) }
   claim if succeeds { @has_handed_out(result.actions, (old self).states()) }
+  claim if succeeds { @has_granted([:start(name)], (old self).plan.goals()) }
 
   @request([:start(name)])
 }
@@ -145,6 +149,7 @@ pub fn Manager.stop(edit self, name: Str) -> Update fails UnknownComponent | Con
   claim succeeds == (old self).is_possible([:stop(name)])
   claim if fails { identical(self, old self) }
   claim if succeeds { @has_handed_out(result.actions, (old self).states()) }
+  claim if succeeds { @has_granted([:stop(name)], (old self).plan.goals()) }
 
   @request([:stop(name)])
 }
@@ -155,6 +160,7 @@ pub fn Manager.restart(edit self, name: Str) -> Update fails UnknownComponent | 
   claim succeeds == (old self).is_possible([:restart(name)])
   claim if fails { identical(self, old self) }
   claim if succeeds { @has_handed_out(result.actions, (old self).states()) }
+  claim if succeeds { @has_granted([:restart(name)], (old self).plan.goals()) }
 
   @request([:restart(name)])
 }
@@ -173,6 +179,18 @@ pub fn Manager.report(edit self, action: Action, outcome: Outcome) -> Update fai
     @has_handed_out(result.actions, reported((old self).states(), action, outcome))
   }
 
+  claim if outcome == :succeeded { @plan.goals() == (old self).plan.goals() }
+
+  // A failure only gives up what can't run now that this component is stopped, or is still running.
+  claim if succeeds and outcome == :failed {
+    every group: [Id] {
+      if can_run_together(@relations.nodes, group)
+          and group.has(action.id) == (action.operation == :stop) {
+        spares(@relations.nodes, (old self).plan.goals(), @plan.goals(), group)
+      }
+    }
+  }
+
   if not @is_outstanding(action) { fail NotOutstanding { action } }
   spec active = @active()
   prove can_run_together(@relations.nodes, active) and active.has(action.id)
@@ -180,7 +198,7 @@ pub fn Manager.report(edit self, action: Action, outcome: Outcome) -> Update fai
   if outcome == :failed {
     match action.operation {
       :start => @plan.start_failed(@relations.nodes, action.id)
-      :stop => @plan.stop_failed(@relations.nodes, action.id, id => @progress[id].has_run())
+      :stop => @plan.stop_failed(@relations.nodes, action.id, id => has_run(@progress, id))
     }
   }
 
@@ -275,7 +293,7 @@ fn Manager.canceled_since(self, earlier: Map<Id, Intent>) -> List<Canceled> {
 // the declarations.
 fn Manager.hand_out(edit self, changed: [Id]) -> List<Action> {
   claim @has_handed_out(result, (old self).states())
-  claim identical(@relations, old @relations)
+  claim identical(@relations, old @relations) and @plan.goals() == (old self).plan.goals()
 
   var candidates = Set.of(changed)
   for id in changed {
@@ -290,6 +308,7 @@ fn Manager.hand_out(edit self, changed: [Id]) -> List<Action> {
   for id in candidates.keys().sorted() {
     invariant @has_handed_out(actions, (old self).states())
       and identical(@relations, old @relations)
+      and @plan.goals() == (old self).plan.goals()
 
     if @try_action(id) is some(action) { actions.push(action) }
   }
@@ -374,6 +393,19 @@ spec fn Manager.fulfills(self, group: [Id], changes: [Change]) -> Bool {
       if node.name == name_in(change) { group.has(id) == (change is not :stop(_)) }
     }
   }
+}
+
+// What the changes start or restart is meant to run, and what they stop isn't. Nothing has been
+// given up that was in use and could have run along with them.
+spec fn Manager.has_granted(self, changes: [Change], before: [Goal]) -> Bool {
+  (every change in changes {
+    every id, node in @relations.nodes {
+      if node.name == name_in(change) { is_up(@plan.goals(), id) == (change is not :stop(_)) }
+    }
+  })
+    and every group: [Id] {
+      if @fulfills(group, changes) { spares(@relations.nodes, before, @plan.goals(), group) }
+    }
 }
 
 spec fn name_in(change: Change) -> Text {

@@ -82,6 +82,14 @@ pub fn Plan.apply(edit self, nodes: [Node], targets: Targets) -> List<Id> fails 
   claim is_sound(nodes, @goals())
   claim if fails { identical(self, old self) }
   claim succeeds == any group: [Id] { targets.are_met_by(nodes, group) }
+  claim if succeeds {
+    (every id in targets.ups { is_up(@goals(), id) })
+      and every id in targets.stops { not is_up(@goals(), id) }
+  }
+
+  claim every group: [Id] {
+    if targets.are_met_by(nodes, group) { spares(nodes, (old self).goals(), @goals(), group) }
+  }
 
   required = with_requirements(nodes, targets.ups.keys())
   prove every group: [Id] {
@@ -106,10 +114,17 @@ pub fn Plan.apply(edit self, nodes: [Node], targets: Targets) -> List<Id> fails 
     targets.ups.keys().filter(id => { @intents[id].goal == :helper and not targets.starts.has(id) })
 
   @make_room_for(nodes, targets.ups.keys(), required, targets.stops.keys())
+  spec between = @goals()
 
   // Wants come after that, so that none is shed for a rival that's no longer needed.
   shed = @add_wants(nodes, required, (id, _) => not targets.stops.has(id))
   @return_to_helpers(nodes, restarted_helpers)
+  prove every group: [Id] {
+    if targets.are_met_by(nodes, group) { spares(nodes, (old self).goals(), @goals(), group) }
+  } by {
+    still_spares(nodes, (old self).goals(), between, @goals(), group)
+  }
+
   shed
 }
 
@@ -118,6 +133,9 @@ fn Plan.return_to_helpers(edit self, nodes: [Node], ids: [Id]) {
   proved require is_two_way(nodes) and is_sound(nodes, @goals())
   proved require every id in ids { is_up(@goals(), id) }
   claim is_sound(nodes, @goals())
+  claim every id, goal in (old self).goals() {
+    if ids.has(id) { is_up(@goals(), id) } else { @goals()[id] == goal }
+  }
 
   @set_goals(ids, :helper)
   spec between = @goals()
@@ -131,6 +149,11 @@ fn Plan.return_to_helpers(edit self, nodes: [Node], ids: [Id]) {
 pub fn Plan.start_failed(edit self, nodes: [Node], id: Id) {
   proved require is_two_way(nodes) and is_sound(nodes, @goals()) and id < nodes.size
   claim is_sound(nodes, @goals())
+  claim every group: [Id] {
+    if can_run_together(nodes, group) and not group.has(id) {
+      spares(nodes, (old self).goals(), @goals(), group)
+    }
+  }
 
   if @intents[id].is_stale { @set_stale(id, false) } else { @take_down(nodes, [id]) }
 }
@@ -140,6 +163,11 @@ pub fn Plan.stop_failed(edit self, nodes: [Node], id: Id, has_run: fn(Id) -> Boo
   proved require is_two_way(nodes) and is_sound(nodes, @goals())
   proved require any group: [Id] { can_run_together(nodes, group) and group.has(id) }
   claim is_sound(nodes, @goals())
+  claim every group: [Id] {
+    if can_run_together(nodes, group) and group.has(id) {
+      spares(nodes, (old self).goals(), @goals(), group)
+    }
+  }
 
   required = with_requirements(nodes, [id])
   prove every group: [Id] {
@@ -160,11 +188,19 @@ pub fn Plan.stop_failed(edit self, nodes: [Node], id: Id, has_run: fn(Id) -> Boo
 
   // As a helper, it would be found unneeded and stopped again, perhaps forever.
   @make_room_for(nodes, [id], required, [])
+  spec between = @goals()
   _ = @add_wants(
     nodes,
     required,
     (each, goal) => goal.is_up or (goal == :unneeded and has_run(each)),
   )
+  prove every group: [Id] {
+    if can_run_together(nodes, group) and group.has(id) {
+      spares(nodes, (old self).goals(), @goals(), group)
+    }
+  } by {
+    still_spares(nodes, (old self).goals(), between, @goals(), group)
+  }
 }
 
 // Ends the present runs of these components, and of all that require them. `has_run` says whether a
@@ -193,21 +229,41 @@ fn Plan.make_room_for(edit self, nodes: [Node], named: [Id], required: Set<Id>, 
   proved require every id in stops { id < nodes.size and not required.has(id) }
   claim is_sound(nodes, @goals())
   claim every id in required { is_up(@goals(), id) }
+  claim every id in stops { not is_up(@goals(), id) }
+  claim every group: [Id] {
+    if can_run_together(nodes, group)
+        and (every id in required { group.has(id) })
+        and every id in stops { not group.has(id) } {
+      spares(nodes, (old self).goals(), @goals(), group)
+    }
+  }
 
   @set_goals(named, :requested)
   @bring_up(required)
-  rivals = @rivals_up(nodes, required)
+  leaving = stops + @rivals_up(nodes, required)
   spec raised = @goals()
   prove every id in named { raised[id] == :requested }
   prove every id in 0..nodes.size {
     is_up(raised, id) == (is_up((old self).goals(), id) or required.keys().has(id))
   }
 
-  prove every id in stops + rivals { not required.keys().has(id) }
+  prove every id in leaving { not required.keys().has(id) }
   proof none_idle_after_adding(nodes, (old self).goals(), raised, required.keys(), named)
-  @take_down(nodes, stops + rivals)
+  @take_down(nodes, leaving)
+  proof spares_requested(nodes, raised, @goals(), required.keys())
   prove every id in required.keys() {
     if raised[id] == :requested { @goals()[id] == :requested }
+  }
+
+  prove every group: [Id] {
+    if can_run_together(nodes, group)
+        and (every id in required { group.has(id) })
+        and every id in stops { not group.has(id) } {
+      spares(nodes, (old self).goals(), @goals(), group)
+    }
+  } by {
+    prove every id in leaving { not group.has(id) }
+    spares_from_less(nodes, (old self).goals(), raised, @goals(), group)
   }
 
   proof requirements_are_up(nodes, @goals(), required.keys(), named)
@@ -247,14 +303,14 @@ fn Plan.add_wants(
 
   // A want never stops anything.
   claim every id, goal in (old self).goals() {
-    if goal.is_up { @goals()[id] == goal }
+    if goal.is_up or not is_allowed(id, goal) { @goals()[id] == goal }
   }
 
   var shed = Set<Id>(), visited = 0
   while visited < included.size {
     invariant is_sound(nodes, @goals()) and every id in included { is_up(@goals(), id) }
     invariant every id, goal in (old self).goals() {
-      if goal.is_up { @goals()[id] == goal }
+      if goal.is_up or not is_allowed(id, goal) { @goals()[id] == goal }
     }
 
     wanter = included.key_at(visited)
@@ -263,7 +319,7 @@ fn Plan.add_wants(
       invariant is_up(@goals(), wanter)
       invariant is_sound(nodes, @goals()) and every id in included { is_up(@goals(), id) }
       invariant every id, goal in (old self).goals() {
-        if goal.is_up { @goals()[id] == goal }
+        if goal.is_up or not is_allowed(id, goal) { @goals()[id] == goal }
       }
 
       if included.has(wanted) or shed.has(wanted) { continue }
@@ -329,20 +385,11 @@ fn Plan.take_down(edit self, nodes: [Node], ids: [Id]) {
 
   claim every group: [Id] {
     if can_run_together(nodes, group) and every id in ids { not group.has(id) } {
-      every id in group {
-        if (old self).goals()[id] == :requested { @goals()[id] == :requested }
-      }
+      spares(nodes, (old self).goals(), @goals(), group)
     }
   }
 
   leaving = @with_dependents(nodes, ids).keys()
-  prove every group: [Id] {
-    if can_run_together(nodes, group) and every id in ids { not group.has(id) } {
-      every id in leaving { not group.has(id) }
-    }
-  } by {
-    has_no_dependents(nodes, leaving, ids, group)
-  }
 
   @set_goals(leaving, :stopped)
   proof dependents_left(nodes, (old self).goals(), @goals(), leaving)
@@ -353,6 +400,14 @@ fn Plan.take_down(edit self, nodes: [Node], ids: [Id]) {
   @set_goals(unused, :unneeded)
   proof unneeded_left(nodes, before, @goals(), unused)
   proof none_idle_after_releasing(nodes, before, @goals(), unused)
+  prove every group: [Id] {
+    if can_run_together(nodes, group) and every id in ids { not group.has(id) } {
+      spares(nodes, (old self).goals(), @goals(), group)
+    }
+  } by {
+    has_no_dependents(nodes, leaving, ids, group)
+    only_unneeded_left(nodes, (old self).goals(), before, @goals(), unused, group)
+  }
 }
 
 fn Plan.with_dependents(self, nodes: [Node], ids: [Id]) -> Set<Id> {
@@ -601,6 +656,24 @@ spec fn has_all_unneeded(nodes: [Node], goals: [Goal], list: [Id]) -> Bool {
   every group: [Id] {
     if is_unneeded(nodes, goals, group) {
       every id in group { list.has(id) }
+    }
+  }
+}
+
+// Each component in the chain should be up, and was requested or is used by an earlier one.
+spec fn is_in_use(nodes: [Node], goals: [Goal], chain: [Id]) -> Bool {
+  every at, id in chain {
+    is_up(goals, id)
+      and (goals[id] == :requested or any earlier in 0..at { is_user(nodes, chain[earlier], id) })
+  }
+}
+
+// Within the group, what was requested still is, and it has kept its helpers, and theirs.
+pub spec fn spares(nodes: [Node], before: [Goal], after: [Goal], group: [Id]) -> Bool {
+  opaque
+  every chain: [Id] {
+    if is_in_use(nodes, before, chain) and every id in chain { group.has(id) } {
+      is_in_use(nodes, after, chain)
     }
   }
 }

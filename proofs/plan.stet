@@ -310,3 +310,89 @@ proof fn unneeded_are_unused(
     helpers_are_needed(nodes, goals, used, roots, group)
   }
 }
+
+// The lemmas below show that nothing in use is given up.
+
+proof fn used_are_needed(nodes: [Node], goals: [Goal], chain: [Id], group: [Id]) {
+  require is_in_use(nodes, goals, chain), is_unneeded(nodes, goals, group)
+  claim every at in 0..chain.size { not group.has(chain[at]) }
+}
+
+proof fn only_unneeded_left(
+  nodes: [Node],
+  before: [Goal],
+  between: [Goal],
+  after: [Goal],
+  unused: [Id],
+  group: [Id],
+) {
+  require between.size == before.size,
+    after.size == before.size,
+    is_unneeded(nodes, between, unused)
+  require every id, goal in before {
+    if group.has(id) { between[id] == goal }
+  }
+
+  require every id, goal in between { unused.has(id) or after[id] == goal }
+  claim spares(nodes, before, after, group)
+
+  prove every chain: [Id] {
+    if is_in_use(nodes, before, chain) and every id in chain { group.has(id) } {
+      is_in_use(nodes, after, chain)
+    }
+  } by {
+    prove is_in_use(nodes, between, chain)
+    used_are_needed(nodes, between, chain, unused)
+  }
+}
+
+proof fn spares_requested(nodes: [Node], before: [Goal], after: [Goal], group: [Id]) {
+  require spares(nodes, before, after, group), after.size == before.size
+  claim every id in group {
+    if id < before.size and before[id] == :requested { after[id] == :requested }
+  } by {
+    prove is_in_use(nodes, before, [id])
+    prove is_in_use(nodes, after, [id])
+  }
+}
+
+proof fn spares_from_less(
+  nodes: [Node],
+  before: [Goal],
+  raised: [Goal],
+  after: [Goal],
+  group: [Id],
+) {
+  require spares(nodes, raised, after, group), raised.size == before.size
+  require every id, goal in before {
+    if goal.is_up { raised[id] == goal or raised[id] == :requested }
+  }
+
+  claim spares(nodes, before, after, group)
+
+  prove every chain: [Id] {
+    if is_in_use(nodes, before, chain) { is_in_use(nodes, raised, chain) }
+  }
+}
+
+proof fn still_spares(nodes: [Node], before: [Goal], between: [Goal], after: [Goal], group: [Id]) {
+  require spares(nodes, before, between, group),
+    between.size == before.size,
+    after.size == before.size
+  require every id, goal in between {
+    if goal.is_up {
+      after[id].is_up and (before[id] != :requested or after[id] == goal)
+    }
+  }
+
+  claim spares(nodes, before, after, group)
+
+  spares_requested(nodes, before, between, group)
+  prove every chain: [Id] {
+    if is_in_use(nodes, before, chain) and every id in chain { group.has(id) } {
+      is_in_use(nodes, after, chain)
+    }
+  } by {
+    prove is_in_use(nodes, between, chain)
+  }
+}
