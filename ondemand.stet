@@ -224,6 +224,16 @@ pub fn Manager.job(self, name: Str) -> Job? fails UnknownComponent {
     if node.name == name { succeeds and result == @job_of(id) }
   }
 
+  // It's how a caller can tell what's meant to run.
+  claim every id, node in @relations.nodes {
+    if succeeds and node.name == name {
+      is_up(@plan.goals(), id) == match result {
+        some(job) => job != :stop
+        none => @progress[id].state is :starting | :running
+      }
+    }
+  }
+
   @job_of(@id_of(name))
 }
 
@@ -293,6 +303,7 @@ fn Manager.canceled_since(self, earlier: Map<Id, Intent>) -> List<Canceled> {
 // the declarations.
 fn Manager.hand_out(edit self, changed: [Id]) -> List<Action> {
   claim @has_handed_out(result, (old self).states())
+  claim every action in result { is_called_for(action, (old self).plan.intents) }
   claim identical(@relations, old @relations) and @plan.goals() == (old self).plan.goals()
 
   var candidates = Set.of(changed)
@@ -309,6 +320,11 @@ fn Manager.hand_out(edit self, changed: [Id]) -> List<Action> {
     invariant @has_handed_out(actions, (old self).states())
       and identical(@relations, old @relations)
       and @plan.goals() == (old self).plan.goals()
+
+    invariant every action in actions { is_called_for(action, (old self).plan.intents) }
+    invariant every at, intent in @plan.intents {
+      if intent.is_stale { (old self).plan.intents[at].is_stale }
+    }
 
     if @try_action(id) is some(action) { actions.push(action) }
   }
@@ -329,6 +345,11 @@ fn Manager.try_action(edit self, id: Id) -> Action? {
     action.id == id
       and @awaits(action)
       and (old @progress)[id].state == if action.operation == :start { :stopped } else { :running }
+  }
+
+  claim if result is some(action) { is_called_for(action, (old self).plan.intents) }
+  claim every at, intent in @plan.intents {
+    if intent.is_stale { (old self).plan.intents[at].is_stale }
   }
 
   if @job_of(id) is none { return none }
@@ -462,6 +483,14 @@ spec fn Manager.has_handed_out(self, actions: [Action], before: [State]) -> Bool
     and every id, state in before {
       @progress[id].state == state or any action in actions { action.id == id }
     }
+}
+
+// A start is for a component that's meant to run. A stop is for one that isn't, or is to restart.
+spec fn is_called_for(action: Action, intents: [Intent]) -> Bool {
+  action.id < intents.size and match action.operation {
+    :start => intents[action.id].goal.is_up
+    :stop => not intents[action.id].goal.is_up or intents[action.id].is_stale
+  }
 }
 
 // The states once an action's outcome has been noted, before anything else happens.

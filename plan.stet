@@ -215,6 +215,9 @@ pub fn Plan.end_runs(edit self, nodes: [Node], ids: [Id], has_run: fn(Id) -> Boo
 // Notes that a component's stop has been handed out. That cancels no job, so it isn't recorded.
 pub fn Plan.run_ended(edit self, id: Id) {
   claim @goals() == (old self).goals()
+  claim every at, intent in @intents {
+    if intent.is_stale { (old @intents)[at].is_stale }
+  }
 
   @intents[id].is_stale = false
 }
