@@ -65,4 +65,13 @@ These hold for any declarations, requests and reports, of every call that return
 The proofs say that nothing harmful is handed out, and not that anything is. Random runs, checked against the rules and against a slow, plain version, test the rest: which requests are refused, merging, shedding, restarts, helpers, what a failure cancels, and that no job is left waiting. They also test looking a component up by its name. Examples test the errors in declarations, and that a repeated report is never taken for that of a later action. Indexes and counters are checked at run time.
 
 ## Size
-A call only looks at the components that it reaches, and their direct relations. Declaring, starting, restarting and stopping 100,000 components in a chain or a fan takes about a quarter of a second (test/large.stet). Two things grow faster. A stop may look through all the users of a shared helper, so stopping 100,000 of them one request at a time takes about 4 seconds. And each want that's shed may look through all that it requires.
+Declaring, starting, restarting and stopping 100,000 components in a chain or a fan takes about a quarter of a second. But a call goes through all the components that it reaches, and their direct relations, even if it changes none of them. So many calls that reach the same large part take quadratic time in all:
+
+| Each | May go through | Measured |
+|-|-|-|
+| request to start or restart | all that the component requires or wants, however indirectly. A restart also goes through all that require it | 1 s for 5,000 users of one chain of 5,000 helpers |
+| request to stop, or failed start | all the helpers under what it takes down, and all of their users | 2 to 3 s for those 5,000 users, and 5 s for 100,000 users of a single helper |
+| failed stop | as much as a start does | 1.5 s for those 5,000 users |
+| want that's shed, even within one call | all that the wanted component requires | 1 s when those 5,000 users are wanted |
+
+With four times as many users and helpers, each takes about sixteen times as long: 20,000 failed starts on a chain of 20,000 take 35 to 50 s. One request of many changes goes through a shared part only a few times, so batch them where you can. test/large.stet runs these shapes, with a shorter chain.

@@ -1,8 +1,10 @@
-// Runs 100,000 components in the shapes that would show deep recursion or quadratic work.
+// Runs 100,000 components in the shapes that would show deep recursion or quadratic work, and fewer
+// in the shapes that README.md says are quadratic.
 
 import ondemand { Change, Component, Manager, Outcome, Update }
 
 const count = 100_000
+const quadratic_count = 1_000
 
 data WrongCount { expected: Int, found: Int }
 
@@ -73,6 +75,58 @@ fn all_stops_fail() {
   drain(edit manager, manager.stop("base"), count, :failed)
 }
 
+// Returns a chain of helpers, and the names of as many users that each require its top.
+fn around_one_chain() -> (List<Component>, List<Text>) {
+  links = List.filled_by(quadratic_count, n => {
+    Component { name: "c{n}", requires: if n == 0 { [] } else { ["c{n - 1}"] } }
+  })
+
+  users = List.filled_by(quadratic_count, n => "user{n}")
+  (links + users.map(name => Component { name, requires: ["c{quadratic_count - 1}"] }), users)
+}
+
+fn request_for_each_on_a_chain() {
+  (components, users) = around_one_chain()
+  var manager = Manager.new(components)
+  for n, name in users {
+    drain(edit manager, manager.start(name), if n == 0 { 1 + quadratic_count } else { 1 })
+  }
+
+  for n, name in users {
+    is_last = n == quadratic_count - 1
+    drain(edit manager, manager.stop(name), if is_last { 1 + quadratic_count } else { 1 })
+  }
+}
+
+fn starts_fail_on_a_chain() {
+  (components, users) = around_one_chain()
+  var manager = Manager.new(components)
+  var update = manager.request(users.map(name => Change.start(name)))
+  for _ in 0..quadratic_count { update = manager.report(update.actions[0], :succeeded) }
+  for n, action in update.actions {
+    is_last = n == quadratic_count - 1
+    drain(edit manager, manager.report(action, :failed), if is_last { quadratic_count } else { 0 })
+  }
+
+  if update.actions.size != quadratic_count {
+    fail WrongCount { expected: quadratic_count, found: update.actions.size }
+  }
+}
+
+fn stops_fail_on_a_chain() {
+  (components, users) = around_one_chain()
+  var manager = Manager.new(components)
+  drain(edit manager, manager.request(users.map(name => Change.start(name))), components.size)
+  drain(edit manager, manager.stop("c0"), quadratic_count, :failed)
+}
+
+fn wants_shed_on_a_chain() {
+  (components, users) = around_one_chain()
+  var manager =
+    Manager.new(components + [Component { name: "top", wants: users, conflicts: ["c0"] }])
+  drain(edit manager, manager.start("top"), 1)
+}
+
 fn timed<E>(name: Str, work: fn() fails E) fails E {
   began = Clock.monotonic()
   work()
@@ -85,4 +139,8 @@ fn main() {
   timed("a ring of wants", () => ring_of_wants())
   timed("a request for each", () => request_for_each())
   timed("all stops fail", () => all_stops_fail())
+  timed("a request for each on a chain", () => request_for_each_on_a_chain())
+  timed("starts fail on a chain", () => starts_fail_on_a_chain())
+  timed("stops fail on a chain", () => stops_fail_on_a_chain())
+  timed("wants shed on a chain", () => wants_shed_on_a_chain())
 }
