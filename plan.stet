@@ -178,6 +178,9 @@ pub fn Plan.stop_failed(edit self, nodes: [Node], id: Id, has_run: fn(Id) -> Boo
     has_all_required(nodes, required.keys(), [id], group)
   }
 
+  // A new search doesn't find the proof without this step.
+  proof keys_can_run_together(nodes, required)
+
   for each in required {
     invariant @goals() == (old self).goals()
 
