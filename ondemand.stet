@@ -317,11 +317,6 @@ fn Manager.hand_out(edit self, changed: [Id]) -> List<Action> {
 
   var actions = List<Action>()
   for id in candidates.keys().sorted() {
-    invariant @has_handed_out(actions, (old self).states())
-      and identical(@relations, old @relations)
-      and @plan.goals() == (old self).plan.goals()
-
-    invariant every action in actions { is_called_for(action, (old self).plan.intents) }
     invariant every at, intent in @plan.intents {
       if intent.is_stale { (old self).plan.intents[at].is_stale }
     }

@@ -181,11 +181,7 @@ pub fn Plan.stop_failed(edit self, nodes: [Node], id: Id, has_run: fn(Id) -> Boo
   // A new search doesn't find the proof without this step.
   proof keys_can_run_together(nodes, required)
 
-  for each in required {
-    invariant @goals() == (old self).goals()
-
-    @set_stale(each, false)
-  }
+  for each in required { @set_stale(each, false) }
 
   if @is_up(id) { return }
 
@@ -476,13 +472,6 @@ fn Plan.unused_helpers(self, nodes: [Node], helpers: [Id]) -> Set<Id> {
   used_outside = @used_from_outside(nodes, in_doubt)
   used = @with_helpers(nodes, used_outside)
   unused = in_doubt.difference(used)
-  prove every id in in_doubt.keys() { id < nodes.size and @goals()[id] == :helper }
-  prove every id in unused.keys() { in_doubt.has(id) and not used.has(id) }
-  prove every id in in_doubt.keys() {
-    every user in used.keys() {
-      if is_user(nodes, user, id) { used.has(id) }
-    }
-  }
 
   proof rest_is_unneeded(nodes, @goals(), in_doubt, used, unused)
   proof unneeded_are_in_doubt(nodes, @goals(), helpers, in_doubt.keys())

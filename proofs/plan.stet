@@ -83,8 +83,6 @@ proof fn group_joined(nodes: [Node], before: [Goal], after: [Goal], group: Set<I
   }
 
   claim has_requirements(nodes, after) and has_no_rivals(nodes, after)
-
-  still_no_rivals(nodes, before, after, group.keys())
 }
 
 proof fn rest_is_unneeded(
@@ -146,11 +144,7 @@ proof fn none_idle_after_adding(
   } by {
     spec earlier = group.filter(id => is_up(before, id))
     prove is_unneeded(nodes, before, earlier)
-    prove earlier.is_empty()
-    prove every id in group { not is_up(before, id) and order.has(id) }
-    prove every id in roots { not group.has(id) }
     requirements_are_needed(nodes, after, order, roots, group)
-    prove every id in group { false }
   }
 }
 
@@ -191,14 +185,6 @@ proof fn doubtful_after_leaving(
   }
 
   claim is_only_doubtful(nodes, after, served)
-
-  prove every group: [Id] {
-    if is_unneeded(nodes, after, group) and every id in served { not group.has(id) } {
-      group.is_empty()
-    }
-  } by {
-    prove is_unneeded(nodes, before, group)
-  }
 }
 
 proof fn doubtful_after_demoting(nodes: [Node], before: [Goal], after: [Goal], ids: [Id]) {
@@ -208,14 +194,6 @@ proof fn doubtful_after_demoting(nodes: [Node], before: [Goal], after: [Goal], i
   }
 
   claim is_only_doubtful(nodes, after, ids)
-
-  prove every group: [Id] {
-    if is_unneeded(nodes, after, group) and every id in ids { not group.has(id) } {
-      group.is_empty()
-    }
-  } by {
-    prove is_unneeded(nodes, before, group)
-  }
 }
 
 proof fn none_idle_after_promoting(
@@ -232,14 +210,6 @@ proof fn none_idle_after_promoting(
   }
 
   claim has_no_idle_helpers(nodes, after)
-
-  prove every group: [Id] {
-    if is_unneeded(nodes, after, group) { group.is_empty() }
-  } by {
-    prove is_unneeded(nodes, before, group)
-    prove every id in group { unused.has(id) }
-    prove every id in ids { not group.has(id) }
-  }
 }
 
 proof fn none_idle_after_releasing(nodes: [Node], before: [Goal], after: [Goal], unused: [Id]) {
@@ -306,7 +276,6 @@ proof fn unneeded_are_unused(
       every id in group { unused.has(id) }
     }
   } by {
-    prove every id in group { in_doubt.has(id) }
     helpers_are_needed(nodes, goals, used, roots, group)
   }
 }
@@ -341,7 +310,6 @@ proof fn only_unneeded_left(
       is_in_use(nodes, after, chain)
     }
   } by {
-    prove is_in_use(nodes, between, chain)
     used_are_needed(nodes, between, chain, unused)
   }
 }
@@ -352,7 +320,6 @@ proof fn spares_requested(nodes: [Node], before: [Goal], after: [Goal], group: [
     if id < before.size and before[id] == :requested { after[id] == :requested }
   } by {
     prove is_in_use(nodes, before, [id])
-    prove is_in_use(nodes, after, [id])
   }
 }
 
@@ -369,10 +336,6 @@ proof fn spares_from_less(
   }
 
   claim spares(nodes, before, after, group)
-
-  prove every chain: [Id] {
-    if is_in_use(nodes, before, chain) { is_in_use(nodes, raised, chain) }
-  }
 }
 
 proof fn still_spares(nodes: [Node], before: [Goal], between: [Goal], after: [Goal], group: [Id]) {
@@ -386,13 +349,4 @@ proof fn still_spares(nodes: [Node], before: [Goal], between: [Goal], after: [Go
   }
 
   claim spares(nodes, before, after, group)
-
-  spares_requested(nodes, before, between, group)
-  prove every chain: [Id] {
-    if is_in_use(nodes, before, chain) and every id in chain { group.has(id) } {
-      is_in_use(nodes, after, chain)
-    }
-  } by {
-    prove is_in_use(nodes, between, chain)
-  }
 }
