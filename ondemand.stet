@@ -181,6 +181,14 @@ pub fn Manager.report(edit self, action: Action, outcome: Outcome) -> Update fai
 
   claim if outcome == :succeeded { @plan.goals() == (old self).plan.goals() }
 
+  // After a failure, it's meant to stay as it is, unless a restart has asked for another start.
+  claim if succeeds and outcome == :failed {
+    match action.operation {
+      :start => (old self).plan.intents[action.id].is_stale or not is_up(@plan.goals(), action.id)
+      :stop => is_up(@plan.goals(), action.id)
+    }
+  }
+
   // A failure only gives up what can't run now that this component is stopped, or is still running.
   claim if succeeds and outcome == :failed {
     every group: [Id] {
@@ -416,7 +424,13 @@ spec fn Manager.fulfills(self, group: [Id], changes: [Change]) -> Bool {
 spec fn Manager.has_granted(self, changes: [Change], before: [Goal]) -> Bool {
   (every change in changes {
     every id, node in @relations.nodes {
-      if node.name == name_in(change) { is_up(@plan.goals(), id) == (change is not :stop(_)) }
+      if node.name == name_in(change) {
+        match change {
+          :start(_) => id < @plan.goals().size and @plan.goals()[id] == :requested
+          :restart(_) => is_up(@plan.goals(), id)
+          :stop(_) => not is_up(@plan.goals(), id)
+        }
+      }
     }
   })
     and every group: [Id] {
@@ -436,6 +450,8 @@ spec fn Manager.are_targets_of(self, targets: Targets, changes: [Change]) -> Boo
     and every id, node in @relations.nodes {
       targets.ups.has(id)
           == (any change in changes { name_in(change) == node.name and change is not :stop(_) })
+        and targets.starts.has(id)
+          == (any change in changes { name_in(change) == node.name and change is :start(_) })
         and targets.stops.has(id)
           == any change in changes { name_in(change) == node.name and change is :stop(_) }
     }

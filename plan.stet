@@ -84,6 +84,9 @@ pub fn Plan.apply(edit self, nodes: [Node], targets: Targets) -> List<Id> fails 
   claim succeeds == any group: [Id] { targets.are_met_by(nodes, group) }
   claim if succeeds {
     (every id in targets.ups { is_up(@goals(), id) })
+      and (every id in targets.ups {
+        if targets.starts.has(id) { @goals()[id] == :requested }
+      })
       and every id in targets.stops { not is_up(@goals(), id) }
   }
 
@@ -149,6 +152,7 @@ fn Plan.return_to_helpers(edit self, nodes: [Node], ids: [Id]) {
 pub fn Plan.start_failed(edit self, nodes: [Node], id: Id) {
   proved require is_two_way(nodes) and is_sound(nodes, @goals()) and id < nodes.size
   claim is_sound(nodes, @goals())
+  claim (old @intents)[id].is_stale or not is_up(@goals(), id)
   claim every group: [Id] {
     if can_run_together(nodes, group) and not group.has(id) {
       spares(nodes, (old self).goals(), @goals(), group)
@@ -162,7 +166,7 @@ pub fn Plan.start_failed(edit self, nodes: [Node], id: Id) {
 pub fn Plan.stop_failed(edit self, nodes: [Node], id: Id, has_run: fn(Id) -> Bool) {
   proved require is_two_way(nodes) and is_sound(nodes, @goals())
   proved require any group: [Id] { can_run_together(nodes, group) and group.has(id) }
-  claim is_sound(nodes, @goals())
+  claim is_sound(nodes, @goals()) and is_up(@goals(), id)
   claim every group: [Id] {
     if can_run_together(nodes, group) and group.has(id) {
       spares(nodes, (old self).goals(), @goals(), group)
@@ -182,10 +186,9 @@ pub fn Plan.stop_failed(edit self, nodes: [Node], id: Id, has_run: fn(Id) -> Boo
   proof keys_can_run_together(nodes, required)
 
   for each in required { @set_stale(each, false) }
-
   if @is_up(id) { return }
 
-  // As a helper, it would be found unneeded and stopped again, perhaps forever.
+  // It counts as named. As a helper, it would be found unneeded and stopped again, perhaps forever.
   @make_room_for(nodes, [id], required, [])
   spec between = @goals()
   _ = @add_wants(
@@ -230,6 +233,7 @@ fn Plan.make_room_for(edit self, nodes: [Node], named: [Id], required: Set<Id>, 
   proved require every id in named { required.has(id) }
   proved require every id in stops { id < nodes.size and not required.has(id) }
   claim is_sound(nodes, @goals())
+  claim every id in named { id < nodes.size and @goals()[id] == :requested }
   claim every id in required { is_up(@goals(), id) }
   claim every id in stops { not is_up(@goals(), id) }
   claim every group: [Id] {
