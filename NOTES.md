@@ -29,6 +29,8 @@ SPEC.md is silent on these. Each has the answer that the package gives today.
   component, declared in the same place, with the same operation and as many actions before it.
 - Of two wants that conflict, the one that's nearer to the request wins, and then the one that's
   listed first. A wanted component comes with all that it requires, or not at all.
+- A helper whose last user a request stops is kept if something that the request requires wants it.
+  If only one of the request's new wants does, it competes like any other want, and may be stopped.
 - A start or a restart pulls in the wants of all that it requires, even of what's already running.
   That retries a want that was shed or failed, and brings back one that an earlier request stopped.
   Nothing else retries them.

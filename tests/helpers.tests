@@ -58,3 +58,28 @@ test "a want isn't shed for a helper that the same request makes unneeded" {
   expect app.settle() == ["start viewer, stop spelling", "start preview"]
   expect app.manager.state("log") == :running
 }
+
+fn audio(phone_wants: [Text]) -> List<Component> {
+  [
+    Component { name: "radio", requires: ["speaker"] },
+    Component { name: "phone", wants: phone_wants },
+    Component { name: "ringer", wants: ["speaker"] },
+    Component { name: "speaker" },
+    Component { name: "headset", conflicts: ["speaker"] },
+  ]
+}
+
+test "a helper that passes to a new wanter doesn't give way to that one's earlier want" {
+  var app = Driver.new(audio(["headset", "speaker"]))
+  app.run(["radio"])
+  expect app.request([:stop("radio"), :start("phone")]) == "stop radio, start phone, shed headset"
+  expect app.settle() == []
+}
+
+test "a helper that only a new want would want is unneeded, so a nearer want takes its place" {
+  var app = Driver.new(audio(["headset", "ringer"]))
+  app.run(["radio"])
+  expect app.request([:stop("radio"), :start("phone")])
+    == "stop radio, start phone, start ringer, shed speaker"
+  expect app.settle() == ["stop speaker", "start headset"]
+}
