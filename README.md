@@ -55,14 +55,32 @@ A request fails with a `Contradiction` if it needs two components that conflict,
 After a failed start, the component is stopped. After a failed stop, it's still running, and the jobs that waited for it are canceled. If a component dies by itself, request a stop or a restart, and report its stop as having succeeded. NOTES.md has the finer rules.
 
 ## What's proved
-These hold for any declarations, requests and reports, of every call that returns:
+These hold for any declarations, requests and reports, of every call that returns.
+
+**What's running,** as `state` shows it for the names that you declared (proved.stet):
 - From when a component's start is handed out until it has stopped, all that it requires is running.
 - Of two components that conflict, at least one is always fully stopped.
 - A start is only handed out for a stopped component, and a stop for a running one, so none has two actions outstanding. A state only changes by an action that you're given, or by your report of one.
+
+**What's refused:**
+- A request is accepted exactly if its names are declared, and all that it starts or restarts could run together with their requirements, without a conflict and without anything that it stops. Wants and pending work play no part in that.
+- A report is accepted exactly if it's of the action that's outstanding for its component. `state` and `job` fail exactly if the name isn't declared.
 - A refused request or report changes nothing.
 
+**What's meant to run.** That's each component whose `job` is a start or a restart, or that has none and is starting or running.
+- After a request, what it starts or restarts is meant to run, and what it stops isn't. What it starts isn't a helper.
+- All that those components require is meant to run too, and no two of them conflict.
+- A helper is only meant to run while a chain of requirements and wants leads to it from one that isn't a helper. Helpers that only need each other don't count.
+- Nothing is given up without cause. A request keeps a component that isn't a helper, and each chain of helpers from it, if those could run along with what the request requires and without what it stops. So nothing that's still in use gives way to a want.
+- A failure is as sparing: it keeps those that could run without the component whose start failed, or along with the one whose stop failed. The first is no longer meant to run, unless it was to be restarted, and the second is. A success changes nothing about what's meant to run.
+- A start is only handed out for a component that's meant to run, and a stop for one that isn't or that's marked for a restart.
+
 ## What's only tested
-The proofs say that nothing harmful is handed out, and not that anything is. Random runs, checked against the rules and against a slow, plain version, test the rest: which requests are refused, merging, shedding, restarts, helpers, what a failure cancels, and that no job is left waiting. They also test looking a component up by its name. Examples test the errors in declarations, and that a repeated report is never taken for that of a later action. Indexes and counters are checked at run time.
+The proofs don't say that any action is ever handed out, so it's only tested that no job is left waiting, and that an unneeded helper really gets its stop. Nor do they say that nothing else becomes meant to run, or which components a restart marks.
+
+Random runs test those. One kind watches for harm, such as a stop without cause or a want that pushes something out. Another compares every answer with a slow, plain version. That also tests which wants are started or shed, when a restarted helper stays a helper, that wanters stop first, and the `canceled` list. Examples test the errors in declarations, the names in a `Contradiction`, and that neither a repeated report nor another Manager's action is taken for a different action.
+
+Calls aren't proved to end, or never to panic. Indexes and counters are checked at run time.
 
 ## Size
 Declaring, starting, restarting and stopping 100,000 components in a chain or a fan takes about a quarter of a second. But a call goes through all the components that it reaches, and their direct relations, even if it changes none of them. So many calls that reach the same large part take quadratic time in all:
