@@ -64,14 +64,14 @@ These hold for any declarations, requests and reports, of every call that return
 
 **What's refused:**
 - A request is accepted exactly if its names are declared, and all that it starts or restarts could run together with their requirements, without a conflict and without anything that it stops. Wants and pending work play no part in that.
-- A report is accepted exactly if it's of the action that's outstanding for its component. `state` and `job` fail exactly if the name isn't declared.
+- A report is accepted exactly if it's of the action that's outstanding for its component, and an action stays outstanding until you report it. `state` and `job` fail exactly if the name isn't declared.
 - A refused request or report changes nothing.
 
 **What's meant to run.** That's each component whose `job` is a start or a restart, or that has none and is starting or running.
 - After a request, what it starts or restarts is meant to run, and what it stops isn't. What it starts isn't a helper.
 - All that those components require is meant to run too, and no two of them conflict.
 - A helper is only meant to run while a chain of requirements and wants leads to it from one that isn't a helper. Helpers that only need each other don't count.
-- Nothing is given up without cause. A request keeps a component that isn't a helper, and each chain of helpers from it, if those could run along with what the request requires and without what it stops. So nothing that's still in use gives way to a want.
+- Nothing is given up without cause. A request keeps a component that isn't a helper, and each chain of helpers from it, if those could run along with what the request requires and without what it stops. So none of those gives way to a want.
 - A failure is as sparing: it keeps those that could run without the component whose start failed, or along with the one whose stop failed. The first is no longer meant to run, unless it was to be restarted, and the second is. A success changes nothing about what's meant to run.
 - A start is only handed out for a component that's meant to run, and a stop for one that isn't or that's marked for a restart.
 

@@ -85,6 +85,13 @@ pub type Manager { relations: Relations, plan: Plan, progress: List<Progress> }
   claim is_sound(@relations.nodes, @plan.goals())
   claim every pub method { identical(@relations, old @relations) }
 
+  // An action is awaited until it's reported.
+  claim every pub method except [report] {
+    every action: Action {
+      if (old self).awaits(action) { @awaits(action) }
+    }
+  }
+
 type Progress {
   state: State = :stopped,
   action_count: Int = 0,
@@ -169,6 +176,10 @@ pub fn Manager.restart(edit self, name: Str) -> Update fails UnknownComponent | 
 // failed stop. Either way, the jobs that depended on the action are canceled.
 pub fn Manager.report(edit self, action: Action, outcome: Outcome) -> Update fails NotOutstanding {
   claim succeeds == (old self).awaits(action)
+  claim every other: Action {
+    if (old self).awaits(other) and other.id != action.id { @awaits(other) }
+  }
+
   claim if fails { identical(self, old self) }
   claim if succeeds {
     (old self).states().get(action.id)
@@ -311,6 +322,10 @@ fn Manager.canceled_since(self, earlier: Map<Id, Intent>) -> List<Canceled> {
 // the declarations.
 fn Manager.hand_out(edit self, changed: [Id]) -> List<Action> {
   claim @has_handed_out(result, (old self).states())
+  claim every action: Action {
+    if (old self).awaits(action) { @awaits(action) }
+  }
+
   claim every action in result { is_called_for(action, (old self).plan.intents) }
   claim identical(@relations, old @relations) and @plan.goals() == (old self).plan.goals()
 
