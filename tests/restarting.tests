@@ -57,3 +57,12 @@ test "a helper is restarted even if the same request stops its last user" {
   expect app.request([:stop("web"), :restart("db")]) == "stop web"
   expect app.settle() == ["stop db", "start db"]
 }
+
+test "a restarted helper stays a helper if its user is restarted with it" {
+  var app = Driver.new(shop())
+  app.run(["web"])
+  expect app.request([:stop("web"), :restart("db"), :restart("disk")]) == "stop web"
+  expect app.settle() == ["stop db", "stop disk", "start disk", "start db"]
+  expect app.stop("db") == "stop db"
+  expect app.settle() == ["stop disk"]
+}
