@@ -3,7 +3,7 @@
 
 import ondemand { Action, Change, Component, Manager, Outcome, Update }
 import random
-import ./worlds { random_components, random_outcome, random_request }
+import ./worlds { random_components, random_outcome, random_request, random_sweep }
 
 type Watcher {
   components: List<Component>,
@@ -47,6 +47,13 @@ fn Watcher.used_by(self, users: Set<Text>, among: Set<Text>) -> Set<Text> {
   @closure(users.keys(), each => (each.requires + each.wants).filter(name => among.has(name)))
 }
 
+// Nothing that's meant to run leads to it, except for helpers on a cycle with it.
+fn Watcher.has_no_user(self, name: Text) -> Bool {
+  leads_to = @used_by(Set.of([name]), @meant_to_run)
+  others = @asked_for.union(@meant_to_run.difference(leads_to))
+  not @used_by(others, @meant_to_run).has(name)
+}
+
 fn Watcher.are_rivals(self, first: Str, second: Str) -> Bool {
   @declared(first).conflicts.has(second) or @declared(second).conflicts.has(first)
 }
@@ -74,9 +81,7 @@ fn Watcher.request(edit self, changes: [Change]) {
   @expect_no_needless_loss(needed, stops)
   expect not stops.any(name => @meant_to_run.has(name))
 
-  // A restarted helper that has lost its last user counts as started by name.
-  in_use = @used_by(@asked_for, @meant_to_run)
-  @asked_for.extend(restarts.filter(name => not in_use.has(name)))
+  @asked_for.extend(restarts.filter(name => @has_no_user(name)))
   starting = @outstanding.filter(action => action.operation == :start).map(each => each.component)
   for name in @running.keys() + starting {
     if @needs([name]).any(each => restarts.has(each)) { @to_restart.add(name) }
@@ -175,6 +180,21 @@ test "no harm is done, however requests overlap and whichever actions fail" {
       }
     }
 
+    watcher.settle()
+  }
+}
+
+// Whether a component is a helper only shows when its users go, so each is then stopped in turn.
+test "however much one request restarts, each helper still stops with its last user" {
+  set_time_limit(120s)
+  for seed in 0..1500 {
+    var rng = random.new(u64(seed))
+    var watcher = Watcher.new(random_components(edit rng))
+    count = watcher.components.size
+    for _ in 0..3 { watcher.request(random_request(edit rng, count)) }
+    if rng.below(2) == 0 { watcher.settle() }
+    watcher.request(random_sweep(edit rng, count, watcher.meant_to_run.keys()))
+    for name in watcher.meant_to_run.keys() { watcher.request([:stop(name)]) }
     watcher.settle()
   }
 }

@@ -39,6 +39,18 @@ pub fn random_request(edit rng: Rng, component_count: Int) -> List<Change> {
   })
 }
 
+// One change of any kind, along with restarts of many of the components that are in use.
+pub fn random_sweep(edit rng: Rng, component_count: Int, in_use: [Text]) -> List<Change> {
+  var changes = random_request(edit rng, component_count)
+  changes.truncate(1)
+  for name in in_use {
+    if rng.below(2) == 0 { changes.push(:restart(name)) }
+  }
+
+  rng.shuffle(edit changes)
+  changes
+}
+
 pub fn random_outcome(edit rng: Rng) -> Outcome {
   if rng.below(5) == 0 { :failed } else { :succeeded }
 }
