@@ -41,7 +41,8 @@ SPEC.md is silent on these. Each has the answer that the package gives today.
 - A stop that hasn't been handed out is undone by a start, so the component never goes down. A
   restart isn't, even by a stop and then a start.
 - A restart of what isn't meant to be running counts as a start by name. A restart of a helper leaves
-  it a helper, unless the same request takes its last user away.
+  it a helper, unless the same request takes its last user away. Restarted helpers that are left
+  needing only each other all count as started by name.
 - A restart that arrives while a component is starting gets a start of its own, whether the first
   one succeeds or fails. Nothing else is retried after a failure.
 - A component that was meant to stay down and fails to stop counts as started by name. What it

@@ -144,8 +144,57 @@ fn Plan.return_to_helpers(edit self, nodes: [Node], ids: [Id]) {
   spec between = @goals()
   proof doubtful_after_demoting(nodes, (old self).goals(), between, ids)
   unused = @unused_helpers(nodes, ids)
-  @set_goals(ids.filter(id => unused.has(id)), :requested)
-  proof none_idle_after_promoting(nodes, between, @goals(), ids, unused.keys())
+  stranded = ids.filter(id => unused.has(id))
+
+  // The topmost keep the rest in use, so those are still helpers.
+  named = @topmost(nodes, stranded)
+  @set_goals(named, :requested)
+  proof none_idle_after_promoting(nodes, between, @goals(), ids, unused.keys(), stranded, named)
+}
+
+// Of these helpers, returns those that none of the others leads to, except around a cycle.
+fn Plan.topmost(self, nodes: [Node], helpers: [Id]) -> List<Id> {
+  proved require is_two_way(nodes) and @intents.size == nodes.size
+  proved require every id in helpers { is_up(@goals(), id) }
+  claim every id in result { helpers.has(id) }
+  claim leads_to_all(nodes, @goals(), result, helpers)
+
+  // A pass in each direction leaves just one from each cycle at the top. Whatever leads to that one
+  // is on the same cycle.
+  once = @without_helpers_of_earlier(nodes, helpers)
+  leaders = @without_helpers_of_earlier(nodes, once.reversed())
+  cycles = graph.reachable(leaders, id => @up_among(nodes[id].required_by + nodes[id].wanted_by))
+  helpers.filter(id => cycles.has(id))
+}
+
+// Leaves out each component that an earlier one leads to, through helpers.
+fn Plan.without_helpers_of_earlier(self, nodes: [Node], ids: [Id]) -> List<Id> {
+  proved require stay_inside(nodes) and @intents.size == nodes.size
+  proved require every id in ids { is_up(@goals(), id) }
+  claim every id in result { ids.has(id) }
+  claim leads_to_all(nodes, @goals(), result, ids)
+
+  var kept = List<Id>(), reached = Set<Id>()
+  for at, id in ids {
+    invariant every each in kept { ids.has(each) }
+    invariant every each in ids[..at] { reached.has(each) }
+    invariant leads_to_all(nodes, @goals(), kept, reached.keys())
+
+    if reached.has(id) { continue }
+    kept.push(id)
+    found = @with_missing_helpers(nodes, id, reached)
+    prove every group: [Id] {
+      if is_unneeded(nodes, @goals(), group) and not group.has(id) {
+        every each in found { not group.has(each) }
+      }
+    } by {
+      helpers_are_needed(nodes, @goals(), found.keys(), [id], group)
+    }
+
+    reached.add_all(found)
+  }
+
+  kept
 }
 
 // Gives up on a component whose start failed, unless a restart has since asked for a new attempt.
@@ -449,6 +498,15 @@ fn Plan.with_helpers(self, nodes: [Node], ids: [Id]) -> Set<Id> {
   graph.reachable(ids, id => @helpers_of(nodes[id]))
 }
 
+// The same for one component, leaving out the helpers that are already included.
+fn Plan.with_missing_helpers(self, nodes: [Node], root: Id, included: Set<Id>) -> Set<Id> {
+  proved require stay_inside(nodes) and @intents.size == nodes.size and root < nodes.size
+  claim result.has(root)
+  claim are_helpers_of(nodes, @goals(), result.keys(), [root])
+
+  graph.reachable([root], id => missing_from(included, @helpers_of(nodes[id])))
+}
+
 fn Plan.helpers_of_all(self, nodes: [Node], ids: [Id]) -> List<Id> {
   proved require stay_inside(nodes)
     and @intents.size == nodes.size
@@ -655,6 +713,15 @@ spec fn has_all_unneeded(nodes: [Node], goals: [Goal], list: [Id]) -> Bool {
   every group: [Id] {
     if is_unneeded(nodes, goals, group) {
       every id in group { list.has(id) }
+    }
+  }
+}
+
+// So long as the roots are needed, all of these are.
+spec fn leads_to_all(nodes: [Node], goals: [Goal], roots: [Id], ids: [Id]) -> Bool {
+  every group: [Id] {
+    if is_unneeded(nodes, goals, group) and every id in roots { not group.has(id) } {
+      every id in ids { not group.has(id) }
     }
   }
 }

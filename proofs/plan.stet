@@ -202,11 +202,15 @@ proof fn none_idle_after_promoting(
   after: [Goal],
   ids: [Id],
   unused: [Id],
+  stranded: [Id],
+  named: [Id],
 ) {
   require is_only_doubtful(nodes, before, ids), has_all_unneeded(nodes, before, unused)
+  require every id in ids { stranded.has(id) or not unused.has(id) }
+  require leads_to_all(nodes, before, named, stranded), every id in named { is_up(before, id) }
   require after.size == before.size
   require every id, goal in before {
-    after[id] == if ids.has(id) and unused.has(id) { :requested } else { goal }
+    after[id] == if named.has(id) { :requested } else { goal }
   }
 
   claim has_no_idle_helpers(nodes, after)

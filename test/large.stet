@@ -30,12 +30,23 @@ fn cycle_through(components: [Component], top: Str, base: Str) {
   drain(edit manager, manager.stop(top), components.size)
 }
 
-fn chain() {
-  components = List.filled_by(count, n => {
+fn chain_of(length: Size) -> List<Component> {
+  List.filled_by(length, n => {
     Component { name: "c{n}", requires: if n == 0 { [] } else { ["c{n - 1}"] } }
   })
+}
 
-  cycle_through(components, "c{count - 1}", "c0")
+fn chain() { cycle_through(chain_of(count), "c{count - 1}", "c0") }
+
+// One request stops the top of a chain and restarts all the rest, from either end.
+fn restart_of_every_helper() {
+  restarts = names()[..count - 1].map(name => Change.restart(name))
+  for changes in [restarts, restarts.reversed()] {
+    var manager = Manager.new(chain_of(count))
+    drain(edit manager, manager.start("c{count - 1}"), count)
+    drain(edit manager, manager.request(changes + [:stop("c{count - 1}")]), 2 * count - 1)
+    drain(edit manager, manager.stop("c{count - 2}"), count - 1)
+  }
 }
 
 fn fan() {
@@ -77,10 +88,7 @@ fn all_stops_fail() {
 
 // Returns a chain of helpers, and the names of as many users that each require its top.
 fn around_one_chain() -> (List<Component>, List<Text>) {
-  links = List.filled_by(quadratic_count, n => {
-    Component { name: "c{n}", requires: if n == 0 { [] } else { ["c{n - 1}"] } }
-  })
-
+  links = chain_of(quadratic_count)
   users = List.filled_by(quadratic_count, n => "user{n}")
   (links + users.map(name => Component { name, requires: ["c{quadratic_count - 1}"] }), users)
 }
@@ -135,6 +143,7 @@ fn timed<E>(name: Str, work: fn() fails E) fails E {
 
 fn main() {
   timed("a chain", () => chain())
+  timed("a restart of every helper", () => restart_of_every_helper())
   timed("a fan", () => fan())
   timed("a ring of wants", () => ring_of_wants())
   timed("a request for each", () => request_for_each())

@@ -51,6 +51,16 @@ test "wanted helpers outlast their wanter, and a cycle doesn't keep itself runni
   expect app.finish("stop editor") == "stop spelling, stop log"
 }
 
+test "restarted helpers that only need each other all count as named, in any order" {
+  (first, second) = each(("spelling", "grammar"), ("grammar", "spelling"))
+  var app = Driver.new(editor())
+  app.run(["editor"])
+  _ = app.request([:restart(first), :stop("editor"), :restart(second)])
+  _ = app.settle()
+  expect app.stop("grammar") == "stop grammar"
+  expect app.settle() == [] and app.manager.state("spelling") == :running
+}
+
 test "a want isn't shed for a helper that the same request makes unneeded" {
   var app = Driver.new(editor())
   app.run(["editor"])

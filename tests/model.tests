@@ -3,7 +3,7 @@
 
 import ondemand { Action, Canceled, Change, Component, Job, Manager, Outcome, State, Update }
 import random
-import ./worlds { random_components, random_outcome, random_request }
+import ./worlds { random_components, random_outcome, random_request, random_sweep }
 
 type Names = Set<Text>
 
@@ -51,9 +51,11 @@ fn Model.job(self, name: Str) -> Job? {
   if not @up.has(name) { :stop } else if @to_restart.has(name) { :restart } else { none }
 }
 
-fn Model.in_use(self) -> Names {
-  @closure(@requested.keys(), each => (each.requires + each.wants).filter(name => @up.has(name)))
+fn Model.used_by(self, users: [Text]) -> Names {
+  @closure(users, each => (each.requires + each.wants).filter(name => @up.has(name)))
 }
+
+fn Model.in_use(self) -> Names { @used_by(@requested.keys()) }
 
 // Brings up what's required, and takes down the stops, the rivals, their dependents and the unused.
 fn Model.impose(edit self, required: Names, stops: Names) {
@@ -110,7 +112,11 @@ fn Model.request(edit self, changes: [Change]) -> Answer {
 
   helpers = restarts.difference(starts).intersection(before.up).difference(before.requested)
   @requested.remove_all(helpers)
-  @requested.add_all(helpers.difference(@in_use()))
+  stranded = helpers.difference(@in_use())
+  @requested.add_all(stranded.filter(name => {
+    stranded.all(other => @used_by([name]).has(other) or not @used_by([other]).has(name))
+  }))
+
   for each in @components {
     if @has_run(each.name) and @needs([each.name]).has_any(restarts) { @to_restart.add(each.name) }
   }
@@ -194,7 +200,12 @@ test "a Manager agrees with the plain version" {
     var outstanding = List<Action>()
     for _ in 0..60 {
       if outstanding.is_empty() or rng.below(3) == 0 {
-        changes = random_request(edit rng, components.size)
+        changes = if rng.below(8) == 0 {
+          random_sweep(edit rng, components.size, model.up.keys())
+        } else {
+          random_request(edit rng, components.size)
+        }
+
         update = manager.request(changes) catch _ { continue }
         expect answer_of(update) == model.request(changes)
         outstanding.extend(update.actions)
