@@ -68,3 +68,19 @@ test "a failed stop keeps its wanted helpers, but not one that was asked to stop
   expect app.request([:stop("front"), :stop("log")]) == "stop front"
   expect app.botch("stop front") == "stop log, cancel stop disk, cancel stop db, cancel stop web"
 }
+
+test "a restart that waited for its own component's stop is listed when that stop fails" {
+  var app = Driver.new(shop())
+  app.run(["disk"])
+  expect app.stop("disk") == "stop disk"
+  expect app.restart("disk") == "" and app.manager.job("disk") == :start
+  expect app.botch("stop disk") == "cancel start disk"
+  expect app.manager.state("disk") == :running and app.manager.job("disk") is none
+}
+
+test "a stop that waited for its own component's start is listed when that start fails" {
+  var app = Driver.new(shop())
+  expect app.start("disk") == "start disk"
+  expect app.stop("disk") == "" and app.manager.job("disk") == :stop
+  expect app.botch("start disk") == "cancel stop disk"
+}
