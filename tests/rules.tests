@@ -1,7 +1,7 @@
 // Watches for the harms that NOTES.md rules out, knowing only the declarations, the requests, the
 // actions and what `job` returns, as a user would.
 
-import ondemand { Action, Change, Component, Manager, Outcome, Update }
+import ondemand { Action, Canceled, Change, Component, Job, Manager, Operation, Outcome, Update }
 import random
 import ./worlds { random_components, random_outcome, random_request, random_sweep }
 
@@ -16,6 +16,8 @@ type Watcher {
   asked_for: Set<Text> = Set(),
   // Those whose present run a restart has given cause to end.
   to_restart: Set<Text> = Set(),
+  // The jobs that were waiting after the last call.
+  jobs: Map<Text, Job> = Map(),
 }
 
 fn Watcher.new(components: [Component]) -> Watcher {
@@ -131,7 +133,39 @@ fn Watcher.expect_no_needless_loss(edit self, needed: Set<Text>, barred: [Text])
   expect @meant_to_run.has_all(@used_by(@asked_for.union(needed), spared))
 }
 
+fn operations_of(job: Job?) -> List<Operation> {
+  match job {
+    some(:start) => [:start]
+    some(:stop) => [:stop]
+    some(:restart) => [:stop, :start]
+    none => []
+  }
+}
+
+// No job vanishes. Each one that was waiting is handed out or still waits, or else it's listed as
+// canceled, and nothing else is listed.
+fn Watcher.expect_jobs_accounted_for(edit self, update: Update) {
+  var dropped = List<Canceled>()
+  for each in @components {
+    name = each.name
+    job = @manager.job(name)
+    if @jobs.swap_remove(name) is some(earlier) {
+      handed_out = update.actions.filter(action => action.component == name)
+      ahead = handed_out.map(action => action.operation) + operations_of(job)
+
+      // After a failed start, a restart has nothing left to stop.
+      owed = if earlier == :restart and not @is_active(name) { Job.start } else { earlier }
+      if ahead != operations_of(owed) { dropped.push(Canceled { component: name, job: earlier }) }
+    }
+
+    if job is some(waiting) { @jobs[name] = waiting }
+  }
+
+  expect update.canceled == dropped
+}
+
 fn Watcher.accept(edit self, update: Update) {
+  @expect_jobs_accounted_for(update)
   expect @meant_to_run == @used_by(@asked_for, @meant_to_run)
   for action in update.actions {
     name = action.component
