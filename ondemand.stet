@@ -19,7 +19,7 @@ pub type Change = start(Text) | stop(Text) | restart(Text)
 pub type State = stopped | starting | running | stopping
 
 // Work that's planned for a component, and hasn't been handed out yet. A restart turns into a
-// start when its stop is handed out.
+// start when its stop is handed out, or when the start that it's waiting behind fails.
 pub type Job = start | stop | restart
 
 pub type Operation = start | stop
@@ -134,7 +134,7 @@ pub fn Manager.request(edit self, changes: [Change]) -> Update
   targets = @targets_of(changes)
   shed = @plan.apply(@relations.nodes, targets)
   @plan.end_runs(@relations.nodes, targets.restarts.keys(), id => has_run(@progress, id))
-  earlier = @plan.take_changes()
+  earlier = @jobs_under(@plan.take_changes())
   canceled = @canceled_since(earlier)
   actions = @hand_out(earlier.keys())
   Update { actions, canceled, shed: shed.map(id => @relations.nodes[id].name) }
@@ -213,6 +213,7 @@ pub fn Manager.report(edit self, action: Action, outcome: Outcome) -> Update fai
   if not @is_outstanding(action) { fail NotOutstanding { action } }
   spec active = @active()
   prove can_run_together(@relations.nodes, active) and active.has(action.id)
+  own_job = @job_of(action.id)
   @progress[action.id].state = state_after(action.operation, outcome)
   if outcome == :failed {
     match action.operation {
@@ -221,11 +222,11 @@ pub fn Manager.report(edit self, action: Action, outcome: Outcome) -> Update fai
     }
   }
 
-  // The reported component's own job was tried, so it doesn't count as canceled.
-  var earlier = @plan.take_changes()
-  _ = earlier.swap_remove(action.id)
+  // The reported component's state has changed too, so its earlier intent doesn't tell its job.
+  var earlier = @jobs_under(@plan.take_changes())
+  earlier[action.id] = own_job
   canceled = @canceled_since(earlier)
-  Update { actions: @hand_out(earlier.keys() + [action.id]), canceled }
+  Update { actions: @hand_out(earlier.keys()), canceled }
 }
 
 pub fn Manager.state(self, name: Str) -> State fails UnknownComponent {
@@ -310,11 +311,18 @@ fn Manager.is_outstanding(self, action: Action) -> Bool {
     and @relations.nodes[action.id].name == action.component
 }
 
-// Returns the jobs that these earlier intents called for, and that the plan no longer does.
-fn Manager.canceled_since(self, earlier: Map<Id, Intent>) -> List<Canceled> {
+fn Manager.jobs_under(self, intents: Map<Id, Intent>) -> Map<Id, Job?> {
+  Map.of(intents.keys(), id => (id, job_for(@state_of(id), intents[id])))
+}
+
+// Returns those of the earlier jobs that the plan no longer calls for.
+fn Manager.canceled_since(self, earlier: Map<Id, Job?>) -> List<Canceled> {
   earlier.keys().sorted().filter_map(id => {
-    job = try job_for(@state_of(id), earlier[id])
-    if @job_of(id) == job { none } else { Canceled { component: @relations.nodes[id].name, job } }
+    job = try earlier[id]
+
+    // A restart carries on as a start if the run that it was to end failed to start.
+    is_kept = @job_of(id) == job or (job == :restart and @job_of(id) == :start)
+    if is_kept { none } else { Canceled { component: @relations.nodes[id].name, job } }
   })
 }
 

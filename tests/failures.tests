@@ -49,7 +49,7 @@ test "a failed stop cancels the restart that waited for it, but others come back
   var app = Driver.new(shop())
   app.run(["web", "api"])
   expect app.restart("db") == "stop web, stop api"
-  expect app.botch("stop web") == "cancel restart db"
+  expect app.botch("stop web") == "cancel restart db, cancel start web"
   expect app.settle() == ["start api"]
 }
 

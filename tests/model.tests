@@ -127,10 +127,13 @@ fn Model.request(edit self, changes: [Change]) -> Answer {
 fn Model.report(edit self, action: Action, outcome: Outcome) -> Answer {
   name = action.component
   is_start = action.operation == :start
+  var before = copy self
   @states[name] = if is_start == (outcome == :succeeded) { :running } else { :stopped }
-  before = self
   if outcome == :failed and is_start {
     if not @to_restart.swap_remove(name) { @impose(Set(), Set.of([name])) }
+
+    // A restart isn't canceled, since it still gets its start.
+    if before.job(name) == :restart { before.states[name] = :stopped }
   } else if outcome == :failed {
     @to_restart.remove_all(@needs([name]))
     if not @up.has(name) {
@@ -141,8 +144,7 @@ fn Model.report(edit self, action: Action, outcome: Outcome) -> Answer {
     }
   }
 
-  answer = @answer(before)
-  Answer { ..answer, canceled: answer.canceled.filter(each => each.component != name) }
+  @answer(before)
 }
 
 fn Model.answer(edit self, before: Model) -> Answer {
