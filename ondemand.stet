@@ -5,7 +5,7 @@
 
 pub module
 
-import ./plan { Goal, Intent, Plan, Targets, is_sound, is_up, spares }
+import ./plan { Goal, Intent, Plan, Targets, is_newly_requested, is_sound, is_up, spares }
 import ./relations { Id, Relations, can_run_together, is_declared }
 
 pub type Component = relations.Component
@@ -113,6 +113,10 @@ pub fn Manager.new(components: [Component]) -> Manager fails DeclarationError {
     every progress in result.progress { progress.state == :stopped }
   }
 
+  claim if succeeds {
+    every goal in result.plan.goals() { not goal.is_up }
+  }
+
   Manager {
     relations: Relations.new(components),
     plan: Plan.new(components.size),
@@ -207,6 +211,13 @@ pub fn Manager.report(edit self, action: Action, outcome: Outcome) -> Update fai
           and group.has(action.id) == (action.operation == :stop) {
         spares(@relations.nodes, (old self).plan.goals(), @plan.goals(), group)
       }
+    }
+  }
+
+  // Only a component whose stop failed comes to count as started by name.
+  claim every id: Id {
+    if is_newly_requested((old self).plan.goals(), @plan.goals(), id) {
+      id == action.id and action.operation == :stop and outcome == :failed
     }
   }
 
@@ -443,7 +454,8 @@ spec fn Manager.fulfills(self, group: [Id], changes: [Change]) -> Bool {
 }
 
 // What the changes start or restart is meant to run, and what they stop isn't. Nothing has been
-// given up that was in use and could have run along with them.
+// given up that was in use and could have run along with them. Anything else that they've brought
+// up is a helper, and no other helper has stopped being one.
 spec fn Manager.has_granted(self, changes: [Change], before: [Goal]) -> Bool {
   (every change in changes {
     every id, node in @relations.nodes {
@@ -456,8 +468,13 @@ spec fn Manager.has_granted(self, changes: [Change], before: [Goal]) -> Bool {
       }
     }
   })
-    and every group: [Id] {
+    and (every group: [Id] {
       if @fulfills(group, changes) { spares(@relations.nodes, before, @plan.goals(), group) }
+    })
+    and every id, node in @relations.nodes {
+      if is_newly_requested(before, @plan.goals(), id) {
+        any change in changes { name_in(change) == node.name and change is not :stop(_) }
+      }
     }
 }
 
@@ -502,7 +519,7 @@ spec fn Manager.awaits(self, action: Action) -> Bool {
 }
 
 // Each action is for a different component, which had none outstanding before and has that one now.
-// No other component's state has changed.
+// Each start is for one that's meant to run. No other component's state has changed.
 spec fn Manager.has_handed_out(self, actions: [Action], before: [State]) -> Bool {
   before.size == @progress.size
     and (every action in actions {
@@ -511,6 +528,7 @@ spec fn Manager.has_handed_out(self, actions: [Action], before: [State]) -> Bool
         :stop => before[action.id] == :running and @progress[action.id].state == :stopping
       }
     })
+    and (every action in actions { action.operation == :stop or is_up(@plan.goals(), action.id) })
     and (every i in 0..actions.size {
       every j in 0..i { actions[i].id != actions[j].id }
     })

@@ -94,6 +94,10 @@ pub fn Plan.apply(edit self, nodes: [Node], targets: Targets) -> List<Id> fails 
     if targets.are_met_by(nodes, group) { spares(nodes, (old self).goals(), @goals(), group) }
   }
 
+  claim every id: Id {
+    if is_newly_requested((old self).goals(), @goals(), id) { targets.ups.has(id) }
+  }
+
   required = with_requirements(nodes, targets.ups.keys())
   prove every group: [Id] {
     if targets.are_met_by(nodes, group) {
@@ -208,6 +212,8 @@ pub fn Plan.start_failed(edit self, nodes: [Node], id: Id) {
     }
   }
 
+  claim every each: Id { not is_newly_requested((old self).goals(), @goals(), each) }
+
   if @intents[id].is_stale { @set_stale(id, false) } else { @take_down(nodes, [id]) }
 }
 
@@ -220,6 +226,10 @@ pub fn Plan.stop_failed(edit self, nodes: [Node], id: Id, has_run: fn(Id) -> Boo
     if can_run_together(nodes, group) and group.has(id) {
       spares(nodes, (old self).goals(), @goals(), group)
     }
+  }
+
+  claim every each: Id {
+    if is_newly_requested((old self).goals(), @goals(), each) { each == id }
   }
 
   required = with_requirements(nodes, [id])
@@ -293,6 +303,10 @@ fn Plan.make_room_for(edit self, nodes: [Node], named: [Id], required: Set<Id>, 
     }
   }
 
+  claim every id: Id {
+    if is_newly_requested((old self).goals(), @goals(), id) { named.has(id) }
+  }
+
   @set_goals(named, :requested)
   @bring_up(required)
   leaving = stops + @rivals_up(nodes, required)
@@ -361,8 +375,11 @@ fn Plan.add_wants(
     if goal.is_up or not is_allowed(id, goal) { @goals()[id] == goal }
   }
 
+  claim every id: Id { not is_newly_requested((old self).goals(), @goals(), id) }
+
   var shed = Set<Id>(), visited = 0
   while visited < included.size {
+    invariant every id: Id { not is_newly_requested((old self).goals(), @goals(), id) }
     invariant is_sound(nodes, @goals()) and every id in included { is_up(@goals(), id) }
     invariant every id, goal in (old self).goals() {
       if goal.is_up or not is_allowed(id, goal) { @goals()[id] == goal }
@@ -372,6 +389,7 @@ fn Plan.add_wants(
     visited += 1
     for wanted in nodes[wanter].wants {
       invariant is_up(@goals(), wanter)
+      invariant every id: Id { not is_newly_requested((old self).goals(), @goals(), id) }
       invariant is_sound(nodes, @goals()) and every id in included { is_up(@goals(), id) }
       invariant every id, goal in (old self).goals() {
         if goal.is_up or not is_allowed(id, goal) { @goals()[id] == goal }
@@ -680,6 +698,10 @@ fn missing_from(included: Set<Id>, ids: [Id]) -> List<Id> {
 pub spec fn Plan.goals(self) -> [Goal] { @intents.map(intent => intent.goal) }
 
 pub spec fn is_up(goals: [Goal], id: Id) -> Bool { id < goals.size and goals[id].is_up }
+
+pub spec fn is_newly_requested(before: [Goal], after: [Goal], id: Id) -> Bool {
+  id < before.size and id < after.size and before[id] != :requested and after[id] == :requested
+}
 
 // What a Plan always keeps.
 pub spec fn is_sound(nodes: [Node], goals: [Goal]) -> Bool {
