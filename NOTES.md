@@ -4,10 +4,20 @@
 SPEC.md is silent on these. Each has the answer that the package gives today.
 
 - **What is a helper?** Any component that was only started because another requires or wants it.
-  One that was asked for by name is never stopped for being unneeded.
+  One that was asked for by name isn't stopped for being unneeded.
+- **Does a component stay named if a rival pushes it out, and a dependent's failed stop then keeps
+  it running?** No. It's that dependent's helper, and stops with it, though nobody asked for its stop
+  and the rival never ran. The alternative is to remember that it was named.
 - **Who wins when a request contradicts an earlier one?** The later request. Only a request that
   contradicts itself is refused.
 - **May a wanted component push out one that conflicts with it?** No. Its job is shed.
+- **May a want undo an earlier request's stop that's still waiting?** Yes, so that what ends up
+  running doesn't depend on timing. The alternative is to shed the want, as the optional job.
+- **How is a crash reported?** There's no call for it. A stop or a restart stands in, and if that's
+  canceled, the dead component counts as running and its dependents may start.
+- **Should a Manager know its own actions?** It has no identity, so after one is replaced, a late
+  report for the old one can be taken for the new one's. The alternative is a label that the caller
+  passes to `new`.
 - **Does a component wait for what it wants?** No, since then an optional job could hold up a
   required one.
 - **Is a component whose stop failed still running?** It's taken to be, so that nothing that
@@ -27,8 +37,10 @@ SPEC.md is silent on these. Each has the answer that the package gives today.
 - Actions and canceled jobs are listed in the order of the declarations.
 - Another Manager's action is refused, unless it's the same as one that's awaited: the same
   component, declared in the same place, with the same operation and as many actions before it.
-- Of two wants that conflict, the one that's nearer to the request wins, and then the one that's
-  listed first. A wanted component comes with all that it requires, or not at all.
+- Of two wants that conflict, the one that's tried first wins. First come the wants of what the
+  request names, then those of its requirements, nearest first, and only then those of what the
+  wants brought in, in the order that it came. Ties go to the one that's listed first. A wanted
+  component comes with all that it requires, or not at all.
 - A helper whose last user a request stops is kept if something that the request requires wants it.
   If only one of the request's new wants does, it competes like any other want, and may be stopped.
 - A start or a restart pulls in the wants of all that it requires, even of what's already running.

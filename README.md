@@ -52,7 +52,7 @@ A request or a report returns an `Update`:
 
 A request fails with a `Contradiction` if it needs two components that conflict, or needs one that it also stops. Where it only contradicts earlier requests, it replaces their waiting jobs. An action that you've been given is never called back, so the new work follows your report.
 
-After a failed start, the component is stopped. After a failed stop, it's still running, and the jobs that waited for it are canceled. If a component dies by itself, request a stop or a restart, and report its stop as having succeeded. NOTES.md has the finer rules.
+After a failed start, the component is stopped. After a failed stop, it's still running, and the jobs that waited for it are canceled. If a component dies by itself, request a restart or a stop, and report its stop as having succeeded. A restart is safer, since a later start can undo a stop that's still waiting. If either is canceled, the component still counts as running, so ask again. NOTES.md has the finer rules.
 
 ## What's proved
 These hold for any declarations, requests and reports, of every call that returns.
@@ -79,7 +79,7 @@ These hold for any declarations, requests and reports, of every call that return
 ## What's only tested
 The proofs don't say that any action is ever handed out, so it's only tested that no job is left waiting, and that an unneeded helper really gets its stop. Nor do they say which components are marked for a restart, so it's only tested that a restart takes down what it should, and that nothing else gets restarted.
 
-Random runs test those. One kind watches for harm, such as a stop without cause or a want that pushes something out. Another compares every answer with a slow, plain version. That also tests which wants are started or shed, when a restarted helper stays a helper, that wanters stop first, and the `canceled` list. Examples test the errors in declarations, the names in a `Contradiction`, and that neither a repeated report nor another Manager's action is taken for a different action.
+Random runs test those. One kind watches for harm, such as a stop without cause, a want that pushes something out, or a job that vanishes without being listed in `canceled`. Another compares every answer with a slow, plain version. That also tests which wants are started or shed, when a restarted helper stays a helper, and that wanters stop first. A third checks which declarations are refused, and why. Examples test the names in a `Contradiction`, and that neither a repeated report nor another Manager's action is taken for a different action.
 
 Calls aren't proved to end, or never to panic. Indexes and counters are checked at run time.
 

@@ -125,7 +125,7 @@ pub fn Manager.new(components: [Component]) -> Manager fails DeclarationError {
 }
 
 // Merges several changes into the pending work as one request, so that all are accepted or none is.
-// Their order only matters if they want components that conflict, and then the earlier one wins.
+// Their order only settles ties between wants that conflict, which go to the earlier change.
 pub fn Manager.request(edit self, changes: [Change]) -> Update
     fails UnknownComponent | Contradiction {
   claim succeeds == (old self).is_possible(changes)

@@ -62,3 +62,28 @@ test "a want whose own requirements conflict is shed" {
 
   expect app.start("a") == "start a, shed b"
 }
+
+test "the want of a requirement, however deep, wins over the want of a want" {
+  var app = Driver.new([
+    Component { name: "shop", requires: ["db"], wants: ["ads"] },
+    Component { name: "db", requires: ["disk"] },
+    Component { name: "disk", wants: ["backup"] },
+    Component { name: "ads", wants: ["video"] },
+    Component { name: "video", conflicts: ["backup"] },
+    Component { name: "backup" },
+  ])
+
+  expect app.start("shop") == "start disk, start ads, start backup, shed video"
+}
+
+test "a later want undoes a stop that's still waiting, but not a restart" {
+  var app = Driver.new(player())
+  app.run(["lyrics"])
+  expect app.stop("network") == "stop lyrics"
+  _ = app.start("player")
+  expect app.manager.state("network") == :running and app.manager.job("network") is none
+
+  _ = app.restart("network")
+  _ = app.start("player")
+  expect app.manager.job("network") == :restart
+}
