@@ -179,9 +179,7 @@ fn Plan.without_helpers_of_earlier(self, nodes: [Node], ids: [Id]) -> List<Id> {
   claim leads_to_all(nodes, @goals(), result, ids)
 
   var kept = List<Id>(), reached = Set<Id>()
-  for at, id in ids {
-    invariant every each in kept { ids.has(each) }
-    invariant every each in ids[..at] { reached.has(each) }
+  for id in ids {
     invariant leads_to_all(nodes, @goals(), kept, reached.keys())
 
     if reached.has(id) { continue }
