@@ -85,11 +85,13 @@ test "a stop that waited for its own component's start is listed when that start
   expect app.botch("start disk") == "cancel stop disk"
 }
 
-test "a named component that a rival pushed out is only a helper if a failed stop keeps it" {
+test "a named component that a rival pushed out keeps its own helper if a failed stop keeps it" {
   var app = Driver.new(bigger_shop())
   app.run(["db", "web"])
   expect app.start("repair") == "stop web"
   _ = app.botch("stop web")
   expect app.stop("web") == "stop web"
-  expect app.settle() == ["stop db", "stop disk"]
+  expect app.settle() == []
+  expect app.stop("db") == "stop db"
+  expect app.settle() == ["stop disk"]
 }
