@@ -14,6 +14,8 @@ type Watcher {
   meant_to_run: Set<Text> = Set(),
   // Those of them that aren't helpers.
   asked_for: Set<Text> = Set(),
+  // Those that were asked for, and are only on their way down for another's sake.
+  giving_way: Set<Text> = Set(),
   // Those whose present run a restart has given cause to end.
   to_restart: Set<Text> = Set(),
   // The jobs that were waiting after the last call.
@@ -83,6 +85,9 @@ fn Watcher.request(edit self, changes: [Change]) {
   @expect_no_needless_loss(needed, stops)
   expect not stops.any(name => @meant_to_run.has(name))
 
+  // A request may bring one of these back as a helper, which a report never may.
+  @giving_way.remove_all(@meant_to_run)
+
   @asked_for.extend(restarts.filter(name => @has_no_user(name)))
   starting = @outstanding.filter(action => action.operation == :start).map(each => each.component)
   for name in @running.keys() + starting {
@@ -104,6 +109,8 @@ fn Watcher.report(edit self, at: Int, outcome: Outcome) {
     @expect_no_needless_loss(Set(), if is_tried_again { [] } else { [name] })
   } else {
     if not @meant_to_run.has(name) { @asked_for.add(name) }
+    @asked_for.add_all(@giving_way.intersection(@needs([name])))
+    @giving_way.remove_all(@asked_for)
     @to_restart.remove_all(@needs([name]))
     @expect_no_needless_loss(@needs([name]), [])
   }
@@ -119,6 +126,8 @@ fn Watcher.expect_no_needless_loss(edit self, needed: Set<Text>, barred: [Text])
       .any(each => barred.has(each) or needed.any(other => @are_rivals(each, other)))
   })
 
+  @giving_way =
+    @giving_way.union(@asked_for.difference(spared)).filter(name => not barred.has(name))
   @asked_for.retain_all(spared)
   @meant_to_run = Set()
   for each in @components {
@@ -167,6 +176,7 @@ fn Watcher.expect_jobs_accounted_for(edit self, update: Update) {
 fn Watcher.accept(edit self, update: Update) {
   @expect_jobs_accounted_for(update)
   expect @meant_to_run == @used_by(@asked_for, @meant_to_run)
+  expect not @giving_way.has_any(@meant_to_run)
   for action in update.actions {
     name = action.component
     expect not @is_busy(name)
@@ -179,6 +189,7 @@ fn Watcher.accept(edit self, update: Update) {
     @outstanding.push(action)
   }
 
+  @giving_way = @giving_way.filter(name => @is_active(name))
   for each in @components {
     if @is_active(each.name) {
       expect each.requires.all(name => @running.has(name))
@@ -228,6 +239,30 @@ test "however much one request restarts, each helper still stops with its last u
     for _ in 0..3 { watcher.request(random_request(edit rng, count)) }
     if rng.below(2) == 0 { watcher.settle() }
     watcher.request(random_sweep(edit rng, count, watcher.meant_to_run.keys()))
+    for name in watcher.meant_to_run.keys() { watcher.request([:stop(name)]) }
+    watcher.settle()
+  }
+}
+
+// Requests pile up on a running application before any stop is reported, and half of the stops
+// fail. Each component is then stopped in turn, to see which others follow.
+test "whichever stops fail, what was named outlasts its users, and helpers don't" {
+  set_time_limit(120s)
+  for seed in 0..1000 {
+    var rng = random.new(u64(seed))
+    var watcher = Watcher.new(random_components(edit rng))
+    names = watcher.components.map(each => each.name)
+    for name in names { watcher.request([:start(name)]) }
+    watcher.settle()
+    for _ in 0..3 {
+      for _ in 0..=rng.below(3) { watcher.request(random_request(edit rng, names.size)) }
+      for _ in 0..3 * names.size {
+        action = watcher.outstanding.first() else break
+        is_botched = action.operation == :stop and rng.below(2) == 0
+        watcher.report(0, if is_botched { :failed } else { :succeeded })
+      }
+    }
+
     for name in watcher.meant_to_run.keys() { watcher.request([:stop(name)]) }
     watcher.settle()
   }
