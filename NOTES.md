@@ -5,9 +5,6 @@ SPEC.md is silent on these. Each has the answer that the package gives today.
 
 - **What is a helper?** Any component that was only started because another requires or wants it.
   One that was asked for by name isn't stopped for being unneeded.
-- **Does a component stay named if a rival pushes it out, and a dependent's failed stop then keeps
-  it running?** No. It's that dependent's helper, and stops with it, though nobody asked for its stop
-  and the rival never ran. The alternative is to remember that it was named.
 - **Who wins when a request contradicts an earlier one?** The later request. Only a request that
   contradicts itself is refused.
 - **May a wanted component push out one that conflicts with it?** No. Its job is shed.
@@ -32,6 +29,8 @@ SPEC.md is silent on these. Each has the answer that the package gives today.
 5. Something that's merely wanted never gets my request refused, and never stops anything.
 6. Once I've reported every action, no job is left waiting.
 7. A helper is stopped when nobody needs it anymore, and not before.
+8. A component that I started by name is never stopped for being unneeded, unless I've stopped it by
+   name, it has gone down or failed to start, or a request has brought it back as a helper.
 
 ## Other rules
 - Actions and canceled jobs are listed in the order of the declarations.
@@ -57,8 +56,11 @@ SPEC.md is silent on these. Each has the answer that the package gives today.
   needing only each other all count as started by name.
 - A restart that arrives while a component is starting gets a start of its own, whether the first
   one succeeds or fails. Nothing else is retried after a failure.
-- A component that was meant to stay down and fails to stop counts as started by name. What it
-  requires stays as its helpers. So do the helpers that it wants, unless they've begun to stop, were
-  asked to, or are in a rival's way.
+- A component that was meant to stay down and fails to stop counts as started by name. All that it
+  requires stays. So do the helpers that it wants, unless they've begun to stop, were asked to, or
+  are in a rival's way.
+- What a failed stop keeps is a helper, with one exception. If it counted as started by name, and was
+  only taken down for a rival or along with a requirement, it counts as started by name again, each
+  time. That ends once a request stops it by name or brings it back as a helper.
 - If nothing fails, what ends up running depends only on the order of the requests, and not on how
   quickly actions finish.

@@ -33,7 +33,7 @@ That prints `start cache`, `start db`, `start web`, `stop web`, `start upgrade` 
 | `wants` another | starts it too, but doesn't wait for it, and carries on without it. |
 | `conflicts` with another | never runs at the same time. Starting either one stops the other first. |
 
-A component that was only started for the sake of others is a *helper*. It's stopped after the last one that requires or wants it. One that you started by name stays.
+A component that was only started for the sake of others is a *helper*. It's stopped after the last one that requires or wants it. One that you started by name stays. If that's pushed out by a rival or stopped along with a requirement, and a dependent's failed stop then keeps it running, it still counts as started by name. But if a later request brings it back for another's sake, it's a helper.
 
 ## Calls
 | Call | What it does |
@@ -71,7 +71,7 @@ These hold for any declarations, requests and reports, of every call that return
 - After a request, what it starts or restarts is meant to run, and what it stops isn't. What it starts isn't a helper.
 - All that those components require is meant to run too, and no two of them conflict.
 - A helper is only meant to run while a chain of requirements and wants leads to it from one that isn't a helper. Helpers that only need each other don't count.
-- At first, nothing is meant to run. Whatever comes to be is a helper, and stays one, unless a request starts or restarts it by name or its own stop fails.
+- At first, nothing is meant to run. Whatever comes to be is a helper, and stays one, unless a request starts or restarts it by name or its own stop fails. The one exception is a component that counted as started by name before, and is kept by the failed stop of something that requires it.
 - Nothing is given up without cause. A request keeps a component that isn't a helper, and each chain of helpers from it, if those could run along with what the request requires and without what it stops. So none of those gives way to a want.
 - A failure is as sparing: it keeps those that could run without the component whose start failed, or along with the one whose stop failed. The first is no longer meant to run, unless it was to be restarted, and the second is. A success changes nothing about what's meant to run.
 - A start is only handed out for a component that's meant to run, and a stop for one that isn't or that's marked for a restart.

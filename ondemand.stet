@@ -5,8 +5,11 @@
 
 pub module
 
-import ./plan { Goal, Intent, Plan, Targets, is_newly_requested, is_sound, is_up, spares }
-import ./relations { Id, Relations, can_run_together, is_declared }
+import ./plan {
+  Goal, Intent, Plan, Targets, displaces_only_requested, is_newly_requested, is_sound, is_up,
+  spares,
+}
+import ./relations { Id, Relations, can_run_together, is_declared, needs }
 
 pub type Component = relations.Component
 pub type DeclarationError = relations.DeclarationError
@@ -85,6 +88,11 @@ pub type Manager { relations: Relations, plan: Plan, progress: List<Progress> }
   claim is_sound(@relations.nodes, @plan.goals())
   claim every pub method { identical(@relations, old @relations) }
 
+  // So a failed stop can only give a name back to a component that has had one.
+  claim every pub method {
+    displaces_only_requested((old self).plan.goals(), @plan.goals())
+  }
+
   // An action is awaited until it's reported.
   claim every pub method except [report] {
     every action: Action {
@@ -114,7 +122,7 @@ pub fn Manager.new(components: [Component]) -> Manager fails DeclarationError {
   }
 
   claim if succeeds {
-    every goal in result.plan.goals() { not goal.is_up }
+    every goal in result.plan.goals() { goal == :stopped }
   }
 
   Manager {
@@ -214,10 +222,14 @@ pub fn Manager.report(edit self, action: Action, outcome: Outcome) -> Update fai
     }
   }
 
-  // Only a component whose stop failed comes to count as started by name.
+  // Only a component whose stop failed comes to count as started by name, and those of its
+  // requirements that were displaced.
   claim every id: Id {
     if is_newly_requested((old self).plan.goals(), @plan.goals(), id) {
-      id == action.id and action.operation == :stop and outcome == :failed
+      action.operation == :stop
+        and outcome == :failed
+        and (id == action.id
+          or ((old self).plan.goals()[id] == :displaced and needs(@relations.nodes, action.id, id)))
     }
   }
 

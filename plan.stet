@@ -6,14 +6,17 @@
 part proofs/plan
 
 import graph
-import ./relations { Id, Node, can_run_together, ids_below, is_two_way, stay_inside }
+import ./relations { Id, Node, can_run_together, ids_below, is_two_way, needs, stay_inside }
 
 // A requested component was asked for by name. A helper is only up for the sake of others. An
 // unneeded one is a helper whose users are leaving, and may be kept if one of them fails to stop.
+// A displaced one was requested, and is only down for another's sake. It's requested again if a
+// failed stop keeps it.
 pub table Goal | is_up: Bool {
   requested    | true
   helper       | true
   unneeded     | false
+  displaced    | false
   stopped      | false
 }
 
@@ -97,6 +100,8 @@ pub fn Plan.apply(edit self, nodes: [Node], targets: Targets) -> List<Id> fails 
   claim every id: Id {
     if is_newly_requested((old self).goals(), @goals(), id) { targets.ups.has(id) }
   }
+
+  claim displaces_only_requested((old self).goals(), @goals())
 
   required = with_requirements(nodes, targets.ups.keys())
   prove every group: [Id] {
@@ -211,8 +216,9 @@ pub fn Plan.start_failed(edit self, nodes: [Node], id: Id) {
   }
 
   claim every each: Id { not is_newly_requested((old self).goals(), @goals(), each) }
+  claim displaces_only_requested((old self).goals(), @goals())
 
-  if @intents[id].is_stale { @set_stale(id, false) } else { @take_down(nodes, [id]) }
+  if @intents[id].is_stale { @set_stale(id, false) } else { @take_down(nodes, [id], []) }
 }
 
 // Accepts that a component is still running, and so gives up on all that waited for it to stop.
@@ -227,8 +233,12 @@ pub fn Plan.stop_failed(edit self, nodes: [Node], id: Id, has_run: fn(Id) -> Boo
   }
 
   claim every each: Id {
-    if is_newly_requested((old self).goals(), @goals(), each) { each == id }
+    if is_newly_requested((old self).goals(), @goals(), each) {
+      each == id or ((old self).goals()[each] == :displaced and needs(nodes, id, each))
+    }
   }
+
+  claim displaces_only_requested((old self).goals(), @goals())
 
   required = with_requirements(nodes, [id])
   prove every group: [Id] {
@@ -246,7 +256,9 @@ pub fn Plan.stop_failed(edit self, nodes: [Node], id: Id, has_run: fn(Id) -> Boo
   if @is_up(id) { return }
 
   // It counts as named. As a helper, it would be found unneeded and stopped again, perhaps forever.
-  @make_room_for(nodes, [id], required, [])
+  // Those of its requirements that were displaced haven't gone down, so they're named again too.
+  named = required.keys().filter(each => each == id or @intents[each].goal == :displaced)
+  @make_room_for(nodes, named, required, [])
   spec between = @goals()
   _ = @add_wants(
     nodes,
@@ -305,9 +317,12 @@ fn Plan.make_room_for(edit self, nodes: [Node], named: [Id], required: Set<Id>, 
     if is_newly_requested((old self).goals(), @goals(), id) { named.has(id) }
   }
 
+  claim displaces_only_requested((old self).goals(), @goals())
+
   @set_goals(named, :requested)
   @bring_up(required)
-  leaving = stops + @rivals_up(nodes, required)
+  rivals = @rivals_up(nodes, required)
+  spec leaving = stops + rivals
   spec raised = @goals()
   prove every id in named { raised[id] == :requested }
   prove every id in 0..nodes.size {
@@ -316,7 +331,7 @@ fn Plan.make_room_for(edit self, nodes: [Node], named: [Id], required: Set<Id>, 
 
   prove every id in leaving { not required.keys().has(id) }
   proof none_idle_after_adding(nodes, (old self).goals(), raised, required.keys(), named)
-  @take_down(nodes, leaving)
+  @take_down(nodes, stops, rivals)
   proof spares_requested(nodes, raised, @goals(), required.keys())
   prove every id in required.keys() {
     if raised[id] == :requested { @goals()[id] == :requested }
@@ -373,11 +388,11 @@ fn Plan.add_wants(
     if goal.is_up or not is_allowed(id, goal) { @goals()[id] == goal }
   }
 
-  claim every id: Id { not is_newly_requested((old self).goals(), @goals(), id) }
+  claim only_adds_helpers((old self).goals(), @goals())
 
   var shed = Set<Id>(), visited = 0
   while visited < included.size {
-    invariant every id: Id { not is_newly_requested((old self).goals(), @goals(), id) }
+    invariant only_adds_helpers((old self).goals(), @goals())
     invariant is_sound(nodes, @goals()) and every id in included { is_up(@goals(), id) }
     invariant every id, goal in (old self).goals() {
       if goal.is_up or not is_allowed(id, goal) { @goals()[id] == goal }
@@ -387,7 +402,7 @@ fn Plan.add_wants(
     visited += 1
     for wanted in nodes[wanter].wants {
       invariant is_up(@goals(), wanter)
-      invariant every id: Id { not is_newly_requested((old self).goals(), @goals(), id) }
+      invariant only_adds_helpers((old self).goals(), @goals())
       invariant is_sound(nodes, @goals()) and every id in included { is_up(@goals(), id) }
       invariant every id, goal in (old self).goals() {
         if goal.is_up or not is_allowed(id, goal) { @goals()[id] == goal }
@@ -444,7 +459,10 @@ fn conflict_within(nodes: [Node], group: Set<Id>) -> (Id, Id)? {
 }
 
 // Plans to stop these components, all that require them, and the helpers that only they needed.
-fn Plan.take_down(edit self, nodes: [Node], ids: [Id]) {
+// What was requested is only displaced, unless it's one of the stops.
+fn Plan.take_down(edit self, nodes: [Node], stops: [Id], rivals: [Id]) {
+  spec ids = stops + rivals
+
   proved require is_two_way(nodes) and has_requirements(nodes, @goals())
   proved require every id in ids { id < nodes.size }
   proved require has_no_idle_helpers(nodes, @goals())
@@ -454,15 +472,19 @@ fn Plan.take_down(edit self, nodes: [Node], ids: [Id]) {
     if goal.is_up { (old self).goals()[id] == goal }
   }
 
+  claim displaces_only_requested((old self).goals(), @goals())
+
   claim every group: [Id] {
     if can_run_together(nodes, group) and every id in ids { not group.has(id) } {
       spares(nodes, (old self).goals(), @goals(), group)
     }
   }
 
-  leaving = @with_dependents(nodes, ids).keys()
-
+  leaving = @with_dependents(nodes, stops + rivals).keys()
+  requested = leaving.filter(id => @intents[id].goal == :requested)
   @set_goals(leaving, :stopped)
+  @set_goals(requested, :displaced)
+  @set_goals(stops, :stopped)
   proof dependents_left(nodes, (old self).goals(), @goals(), leaving)
   served = @helpers_of_all(nodes, leaving)
   proof doubtful_after_leaving(nodes, (old self).goals(), @goals(), leaving, served)
@@ -699,6 +721,18 @@ pub spec fn is_up(goals: [Goal], id: Id) -> Bool { id < goals.size and goals[id]
 
 pub spec fn is_newly_requested(before: [Goal], after: [Goal], id: Id) -> Bool {
   id < before.size and id < after.size and before[id] != :requested and after[id] == :requested
+}
+
+// Whatever is displaced now was requested before, or was already displaced.
+pub spec fn displaces_only_requested(before: [Goal], after: [Goal]) -> Bool {
+  after.size == before.size and every id, goal in before {
+    if after[id] == :displaced { goal is :requested | :displaced }
+  }
+}
+
+spec fn only_adds_helpers(before: [Goal], after: [Goal]) -> Bool {
+  after.size == before.size
+    and every id, goal in before { after[id] == goal or after[id] == :helper }
 }
 
 // What a Plan always keeps.

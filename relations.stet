@@ -179,6 +179,13 @@ pub spec fn can_run_together(nodes: [Node], group: [Id]) -> Bool {
   }
 }
 
+// The user can't run without the other, since it is that one or requires it, however indirectly.
+pub spec fn needs(nodes: [Node], user: Id, other: Id) -> Bool {
+  every group: [Id] {
+    if can_run_together(nodes, group) and group.has(user) { group.has(other) }
+  }
+}
+
 // This follows from `is_two_way`. It's all that a search needs, and is quicker to prove things
 // from.
 pub spec fn stay_inside(nodes: [Node]) -> Bool {

@@ -35,7 +35,7 @@ proof fn requirements_are_up(nodes: [Node], goals: [Goal], order: [Id], roots: [
 proof fn dependents_left(nodes: [Node], before: [Goal], after: [Goal], leaving: [Id]) {
   require is_two_way(nodes), has_requirements(nodes, before), after.size == before.size
   require every id, goal in before {
-    after[id] == if leaving.has(id) { :stopped } else { goal }
+    if leaving.has(id) { not after[id].is_up } else { after[id] == goal }
   }
 
   require every id in leaving {
@@ -175,7 +175,7 @@ proof fn doubtful_after_leaving(
 ) {
   require has_no_idle_helpers(nodes, before), after.size == before.size
   require every id, goal in before {
-    after[id] == if leaving.has(id) { :stopped } else { goal }
+    if leaving.has(id) { not after[id].is_up } else { after[id] == goal }
   }
 
   require every id in leaving {

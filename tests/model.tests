@@ -13,6 +13,8 @@ type Model {
   up: Names = Set(),
   requested: Names = Set(),
   released: Names = Set(),
+  // Those that counted as started by name when they were last taken down, for another's sake.
+  displaced: Names = Set(),
   to_restart: Names = Set(),
 }
 
@@ -63,6 +65,7 @@ fn Model.impose(edit self, required: Names, stops: Names) {
   @up = @up.filter(
     name => not @needs([name]).has_any(stops) and not @clash(@needs([name]), required)
   )
+  @displaced = @displaced.union(@requested.difference(@up)).difference(stops)
   @requested.retain_all(@up)
   in_use = @in_use()
   @released = @released.difference(stops).difference(required).union(@up.difference(in_use))
@@ -109,6 +112,7 @@ fn Model.request(edit self, changes: [Change]) -> Answer {
   @requested.extend(ups)
   @impose(@needs(ups), stops)
   shed = @add_wants(@needs(ups), stops)
+  @displaced.remove_all(@up)
 
   helpers = restarts.difference(starts).intersection(before.up).difference(before.requested)
   @requested.remove_all(helpers)
@@ -142,6 +146,10 @@ fn Model.report(edit self, action: Action, outcome: Outcome) -> Answer {
       available = @up.union(@released.filter(each => @has_run(each)))
       _ = @add_wants(@needs([name]), Set.of(@states.keys()).difference(available))
     }
+
+    kept = @displaced.filter(each => before.job(each) == :stop and @job(each) is none)
+    @requested.add_all(kept)
+    @displaced.remove_all(@requested)
   }
 
   @answer(before)
