@@ -71,7 +71,8 @@ These hold for any declarations, requests and reports, of every call that return
 - After a request, what it starts or restarts is meant to run, and what it stops isn't. What it starts isn't a helper.
 - All that those components require is meant to run too, and no two of them conflict.
 - A helper is only meant to run while a chain of requirements and wants leads to it from one that isn't a helper. Helpers that only need each other don't count.
-- At first, nothing is meant to run. Whatever comes to be is a helper, and stays one, unless a request starts or restarts it by name or its own stop fails. The one exception is a component that counted as started by name before, and is kept by the failed stop of something that requires it.
+- At first, nothing is meant to run. Whatever comes to be is a helper, and stays one, unless a request starts or restarts it by name or its own stop fails. The one exception is a component that counted as started by name when it was taken down, hasn't been stopped by name since, and is kept by the failed stop of something that requires it.
+- A component that counts as started by name is never made a helper by a report, or by the request that takes it down. So if a failed stop keeps it, it counts as started by name again. That only ends if a request stops it by name, its start fails, or a later request brings it back as a helper.
 - Nothing is given up without cause. A request keeps a component that isn't a helper, and each chain of helpers from it, if those could run along with what the request requires and without what it stops. So none of those gives way to a want.
 - A failure is as sparing: it keeps those that could run without the component whose start failed, or along with the one whose stop failed. The first is no longer meant to run, unless it was to be restarted, and the second is. A success changes nothing about what's meant to run.
 - A start is only handed out for a component that's meant to run, and a stop for one that isn't or that's marked for a restart.
@@ -79,7 +80,7 @@ These hold for any declarations, requests and reports, of every call that return
 ## What's only tested
 The proofs don't say that any action is ever handed out, so it's only tested that no job is left waiting, and that an unneeded helper really gets its stop. Nor do they say which components are marked for a restart, so it's only tested that a restart takes down what it should, and that nothing else gets restarted.
 
-Random runs test those. One kind watches for harm, such as a stop without cause, a want that pushes something out, or a job that vanishes without being listed in `canceled`. Another compares every answer with a slow, plain version. That also tests which wants are started or shed, when a restarted helper stays a helper, and that wanters stop first. A third checks which declarations are refused, and why. Examples test the names in a `Contradiction`, and that neither a repeated report nor another Manager's action is taken for a different action.
+Random runs test those. One kind watches for harm, such as a stop without cause, a named component that stops with its users, a want that pushes something out, or a job that vanishes without being listed in `canceled`. Another compares every answer with a slow, plain version. That also tests which wants are started or shed, when a restarted helper stays a helper, and that wanters stop first. A third checks which declarations are refused, and why. Examples test the names in a `Contradiction`, and that neither a repeated report nor another Manager's action is taken for a different action.
 
 Calls aren't proved to end, or never to panic. Indexes and counters are checked at run time.
 

@@ -6,8 +6,8 @@
 pub module
 
 import ./plan {
-  Goal, Intent, Plan, Targets, displaces_only_requested, is_newly_requested, is_sound, is_up,
-  spares,
+  Goal, Intent, Plan, Targets, displaces_only_requested, has_name, is_newly_requested, is_sound,
+  is_up, spares, survives_request,
 }
 import ./relations { Id, Relations, can_run_together, is_declared, needs }
 
@@ -230,6 +230,14 @@ pub fn Manager.report(edit self, action: Action, outcome: Outcome) -> Update fai
         and outcome == :failed
         and (id == action.id
           or ((old self).plan.goals()[id] == :displaced and needs(@relations.nodes, action.id, id)))
+    }
+  }
+
+  // No report makes a helper of what was started by name, even while it's displaced. It only loses
+  // its name by failing to start.
+  claim every id, goal in (old self).plan.goals() {
+    if has_name(goal) and not has_name(@plan.goals()[id]) {
+      id == action.id and action.operation == :start and outcome == :failed
     }
   }
 
@@ -467,7 +475,8 @@ spec fn Manager.fulfills(self, group: [Id], changes: [Change]) -> Bool {
 
 // What the changes start or restart is meant to run, and what they stop isn't. Nothing has been
 // given up that was in use and could have run along with them. Anything else that they've brought
-// up is a helper, and no other helper has stopped being one.
+// up is a helper, and no other helper has stopped being one. What they take down keeps its name,
+// unless they stop it by name.
 spec fn Manager.has_granted(self, changes: [Change], before: [Goal]) -> Bool {
   (every change in changes {
     every id, node in @relations.nodes {
@@ -475,13 +484,18 @@ spec fn Manager.has_granted(self, changes: [Change], before: [Goal]) -> Bool {
         match change {
           :start(_) => id < @plan.goals().size and @plan.goals()[id] == :requested
           :restart(_) => is_up(@plan.goals(), id)
-          :stop(_) => not is_up(@plan.goals(), id)
+          :stop(_) => id < @plan.goals().size and @plan.goals()[id] == :stopped
         }
       }
     }
   })
     and (every group: [Id] {
       if @fulfills(group, changes) { spares(@relations.nodes, before, @plan.goals(), group) }
+    })
+    and before.size == @relations.nodes.size
+    and (every id, node in @relations.nodes {
+      survives_request(before[id], @plan.goals()[id])
+        or any change in changes { name_in(change) == node.name and change is :stop(_) }
     })
     and every id, node in @relations.nodes {
       if is_newly_requested(before, @plan.goals(), id) {

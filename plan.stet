@@ -90,7 +90,7 @@ pub fn Plan.apply(edit self, nodes: [Node], targets: Targets) -> List<Id> fails 
       and (every id in targets.ups {
         if targets.starts.has(id) { @goals()[id] == :requested }
       })
-      and every id in targets.stops { not is_up(@goals(), id) }
+      and every id in targets.stops { id < nodes.size and @goals()[id] == :stopped }
   }
 
   claim every group: [Id] {
@@ -102,6 +102,9 @@ pub fn Plan.apply(edit self, nodes: [Node], targets: Targets) -> List<Id> fails 
   }
 
   claim displaces_only_requested((old self).goals(), @goals())
+  claim every id, goal in (old self).goals() {
+    targets.stops.has(id) or survives_request(goal, @goals()[id])
+  }
 
   required = with_requirements(nodes, targets.ups.keys())
   prove every group: [Id] {
@@ -127,6 +130,9 @@ pub fn Plan.apply(edit self, nodes: [Node], targets: Targets) -> List<Id> fails 
 
   @make_room_for(nodes, targets.ups.keys(), required, targets.stops.keys())
   spec between = @goals()
+  prove every id, goal in (old self).goals() {
+    targets.stops.has(id) or survives_request(goal, between[id])
+  }
 
   // Wants come after that, so that none is shed for a rival that's no longer needed.
   shed = @add_wants(nodes, required, (id, _) => not targets.stops.has(id))
@@ -137,6 +143,13 @@ pub fn Plan.apply(edit self, nodes: [Node], targets: Targets) -> List<Id> fails 
     still_spares(nodes, (old self).goals(), between, @goals(), group)
   }
 
+  prove every id, goal in (old self).goals() {
+    if has_name(goal) and not targets.stops.has(id) {
+      has_name(@goals()[id]) or @goals()[id] == :helper
+    }
+  }
+
+  proof none_come_back(nodes, (old self).goals(), @goals(), targets)
   shed
 }
 
@@ -217,6 +230,9 @@ pub fn Plan.start_failed(edit self, nodes: [Node], id: Id) {
 
   claim every each: Id { not is_newly_requested((old self).goals(), @goals(), each) }
   claim displaces_only_requested((old self).goals(), @goals())
+  claim every each, goal in (old self).goals() {
+    if has_name(goal) and each != id { has_name(@goals()[each]) }
+  }
 
   if @intents[id].is_stale { @set_stale(id, false) } else { @take_down(nodes, [id], []) }
 }
@@ -239,6 +255,9 @@ pub fn Plan.stop_failed(edit self, nodes: [Node], id: Id, has_run: fn(Id) -> Boo
   }
 
   claim displaces_only_requested((old self).goals(), @goals())
+  claim every each, goal in (old self).goals() {
+    if has_name(goal) { has_name(@goals()[each]) }
+  }
 
   required = with_requirements(nodes, [id])
   prove every group: [Id] {
@@ -304,7 +323,7 @@ fn Plan.make_room_for(edit self, nodes: [Node], named: [Id], required: Set<Id>, 
   claim is_sound(nodes, @goals())
   claim every id in named { id < nodes.size and @goals()[id] == :requested }
   claim every id in required { is_up(@goals(), id) }
-  claim every id in stops { not is_up(@goals(), id) }
+  claim every id in stops { @goals()[id] == :stopped }
   claim every group: [Id] {
     if can_run_together(nodes, group)
         and (every id in required { group.has(id) })
@@ -318,6 +337,11 @@ fn Plan.make_room_for(edit self, nodes: [Node], named: [Id], required: Set<Id>, 
   }
 
   claim displaces_only_requested((old self).goals(), @goals())
+  claim every id, goal in (old self).goals() {
+    if has_name(goal) and not stops.has(id) {
+      has_name(@goals()[id]) or (goal == :displaced and required.has(id))
+    }
+  }
 
   @set_goals(named, :requested)
   @bring_up(required)
@@ -361,7 +385,9 @@ fn Plan.rivals_up(self, nodes: [Node], group: Set<Id>) -> List<Id> {
     and @intents.size == nodes.size
     and every id in group { id < nodes.size }
   claim every id in result {
-    id < nodes.size and any other in group { nodes[other].conflicts.has(id) }
+    id < nodes.size
+      and is_up(@goals(), id)
+      and any other in group { nodes[other].conflicts.has(id) }
   }
 
   claim every id in group {
@@ -465,6 +491,7 @@ fn Plan.take_down(edit self, nodes: [Node], stops: [Id], rivals: [Id]) {
 
   proved require is_two_way(nodes) and has_requirements(nodes, @goals())
   proved require every id in ids { id < nodes.size }
+  proved require every id in rivals { is_up(@goals(), id) }
   proved require has_no_idle_helpers(nodes, @goals())
   claim has_requirements(nodes, @goals()) and has_no_idle_helpers(nodes, @goals())
   claim every id in ids { not is_up(@goals(), id) }
@@ -472,7 +499,11 @@ fn Plan.take_down(edit self, nodes: [Node], stops: [Id], rivals: [Id]) {
     if goal.is_up { (old self).goals()[id] == goal }
   }
 
+  claim every id in stops { @goals()[id] == :stopped }
   claim displaces_only_requested((old self).goals(), @goals())
+  claim every id, goal in (old self).goals() {
+    if has_name(goal) and not stops.has(id) { has_name(@goals()[id]) }
+  }
 
   claim every group: [Id] {
     if can_run_together(nodes, group) and every id in ids { not group.has(id) } {
@@ -509,6 +540,7 @@ fn Plan.with_dependents(self, nodes: [Node], ids: [Id]) -> Set<Id> {
     and every id in ids { id < nodes.size }
   claim every id in ids { result.has(id) }
   claim every id in result { id < nodes.size }
+  claim every id in result { ids.has(id) or is_up(@goals(), id) }
   claim depends_on(nodes, result.keys(), ids)
   claim every id in result.keys() {
     every user in nodes[id].required_by { result.has(user) or not is_up(@goals(), user) }
@@ -634,7 +666,7 @@ fn Plan.is_up(self, id: Id) -> Bool {
 
 fn Plan.up_among(self, ids: [Id]) -> List<Id> {
   claim every id in ids { result.has(id) or not is_up(@goals(), id) }
-  claim every id in result { ids.has(id) }
+  claim every id in result { ids.has(id) and is_up(@goals(), id) }
 
   ids.filter(id => @is_up(id))
 }
@@ -723,10 +755,18 @@ pub spec fn is_newly_requested(before: [Goal], after: [Goal], id: Id) -> Bool {
   id < before.size and id < after.size and before[id] != :requested and after[id] == :requested
 }
 
+// It counts as started by name, or will again if a failed stop keeps it.
+pub spec fn has_name(goal: Goal) -> Bool { goal is :requested | :displaced }
+
+// A component keeps its name, unless it was displaced and has been brought back as a helper.
+pub spec fn survives_request(before: Goal, after: Goal) -> Bool {
+  not has_name(before) or has_name(after) or (before == :displaced and after == :helper)
+}
+
 // Whatever is displaced now was requested before, or was already displaced.
 pub spec fn displaces_only_requested(before: [Goal], after: [Goal]) -> Bool {
   after.size == before.size and every id, goal in before {
-    if after[id] == :displaced { goal is :requested | :displaced }
+    if after[id] == :displaced { has_name(goal) }
   }
 }
 

@@ -354,3 +354,23 @@ proof fn still_spares(nodes: [Node], before: [Goal], between: [Goal], after: [Go
 
   claim spares(nodes, before, after, group)
 }
+
+// A request's own wants can't bring back what it displaced. All that's up afterward could run along
+// with the request, so none of that was taken down.
+proof fn none_come_back(nodes: [Node], before: [Goal], after: [Goal], targets: Targets) {
+  require is_sound(nodes, after), before.size == after.size, after.size <= Size.max_items()
+  require every id in targets.ups { is_up(after, id) }
+  require every id in targets.stops { not is_up(after, id) }
+  require every group: [Id] {
+    if targets.are_met_by(nodes, group) { spares(nodes, before, after, group) }
+  }
+
+  claim every id, goal in before {
+    if goal == :requested { after[id] != :helper }
+  }
+
+  spec up = ids_below(after.size).filter(id => is_up(after, id))
+  prove every id: Id { up.has(id) == is_up(after, id) }
+  prove targets.are_met_by(nodes, up)
+  spares_requested(nodes, before, after, up)
+}
