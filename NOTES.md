@@ -1,24 +1,7 @@
 # Notes
 
 ## Open questions
-SPEC.md is silent on these. Each has the answer that the package gives today.
-
-- **What is a helper?** Any component that was only started because another requires or wants it.
-  One that was asked for by name isn't stopped for being unneeded.
-- **Who wins when a request contradicts an earlier one?** The later request. Only a request that
-  contradicts itself is refused.
-- **May a wanted component push out one that conflicts with it?** No. Its job is shed.
-- **May a want undo an earlier request's stop that's still waiting?** Yes, so that what ends up
-  running doesn't depend on timing. The alternative is to shed the want, as the optional job.
-- **How is a crash reported?** There's no call for it. A stop or a restart stands in, and if that's
-  canceled, the dead component counts as running and its dependents may start.
-- **Should a Manager know its own actions?** It has no identity, so after one is replaced, a late
-  report for the old one can be taken for the new one's. The alternative is a label that the caller
-  passes to `new`.
-- **Does a component wait for what it wants?** No, since then an optional job could hold up a
-  required one.
-- **Is a component whose stop failed still running?** It's taken to be, so that nothing that
-  conflicts with it starts.
+None.
 
 ## Rules that always hold
 1. Nothing starts before all that it requires is running, and none of that is stopped under it.
@@ -49,8 +32,8 @@ SPEC.md is silent on these. Each has the answer that the package gives today.
   itself, even if the rival then fails to start.
 - When a component and one that wants it are both stopping, the wanter goes first, unless they're on
   a cycle of requirements and wants. Helpers that only need each other are stopped.
-- A stop that hasn't been handed out is undone by a start, so the component never goes down. A
-  restart isn't, even by a stop and then a start.
+- A stop that hasn't been handed out is undone by a later start or want, so the component never goes
+  down. A restart isn't, even by a stop and then a start.
 - A restart of what isn't meant to be running counts as a start by name. A restart of a helper leaves
   it a helper, unless the same request takes its last user away. Restarted helpers that are left
   needing only each other all count as started by name.
@@ -59,8 +42,10 @@ SPEC.md is silent on these. Each has the answer that the package gives today.
 - A component that was meant to stay down and fails to stop counts as started by name. All that it
   requires stays. So do the helpers that it wants, unless they've begun to stop, were asked to, or
   are in a rival's way.
-- What a failed stop keeps is a helper, with one exception. If it counted as started by name, and was
-  only taken down for a rival or along with a requirement, it counts as started by name again, each
-  time. That ends once a request stops it by name or brings it back as a helper.
+- When another's failed stop cancels a component's stop, it's kept as a helper if it was one when it
+  was taken down, or if that request or a later one stopped it by name. Otherwise it counts as
+  started by name again, each time.
+- There's no call for a crash. If the stop or restart that stands in for one is canceled, the dead
+  component's dependents may start.
 - If nothing fails, what ends up running depends only on the order of the requests, and not on how
   quickly actions finish.

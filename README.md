@@ -54,6 +54,8 @@ A request fails with a `Contradiction` if it needs two components that conflict,
 
 After a failed start, the component is stopped. After a failed stop, it's still running, and the jobs that waited for it are canceled. If a component dies by itself, request a restart or a stop, and report its stop as having succeeded. A restart is safer, since a later start can undo a stop that's still waiting. If either is canceled, the component still counts as running, so ask again. NOTES.md has the finer rules.
 
+If you replace a Manager, never give its successor a report for one of the old one's actions. A Manager has no identity, so it can take that for the report of its own action on the same component. It would then count a start or a stop as over while it's still under way, and could start a dependent or a rival too early.
+
 ## What's proved
 These hold for any declarations, requests and reports, of every call that returns.
 
