@@ -86,6 +86,15 @@ fn all_stops_fail() {
   drain(edit manager, manager.stop("base"), count, :failed)
 }
 
+// A whole chain is named, and one failed stop keeps it. Only its base was stopped by name.
+fn named_chain_is_kept() {
+  var manager = Manager.new(chain_of(count))
+  drain(edit manager, manager.request(names().map(name => Change.start(name))), count)
+  drain(edit manager, manager.stop("c0"), 1, :failed)
+  drain(edit manager, manager.stop("c{count - 1}"), 1)
+  drain(edit manager, manager.stop("c1"), count - 1)
+}
+
 // Returns a chain of helpers, and the names of as many users that each require its top.
 fn around_one_chain() -> (List<Component>, List<Text>) {
   links = chain_of(quadratic_count)
@@ -148,6 +157,7 @@ fn main() {
   timed("a ring of wants", () => ring_of_wants())
   timed("a request for each", () => request_for_each())
   timed("all stops fail", () => all_stops_fail())
+  timed("a named chain is kept", () => named_chain_is_kept())
   timed("a request for each on a chain", () => request_for_each_on_a_chain())
   timed("starts fail on a chain", () => starts_fail_on_a_chain())
   timed("stops fail on a chain", () => stops_fail_on_a_chain())
