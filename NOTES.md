@@ -1,19 +1,31 @@
 # Notes
 
 ## Open questions
-None.
+These only arise once a failed stop has left something running on a dead component. Say that's web,
+on db.
+- What if a request restarts web without naming it, by restarting or bringing back another of its
+  requirements? For now that counts as restarting web, so it brings db back too.
+- What if web, or another of its requirements, dies with a retry left? Only a request brings db
+  back, so for now web goes down and stays down. The one that died only uses a retry if it's still
+  meant to run after that.
+- Does db keep the helpers that it wants while web keeps it dead? For now it does, like any other
+  requirement that a failed stop keeps.
 
 ## Rules that always hold
-1. Nothing starts before all that it requires is running, and none of that is stopped under it.
-2. Two conflicting components never run together, not even while one is starting or stopping.
-3. I'm never given a second action for a component before I've reported the first.
+1. Nothing starts unless all that it requires, however indirectly, is running, and none of that is
+   stopped under it. What dies under it stays dead until it has stopped.
+2. Two conflicting components never run together, not even while one is starting, stopping or dead.
+3. I'm never given a second action for a component before I've reported the first, nor any action
+   for one that's dead.
 4. A request is refused only if it contradicts itself or names an unknown component, and a refused
    request changes nothing.
 5. Something that's merely wanted never gets my request refused, and never stops anything.
 6. Once I've reported every action, no job is left waiting.
 7. A helper is stopped when nobody needs it anymore, and not before.
 8. A component that I started by name is never stopped for being unneeded, unless I've stopped it by
-   name, it has gone down or failed to start, or a request has brought it back as a helper.
+   name, it has gone down for good or been given up, or a request has brought it back as a helper.
+9. Without a new request or a refill, no component is retried more often than declared, and the
+   actions come to an end.
 
 ## Other rules
 - Actions and canceled jobs are listed in the order of the declarations.
@@ -26,26 +38,38 @@ None.
 - A helper whose last user a request stops is kept if something that the request requires wants it.
   If only one of the request's new wants does, it competes like any other want, and may be stopped.
 - A start or a restart pulls in the wants of all that it requires, even of what's already running.
-  That retries a want that was shed or failed, and brings back one that an earlier request stopped.
-  Nothing else retries them.
+  That brings back a want that was shed or given up, or that an earlier request stopped. Nothing
+  else does, not even a retry of its wanter.
 - A component that was pushed out by a rival, or stopped with its requirement, doesn't come back by
   itself, even if the rival then fails to start.
 - When a component and one that wants it are both stopping, the wanter goes first, unless they're on
   a cycle of requirements and wants. Helpers that only need each other are stopped.
 - A stop that hasn't been handed out is undone by a later start or want, so the component never goes
-  down. A restart isn't, even by a stop and then a start.
+  down. A restart isn't, even by a stop and then a start, and nor is a stop that a death calls for.
 - A restart of what isn't meant to be running counts as a start by name. A restart of a helper leaves
   it a helper, unless the same request takes its last user away. Restarted helpers that are left
   needing only each other all count as started by name.
 - A restart that arrives while a component is starting gets a start of its own, whether the first
-  one succeeds or fails. Nothing else is retried after a failure.
+  one succeeds or fails.
 - A component that was meant to stay down and fails to stop counts as started by name. All that it
   requires stays. So do the helpers that it wants, unless they've begun to stop, were asked to, or
   are in a rival's way.
 - When another's failed stop cancels a component's stop, it's kept as a helper if it was one when it
   was taken down, or if that request or a later one stopped it by name. Otherwise it counts as
   started by name again, each time.
-- There's no call for a crash. If the stop or restart that stands in for one is canceled, the dead
-  component's dependents may start.
-- If nothing fails, what ends up running depends only on the order of the requests, and not on how
-  quickly actions finish.
+- If nothing fails or dies, what ends up running depends only on the order of the requests, and not
+  on how quickly actions finish.
+- A component that dies or fails to start uses no retry if it isn't meant to run, or if its job is a
+  restart, even one that a requirement's death called for. That restart carries on as a start.
+- What a death stops and a retry starts again is named or a helper as before. A component that's
+  given up no longer counts as started by name.
+- A dependent that's starting when its requirement dies is stopped after its report.
+- A dead component isn't stopping, so the helpers that it wants don't wait for it.
+- If something that requires a dead component fails to stop, it counts as started by name, even if it
+  was to come back as a helper. The dead one is given up. All else that requires that one is stopped
+  and stays down, unless a failed stop has kept it too.
+- What a failed stop keeps on a dead component isn't handed a stop again without a new request or
+  death. The dead one keeps its requirements, and its rivals out, for as long as any of that is meant
+  to run. A want of the dead one doesn't prolong that.
+- A want that needs a dead component is shed, unless that was already to come back, or the same
+  request brings it back. It's listed as shed even if a failed stop has kept it running.
