@@ -103,6 +103,7 @@ pub type Manager { relations: Relations, plan: Plan, progress: List<Progress> }
 type Progress {
   state: State = :stopped,
   action_count: Int = 0,
+  retries_used: Int = 0,
   // What the component's next action was last found to be waiting for.
   waits: List<Wait> = [],
 }
@@ -146,7 +147,9 @@ pub fn Manager.request(edit self, changes: [Change]) -> Update
   targets = @targets_of(changes)
   shed = @plan.apply(@relations.nodes, targets)
   @plan.end_runs(@relations.nodes, targets.restarts.keys(), id => has_run(@progress, id))
-  earlier = @jobs_under(@plan.take_changes())
+  changed = @plan.take_changes()
+  @refill_for_request(targets, changed)
+  earlier = @jobs_under(changed)
   canceled = @canceled_since(earlier)
   actions = @hand_out(earlier.keys())
   Update { actions, canceled, shed: shed.map(id => @relations.nodes[id].name) }
@@ -185,7 +188,8 @@ pub fn Manager.restart(edit self, name: Str) -> Update fails UnknownComponent | 
 }
 
 // Says how an action ended. A component is stopped after a failed start, and still running after a
-// failed stop. Either way, the jobs that depended on the action are canceled.
+// failed stop. Either way, the jobs that depended on the action are canceled, unless the start is
+// retried.
 pub fn Manager.report(edit self, action: Action, outcome: Outcome) -> Update fails NotOutstanding {
   claim succeeds == (old self).awaits(action)
   claim every other: Action {
@@ -204,10 +208,13 @@ pub fn Manager.report(edit self, action: Action, outcome: Outcome) -> Update fai
 
   claim if outcome == :succeeded { @plan.goals() == (old self).plan.goals() }
 
-  // After a failure, it's meant to stay as it is, unless a restart has asked for another start.
+  // After a failure, it's meant to stay as it is, unless a restart or a retry gives it another
+  // start.
   claim if succeeds and outcome == :failed {
     match action.operation {
-      :start => (old self).plan.intents[action.id].is_stale or not is_up(@plan.goals(), action.id)
+      :start => (old self).plan.intents[action.id].is_stale
+        or (old self).has_retry(action.id)
+        or not is_up(@plan.goals(), action.id)
       :stop => is_up(@plan.goals(), action.id)
     }
   }
@@ -248,7 +255,9 @@ pub fn Manager.report(edit self, action: Action, outcome: Outcome) -> Update fai
   @progress[action.id].state = state_after(action.operation, outcome)
   if outcome == :failed {
     match action.operation {
-      :start => @plan.start_failed(@relations.nodes, action.id)
+      :start => if @plan.start_failed(@relations.nodes, action.id, @has_retry(action.id)) {
+        @progress[action.id].retries_used += 1
+      }
       :stop => @plan.stop_failed(@relations.nodes, action.id, id => has_run(@progress, id))
     }
   }
@@ -286,6 +295,31 @@ pub fn Manager.job(self, name: Str) -> Job? fails UnknownComponent {
   }
 
   @job_of(@id_of(name))
+}
+
+// Returns how many more times the component would be started again, if it died or failed to start.
+pub fn Manager.retries_left(self, name: Str) -> Int fails UnknownComponent {
+  id = @id_of(name)
+  @relations.nodes[id].retries - @progress[id].retries_used
+}
+
+// Gives a component all its retries again, and does nothing else. It's for when the component has
+// run well for a while.
+pub fn Manager.refill_retries(edit self, name: Str) fails UnknownComponent {
+  id = @id_of(name)
+  @progress[id].retries_used = 0
+}
+
+// A request refills the retries of what it starts or restarts by name, and of what it brings back.
+fn Manager.refill_for_request(edit self, targets: Targets, earlier: Map<Id, Intent>) {
+  for id in targets.ups { @progress[id].retries_used = 0 }
+  for id, intent in earlier {
+    if not intent.goal.is_up and @plan.intents[id].goal.is_up { @progress[id].retries_used = 0 }
+  }
+}
+
+fn Manager.has_retry(self, id: Id) -> Bool {
+  @progress[id].retries_used < @relations.nodes[id].retries
 }
 
 fn Manager.targets_of(self, changes: [Change]) -> Targets fails UnknownComponent {

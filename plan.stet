@@ -217,11 +217,18 @@ fn Plan.without_helpers_of_earlier(self, nodes: [Node], ids: [Id]) -> List<Id> {
   kept
 }
 
-// Gives up on a component whose start failed, unless a restart has since asked for a new attempt.
-pub fn Plan.start_failed(edit self, nodes: [Node], id: Id) {
+// Gives up on a component whose start failed, unless a restart has since asked for a new attempt,
+// or it's meant to run and has a retry. Returns whether it uses that retry.
+pub fn Plan.start_failed(edit self, nodes: [Node], id: Id, has_retry: Bool) -> Bool {
   proved require is_two_way(nodes) and is_sound(nodes, @goals()) and id < nodes.size
   claim is_sound(nodes, @goals())
-  claim (old @intents)[id].is_stale or not is_up(@goals(), id)
+  claim result == (has_retry and is_up((old self).goals(), id) and not (old @intents)[id].is_stale)
+  claim if result or (old @intents)[id].is_stale {
+    @goals() == (old self).goals()
+  } else {
+    not is_up(@goals(), id)
+  }
+
   claim every group: [Id] {
     if can_run_together(nodes, group) and not group.has(id) {
       spares(nodes, (old self).goals(), @goals(), group)
@@ -234,7 +241,14 @@ pub fn Plan.start_failed(edit self, nodes: [Node], id: Id) {
     if has_name(goal) and each != id { has_name(@goals()[each]) }
   }
 
-  if @intents[id].is_stale { @set_stale(id, false) } else { @take_down(nodes, [id], []) }
+  if @intents[id].is_stale {
+    @set_stale(id, false)
+    return false
+  }
+
+  if has_retry and @is_up(id) { return true }
+  @take_down(nodes, [id], [])
+  false
 }
 
 // Accepts that a component is still running, and so gives up on all that waited for it to stop.

@@ -12,6 +12,8 @@ pub data Component {
   wants: List<Text> = [],
   // These never run at the same time as it. It's enough for one side to say so.
   conflicts: List<Text> = [],
+  // How many times it's started again after it dies or fails to start, before it's given up.
+  retries: Int = 0,
 }
 
 pub type DeclarationError =
@@ -19,6 +21,7 @@ pub type DeclarationError =
   | undeclared(Text)
   | conflicts_with_itself(Text)
   | requirement_cycle(List<Text>)
+  | negative_retries(Text)
 
 DeclarationError is Shown {
   fn text(self) -> Text {
@@ -27,6 +30,7 @@ DeclarationError is Shown {
       :undeclared(name) => "{name} is named in a relation, but isn't declared"
       :conflicts_with_itself(name) => "{name} conflicts with itself"
       :requirement_cycle(names) => "requirements form a cycle through {names.join(", ")}"
+      :negative_retries(name) => "{name} has a negative number of retries"
     }
   }
 }
@@ -44,6 +48,7 @@ pub data Node {
   // The wanters that stop first if they're stopping too. Those on a cycle with it are left out,
   // since each would wait for the other.
   outlasts: List<Id> = [],
+  retries: Int = 0,
 }
   // No memory could hold more. This tells the proofs that the two lists can be joined.
   where requires.size + wants.size <= 1 << 48
@@ -57,7 +62,7 @@ pub fn Relations.new(components: [Component]) -> Relations fails DeclarationErro
   claim if succeeds { records(result.nodes, components) }
 
   ids = number(components)
-  var nodes = components.map(component => Node { name: component.name })
+  var nodes = components.map(component => Node { name: component.name, retries: component.retries })
   for id, component in components {
     invariant is_two_way(nodes) and records_first(nodes, components, id)
 
@@ -65,6 +70,7 @@ pub fn Relations.new(components: [Component]) -> Relations fails DeclarationErro
     wants = resolve(ids, component.wants)
     conflicts = resolve(ids, component.conflicts)
     if conflicts.has(id) { fail :conflicts_with_itself(component.name) }
+    if component.retries < 0 { fail :negative_retries(component.name) }
     link(edit nodes, id, requires, wants, conflicts)
   }
 
@@ -209,7 +215,7 @@ pub spec fn is_two_way(nodes: [Node]) -> Bool {
   }
 }
 
-// The nodes have the declared names and relations, and no others.
+// The nodes have the declared names, retries and relations, and no others.
 pub spec fn records(nodes: [Node], components: [Component]) -> Bool {
   records_first(nodes, components, components.size)
 }
@@ -217,13 +223,15 @@ pub spec fn records(nodes: [Node], components: [Component]) -> Bool {
 // The same, when only the first `count` components' relations have been added.
 spec fn records_first(nodes: [Node], components: [Component], count: Int) -> Bool {
   nodes.size == components.size and every id, one in components {
-    nodes[id].name == one.name and every at, other in components {
-      nodes[id].requires.has(at) == (id < count and one.requires.has(other.name))
-        and nodes[id].wants.has(at) == (id < count and one.wants.has(other.name))
-        and nodes[id].conflicts.has(at)
-          == ((id < count and one.conflicts.has(other.name))
-            or (at < count and other.conflicts.has(one.name)))
-    }
+    nodes[id].name == one.name
+      and nodes[id].retries == one.retries
+      and every at, other in components {
+        nodes[id].requires.has(at) == (id < count and one.requires.has(other.name))
+          and nodes[id].wants.has(at) == (id < count and one.wants.has(other.name))
+          and nodes[id].conflicts.has(at)
+            == ((id < count and one.conflicts.has(other.name))
+              or (at < count and other.conflicts.has(one.name)))
+      }
   }
 }
 
@@ -238,6 +246,7 @@ spec fn has_gained(
 ) -> Bool {
   after.size == before.size and every at, node in before {
     after[at].name == node.name
+      and after[at].retries == node.retries
       and after[at].requires == (if at == id { node.requires + requires } else { node.requires })
       and after[at].wants == (if at == id { node.wants + wants } else { node.wants })
       and every other in 0..before.size {

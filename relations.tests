@@ -32,6 +32,10 @@ test "a component can't conflict with itself or require itself" {
   expect Relations.new([Component { name: "a", requires: ["a"] }]) fails :requirement_cycle(["a"])
 }
 
+test "retries can't be negative" {
+  expect Relations.new([Component { name: "a", retries: -1 }]) fails :negative_retries("a")
+}
+
 test "a cycle of requirements is refused, and only its members are named" {
   expect Relations.new([
     Component { name: "outside", requires: ["a"] },

@@ -3,7 +3,8 @@
 import ondemand { Component, Manager }
 import random { Rng }
 
-// Any relation may point anywhere, and now and then a name is repeated or isn't declared.
+// Any relation may point anywhere. Now and then a name is repeated or isn't declared, or a number
+// of retries is negative.
 fn careless_components(edit rng: Rng) -> List<Component> {
   count = 1 + rng.below(7)
   List.filled_by(count, id => Component {
@@ -11,6 +12,7 @@ fn careless_components(edit rng: Rng) -> List<Component> {
     requires: careless_names(edit rng, count, 3),
     wants: careless_names(edit rng, count, 3),
     conflicts: if rng.below(3) == 0 { careless_names(edit rng, count, 2) } else { [] },
+    retries: if rng.below(40) == 0 { -1 } else { rng.below(3) },
   })
 }
 
@@ -61,6 +63,8 @@ test "declarations are refused exactly if they're faulty, and the error names a 
         :conflicts_with_itself(name) =>
           components.any(each => { each.name == name and each.conflicts.has(name) })
         :requirement_cycle(names) => is_cycle(components, names)
+        :negative_retries(name) =>
+          components.any(each => { each.name == name and each.retries < 0 })
       }
 
       continue
@@ -69,7 +73,7 @@ test "declarations are refused exactly if they're faulty, and the error names a 
     expect has_an_order(components)
     for each in components {
       expect count_of(components, each.name) == 1 and not each.conflicts.has(each.name)
-      expect related(each).all(name => count_of(components, name) == 1)
+      expect related(each).all(name => count_of(components, name) == 1) and each.retries >= 0
     }
   }
 }

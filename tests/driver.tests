@@ -64,3 +64,16 @@ pub fn shop() -> List<Component> {
     Component { name: "api", requires: ["db"] },
   ]
 }
+
+// An application in which only the database has retries.
+pub fn site(retries: Int = 2) -> List<Component> {
+  [
+    Component { name: "db", retries },
+    Component { name: "cache" },
+    Component { name: "api", requires: ["db"] },
+    Component { name: "web", requires: ["api"], wants: ["cache"] },
+    Component { name: "job", requires: ["db"] },
+    Component { name: "mon", wants: ["db"] },
+    Component { name: "restore", conflicts: ["db"] },
+  ]
+}
