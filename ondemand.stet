@@ -18,11 +18,12 @@ pub type Contradiction = plan.Contradiction
 // One part of a request.
 pub type Change = start(Text) | stop(Text) | restart(Text)
 
-// A component is starting or stopping from when its action is handed out until it's reported.
-pub type State = stopped | starting | running | stopping
+// A component is starting or stopping from when its action is handed out until it's reported. It's
+// dead from when it dies until all that require it have stopped.
+pub type State = stopped | starting | running | stopping | dead
 
 // Work that's planned for a component, and hasn't been handed out yet. A restart turns into a
-// start when its stop is handed out, or when the start that it's waiting behind fails.
+// start when its stop is handed out, when the start that it's waiting behind fails, or at a death.
 pub type Job = start | stop | restart
 
 pub type Operation = start | stop
@@ -68,6 +69,13 @@ NotOutstanding is Shown {
   fn text(self) -> Text { "no report is awaited for the action to {@action}" }
 }
 
+// Only a component that's running can die.
+pub data NotRunning { name: Text, state: State }
+
+NotRunning is Shown {
+  fn text(self) -> Text { "{@name} is {@state.name}, and not running" }
+}
+
 pub type Manager { relations: Relations, plan: Plan, progress: List<Progress> }
   claim @progress.size == @relations.nodes.size
 
@@ -104,12 +112,12 @@ type Progress {
   state: State = :stopped,
   action_count: Int = 0,
   retries_used: Int = 0,
-  // What the component's next action was last found to be waiting for.
+  // What the component's next step was last found to be waiting for.
   waits: List<Wait> = [],
 }
 
 fn has_run(progress: [Progress], id: Id) -> Bool {
-  progress.get(id)?.state is some(:starting | :running)
+  progress.get(id)?.state is some(:starting | :running | :dead)
 }
 
 // What has to become of another component before an action can be handed out.
@@ -262,11 +270,55 @@ pub fn Manager.report(edit self, action: Action, outcome: Outcome) -> Update fai
     }
   }
 
-  // The reported component's state has changed too, so its earlier intent doesn't tell its job.
+  if @state_of(action.id) == :stopped { @plan.mark_stopped(action.id) }
+  @update_after(action.id, own_job)
+}
+
+// Says that a running component has died. All that require it are stopped, and it's never handed a
+// stop itself. They all start again if it was to be restarted, or is meant to run and has a retry.
+pub fn Manager.report_death(edit self, name: Str) -> Update fails UnknownComponent | NotRunning {
+  id = @id_of(name)
+  if @state_of(id) != :running { fail NotRunning { name, state: @state_of(id) } }
+  own_job = @job_of(id)
+  if @plan.died(@relations.nodes, id, @has_retry(id), each => has_run(@progress, each)) {
+    @progress[id].retries_used += 1
+  }
+
+  @plan.mark_dead(@relations.nodes, id, each => @progress[each].state != :stopped)
+  @progress[id].state = :dead
+
+  // Its stop may have been waiting for wanters, which it no longer has to outlast.
+  @progress[id].waits.clear()
+  @update_after(id, own_job)
+}
+
+// Returns what follows from a report about this component. Its state has changed, so its earlier
+// intent doesn't tell what its job was.
+fn Manager.update_after(edit self, id: Id, own_job: Job?) -> Update {
   var earlier = @jobs_under(@plan.take_changes())
-  earlier[action.id] = own_job
+  earlier[id] = own_job
   canceled = @canceled_since(earlier)
-  Update { actions: @hand_out(earlier.keys()), canceled }
+  cleared = @clear_dead_under(id)
+  Update { actions: @hand_out(earlier.keys() + cleared), canceled }
+}
+
+// Counts a dead component as stopped once all that require it are. Only this component and its
+// requirements can have got there. Returns those that did.
+fn Manager.clear_dead_under(edit self, id: Id) -> List<Id> {
+  var cleared = List<Id>()
+  if @plan.dead.is_empty() { return cleared }
+
+  var candidates = @relations.nodes[id].requires + [id]
+  while candidates.pop() is some(each) {
+    if @state_of(each) != :dead or @has_to_wait(each) { continue }
+    @progress[each].state = :stopped
+    @plan.mark_stopped(each)
+    @plan.run_ended(each)
+    cleared.push(each)
+    candidates.extend(@relations.nodes[each].requires)
+  }
+
+  cleared
 }
 
 pub fn Manager.state(self, name: Str) -> State fails UnknownComponent {
@@ -355,6 +407,7 @@ fn job_for(state: State, intent: Intent) -> Job? {
     :stopped | :stopping => if intent.goal.is_up { :start } else { none }
     :starting | :running if not intent.goal.is_up => :stop
     :starting | :running => if intent.is_stale { :restart } else { none }
+    :dead => if intent.is_restart() { :start } else { none }
   }
 }
 
@@ -385,7 +438,7 @@ fn Manager.canceled_since(self, earlier: Map<Id, Job?>) -> List<Canceled> {
   earlier.keys().sorted().filter_map(id => {
     job = try earlier[id]
 
-    // A restart carries on as a start if the run that it was to end failed to start.
+    // A restart carries on as a start if the run that it was to end failed to start, or died.
     is_kept = @job_of(id) == job or (job == :restart and @job_of(id) == :start)
     if is_kept { none } else { Canceled { component: @relations.nodes[id].name, job } }
   })
@@ -447,19 +500,10 @@ fn Manager.try_action(edit self, id: Id) -> Action? {
   operation: Operation = match @state_of(id) {
     :stopped => :start
     :running => :stop
-    :starting | :stopping => return none
+    :starting | :stopping | :dead => return none
   }
 
-  // A component may wait for thousands of others, and is tried each time that one of them changes.
-  // Going through them all again only when the remembered waits are over keeps that linear.
-  while @progress[id].waits.last() is some(wait) {
-    if not @is_over(wait) { return none }
-    _ = @progress[id].waits.pop()
-  }
-
-  @progress[id].waits = @waits_before(id, operation).filter(wait => not @is_over(wait))
-  if not @progress[id].waits.is_empty() { return none }
-
+  if @has_to_wait(id) { return none }
   edit progress = @progress[id]
   progress.state = state_during(operation)
   progress.action_count += 1
@@ -467,19 +511,36 @@ fn Manager.try_action(edit self, id: Id) -> Action? {
   Action { component: @relations.nodes[id].name, operation, id, number: progress.action_count }
 }
 
-fn Manager.waits_before(self, id: Id, operation: Operation) -> List<Wait> {
+// A component may wait for thousands of others, and is tried each time that one of them changes.
+// Going through them all again only when the remembered waits are over keeps that linear.
+fn Manager.has_to_wait(edit self, id: Id) -> Bool {
+  while @progress[id].waits.last() is some(wait) {
+    if not @is_over(wait) { return true }
+    _ = @progress[id].waits.pop()
+  }
+
+  @progress[id].waits = @waits_of(id).filter(wait => not @is_over(wait))
+  not @progress[id].waits.is_empty()
+}
+
+// Returns what comes before a stopped component starts, a running one stops, or a dead one counts
+// as stopped.
+fn Manager.waits_of(self, id: Id) -> List<Wait> {
   node = @relations.nodes[id]
-  match operation {
-    :start => node.requires.map(other => Wait.until_steady(other))
+  match @state_of(id) {
+    :starting | :stopping => []
+    :dead => node.required_by.map(other => Wait.until_stopped(other))
+    :stopped => node.requires.map(other => Wait.until_steady(other))
       + node.conflicts.map(other => Wait.until_stopped(other))
-    :stop => node.required_by.map(other => Wait.until_stopped(other))
+    :running => node.required_by.map(other => Wait.until_stopped(other))
       + node.outlasts.map(other => Wait.while_leaving(other))
   }
 }
 
 fn Manager.is_over(self, wait: Wait) -> Bool {
   match wait {
-    :until_steady(id) => @state_of(id) == :running and @job_of(id) is none
+    :until_steady(id) =>
+      @state_of(id) == :running and @job_of(id) is none and not @plan.broken.has(id)
     :until_stopped(id) => @state_of(id) == :stopped
     :while_leaving(id) => @state_of(id) != :stopping and @job_of(id) is not some(:stop | :restart)
   }

@@ -22,9 +22,13 @@ pub table Goal | is_up: Bool {
 
 pub data Intent {
   goal: Goal = :stopped,
-  // The component's present run has to end, even if its goal is to be up.
+  // The component's present run has to end, even if its goal is to be up. A dead component's run
+  // lasts until all that require it have stopped.
   is_stale: Bool = false,
 }
+
+// The component's present run is to be followed by another.
+pub fn Intent.is_restart(self) -> Bool { @goal.is_up and @is_stale }
 
 // The components that one request names.
 pub data Targets {
@@ -68,7 +72,14 @@ Contradiction is Shown {
 }
 
 // `is_sound` says what it always keeps.
-pub type Plan { pub readonly intents: List<Intent>, earlier: Map<Id, Intent> = Map() }
+pub type Plan {
+  pub readonly intents: List<Intent>,
+  earlier: Map<Id, Intent> = Map(),
+  // Those that have died, and don't count as stopped yet.
+  pub readonly dead: Set<Id> = Set(),
+  // Those, and all that require them and haven't stopped.
+  pub readonly broken: Set<Id> = Set(),
+}
 
 pub fn Plan.new(component_count: Size) -> Plan {
   claim result.goals().size == component_count and every goal in result.goals() { goal == :stopped }
@@ -217,8 +228,7 @@ fn Plan.without_helpers_of_earlier(self, nodes: [Node], ids: [Id]) -> List<Id> {
   kept
 }
 
-// Gives up on a component whose start failed, unless a restart has since asked for a new attempt,
-// or it's meant to run and has a retry. Returns whether it uses that retry.
+// Decides what becomes of a component whose start failed. Returns whether it uses a retry.
 pub fn Plan.start_failed(edit self, nodes: [Node], id: Id, has_retry: Bool) -> Bool {
   proved require is_two_way(nodes) and is_sound(nodes, @goals()) and id < nodes.size
   claim is_sound(nodes, @goals())
@@ -241,14 +251,61 @@ pub fn Plan.start_failed(edit self, nodes: [Node], id: Id, has_retry: Bool) -> B
     if has_name(goal) and each != id { has_name(@goals()[each]) }
   }
 
-  if @intents[id].is_stale {
-    @set_stale(id, false)
-    return false
-  }
+  is_retried = @retry_or_give_up(nodes, id, has_retry)
+  @set_stale(id, false)
+  is_retried
+}
 
+// Ends the runs of a component that died and of all that require it, and decides whether they come
+// back. Returns whether it uses a retry.
+pub fn Plan.died(
+  edit self,
+  nodes: [Node],
+  id: Id,
+  has_retry: Bool,
+  has_run: fn(Id) -> Bool,
+) -> Bool {
+  // Whatever runs on a stale component is stale already.
+  runs = graph.reachable([id], each => {
+    nodes[each].required_by.filter(user => has_run(user) and not @intents[user].is_stale)
+  })
+
+  is_retried = @retry_or_give_up(nodes, id, has_retry)
+  for each in runs { @set_stale(each, true) }
+  is_retried
+}
+
+// Gives up on a component that died or failed to start, unless a restart was waiting for it, or
+// it's meant to run and has a retry. Returns whether it uses that retry.
+fn Plan.retry_or_give_up(edit self, nodes: [Node], id: Id, has_retry: Bool) -> Bool {
+  if @intents[id].is_stale { return false }
   if has_retry and @is_up(id) { return true }
   @take_down(nodes, [id], [])
   false
+}
+
+// Notes that a component is dead. `is_active` says whether a component hasn't stopped.
+pub fn Plan.mark_dead(edit self, nodes: [Node], id: Id, is_active: fn(Id) -> Bool) {
+  found = graph.reachable([id], each => {
+    nodes[each].required_by.filter(user => is_active(user) and not @broken.has(user))
+  })
+
+  @dead.add(id)
+  @broken.add_all(found)
+}
+
+// Notes that a broken component has stopped, or counts as stopped.
+pub fn Plan.mark_stopped(edit self, id: Id) {
+  @dead.swap_remove(id)
+  @broken.swap_remove(id)
+}
+
+// It's dead, and isn't to come back. Nor was it before this call, since a helper that changes hands
+// is unneeded for a moment.
+fn Plan.stays_dead(self, id: Id) -> Bool {
+  @dead.has(id)
+    and not @intents[id].is_restart()
+    and not (@earlier.get(id)?.is_restart() else false)
 }
 
 // Accepts that a component is still running, and so gives up on all that waited for it to stop.
@@ -308,7 +365,8 @@ pub fn Plan.stop_failed(edit self, nodes: [Node], id: Id, has_run: fn(Id) -> Boo
 }
 
 // Ends the present runs of these components, and of all that require them. `has_run` says whether a
-// component is starting or running. Any other will get a new run anyway, if it gets one at all.
+// component is starting, running or dead. Any other will get a new run anyway, if it gets one at
+// all.
 pub fn Plan.end_runs(edit self, nodes: [Node], ids: [Id], has_run: fn(Id) -> Bool) {
   claim @goals() == (old self).goals()
 
@@ -316,7 +374,8 @@ pub fn Plan.end_runs(edit self, nodes: [Node], ids: [Id], has_run: fn(Id) -> Boo
   for id in runs { @set_stale(id, true) }
 }
 
-// Notes that a component's stop has been handed out. That cancels no job, so it isn't recorded.
+// Notes that a component's stop has been handed out, or that a dead one counts as stopped. That
+// cancels no job, so it isn't recorded.
 pub fn Plan.run_ended(edit self, id: Id) {
   claim @goals() == (old self).goals()
   claim every at, intent in @intents {
@@ -450,7 +509,10 @@ fn Plan.add_wants(
 
       if included.has(wanted) or shed.has(wanted) { continue }
       group = with_missing_requirements(nodes, wanted, included)
-      fits = group.all(id => is_allowed(id, @intents[id].goal) and not @has_rival_up(nodes[id]))
+      fits = group.all(id => {
+        is_allowed(id, @intents[id].goal) and not @has_rival_up(nodes[id]) and not @stays_dead(id)
+      })
+
       if fits and conflict_within(nodes, group) is none {
         spec before = @goals()
         prove every id in group.keys() {

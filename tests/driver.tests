@@ -28,6 +28,14 @@ pub fn Driver.botch(edit self, action: Str) -> Text {
   @accept(@manager.report(@take_action(action), :failed))
 }
 
+pub fn Driver.kill(edit self, name: Str) -> Text { @accept(@manager.report_death(name)) }
+
+// Describes a component in words such as "dead, to start".
+pub fn Driver.status(self, name: Str) -> Text {
+  state = @manager.state(name).name
+  if @manager.job(name) is some(job) { "{state}, to {job.name}" } else { state }
+}
+
 // Finishes all the outstanding actions, round after round, and returns the rounds that followed.
 pub fn Driver.settle(edit self) -> List<Text> {
   var rounds = List<Text>()
@@ -76,4 +84,12 @@ pub fn site(retries: Int = 2) -> List<Component> {
     Component { name: "mon", wants: ["db"] },
     Component { name: "restore", conflicts: ["db"] },
   ]
+}
+
+// That application, once web and job are running.
+pub fn running_site(retries: Int = 2) -> Driver {
+  var app = Driver.new(site(retries))
+  expect app.request([:start("web"), :start("job")]) == "start db, start cache"
+  expect app.settle() == ["start api, start job", "start web"]
+  app
 }
