@@ -153,8 +153,7 @@ pub fn Manager.request(edit self, changes: [Change]) -> Update
   claim if succeeds { @has_granted(changes, (old self).plan.goals()) }
 
   targets = @targets_of(changes)
-  shed = @plan.apply(@relations.nodes, targets)
-  @plan.end_runs(@relations.nodes, targets.restarts.keys(), id => has_run(@progress, id))
+  shed = @plan.apply(@relations.nodes, targets, id => has_run(@progress, id))
   changed = @plan.take_changes()
   @refill_for_request(targets, changed)
   earlier = @jobs_under(changed)
@@ -366,7 +365,10 @@ pub fn Manager.refill_retries(edit self, name: Str) fails UnknownComponent {
 fn Manager.refill_for_request(edit self, targets: Targets, earlier: Map<Id, Intent>) {
   for id in targets.ups { @progress[id].retries_used = 0 }
   for id, intent in earlier {
-    if not intent.goal.is_up and @plan.intents[id].goal.is_up { @progress[id].retries_used = 0 }
+    state = @state_of(id)
+    if not is_meant_to_run(state, intent) and is_meant_to_run(state, @plan.intents[id]) {
+      @progress[id].retries_used = 0
+    }
   }
 }
 
@@ -409,6 +411,10 @@ fn job_for(state: State, intent: Intent) -> Job? {
     :starting | :running => if intent.is_stale { :restart } else { none }
     :dead => if intent.is_restart() { :start } else { none }
   }
+}
+
+fn is_meant_to_run(state: State, intent: Intent) -> Bool {
+  if state == :dead { intent.is_restart() } else { intent.goal.is_up }
 }
 
 fn state_during(operation: Operation) -> State {

@@ -23,7 +23,7 @@ pub table Goal | is_up: Bool {
 pub data Intent {
   goal: Goal = :stopped,
   // The component's present run has to end, even if its goal is to be up. A dead component's run
-  // lasts until all that require it have stopped.
+  // lasts until all that require it have stopped, so it's stale unless a failed stop has kept one.
   is_stale: Bool = false,
 }
 
@@ -89,7 +89,8 @@ pub fn Plan.new(component_count: Size) -> Plan {
 
 // Merges a request into the plan. Where it contradicts earlier requests, it wins. Returns the
 // wanted components that were shed.
-pub fn Plan.apply(edit self, nodes: [Node], targets: Targets) -> List<Id> fails Contradiction {
+pub fn Plan.apply(edit self, nodes: [Node], targets: Targets, has_run: fn(Id) -> Bool) -> List<Id>
+    fails Contradiction {
   proved require is_two_way(nodes) and is_sound(nodes, @goals())
   proved require every id in targets.ups { id < nodes.size }
   proved require every id in targets.stops { id < nodes.size }
@@ -136,10 +137,13 @@ pub fn Plan.apply(edit self, nodes: [Node], targets: Targets) -> List<Id> fails 
 
   proof keys_can_run_together(nodes, required)
   prove targets.are_met_by(nodes, required.keys())
-  restarted_helpers =
-    targets.ups.keys().filter(id => { @intents[id].goal == :helper and not targets.starts.has(id) })
+  restarted_helpers = targets.ups.keys().filter(id => {
+    @intents[id].goal == :helper and not targets.starts.has(id) and not @is_held(id)
+  })
 
   @make_room_for(nodes, targets.ups.keys(), required, targets.stops.keys())
+  @release_dead(nodes)
+  @end_runs(nodes, targets.restarts.keys() + @held_among(required), has_run)
   spec between = @goals()
   prove every id, goal in (old self).goals() {
     targets.stops.has(id) or survives_request(goal, between[id])
@@ -270,6 +274,10 @@ pub fn Plan.died(
     nodes[each].required_by.filter(user => has_run(user) and not @intents[user].is_stale)
   })
 
+  // What a failed stop has kept on another dead component can't start again.
+  @take_down(nodes, [], @up_among(runs.keys().filter(each => @is_kept(each))))
+  @release_dead(nodes)
+
   is_retried = @retry_or_give_up(nodes, id, has_retry)
   for each in runs { @set_stale(each, true) }
   is_retried
@@ -281,6 +289,7 @@ fn Plan.retry_or_give_up(edit self, nodes: [Node], id: Id, has_retry: Bool) -> B
   if @intents[id].is_stale { return false }
   if has_retry and @is_up(id) { return true }
   @take_down(nodes, [id], [])
+  @release_dead(nodes)
   false
 }
 
@@ -298,6 +307,32 @@ pub fn Plan.mark_dead(edit self, nodes: [Node], id: Id, is_active: fn(Id) -> Boo
 pub fn Plan.mark_stopped(edit self, id: Id) {
   @dead.swap_remove(id)
   @broken.swap_remove(id)
+}
+
+// Takes down each held component that's no longer required by anything that's up, even if something
+// wants it.
+fn Plan.release_dead(edit self, nodes: [Node]) {
+  while not @dead.is_empty() {
+    gone = @earlier.keys().filter(id => @broken.has(id) and not @is_up(id))
+    released = @held_among(Set.of(gone.flat_map(id => nodes[id].requires))).filter(id => {
+      @intents[id].goal == :helper and not nodes[id].required_by.any(user => @is_up(user))
+    })
+
+    if released.is_empty() { return }
+    @take_down(nodes, released, [])
+  }
+}
+
+// A failed stop has kept this run on a dead component, or it's that component's own. That's only so
+// of a component that has a run.
+fn Plan.is_kept(self, id: Id) -> Bool { @broken.has(id) and not @intents[id].is_stale }
+
+// It's dead, and a failed stop has kept something running on it. While that's up, so is its own
+// goal, to keep its requirements and hold off its rivals. But it isn't to come back.
+pub fn Plan.is_held(self, id: Id) -> Bool { @dead.has(id) and not @intents[id].is_stale }
+
+fn Plan.held_among(self, group: Set<Id>) -> List<Id> {
+  if @dead.is_empty() { [] } else { group.keys().filter(id => @is_held(id)) }
 }
 
 // It's dead, and isn't to come back. Nor was it before this call, since a helper that changes hands
@@ -342,18 +377,24 @@ pub fn Plan.stop_failed(edit self, nodes: [Node], id: Id, has_run: fn(Id) -> Boo
   // A new search doesn't find the proof without this step.
   proof keys_can_run_together(nodes, required)
 
+  broken = required.filter(each => @broken.has(each))
+  dead = broken.keys().filter(each => @dead.has(each))
+  given_up = dead.filter(each => @intents[each].is_restart())
   for each in required { @set_stale(each, false) }
-  if @is_up(id) { return }
+  if @is_up(id) and dead.is_empty() { return }
 
   // It counts as named. As a helper, it would be found unneeded and stopped again, perhaps forever.
   // Those of its requirements that were displaced haven't gone down, so they're named again too.
-  named = required.keys().filter(each => each == id or @intents[each].goal == :displaced)
+  named = required.keys()
+    .filter(each => each == id or (@intents[each].goal == :displaced and not @dead.has(each)))
   @make_room_for(nodes, named, required, [])
+  @give_up_dead(nodes, given_up, required)
   spec between = @goals()
   _ = @add_wants(
     nodes,
     required,
-    (each, goal) => goal.is_up or (goal == :unneeded and has_run(each)),
+    (each, goal) => (goal.is_up or (goal == :unneeded and has_run(each)))
+      and not nodes[each].requires.any(other => broken.has(other)),
   )
   prove every group: [Id] {
     if can_run_together(nodes, group) and group.has(id) {
@@ -364,13 +405,28 @@ pub fn Plan.stop_failed(edit self, nodes: [Node], id: Id, has_run: fn(Id) -> Boo
   }
 }
 
+// Gives up on dead components that were to come back, and on all that require them, except for
+// those that a failed stop keeps. The dead are among those, but only as helpers.
+fn Plan.give_up_dead(edit self, nodes: [Node], ids: [Id], kept: Set<Id>) {
+  @take_down(nodes, [], @up_among(missing_from(kept, @with_dependents(nodes, ids).keys())))
+  @return_to_helpers(nodes, ids.filter(id => @intents[id].goal == :requested))
+  @release_dead(nodes)
+}
+
 // Ends the present runs of these components, and of all that require them. `has_run` says whether a
 // component is starting, running or dead. Any other will get a new run anyway, if it gets one at
 // all.
-pub fn Plan.end_runs(edit self, nodes: [Node], ids: [Id], has_run: fn(Id) -> Bool) {
+fn Plan.end_runs(edit self, nodes: [Node], ids: [Id], has_run: fn(Id) -> Bool) {
   claim @goals() == (old self).goals()
 
-  runs = graph.reachable(ids.filter(has_run), id => nodes[id].required_by.filter(has_run))
+  runs = graph.reachable(ids.filter(has_run), id => {
+    users = nodes[id].required_by.filter(has_run)
+    if not @is_kept(id) or not @is_up(id) { return users }
+
+    // It's to start again, so whatever is dead under it has to come back too.
+    users + nodes[id].requires.filter(other => @is_kept(other))
+  })
+
   for id in runs { @set_stale(id, true) }
 }
 
