@@ -365,8 +365,7 @@ pub fn Manager.refill_retries(edit self, name: Str) fails UnknownComponent {
 fn Manager.refill_for_request(edit self, targets: Targets, earlier: Map<Id, Intent>) {
   for id in targets.ups { @progress[id].retries_used = 0 }
   for id, intent in earlier {
-    state = @state_of(id)
-    if not is_meant_to_run(state, intent) and is_meant_to_run(state, @plan.intents[id]) {
+    if not intent.goal.is_meant_to_run and @plan.intents[id].goal.is_meant_to_run {
       @progress[id].retries_used = 0
     }
   }
@@ -409,12 +408,8 @@ fn job_for(state: State, intent: Intent) -> Job? {
     :stopped | :stopping => if intent.goal.is_up { :start } else { none }
     :starting | :running if not intent.goal.is_up => :stop
     :starting | :running => if intent.is_stale { :restart } else { none }
-    :dead => if intent.is_restart() { :start } else { none }
+    :dead => if intent.goal.is_meant_to_run { :start } else { none }
   }
-}
-
-fn is_meant_to_run(state: State, intent: Intent) -> Bool {
-  if state == :dead { intent.is_restart() } else { intent.goal.is_up }
 }
 
 fn state_during(operation: Operation) -> State {

@@ -12,12 +12,16 @@ import ./relations { Id, Node, can_run_together, ids_below, is_two_way, needs, s
 // unneeded one is a helper whose users are leaving, and may be kept if one of them fails to stop.
 // A displaced one was requested, and is only down for another's sake. It's requested again if a
 // failed stop keeps it.
-pub table Goal | is_up: Bool {
-  requested    | true
-  helper       | true
-  unneeded     | false
-  displaced    | false
-  stopped      | false
+//
+// A held one is dead and isn't to come back, but a failed stop has kept something running on it.
+// It's up like a helper, to keep its requirements and hold off its rivals, but no want keeps it.
+pub table Goal | is_up: Bool | is_meant_to_run: Bool | is_helper: Bool {
+  requested    | true        | true                  | false
+  helper       | true        | true                  | true
+  held         | true        | false                 | true
+  unneeded     | false       | false                 | false
+  displaced    | false       | false                 | false
+  stopped      | false       | false                 | false
 }
 
 pub data Intent {
@@ -26,9 +30,6 @@ pub data Intent {
   // lasts until all that require it have stopped, so it's stale unless a failed stop has kept one.
   is_stale: Bool = false,
 }
-
-// The component's present run is to be followed by another.
-pub fn Intent.is_restart(self) -> Bool { @goal.is_up and @is_stale }
 
 // The components that one request names.
 pub data Targets {
@@ -137,13 +138,11 @@ pub fn Plan.apply(edit self, nodes: [Node], targets: Targets, has_run: fn(Id) ->
 
   proof keys_can_run_together(nodes, required)
   prove targets.are_met_by(nodes, required.keys())
-  restarted_helpers = targets.ups.keys().filter(id => {
-    @intents[id].goal == :helper and not targets.starts.has(id) and not @is_held(id)
-  })
+  restarted_helpers =
+    targets.ups.keys().filter(id => { @intents[id].goal == :helper and not targets.starts.has(id) })
 
   @make_room_for(nodes, targets.ups.keys(), required, targets.stops.keys())
-  @release_dead(nodes)
-  @end_runs(nodes, targets.restarts.keys() + @held_among(required), has_run)
+  @end_runs(nodes, targets.restarts.keys() + @kept_among(required), has_run)
   spec between = @goals()
   prove every id, goal in (old self).goals() {
     targets.stops.has(id) or survives_request(goal, between[id])
@@ -200,7 +199,10 @@ fn Plan.topmost(self, nodes: [Node], helpers: [Id]) -> List<Id> {
   // is on the same cycle.
   once = @without_helpers_of_earlier(nodes, helpers)
   leaders = @without_helpers_of_earlier(nodes, once.reversed())
-  cycles = graph.reachable(leaders, id => @up_among(nodes[id].required_by + nodes[id].wanted_by))
+  cycles = graph.reachable(leaders, id => {
+    @up_among(nodes[id].required_by + if @is_held(id) { [] } else { nodes[id].wanted_by })
+  })
+
   helpers.filter(id => cycles.has(id))
 }
 
@@ -275,8 +277,7 @@ pub fn Plan.died(
   })
 
   // What a failed stop has kept on another dead component can't start again.
-  @take_down(nodes, [], @up_among(runs.keys().filter(each => @is_kept(each))))
-  @release_dead(nodes)
+  @take_down(nodes, [], @up_among(@kept_among(runs)))
 
   is_retried = @retry_or_give_up(nodes, id, has_retry)
   for each in runs { @set_stale(each, true) }
@@ -289,7 +290,6 @@ fn Plan.retry_or_give_up(edit self, nodes: [Node], id: Id, has_retry: Bool) -> B
   if @intents[id].is_stale { return false }
   if has_retry and @is_up(id) { return true }
   @take_down(nodes, [id], [])
-  @release_dead(nodes)
   false
 }
 
@@ -309,38 +309,20 @@ pub fn Plan.mark_stopped(edit self, id: Id) {
   @broken.swap_remove(id)
 }
 
-// Takes down each held component that's no longer required by anything that's up, even if something
-// wants it.
-fn Plan.release_dead(edit self, nodes: [Node]) {
-  while not @dead.is_empty() {
-    gone = @earlier.keys().filter(id => @broken.has(id) and not @is_up(id))
-    released = @held_among(Set.of(gone.flat_map(id => nodes[id].requires))).filter(id => {
-      @intents[id].goal == :helper and not nodes[id].required_by.any(user => @is_up(user))
-    })
-
-    if released.is_empty() { return }
-    @take_down(nodes, released, [])
-  }
-}
-
-// A failed stop has kept this run on a dead component, or it's that component's own. That's only so
-// of a component that has a run.
+// Of a component that has a run, says whether a failed stop has kept that going on a dead one. The
+// dead one's own run is kept too.
 fn Plan.is_kept(self, id: Id) -> Bool { @broken.has(id) and not @intents[id].is_stale }
 
-// It's dead, and a failed stop has kept something running on it. While that's up, so is its own
-// goal, to keep its requirements and hold off its rivals. But it isn't to come back.
-pub fn Plan.is_held(self, id: Id) -> Bool { @dead.has(id) and not @intents[id].is_stale }
-
-fn Plan.held_among(self, group: Set<Id>) -> List<Id> {
-  if @dead.is_empty() { [] } else { group.keys().filter(id => @is_held(id)) }
+fn Plan.kept_among(self, group: Set<Id>) -> List<Id> {
+  if @broken.is_empty() { [] } else { group.keys().filter(id => @is_kept(id)) }
 }
 
-// It's dead, and isn't to come back. Nor was it before this call, since a helper that changes hands
-// is unneeded for a moment.
+// It's dead, and isn't to come back. A helper that changes hands is unneeded for a moment, so its
+// goal from before this call counts too.
 fn Plan.stays_dead(self, id: Id) -> Bool {
-  @dead.has(id)
-    and not @intents[id].is_restart()
-    and not (@earlier.get(id)?.is_restart() else false)
+  goal = @intents[id].goal
+  if goal.is_up { return goal == :held }
+  @dead.has(id) and not (@earlier.get(id)?.goal.is_meant_to_run else false)
 }
 
 // Accepts that a component is still running, and so gives up on all that waited for it to stop.
@@ -379,7 +361,7 @@ pub fn Plan.stop_failed(edit self, nodes: [Node], id: Id, has_run: fn(Id) -> Boo
 
   broken = required.filter(each => @broken.has(each))
   dead = broken.keys().filter(each => @dead.has(each))
-  given_up = dead.filter(each => @intents[each].is_restart())
+  given_up = dead.filter(each => @intents[each].goal.is_meant_to_run)
   for each in required { @set_stale(each, false) }
   if @is_up(id) and dead.is_empty() { return }
 
@@ -388,7 +370,10 @@ pub fn Plan.stop_failed(edit self, nodes: [Node], id: Id, has_run: fn(Id) -> Boo
   named = required.keys()
     .filter(each => each == id or (@intents[each].goal == :displaced and not @dead.has(each)))
   @make_room_for(nodes, named, required, [])
-  @give_up_dead(nodes, given_up, required)
+  @set_goals(dead, :held)
+
+  // All else that was to come back with them is given up too.
+  @take_down(nodes, [], @up_among(missing_from(required, @with_dependents(nodes, given_up).keys())))
   spec between = @goals()
   _ = @add_wants(
     nodes,
@@ -405,15 +390,8 @@ pub fn Plan.stop_failed(edit self, nodes: [Node], id: Id, has_run: fn(Id) -> Boo
   }
 }
 
-// Gives up on dead components that were to come back, and on all that require them, except for
-// those that a failed stop keeps. The dead are among those, but only as helpers.
-fn Plan.give_up_dead(edit self, nodes: [Node], ids: [Id], kept: Set<Id>) {
-  @take_down(nodes, [], @up_among(missing_from(kept, @with_dependents(nodes, ids).keys())))
-  @return_to_helpers(nodes, ids.filter(id => @intents[id].goal == :requested))
-  @release_dead(nodes)
-}
-
-// Ends the present runs of these components, and of all that require them. `has_run` says whether a
+// Ends the present runs of these components, and of all that require them, which brings back any
+// that are held. `has_run` says whether a
 // component is starting, running or dead. Any other will get a new run anyway, if it gets one at
 // all.
 fn Plan.end_runs(edit self, nodes: [Node], ids: [Id], has_run: fn(Id) -> Bool) {
@@ -428,6 +406,7 @@ fn Plan.end_runs(edit self, nodes: [Node], ids: [Id], has_run: fn(Id) -> Bool) {
   })
 
   for id in runs { @set_stale(id, true) }
+  @set_goals(runs.keys().filter(id => @is_held(id)), :helper)
 }
 
 // Notes that a component's stop has been handed out, or that a dead one counts as stopped. That
@@ -768,7 +747,7 @@ fn Plan.has_user_outside(self, nodes: [Node], id: Id, group: Set<Id>) -> Bool {
   claim result == is_used_from_outside(nodes, @goals(), id, group.keys())
 
   nodes[id].required_by.any(user => @is_up(user) and not group.has(user))
-    or nodes[id].wanted_by.any(user => @is_up(user) and not group.has(user))
+    or (not @is_held(id) and nodes[id].wanted_by.any(user => @is_up(user) and not group.has(user)))
 }
 
 fn Plan.helpers_of(self, node: Node) -> List<Id> {
@@ -780,7 +759,8 @@ fn Plan.helpers_of(self, node: Node) -> List<Id> {
     if goal == :helper and (node.requires.has(id) or node.wants.has(id)) { result.has(id) }
   }
 
-  (node.requires + node.wants).filter(id => @intents.get(id)?.goal == :helper)
+  node.requires.filter(id => @intents.get(id)?.goal is some(:helper | :held))
+    + node.wants.filter(id => @intents.get(id)?.goal == :helper)
 }
 
 // Returns the components whose intents differ since the last call, each with what it had before.
@@ -795,6 +775,8 @@ fn Plan.is_up(self, id: Id) -> Bool {
 
   @intents.get(id) is some(intent) and intent.goal.is_up
 }
+
+fn Plan.is_held(self, id: Id) -> Bool { @intents[id].goal == :held }
 
 fn Plan.up_among(self, ids: [Id]) -> List<Id> {
   claim every id in ids { result.has(id) or not is_up(@goals(), id) }
@@ -815,7 +797,7 @@ fn Plan.bring_up(edit self, group: Set<Id>) {
     @goals()[id] == if group.has(id) and not goal.is_up { :helper } else { goal }
   }
 
-  @set_goals(group.keys().filter(id => not @is_up(id)), :helper)
+  @set_goals(group.keys().filter(id => not @intents[id].goal.is_meant_to_run), :helper)
 }
 
 fn Plan.set_goals(edit self, ids: [Id], goal: Goal) {

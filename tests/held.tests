@@ -129,3 +129,18 @@ test "a failed stop doesn't keep a wanted helper that requires the dead componen
   expect app.botch("stop web").starts_with("stop plugin")
   expect app.settle() == [] and app.status("plugin") == "stopped"
 }
+
+test "a want of a dead component doesn't keep the helpers that run on it" {
+  var app = Driver.new([
+    Component { name: "db", wants: ["plugin"] },
+    Component { name: "plugin", requires: ["db"] },
+    Component { name: "web", requires: ["plugin"] },
+    Component { name: "mon", wants: ["db"] },
+  ])
+
+  app.run(["web", "mon"])
+  expect app.kill("db") == "stop web"
+  expect app.botch("stop web") == "cancel stop plugin"
+  expect app.stop("web") == "stop web"
+  expect app.settle() == ["stop plugin"] and app.status("db") == "stopped"
+}

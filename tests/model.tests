@@ -3,7 +3,9 @@
 
 import ondemand { Action, Canceled, Change, Component, Job, Manager, Outcome, State, Update }
 import random
-import ./worlds { random_components, random_outcome, random_request, random_sweep }
+import ./worlds {
+  random_components, random_mortals, random_outcome, random_request, random_sweep, stubborn_outcome,
+}
 
 type Names = Set<Text>
 
@@ -16,12 +18,19 @@ type Model {
   // Those that counted as started by name when they were last taken down, for another's sake.
   displaced: Names = Set(),
   to_restart: Names = Set(),
+  // The dead that aren't to come back. They're only up while a failed stop keeps them.
+  given_up: Names = Set(),
+  retries_left: Map<Text, Int>,
 }
 
 data Answer { actions: List<Text>, canceled: List<Canceled>, shed: List<Text> = [] }
 
 fn Model.new(components: [Component]) -> Model {
-  Model { components, states: Map.of(components, each => (each.name, State.stopped)) }
+  Model {
+    components,
+    states: Map.of(components, each => (each.name, State.stopped)),
+    retries_left: Map.of(components, each => (each.name, each.retries)),
+  }
 }
 
 fn Model.declared(self, name: Str) -> Component {
@@ -45,23 +54,39 @@ fn Model.clash(self, left: Names, right: Names) -> Bool {
 
 fn Model.has_run(self, name: Str) -> Bool { @states[name] is :starting | :running }
 
+fn Model.names_where(self, test: fn(Text) -> Bool) -> Names { Set.of(@states.keys().filter(test)) }
+
+fn Model.dead(self) -> Names { @names_where(name => @states[name] == :dead) }
+
+// Returns these and all that require them.
+fn Model.above(self, names: Names) -> Names { @names_where(name => @needs([name]).has_any(names)) }
+
+fn Model.meant_to_run(self) -> Names { @up.difference(@given_up) }
+
+fn Model.refill(edit self, name: Text) { @retries_left[name] = @declared(name).retries }
+
 fn Model.job(self, name: Str) -> Job? {
   if not @has_run(name) {
-    return if @up.has(name) { :start } else { none }
+    return if @up.has(name) and not @given_up.has(name) { :start } else { none }
   }
 
   if not @up.has(name) { :stop } else if @to_restart.has(name) { :restart } else { none }
 }
 
 fn Model.used_by(self, users: [Text]) -> Names {
-  @closure(users, each => (each.requires + each.wants).filter(name => @up.has(name)))
+  @closure(users, each => {
+    wants = each.wants.filter(name => not @given_up.has(name))
+    (each.requires + wants).filter(name => @up.has(name))
+  })
 }
 
 fn Model.in_use(self) -> Names { @used_by(@requested.keys()) }
 
 // Brings up what's required, and takes down the stops, the rivals, their dependents and the unused.
-fn Model.impose(edit self, required: Names, stops: Names) {
+// The lost go too, but for another's sake.
+fn Model.impose(edit self, required: Names, stops: Names, lost: Names = Set()) {
   @up.add_all(required)
+  @up.remove_all(lost)
   @up = @up.filter(
     name => not @needs([name]).has_any(stops) and not @clash(@needs([name]), required)
   )
@@ -111,20 +136,28 @@ fn Model.request(edit self, changes: [Change]) -> Answer {
 
   @requested.extend(ups)
   @impose(@needs(ups), stops)
-  shed = @add_wants(@needs(ups), stops)
+
+  // What's restarted along with a requirement may have a dead one of its own.
+  var ending = restarts.union(@given_up.intersection(@needs(ups)))
+  for _ in @components {
+    again = @above(ending).intersection(@up)
+    ending.add_all(@given_up.intersection(@needs(again.keys())))
+  }
+
+  @given_up.remove_all(ending.intersection(@up))
+  shed = @add_wants(@needs(ups), stops.union(@given_up))
   @displaced.remove_all(@up)
 
-  helpers = restarts.difference(starts).intersection(before.up).difference(before.requested)
+  helpers =
+    restarts.difference(starts).intersection(before.meant_to_run()).difference(before.requested)
   @requested.remove_all(helpers)
   stranded = helpers.difference(@in_use())
   @requested.add_all(stranded.filter(name => {
     stranded.all(other => @used_by([name]).has(other) or not @used_by([other]).has(name))
   }))
 
-  for each in @components {
-    if @has_run(each.name) and @needs([each.name]).has_any(restarts) { @to_restart.add(each.name) }
-  }
-
+  @to_restart.add_all(@above(ending).filter(name => @has_run(name)))
+  for name in ups + @meant_to_run().difference(before.meant_to_run()).keys() { @refill(name) }
   Answer { ..@answer(before), shed }
 }
 
@@ -134,17 +167,22 @@ fn Model.report(edit self, action: Action, outcome: Outcome) -> Answer {
   var before = copy self
   @states[name] = if is_start == (outcome == :succeeded) { :running } else { :stopped }
   if outcome == :failed and is_start {
-    if not @to_restart.swap_remove(name) { @impose(Set(), Set.of([name])) }
+    @retry_or_give_up(name)
 
     // A restart isn't canceled, since it still gets its start.
     if before.job(name) == :restart { before.states[name] = :stopped }
   } else if outcome == :failed {
     @to_restart.remove_all(@needs([name]))
-    if not @up.has(name) {
+    dead = @dead().intersection(@needs([name]))
+    if not @up.has(name) or not dead.is_empty() {
+      lost = @above(dead.difference(@given_up)).difference(@needs([name]))
+      @given_up.add_all(dead)
+      @requested.remove_all(dead)
+      @displaced.remove_all(dead)
       @requested.add(name)
-      @impose(@needs([name]), Set())
-      available = @up.union(@released.filter(each => @has_run(each)))
-      _ = @add_wants(@needs([name]), Set.of(@states.keys()).difference(available))
+      @impose(@needs([name]), Set(), lost)
+      available = @up.union(@released.filter(each => @has_run(each) or @states[each] == :dead))
+      _ = @add_wants(@needs([name]), Set.of(@states.keys()).difference(available).union(@given_up))
     }
 
     kept = @displaced.filter(each => before.job(each) == :stop and @job(each) is none)
@@ -155,7 +193,34 @@ fn Model.report(edit self, action: Action, outcome: Outcome) -> Answer {
   @answer(before)
 }
 
+fn Model.report_death(edit self, name: Text) -> Answer {
+  var before = copy self
+  above = @above(Set.of([name]))
+  @impose(Set(), Set(), above.intersection(@above(@given_up)))
+  @states[name] = :dead
+  @retry_or_give_up(name)
+  @to_restart.add_all(above.filter(each => @has_run(each)))
+  if before.job(name) == :restart { before.states[name] = :stopped }
+  @answer(before)
+}
+
+fn Model.retry_or_give_up(edit self, name: Text) {
+  if @to_restart.swap_remove(name) { return }
+  if @up.has(name) and @retries_left[name] > 0 {
+    @retries_left[name] -= 1
+  } else {
+    @impose(Set(), Set.of([name]))
+  }
+}
+
 fn Model.answer(edit self, before: Model) -> Answer {
+  for name in @dead() {
+    if @above(Set.of([name])).all(each => @states[each] is :stopped | :dead) {
+      @states[name] = :stopped
+    }
+  }
+
+  @given_up = @dead().difference(@meant_to_run())
   canceled = @components.filter_map(each => {
     job = try before.job(each.name)
     if @job(each.name) == job { none } else { Canceled { component: each.name, job } }
@@ -201,6 +266,13 @@ fn answer_of(update: Update) -> Answer {
   }
 }
 
+fn expect_same(manager: Manager, model: Model) {
+  for name, state in model.states {
+    expect manager.state(name) == state and manager.job(name) == model.job(name)
+    expect manager.retries_left(name) == model.retries_left[name]
+  }
+}
+
 test "a Manager agrees with the plain version" {
   set_time_limit(120s)
   for seed in 0..1000 {
@@ -227,9 +299,41 @@ test "a Manager agrees with the plain version" {
         outstanding.extend(update.actions)
       }
 
-      for name, state in model.states {
-        expect manager.state(name) == state and manager.job(name) == model.job(name)
+      expect_same(manager, model)
+    }
+  }
+}
+
+test "a Manager agrees with the plain version when components die and are retried" {
+  set_time_limit(120s)
+  for seed in 0..1000 {
+    var rng = random.new(u64(seed))
+    components = random_mortals(edit rng)
+    var manager = Manager.new(components), model = Model.new(components)
+    var outstanding = List<Action>()
+    for _ in 0..80 {
+      name = components[rng.below(components.size)].name
+      if rng.below(30) == 0 {
+        manager.refill_retries(name)
+        model.refill(name)
+      } else if rng.below(3) == 0 and model.states[name] == :running {
+        update = manager.report_death(name)
+        expect answer_of(update) == model.report_death(name)
+        outstanding.extend(update.actions)
+      } else if outstanding.is_empty() or rng.below(5) == 0 {
+        changes = random_request(edit rng, components.size)
+        update = manager.request(changes) catch _ { continue }
+        expect answer_of(update) == model.request(changes)
+        outstanding.extend(update.actions)
+      } else {
+        action = outstanding.remove(rng.below(outstanding.size))
+        outcome = stubborn_outcome(edit rng, action)
+        update = manager.report(action, outcome)
+        expect answer_of(update) == model.report(action, outcome)
+        outstanding.extend(update.actions)
       }
+
+      expect_same(manager, model)
     }
   }
 }

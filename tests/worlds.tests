@@ -1,6 +1,6 @@
 // Makes up small, tangled applications, and requests for them.
 
-import ondemand { Change, Component, Outcome }
+import ondemand { Action, Change, Component, Outcome }
 import random { Rng }
 
 // Requirements only point at earlier components, since a cycle of them can't be declared. The
@@ -18,6 +18,17 @@ pub fn random_components(edit rng: Rng) -> List<Component> {
   }
 
   rng.shuffle(edit components)
+  components
+}
+
+// The same with up to two retries each. There are fewer conflicts, so that more runs at once.
+pub fn random_mortals(edit rng: Rng) -> List<Component> {
+  var components = random_components(edit rng)
+  for edit each in components {
+    each.retries = rng.below(3)
+    if rng.below(2) == 0 { each.conflicts.clear() }
+  }
+
   components
 }
 
@@ -53,4 +64,9 @@ pub fn random_sweep(edit rng: Rng, component_count: Int, in_use: [Text]) -> List
 
 pub fn random_outcome(edit rng: Rng) -> Outcome {
   if rng.below(5) == 0 { :failed } else { :succeeded }
+}
+
+// Half of the stops fail, so that a dead component is often left with something running on it.
+pub fn stubborn_outcome(edit rng: Rng, action: Action) -> Outcome {
+  if action.operation == :stop and rng.below(2) == 0 { :failed } else { random_outcome(edit rng) }
 }
