@@ -1,0 +1,190 @@
+// Watches for the harms that a death or a retry could do, knowing only what a user would.
+
+import ondemand { Action, Change, Component, Manager, Outcome, State, Update }
+import random { Rng }
+import ./driver { Driver }
+import ./worlds { random_mortals, random_request, stubborn_outcome }
+
+type Watcher {
+  components: List<Component>,
+  manager: Manager,
+  // Each one's state, going by the actions, the reports and the deaths.
+  states: Map<Text, State>,
+  outstanding: List<Action> = [],
+  // How often each has been retried since the last request, or its own refill.
+  retried: Map<Text, Int> = Map(),
+  // Those that have failed to stop on a dead component, since the last request or death.
+  stuck: Set<Text> = Set(),
+}
+
+fn Watcher.new(components: [Component]) -> Watcher {
+  states = Map.of(components, each => (each.name, State.stopped))
+  Watcher { components, manager: Manager.new(components), states }
+}
+
+fn Watcher.declared(self, name: Str) -> Component {
+  @components.first_where(each => each.name == name) else panic("an undeclared name")
+}
+
+// Returns all that a component requires, however indirectly.
+fn Watcher.under(self, name: Str) -> Set<Text> {
+  var found = Set.of(@declared(name).requires)
+  for _ in @components {
+    for each in found.keys() { found.extend(@declared(each).requires) }
+  }
+
+  found
+}
+
+fn Watcher.in_state(self, state: State) -> List<Text> {
+  @states.keys().filter(name => @states[name] == state)
+}
+
+fn Watcher.request(edit self, changes: [Change]) {
+  update = @manager.request(changes) catch _ { return }
+  @retried.clear()
+  @stuck.clear()
+  @accept(update)
+}
+
+fn Watcher.refill(edit self, name: Str) {
+  @manager.refill_retries(name)
+  @retried.swap_remove(name)
+}
+
+fn Watcher.kill(edit self, name: Text) {
+  was_restarting = @manager.job(name) == :restart
+  update = @manager.report_death(name)
+  @states[name] = :dead
+  @stuck.clear()
+  @accept(update)
+  if not was_restarting { @count_retry(name) }
+  for user in @in_state(:running) + @in_state(:starting) {
+    if @under(user).has(name) { expect @manager.job(user) is some(:stop | :restart) }
+  }
+}
+
+fn Watcher.report(edit self, at: Int, outcome: Outcome) {
+  action = @outstanding.remove(at)
+  name = action.component
+  was_restarting = @manager.job(name) == :restart
+  update = @manager.report(action, outcome)
+  is_start = action.operation == :start
+  @states[name] = if is_start == (outcome == :succeeded) { :running } else { :stopped }
+  if outcome == :failed and not is_start {
+    dead = @under(name).filter(each => @states[each] == :dead)
+    if not dead.is_empty() { @stuck.add(name) }
+    expect dead.all(each => @manager.job(each) is none)
+  }
+
+  @accept(update)
+  if outcome == :failed and is_start and not was_restarting { @count_retry(name) }
+}
+
+fn Watcher.count_retry(edit self, name: Text) {
+  if @states[name] != :starting and @manager.job(name) is none { return }
+  @retried.increment(name)
+  expect @retried[name] <= @declared(name).retries
+}
+
+fn Watcher.accept(edit self, update: Update) {
+  for name in @in_state(:dead) {
+    users = @states.keys().filter(user => @under(user).has(name))
+    if users.all(user => @states[user] is :stopped | :dead) { @states[name] = :stopped }
+  }
+
+  for action in update.actions {
+    name = action.component
+    if action.operation == :start {
+      expect @states[name] == :stopped and @under(name).all(each => @states[each] == :running)
+      @states[name] = :starting
+    } else {
+      expect @states[name] == :running and not @stuck.has(name)
+      @states[name] = :stopping
+    }
+
+    @outstanding.push(action)
+  }
+
+  for each in @components {
+    expect @manager.state(each.name) == @states[each.name]
+    if @states[each.name] != :stopped {
+      expect each.requires.all(name => @states[name] is :running | :dead)
+      expect each.conflicts.all(name => @states[name] == :stopped)
+    }
+
+    if @outstanding.is_empty() { expect @manager.job(each.name) is none }
+  }
+}
+
+// Makes requests, kills components and reports actions, in any order.
+fn stirred(edit rng: Rng) -> Watcher {
+  var watcher = Watcher.new(random_mortals(edit rng))
+  for _ in 0..50 {
+    name = watcher.components[rng.below(watcher.components.size)].name
+    if rng.below(30) == 0 {
+      watcher.refill(name)
+    } else if rng.below(3) == 0 and watcher.states[name] == :running {
+      watcher.kill(name)
+    } else if watcher.outstanding.is_empty() or rng.below(5) == 0 {
+      watcher.request(random_request(edit rng, watcher.components.size))
+    } else {
+      at = rng.below(watcher.outstanding.size)
+      watcher.report(at, stubborn_outcome(edit rng, watcher.outstanding[at]))
+    }
+  }
+
+  watcher
+}
+
+test "no harm is done, and without requests the work ends, whatever dies or fails" {
+  set_time_limit(120s)
+  for seed in 0..1000 {
+    var rng = random.new(u64(seed))
+    var watcher = stirred(edit rng)
+
+    // Each can die three times, and each death can restart them all.
+    count = watcher.components.size
+    for _ in 0..6 * count * (count + 1) {
+      running = watcher.in_state(:running)
+      if not watcher.outstanding.is_empty() and (running.is_empty() or rng.below(4) != 0) {
+        at = rng.below(watcher.outstanding.size)
+        watcher.report(at, stubborn_outcome(edit rng, watcher.outstanding[at]))
+      } else if rng.choice(running) is some(name) {
+        watcher.kill(name)
+      }
+    }
+
+    expect watcher.in_state(:stopped).size == count
+  }
+}
+
+fn running(app: Driver, names: [Text]) -> List<Text> {
+  names.filter(name => app.status(name) == "running")
+}
+
+// Whether a component is a helper only shows when its users go, so each is then stopped in turn.
+test "a retry that goes well leaves everything as if nothing had died" {
+  set_time_limit(120s)
+  for seed in 0..500 {
+    var rng = random.new(u64(seed))
+    components = random_mortals(edit rng).map(each => Component { ..each, retries: 1 })
+    names = components.map(each => each.name)
+    var spared = Driver.new(components)
+    for _ in 0..6 {
+      _ = spared.request(random_request(edit rng, names.size)) catch _ { continue }
+    }
+
+    _ = spared.settle()
+
+    var stricken = copy spared
+    candidates = running(spared, names)
+    said = stricken.kill(rng.choice(candidates) else continue)
+    expect not said.contains("cancel")
+    _ = stricken.settle()
+    for name in names {
+      expect running(stricken, names) == running(spared, names)
+      expect stricken.stop(name) == spared.stop(name) and stricken.settle() == spared.settle()
+    }
+  }
+}
