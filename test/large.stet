@@ -95,6 +95,45 @@ fn named_chain_is_kept() {
   drain(edit manager, manager.stop("c1"), count - 1)
 }
 
+fn with_a_retry(components: [Component]) -> Manager {
+  Manager.new(components.map(each => Component { ..each, retries: 1 }))
+}
+
+// The base of a chain dies, is retried, dies again and is given up.
+fn base_of_a_chain_dies() {
+  var manager = with_a_retry(chain_of(count))
+  drain(edit manager, manager.start("c{count - 1}"), count)
+  drain(edit manager, manager.report_death("c0"), 2 * count - 1)
+  drain(edit manager, manager.report_death("c0"), count - 1)
+}
+
+// All but the top of a chain die, from either end. They're held by its failed stop, and brought
+// back.
+fn whole_chain_dies() {
+  for dying in [copy names()[..count - 1], names()[..count - 1].reversed()] {
+    var manager = with_a_retry(chain_of(count))
+    drain(edit manager, manager.start("c{count - 1}"), count)
+    first = manager.report_death(dying[0])
+    for name in dying[1..] { drain(edit manager, manager.report_death(name), 0) }
+    drain(edit manager, first, 1, :failed)
+    drain(edit manager, manager.start("c0"), count + 1)
+  }
+}
+
+// A helper dies under all its users, twice. First they all fail to stop, and then they all fail to
+// start, twice each.
+fn helper_of_all_dies() {
+  users = names().map(name => Component { name, requires: ["base"] })
+  var manager = with_a_retry(users + [Component { name: "base" }])
+  drain(edit manager, manager.request(names().map(name => Change.start(name))), count + 1)
+  drain(edit manager, manager.report_death("base"), count, :failed)
+  drain(edit manager, manager.start("base"), 2 * count + 1)
+
+  var update = manager.report_death("base")
+  for stop in copy update.actions { update = manager.report(stop, :succeeded) }
+  drain(edit manager, manager.report(update.actions[0], :succeeded), 2 * count, :failed)
+}
+
 // Returns a chain of helpers, and the names of as many users that each require its top.
 fn around_one_chain() -> (List<Component>, List<Text>) {
   links = chain_of(quadratic_count)
@@ -158,6 +197,9 @@ fn main() {
   timed("a request for each", () => request_for_each())
   timed("all stops fail", () => all_stops_fail())
   timed("a named chain is kept", () => named_chain_is_kept())
+  timed("the base of a chain dies", () => base_of_a_chain_dies())
+  timed("a whole chain dies", () => whole_chain_dies())
+  timed("the helper of all dies", () => helper_of_all_dies())
   timed("a request for each on a chain", () => request_for_each_on_a_chain())
   timed("starts fail on a chain", () => starts_fail_on_a_chain())
   timed("stops fail on a chain", () => stops_fail_on_a_chain())
