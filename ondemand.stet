@@ -6,8 +6,9 @@
 pub module
 
 import ./plan {
-  Goal, Intent, Plan, Targets, displaces_only_requested, has_name, is_newly_requested, is_sound,
-  is_up, spares, survives_request,
+  Goal, Intent, Plan, Targets, displaces_only_requested, has_all_it_needs, has_name, is_held,
+  is_meant_to_run, is_newly_requested, is_sound, is_up, only_gives_up, spares, spares_the_living,
+  survives_request,
 }
 import ./relations { Id, Relations, can_run_together, is_declared, needs }
 
@@ -48,9 +49,9 @@ Action is Shown {
 pub data Update {
   // These can all run now, in any order or at once. No later call returns them again.
   actions: List<Action>,
-  // The jobs of earlier requests that won't be done after all.
+  // The earlier jobs that won't be done after all.
   canceled: List<Canceled>,
-  // The components that the request wanted, but left out to avoid a contradiction.
+  // The components that the request wanted, but left out for a contradiction or a death.
   shed: List<Text> = [],
 }
 
@@ -79,11 +80,36 @@ NotRunning is Shown {
 pub type Manager { relations: Relations, plan: Plan, progress: List<Progress> }
   claim @progress.size == @relations.nodes.size
 
-  // From a component's start until it has stopped, all that it requires is running.
+  // From a component's start until it has stopped, all that it requires is running, or has died.
   claim every id, node in @relations.nodes {
     every other in node.requires {
-      @progress[id].state == :stopped or @progress[other].state == :running
+      @progress[id].state == :stopped or @progress[other].state is :running | :dead
     }
+  }
+
+  // The plan knows what's dead, and what runs on that.
+  claim every id: Id {
+    @plan.dead.has(id) == (id < @progress.size and @progress[id].state == :dead)
+  }
+
+  claim every id, progress in @progress {
+    (progress.state != :dead or @plan.broken.has(id))
+      and (progress.state != :stopped or not @plan.broken.has(id))
+  }
+
+  claim every id, node in @relations.nodes {
+    every other in node.requires {
+      if @plan.broken.has(other) { @progress[id].state == :stopped or @plan.broken.has(id) }
+    }
+  }
+
+  claim every id: Id {
+    if is_held(@plan.goals(), id) { @plan.dead.has(id) }
+  }
+
+  // No component uses more retries than it was declared with.
+  claim every id, progress in @progress {
+    0 <= progress.retries_used <= @relations.nodes[id].retries
   }
 
   // Of two components that conflict, at least one is fully stopped.
@@ -120,14 +146,18 @@ fn has_run(progress: [Progress], id: Id) -> Bool {
   progress.get(id)?.state is some(:starting | :running | :dead)
 }
 
-// What has to become of another component before an action can be handed out.
+fn is_active(progress: [Progress], id: Id) -> Bool {
+  progress.get(id)?.state is some(:starting | :running | :stopping | :dead)
+}
+
+// What has to become of another component before this one can take its next step.
 type Wait = until_steady(Id) | until_stopped(Id) | while_leaving(Id)
 
 // Every component begins stopped.
 pub fn Manager.new(components: [Component]) -> Manager fails DeclarationError {
   claim if succeeds { result.is_for(components) }
   claim if succeeds {
-    every progress in result.progress { progress.state == :stopped }
+    every progress in result.progress { progress.state == :stopped and progress.retries_used == 0 }
   }
 
   claim if succeeds {
@@ -219,19 +249,45 @@ pub fn Manager.report(edit self, action: Action, outcome: Outcome) -> Update fai
   // start.
   claim if succeeds and outcome == :failed {
     match action.operation {
-      :start => (old self).plan.intents[action.id].is_stale
-        or (old self).has_retry(action.id)
-        or not is_up(@plan.goals(), action.id)
-      :stop => is_up(@plan.goals(), action.id)
+      :start => @has_paid_to_return(old self, action.id)
+      :stop => is_meant_to_run(@plan.goals(), action.id)
+    }
+  }
+
+  claim if outcome == :succeeded or action.operation == :stop { @has_same_retries(old self) }
+
+  // A failed start is retried if it can be.
+  claim if succeeds
+      and outcome == :failed
+      and action.operation == :start
+      and (old self).has_retry(action.id)
+      and is_up((old self).plan.goals(), action.id) {
+    @plan.goals() == (old self).plan.goals()
+  }
+
+  // What's dead under a component that failed to stop isn't to come back.
+  claim if succeeds and outcome == :failed and action.operation == :stop {
+    every id in (old self).plan.dead {
+      if needs(@relations.nodes, action.id, id) { is_held(@plan.goals(), id) }
     }
   }
 
   // A failure only gives up what can't run now that this component is stopped, or is still running.
+  // A failed stop may also give up what's dead, and what requires that.
   claim if succeeds and outcome == :failed {
     every group: [Id] {
       if can_run_together(@relations.nodes, group)
           and group.has(action.id) == (action.operation == :stop) {
-        spares(@relations.nodes, (old self).plan.goals(), @plan.goals(), group)
+        match action.operation {
+          :start => spares(@relations.nodes, (old self).plan.goals(), @plan.goals(), group)
+          :stop => spares_the_living(
+            @relations.nodes,
+            (old self).plan.goals(),
+            @plan.goals(),
+            group,
+            (old self).plan.dead,
+          )
+        }
       }
     }
   }
@@ -248,10 +304,11 @@ pub fn Manager.report(edit self, action: Action, outcome: Outcome) -> Update fai
   }
 
   // No report makes a helper of what was started by name, even while it's displaced. It only loses
-  // its name by failing to start.
+  // its name by failing to start, or by being dead when a stop fails.
   claim every id, goal in (old self).plan.goals() {
     if has_name(goal) and not has_name(@plan.goals()[id]) {
-      id == action.id and action.operation == :start and outcome == :failed
+      outcome == :failed
+        and if action.operation == :start { id == action.id } else { (old self).plan.dead.has(id) }
     }
   }
 
@@ -259,23 +316,39 @@ pub fn Manager.report(edit self, action: Action, outcome: Outcome) -> Update fai
   spec active = @active()
   prove can_run_together(@relations.nodes, active) and active.has(action.id)
   own_job = @job_of(action.id)
-  @progress[action.id].state = state_after(action.operation, outcome)
+  has_retry = @has_retry(action.id)
+  state = state_after(action.operation, outcome)
+  @progress[action.id].state = state
+  if state == :stopped { @plan.mark_stopped(action.id) }
   if outcome == :failed {
     match action.operation {
-      :start => if @plan.start_failed(@relations.nodes, action.id, @has_retry(action.id)) {
+      :start => if @plan.start_failed(@relations.nodes, action.id, has_retry) {
         @progress[action.id].retries_used += 1
       }
       :stop => @plan.stop_failed(@relations.nodes, action.id, id => has_run(@progress, id))
     }
   }
 
-  if @state_of(action.id) == :stopped { @plan.mark_stopped(action.id) }
   @update_after(action.id, own_job)
 }
 
 // Says that a running component has died. All that require it are stopped, and it's never handed a
 // stop itself. They all start again if it was to be restarted, or is meant to run and has a retry.
 pub fn Manager.report_death(edit self, name: Str) -> Update fails UnknownComponent | NotRunning {
+  claim (fails UnknownComponent) == not is_declared(@relations.nodes, name)
+  claim if fails { identical(self, old self) }
+  claim every id, node in @relations.nodes {
+    if node.name == name { succeeds == ((old @progress)[id].state == :running) }
+  }
+
+  claim every id, node in @relations.nodes {
+    if succeeds and node.name == name {
+      @has_handed_out(result.actions, with_state((old self).states(), id, :dead))
+        and @has_paid_to_return(old self, id)
+        and only_gives_up((old self).plan.goals(), @plan.goals(), id)
+    }
+  }
+
   id = @id_of(name)
   if @state_of(id) != :running { fail NotRunning { name, state: @state_of(id) } }
   own_job = @job_of(id)
@@ -283,7 +356,7 @@ pub fn Manager.report_death(edit self, name: Str) -> Update fails UnknownCompone
     @progress[id].retries_used += 1
   }
 
-  @plan.mark_dead(@relations.nodes, id, each => @progress[each].state != :stopped)
+  @plan.mark_dead(@relations.nodes, id, each => is_active(@progress, each))
   @progress[id].state = :dead
 
   // Its stop may have been waiting for wanters, which it no longer has to outlast.
@@ -294,6 +367,12 @@ pub fn Manager.report_death(edit self, name: Str) -> Update fails UnknownCompone
 // Returns what follows from a report about this component. Its state has changed, so its earlier
 // intent doesn't tell what its job was.
 fn Manager.update_after(edit self, id: Id, own_job: Job?) -> Update {
+  claim identical(@relations, old @relations) and @plan.goals() == (old self).plan.goals()
+  claim @has_handed_out(result.actions, (old self).states()) and @has_same_retries(old self)
+  claim every action: Action {
+    if (old self).awaits(action) { @awaits(action) }
+  }
+
   var earlier = @jobs_under(@plan.take_changes())
   earlier[id] = own_job
   canceled = @canceled_since(earlier)
@@ -304,12 +383,18 @@ fn Manager.update_after(edit self, id: Id, own_job: Job?) -> Update {
 // Counts a dead component as stopped once all that require it are. Only this component and its
 // requirements can have got there. Returns those that did.
 fn Manager.clear_dead_under(edit self, id: Id) -> List<Id> {
+  claim identical(@relations, old @relations) and @plan.goals() == (old self).plan.goals()
+  claim only_clears_dead(old @progress, @progress)
+
   var cleared = List<Id>()
   if @plan.dead.is_empty() { return cleared }
 
   var candidates = @relations.nodes[id].requires + [id]
   while candidates.pop() is some(each) {
-    if @state_of(each) != :dead or @has_to_wait(each) { continue }
+    invariant identical(@relations, old @relations) and @plan.goals() == (old self).plan.goals()
+    invariant only_clears_dead(old @progress, @progress)
+
+    if @state_of(each) != :dead or @plan.is_held(each) or @has_to_wait(each) { continue }
     @progress[each].state = :stopped
     @plan.mark_stopped(each)
     @plan.run_ended(each)
@@ -338,7 +423,7 @@ pub fn Manager.job(self, name: Str) -> Job? fails UnknownComponent {
   // It's how a caller can tell what's meant to run.
   claim every id, node in @relations.nodes {
     if succeeds and node.name == name {
-      is_up(@plan.goals(), id) == match result {
+      is_meant_to_run(@plan.goals(), id) == match result {
         some(job) => job != :stop
         none => @progress[id].state is :starting | :running
       }
@@ -350,6 +435,13 @@ pub fn Manager.job(self, name: Str) -> Job? fails UnknownComponent {
 
 // Returns how many more times the component would be started again, if it died or failed to start.
 pub fn Manager.retries_left(self, name: Str) -> Int fails UnknownComponent {
+  claim succeeds == is_declared(@relations.nodes, name)
+  claim every id, node in @relations.nodes {
+    if node.name == name {
+      succeeds and result == node.retries - @progress[id].retries_used
+    }
+  }
+
   id = @id_of(name)
   @relations.nodes[id].retries - @progress[id].retries_used
 }
@@ -357,12 +449,26 @@ pub fn Manager.retries_left(self, name: Str) -> Int fails UnknownComponent {
 // Gives a component all its retries again, and does nothing else. It's for when the component has
 // run well for a while.
 pub fn Manager.refill_retries(edit self, name: Str) fails UnknownComponent {
+  claim succeeds == is_declared(@relations.nodes, name)
+  claim if fails { identical(self, old self) }
+  claim identical(@plan, old @plan)
+  claim every id, before in old @progress {
+    @progress[id].state == before.state
+      and @progress[id].retries_used
+        == if @relations.nodes[id].name == name { 0 } else { before.retries_used }
+  }
+
   id = @id_of(name)
   @progress[id].retries_used = 0
 }
 
 // A request refills the retries of what it starts or restarts by name, and of what it brings back.
 fn Manager.refill_for_request(edit self, targets: Targets, earlier: Map<Id, Intent>) {
+  claim identical(@relations, old @relations) and identical(@plan, old @plan)
+  claim every id, before in old @progress {
+    @progress[id].state == before.state and @progress[id].action_count == before.action_count
+  }
+
   for id in targets.ups { @progress[id].retries_used = 0 }
   for id, intent in earlier {
     if not intent.goal.is_meant_to_run and @plan.intents[id].goal.is_meant_to_run {
@@ -448,7 +554,7 @@ fn Manager.canceled_since(self, earlier: Map<Id, Job?>) -> List<Canceled> {
 // Hands out every action that has become possible since these components changed, in the order of
 // the declarations.
 fn Manager.hand_out(edit self, changed: [Id]) -> List<Action> {
-  claim @has_handed_out(result, (old self).states())
+  claim @has_handed_out(result, (old self).states()) and @has_same_retries(old self)
   claim every action: Action {
     if (old self).awaits(action) { @awaits(action) }
   }
@@ -471,7 +577,15 @@ fn Manager.hand_out(edit self, changed: [Id]) -> List<Action> {
       if intent.is_stale { (old self).plan.intents[at].is_stale }
     }
 
+    invariant every action in actions {
+      action.operation == :stop or not @plan.broken.has(action.id)
+    }
+
     if @try_action(id) is some(action) { actions.push(action) }
+  }
+
+  prove every action in actions { action.operation == :stop or @stands_on_running(action.id) } by {
+    if action.operation == :start { unbroken_stands_on_running(self, action.id) }
   }
 
   actions
@@ -479,6 +593,7 @@ fn Manager.hand_out(edit self, changed: [Id]) -> List<Action> {
 
 // Hands out the component's next action, if it has one that needn't wait.
 fn Manager.try_action(edit self, id: Id) -> Action? {
+  claim @has_same_retries(old self) and identical(@plan.broken, old @plan.broken)
   claim identical(@relations, old @relations) and @plan.goals() == (old self).plan.goals()
   claim every other, before in old @progress {
     (other == id and result is not none)
@@ -515,6 +630,15 @@ fn Manager.try_action(edit self, id: Id) -> Action? {
 // A component may wait for thousands of others, and is tried each time that one of them changes.
 // Going through them all again only when the remembered waits are over keeps that linear.
 fn Manager.has_to_wait(edit self, id: Id) -> Bool {
+  claim identical(@relations, old @relations) and identical(@plan, old @plan)
+  claim every at, before in old @progress {
+    @progress[at].state == before.state
+      and @progress[at].action_count == before.action_count
+      and @progress[at].retries_used == before.retries_used
+  }
+
+  claim result or @is_free_to_go_on(id)
+
   while @progress[id].waits.last() is some(wait) {
     if not @is_over(wait) { return true }
     _ = @progress[id].waits.pop()
@@ -569,17 +693,17 @@ spec fn Manager.fulfills(self, group: [Id], changes: [Change]) -> Bool {
   }
 }
 
-// What the changes start or restart is meant to run, and what they stop isn't. Nothing has been
-// given up that was in use and could have run along with them. Anything else that they've brought
-// up is a helper, and no other helper has stopped being one. What they take down keeps its name,
-// unless they stop it by name.
+// What the changes start or restart is meant to run with all that it requires, and what they stop
+// isn't. Nothing has been given up that was in use and could have run along with them. Anything
+// else that they've brought up is a helper, and no other helper has stopped being one. What they
+// take down keeps its name, unless they stop it by name.
 spec fn Manager.has_granted(self, changes: [Change], before: [Goal]) -> Bool {
   (every change in changes {
     every id, node in @relations.nodes {
       if node.name == name_in(change) {
         match change {
           :start(_) => id < @plan.goals().size and @plan.goals()[id] == :requested
-          :restart(_) => is_up(@plan.goals(), id)
+          :restart(_) => is_meant_to_run(@plan.goals(), id)
           :stop(_) => id < @plan.goals().size and @plan.goals()[id] == :stopped
         }
       }
@@ -587,6 +711,13 @@ spec fn Manager.has_granted(self, changes: [Change], before: [Goal]) -> Bool {
   })
     and (every group: [Id] {
       if @fulfills(group, changes) { spares(@relations.nodes, before, @plan.goals(), group) }
+    })
+    and (every change in changes {
+      every id, node in @relations.nodes {
+        if node.name == name_in(change) and change is not :stop(_) {
+          has_all_it_needs(@relations.nodes, @plan.goals(), id)
+        }
+      }
     })
     and before.size == @relations.nodes.size
     and (every id, node in @relations.nodes {
@@ -641,22 +772,96 @@ spec fn Manager.awaits(self, action: Action) -> Bool {
 }
 
 // Each action is for a different component, which had none outstanding before and has that one now.
-// Each start is for one that's meant to run. No other component's state has changed.
+// Each start is for one that's meant to run, and that has only running ones under it. No other
+// component's state has changed, except that a dead one may have come to count as stopped.
 spec fn Manager.has_handed_out(self, actions: [Action], before: [State]) -> Bool {
   before.size == @progress.size
     and (every action in actions {
       action.id < before.size and @awaits(action) and match action.operation {
-        :start => before[action.id] == :stopped and @progress[action.id].state == :starting
+        :start => before[action.id] is :stopped | :dead and @progress[action.id].state == :starting
         :stop => before[action.id] == :running and @progress[action.id].state == :stopping
       }
     })
-    and (every action in actions { action.operation == :stop or is_up(@plan.goals(), action.id) })
+    and (every action in actions {
+      action.operation == :stop
+        or (is_meant_to_run(@plan.goals(), action.id) and @stands_on_running(action.id))
+    })
     and (every i in 0..actions.size {
       every j in 0..i { actions[i].id != actions[j].id }
     })
     and every id, state in before {
-      @progress[id].state == state or any action in actions { action.id == id }
+      @progress[id].state == state
+        or (state == :dead and @progress[id].state == :stopped)
+        or any action in actions { action.id == id }
     }
+}
+
+// It would be safe to start it, to stop it or to count it as stopped, whichever comes next.
+spec fn Manager.is_free_to_go_on(self, id: Id) -> Bool {
+  id < @progress.size and match @progress[id].state {
+    :stopped => (every other in @relations.nodes[id].requires {
+      @progress[other].state == :running and not @plan.broken.has(other)
+    }) and every other in @relations.nodes[id].conflicts { @progress[other].state == :stopped }
+    :running | :dead => every user in @relations.nodes[id].required_by {
+      @progress[user].state == :stopped
+    }
+    :starting | :stopping => true
+  }
+}
+
+// All that it requires, however indirectly, is running.
+spec fn Manager.stands_on_running(self, id: Id) -> Bool {
+  every other: Id {
+    if other != id and needs(@relations.nodes, id, other) {
+      other < @progress.size and @progress[other].state == :running
+    }
+  }
+}
+
+proof fn unbroken_stands_on_running(manager: Manager, id: Id) {
+  require id < manager.progress.size,
+    manager.progress[id].state == :starting,
+    not manager.plan.broken.has(id)
+  claim manager.stands_on_running(id)
+
+  spec group = relations.ids_below(manager.progress.size).filter(
+    each => each == id
+      or (manager.progress[each].state == :running and not manager.plan.broken.has(each))
+  )
+  prove every each: Id {
+    group.has(each)
+      == (each == id
+        or (each < manager.progress.size
+          and manager.progress[each].state == :running
+          and not manager.plan.broken.has(each)))
+  }
+
+  prove can_run_together(manager.relations.nodes, group)
+}
+
+spec fn Manager.has_same_retries(self, before: Manager) -> Bool {
+  @progress.size == before.progress.size and every id, progress in before.progress {
+    @progress[id].retries_used == progress.retries_used
+  }
+}
+
+// This component died or failed to start. It has used a retry exactly if it's still meant to run,
+// and wasn't marked for a restart. No other has used one, or gained one.
+spec fn Manager.has_paid_to_return(self, before: Manager, id: Id) -> Bool {
+  @progress.size == before.progress.size
+    and id < before.plan.intents.size
+    and every each, progress in before.progress {
+      is_retried = each == id and is_up(@plan.goals(), id) and not before.plan.intents[id].is_stale
+      @progress[each].retries_used == progress.retries_used + if is_retried { 1 } else { 0 }
+    }
+}
+
+spec fn only_clears_dead(before: [Progress], after: [Progress]) -> Bool {
+  after.size == before.size and every id, progress in before {
+    (after[id].state == progress.state or (progress.state == :dead and after[id].state == :stopped))
+      and after[id].action_count == progress.action_count
+      and after[id].retries_used == progress.retries_used
+  }
 }
 
 // A start is for a component that's meant to run. A stop is for one that isn't, or is to restart.
@@ -670,7 +875,9 @@ spec fn is_called_for(action: Action, intents: [Intent]) -> Bool {
 // The states once an action's outcome has been noted, before anything else happens.
 spec fn reported(states: [State], action: Action, outcome: Outcome) -> [State] {
   is_running = (action.operation == :start) == (outcome == :succeeded)
-  range_list(0, states.size).map(id => {
-    if id != action.id { states[id] } else if is_running { State.running } else { State.stopped }
-  })
+  with_state(states, action.id, if is_running { :running } else { :stopped })
+}
+
+spec fn with_state(states: [State], id: Id, state: State) -> [State] {
+  range_list(0, states.size).map(each => if each == id { state } else { states[each] })
 }

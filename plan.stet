@@ -99,7 +99,9 @@ pub fn Plan.apply(edit self, nodes: [Node], targets: Targets, has_run: fn(Id) ->
   claim if fails { identical(self, old self) }
   claim succeeds == any group: [Id] { targets.are_met_by(nodes, group) }
   claim if succeeds {
-    (every id in targets.ups { is_up(@goals(), id) })
+    (every id in targets.ups {
+      is_meant_to_run(@goals(), id) and has_all_it_needs(nodes, @goals(), id)
+    })
       and (every id in targets.ups {
         if targets.starts.has(id) { @goals()[id] == :requested }
       })
@@ -115,6 +117,7 @@ pub fn Plan.apply(edit self, nodes: [Node], targets: Targets, has_run: fn(Id) ->
   }
 
   claim displaces_only_requested((old self).goals(), @goals())
+  claim holds_no_more((old self).goals(), @goals())
   claim every id, goal in (old self).goals() {
     targets.stops.has(id) or survives_request(goal, @goals()[id])
   }
@@ -137,13 +140,14 @@ pub fn Plan.apply(edit self, nodes: [Node], targets: Targets, has_run: fn(Id) ->
   }
 
   proof keys_can_run_together(nodes, required)
-  prove targets.are_met_by(nodes, required.keys())
+  spec needed = required.keys()
+  prove targets.are_met_by(nodes, needed)
   restarted_helpers =
     targets.ups.keys().filter(id => { @intents[id].goal == :helper and not targets.starts.has(id) })
 
   @make_room_for(nodes, targets.ups.keys(), required, targets.stops.keys())
-  @end_runs(nodes, targets.restarts.keys() + @kept_among(required), has_run)
   spec between = @goals()
+  @end_runs(nodes, targets.restarts.keys() + @kept_among(required), has_run)
   prove every id, goal in (old self).goals() {
     targets.stops.has(id) or survives_request(goal, between[id])
   }
@@ -163,6 +167,7 @@ pub fn Plan.apply(edit self, nodes: [Node], targets: Targets, has_run: fn(Id) ->
     }
   }
 
+  prove every id in needed { is_meant_to_run(@goals(), id) }
   proof none_come_back(nodes, (old self).goals(), @goals(), targets)
   shed
 }
@@ -173,7 +178,7 @@ fn Plan.return_to_helpers(edit self, nodes: [Node], ids: [Id]) {
   proved require every id in ids { is_up(@goals(), id) }
   claim is_sound(nodes, @goals())
   claim every id, goal in (old self).goals() {
-    if ids.has(id) { is_up(@goals(), id) } else { @goals()[id] == goal }
+    if ids.has(id) { is_meant_to_run(@goals(), id) } else { @goals()[id] == goal }
   }
 
   @set_goals(ids, :helper)
@@ -251,11 +256,7 @@ pub fn Plan.start_failed(edit self, nodes: [Node], id: Id, has_retry: Bool) -> B
     }
   }
 
-  claim every each: Id { not is_newly_requested((old self).goals(), @goals(), each) }
-  claim displaces_only_requested((old self).goals(), @goals())
-  claim every each, goal in (old self).goals() {
-    if has_name(goal) and each != id { has_name(@goals()[each]) }
-  }
+  claim only_gives_up((old self).goals(), @goals(), id)
 
   is_retried = @retry_or_give_up(nodes, id, has_retry)
   @set_stale(id, false)
@@ -271,13 +272,21 @@ pub fn Plan.died(
   has_retry: Bool,
   has_run: fn(Id) -> Bool,
 ) -> Bool {
+  proved require is_two_way(nodes) and is_sound(nodes, @goals()) and id < nodes.size
+  claim is_sound(nodes, @goals()) and only_gives_up((old self).goals(), @goals(), id)
+  claim if result {
+    has_retry and is_up(@goals(), id) and not (old @intents)[id].is_stale
+  }
+
+  claim result or (old @intents)[id].is_stale or not is_up(@goals(), id)
+
   // Whatever runs on a stale component is stale already.
   runs = graph.reachable([id], each => {
     nodes[each].required_by.filter(user => has_run(user) and not @intents[user].is_stale)
   })
 
   // What a failed stop has kept on another dead component can't start again.
-  @take_down(nodes, [], @up_among(@kept_among(runs)))
+  @displace(nodes, @kept_among(runs))
 
   is_retried = @retry_or_give_up(nodes, id, has_retry)
   for each in runs { @set_stale(each, true) }
@@ -287,6 +296,21 @@ pub fn Plan.died(
 // Gives up on a component that died or failed to start, unless a restart was waiting for it, or
 // it's meant to run and has a retry. Returns whether it uses that retry.
 fn Plan.retry_or_give_up(edit self, nodes: [Node], id: Id, has_retry: Bool) -> Bool {
+  proved require is_two_way(nodes) and is_sound(nodes, @goals()) and id < nodes.size
+  claim is_sound(nodes, @goals()) and only_gives_up((old self).goals(), @goals(), id)
+  claim result == (has_retry and is_up((old self).goals(), id) and not (old @intents)[id].is_stale)
+  claim if result or (old @intents)[id].is_stale {
+    @goals() == (old self).goals()
+  } else {
+    not is_up(@goals(), id)
+  }
+
+  claim every group: [Id] {
+    if can_run_together(nodes, group) and not group.has(id) {
+      spares(nodes, (old self).goals(), @goals(), group)
+    }
+  }
+
   if @intents[id].is_stale { return false }
   if has_retry and @is_up(id) { return true }
   @take_down(nodes, [id], [])
@@ -295,16 +319,58 @@ fn Plan.retry_or_give_up(edit self, nodes: [Node], id: Id, has_retry: Bool) -> B
 
 // Notes that a component is dead. `is_active` says whether a component hasn't stopped.
 pub fn Plan.mark_dead(edit self, nodes: [Node], id: Id, is_active: fn(Id) -> Bool) {
-  found = graph.reachable([id], each => {
-    nodes[each].required_by.filter(user => is_active(user) and not @broken.has(user))
-  })
+  proved require stay_inside(nodes) and id < nodes.size
+  claim identical(@intents, old @intents)
+  claim every each: Id { @dead.has(each) == (each == id or (old @dead).has(each)) }
+  claim @broken.has(id) and every each in old @broken { @broken.has(each) }
+  claim every each in @broken {
+    (old @broken).has(each)
+      or ((each == id or is_active(each))
+        and each < nodes.size
+        and every user in nodes[each].required_by { @broken.has(user) or not is_active(user) })
+  }
 
   @dead.add(id)
-  @broken.add_all(found)
+  @broken.add_all(with_active_dependents(nodes, id, @broken, is_active))
 }
 
-// Notes that a broken component has stopped, or counts as stopped.
+// Returns a component, and the active ones that require it and aren't included yet.
+fn with_active_dependents(
+  nodes: [Node],
+  root: Id,
+  included: Set<Id>,
+  is_active: fn(Id) -> Bool,
+) -> Set<Id> {
+  proved require stay_inside(nodes) and root < nodes.size
+  claim result.has(root)
+  claim every id in result { id < nodes.size and (id == root or is_active(id)) }
+  claim every id in result.keys() {
+    every user in nodes[id].required_by {
+      result.has(user) or included.has(user) or not is_active(user)
+    }
+  }
+
+  graph.reachable([root], id => active_users(nodes, id, included, is_active))
+}
+
+fn active_users(nodes: [Node], id: Id, included: Set<Id>, is_active: fn(Id) -> Bool) -> List<Id> {
+  proved require stay_inside(nodes)
+  claim every user in result { user < nodes.size and is_active(user) }
+  claim id < nodes.size and every user in nodes[id].required_by {
+    result.has(user) or included.has(user) or not is_active(user)
+  }
+
+  nodes[id].required_by.filter(user => is_active(user) and not included.has(user))
+}
+
+// Notes that a component has stopped, or that a dead one counts as stopped.
 pub fn Plan.mark_stopped(edit self, id: Id) {
+  claim identical(@intents, old @intents)
+  claim every each: Id { @dead.has(each) == (each != id and (old @dead).has(each)) }
+  claim every each: Id {
+    @broken.has(each) == (each != id and (old @broken).has(each))
+  }
+
   @dead.swap_remove(id)
   @broken.swap_remove(id)
 }
@@ -320,20 +386,32 @@ fn Plan.kept_among(self, group: Set<Id>) -> List<Id> {
 // It's dead, and isn't to come back. A helper that changes hands is unneeded for a moment, so its
 // goal from before this call counts too.
 fn Plan.stays_dead(self, id: Id) -> Bool {
+  claim result or not is_held(@goals(), id)
+
   goal = @intents[id].goal
   if goal.is_up { return goal == :held }
   @dead.has(id) and not (@earlier.get(id)?.goal.is_meant_to_run else false)
 }
 
 // Accepts that a component is still running, and so gives up on all that waited for it to stop.
+// That includes whatever is dead under it.
 pub fn Plan.stop_failed(edit self, nodes: [Node], id: Id, has_run: fn(Id) -> Bool) {
   proved require is_two_way(nodes) and is_sound(nodes, @goals())
   proved require any group: [Id] { can_run_together(nodes, group) and group.has(id) }
+  proved require not @dead.has(id)
   claim is_sound(nodes, @goals()) and is_up(@goals(), id)
   claim every group: [Id] {
     if can_run_together(nodes, group) and group.has(id) {
-      spares(nodes, (old self).goals(), @goals(), group)
+      spares_the_living(nodes, (old self).goals(), @goals(), group, @dead)
     }
+  }
+
+  claim every each in @dead {
+    if needs(nodes, id, each) { is_held(@goals(), each) }
+  }
+
+  claim every each: Id {
+    if is_held(@goals(), each) { is_held((old self).goals(), each) or @dead.has(each) }
   }
 
   claim every each: Id {
@@ -344,7 +422,7 @@ pub fn Plan.stop_failed(edit self, nodes: [Node], id: Id, has_run: fn(Id) -> Boo
 
   claim displaces_only_requested((old self).goals(), @goals())
   claim every each, goal in (old self).goals() {
-    if has_name(goal) { has_name(@goals()[each]) }
+    if has_name(goal) and not @dead.has(each) { has_name(@goals()[each]) }
   }
 
   required = with_requirements(nodes, [id])
@@ -360,9 +438,20 @@ pub fn Plan.stop_failed(edit self, nodes: [Node], id: Id, has_run: fn(Id) -> Boo
   proof keys_can_run_together(nodes, required)
 
   broken = required.filter(each => @broken.has(each))
-  dead = broken.keys().filter(each => @dead.has(each))
+  dead = required.keys().filter(each => @dead.has(each))
   given_up = dead.filter(each => @intents[each].goal.is_meant_to_run)
-  for each in required { @set_stale(each, false) }
+  for each in required {
+    invariant identical(@dead, old @dead) and @goals() == (old self).goals()
+
+    @set_stale(each, false)
+  }
+
+  prove every each in dead { @dead.has(each) }
+  prove every each in given_up { dead.has(each) }
+  prove every each in @dead {
+    if needs(nodes, id, each) { dead.has(each) }
+  }
+
   if @is_up(id) and dead.is_empty() { return }
 
   // It counts as named. As a helper, it would be found unneeded and stopped again, perhaps forever.
@@ -370,32 +459,51 @@ pub fn Plan.stop_failed(edit self, nodes: [Node], id: Id, has_run: fn(Id) -> Boo
   named = required.keys()
     .filter(each => each == id or (@intents[each].goal == :displaced and not @dead.has(each)))
   @make_room_for(nodes, named, required, [])
+  spec raised = @goals()
   @set_goals(dead, :held)
+  proof sound_after_holding(nodes, raised, @goals(), required.keys(), id)
+  spec held = @goals()
 
   // All else that was to come back with them is given up too.
-  @take_down(nodes, [], @up_among(missing_from(required, @with_dependents(nodes, given_up).keys())))
+  dependents = @with_dependents(nodes, given_up).keys()
+  @displace(nodes, missing_from(required, dependents))
   spec between = @goals()
+  proof spares_requested(nodes, held, between, required.keys())
+  proof requirements_are_up(nodes, between, required.keys(), [id])
+  prove every each in required.keys() { between[each] == held[each] }
+
+  // It keeps the wanted helpers that haven't begun to stop, unless they require one of the dead.
   _ = @add_wants(
     nodes,
     required,
     (each, goal) => (goal.is_up or (goal == :unneeded and has_run(each)))
       and not nodes[each].requires.any(other => broken.has(other)),
   )
+  prove identical(@dead, old @dead)
+  prove every each in dead { is_held(@goals(), each) }
   prove every group: [Id] {
     if can_run_together(nodes, group) and group.has(id) {
-      spares(nodes, (old self).goals(), @goals(), group)
+      spares_the_living(nodes, (old self).goals(), @goals(), group, @dead)
     }
   } by {
-    still_spares(nodes, (old self).goals(), between, @goals(), group)
+    prove every living: [Id] {
+      if is_living_part(nodes, living, group, @dead) {
+        spares(nodes, (old self).goals(), @goals(), living)
+      }
+    } by {
+      has_no_dependents(nodes, dependents, given_up, living)
+      spares_part(nodes, (old self).goals(), raised, held, between, group, living)
+      still_spares(nodes, (old self).goals(), between, @goals(), living)
+    }
   }
 }
 
 // Ends the present runs of these components, and of all that require them, which brings back any
-// that are held. `has_run` says whether a
-// component is starting, running or dead. Any other will get a new run anyway, if it gets one at
-// all.
+// that are held. `has_run` says whether a component is starting, running or dead. Any other will
+// get a new run anyway, if it gets one at all.
 fn Plan.end_runs(edit self, nodes: [Node], ids: [Id], has_run: fn(Id) -> Bool) {
-  claim @goals() == (old self).goals()
+  proved require is_sound(nodes, @goals())
+  claim is_sound(nodes, @goals()) and only_revives((old self).goals(), @goals())
 
   runs = graph.reachable(ids.filter(has_run), id => {
     users = nodes[id].required_by.filter(has_run)
@@ -407,6 +515,7 @@ fn Plan.end_runs(edit self, nodes: [Node], ids: [Id], has_run: fn(Id) -> Bool) {
 
   for id in runs { @set_stale(id, true) }
   @set_goals(runs.keys().filter(id => @is_held(id)), :helper)
+  proof sound_after_reviving(nodes, (old self).goals(), @goals())
 }
 
 // Notes that a component's stop has been handed out, or that a dead one counts as stopped. That
@@ -430,7 +539,7 @@ fn Plan.make_room_for(edit self, nodes: [Node], named: [Id], required: Set<Id>, 
   proved require every id in stops { id < nodes.size and not required.has(id) }
   claim is_sound(nodes, @goals())
   claim every id in named { id < nodes.size and @goals()[id] == :requested }
-  claim every id in required { is_up(@goals(), id) }
+  claim every id in required { is_meant_to_run(@goals(), id) }
   claim every id in stops { @goals()[id] == :stopped }
   claim every group: [Id] {
     if can_run_together(nodes, group)
@@ -445,6 +554,7 @@ fn Plan.make_room_for(edit self, nodes: [Node], named: [Id], required: Set<Id>, 
   }
 
   claim displaces_only_requested((old self).goals(), @goals())
+  claim holds_no_more((old self).goals(), @goals())
   claim every id, goal in (old self).goals() {
     if has_name(goal) and not stops.has(id) {
       has_name(@goals()[id]) or (goal == :displaced and required.has(id))
@@ -550,6 +660,7 @@ fn Plan.add_wants(
 
       if fits and conflict_within(nodes, group) is none {
         spec before = @goals()
+        prove every id in group.keys() { not is_held(before, id) }
         prove every id in group.keys() {
           every other in nodes[id].conflicts { not is_up(before, other) and not group.has(other) }
         }
@@ -560,7 +671,7 @@ fn Plan.add_wants(
 
         @bring_up(group)
         proof group_joined(nodes, before, @goals(), group)
-        prove is_up(before, wanter) and is_user(nodes, wanter, wanted)
+        prove is_up(before, wanter) and is_user(nodes, @goals(), wanter, wanted)
         proof none_idle_after_adding(nodes, before, @goals(), group.keys(), [wanted])
         included.add_all(group)
       } else {
@@ -645,6 +756,23 @@ fn Plan.take_down(edit self, nodes: [Node], stops: [Id], rivals: [Id]) {
   }
 }
 
+// Takes down those of these components that are up, for another's sake.
+fn Plan.displace(edit self, nodes: [Node], ids: [Id]) {
+  proved require is_two_way(nodes) and is_sound(nodes, @goals())
+  claim is_sound(nodes, @goals()) and only_takes_down((old self).goals(), @goals())
+  claim every id, goal in (old self).goals() {
+    if has_name(goal) { has_name(@goals()[id]) }
+  }
+
+  claim every group: [Id] {
+    if can_run_together(nodes, group) and every id in ids { not group.has(id) } {
+      spares(nodes, (old self).goals(), @goals(), group)
+    }
+  }
+
+  @take_down(nodes, [], @up_among(ids))
+}
+
 fn Plan.with_dependents(self, nodes: [Node], ids: [Id]) -> Set<Id> {
   proved require stay_inside(nodes)
     and @intents.size == nodes.size
@@ -672,7 +800,7 @@ fn Plan.with_helpers(self, nodes: [Node], ids: [Id]) -> Set<Id> {
   claim are_helpers_of(nodes, @goals(), result.keys(), ids)
   claim every id in result.keys() {
     every other, goal in @goals() {
-      if goal == :helper and is_user(nodes, id, other) { result.has(other) }
+      if goal.is_helper and is_user(nodes, @goals(), id, other) { result.has(other) }
     }
   }
 
@@ -685,17 +813,25 @@ fn Plan.with_missing_helpers(self, nodes: [Node], root: Id, included: Set<Id>) -
   claim result.has(root)
   claim are_helpers_of(nodes, @goals(), result.keys(), [root])
 
-  graph.reachable([root], id => missing_from(included, @helpers_of(nodes[id])))
+  graph.reachable([root], id => @missing_helpers_of(nodes[id], included))
+}
+
+fn Plan.missing_helpers_of(self, node: Node, included: Set<Id>) -> List<Id> {
+  claim every id in result {
+    id < @goals().size and @goals()[id].is_helper and keeps_up(node, @goals(), id)
+  }
+
+  missing_from(included, @helpers_of(node))
 }
 
 fn Plan.helpers_of_all(self, nodes: [Node], ids: [Id]) -> List<Id> {
   proved require stay_inside(nodes)
     and @intents.size == nodes.size
     and every id in ids { id < nodes.size }
-  claim every id in result { id < nodes.size and @goals()[id] == :helper }
+  claim every id in result { id < nodes.size and @goals()[id].is_helper }
   claim every id in ids {
     every other, goal in @goals() {
-      if goal == :helper and is_user(nodes, id, other) { result.has(other) }
+      if goal.is_helper and is_user(nodes, @goals(), id, other) { result.has(other) }
     }
   }
 
@@ -706,7 +842,7 @@ fn Plan.helpers_of_all(self, nodes: [Node], ids: [Id]) -> List<Id> {
 // Helpers can want each other in a cycle, so counting their users wouldn't do.
 fn Plan.unused_helpers(self, nodes: [Node], helpers: [Id]) -> Set<Id> {
   proved require is_two_way(nodes) and @intents.size == nodes.size
-  proved require every id in helpers { id < nodes.size and @goals()[id] == :helper }
+  proved require every id in helpers { id < nodes.size and @goals()[id].is_helper }
   proved require is_only_doubtful(nodes, @goals(), helpers)
   claim is_unneeded(nodes, @goals(), result.keys())
     and has_all_unneeded(nodes, @goals(), result.keys())
@@ -752,11 +888,11 @@ fn Plan.has_user_outside(self, nodes: [Node], id: Id, group: Set<Id>) -> Bool {
 
 fn Plan.helpers_of(self, node: Node) -> List<Id> {
   claim every id in result {
-    id < @goals().size and @goals()[id] == :helper and (node.requires.has(id) or node.wants.has(id))
+    id < @goals().size and @goals()[id].is_helper and keeps_up(node, @goals(), id)
   }
 
   claim every id, goal in @goals() {
-    if goal == :helper and (node.requires.has(id) or node.wants.has(id)) { result.has(id) }
+    if goal.is_helper and keeps_up(node, @goals(), id) { result.has(id) }
   }
 
   node.requires.filter(id => @intents.get(id)?.goal is some(:helper | :held))
@@ -776,7 +912,11 @@ fn Plan.is_up(self, id: Id) -> Bool {
   @intents.get(id) is some(intent) and intent.goal.is_up
 }
 
-fn Plan.is_held(self, id: Id) -> Bool { @intents[id].goal == :held }
+pub fn Plan.is_held(self, id: Id) -> Bool {
+  claim result == is_held(@goals(), id)
+
+  @intents[id].goal == :held
+}
 
 fn Plan.up_among(self, ids: [Id]) -> List<Id> {
   claim every id in ids { result.has(id) or not is_up(@goals(), id) }
@@ -794,7 +934,7 @@ fn Plan.has_rival_up(self, node: Node) -> Bool {
 fn Plan.bring_up(edit self, group: Set<Id>) {
   claim @goals().size == (old self).goals().size
   claim every id, goal in (old self).goals() {
-    @goals()[id] == if group.has(id) and not goal.is_up { :helper } else { goal }
+    @goals()[id] == if group.has(id) and not goal.is_meant_to_run { :helper } else { goal }
   }
 
   @set_goals(group.keys().filter(id => not @intents[id].goal.is_meant_to_run), :helper)
@@ -865,6 +1005,20 @@ pub spec fn Plan.goals(self) -> [Goal] { @intents.map(intent => intent.goal) }
 
 pub spec fn is_up(goals: [Goal], id: Id) -> Bool { id < goals.size and goals[id].is_up }
 
+pub spec fn is_held(goals: [Goal], id: Id) -> Bool { id < goals.size and goals[id] == :held }
+
+pub spec fn is_meant_to_run(goals: [Goal], id: Id) -> Bool {
+  id < goals.size and goals[id].is_meant_to_run
+}
+
+// All that it requires, however indirectly, is meant to run.
+pub spec fn has_all_it_needs(nodes: [Node], goals: [Goal], id: Id) -> Bool {
+  opaque
+  every other: Id {
+    if needs(nodes, id, other) { is_meant_to_run(goals, other) }
+  }
+}
+
 pub spec fn is_newly_requested(before: [Goal], after: [Goal], id: Id) -> Bool {
   id < before.size and id < after.size and before[id] != :requested and after[id] == :requested
 }
@@ -881,6 +1035,31 @@ pub spec fn survives_request(before: Goal, after: Goal) -> Bool {
 pub spec fn displaces_only_requested(before: [Goal], after: [Goal]) -> Bool {
   after.size == before.size and every id, goal in before {
     if after[id] == :displaced { has_name(goal) }
+  }
+}
+
+spec fn holds_no_more(before: [Goal], after: [Goal]) -> Bool {
+  after.size == before.size and every id, goal in before {
+    if after[id] == :held { goal == :held }
+  }
+}
+
+spec fn only_takes_down(before: [Goal], after: [Goal]) -> Bool {
+  displaces_only_requested(before, after) and every id, goal in after {
+    if goal.is_up { before[id] == goal }
+  }
+}
+
+// Nothing has come up or changed its kind, and only the one that went down may have lost its name.
+pub spec fn only_gives_up(before: [Goal], after: [Goal], went_down: Id) -> Bool {
+  only_takes_down(before, after) and every id, goal in before {
+    if has_name(goal) and id != went_down { has_name(after[id]) }
+  }
+}
+
+spec fn only_revives(before: [Goal], after: [Goal]) -> Bool {
+  after.size == before.size and every id, goal in before {
+    after[id] == goal or (goal == :held and after[id] == :helper)
   }
 }
 
@@ -938,7 +1117,8 @@ spec fn leads_to_all(nodes: [Node], goals: [Goal], roots: [Id], ids: [Id]) -> Bo
 spec fn is_in_use(nodes: [Node], goals: [Goal], chain: [Id]) -> Bool {
   every at, id in chain {
     is_up(goals, id)
-      and (goals[id] == :requested or any earlier in 0..at { is_user(nodes, chain[earlier], id) })
+      and (goals[id] == :requested
+        or any earlier in 0..at { is_user(nodes, goals, chain[earlier], id) })
   }
 }
 
@@ -950,6 +1130,24 @@ pub spec fn spares(nodes: [Node], before: [Goal], after: [Goal], group: [Id]) ->
       is_in_use(nodes, after, chain)
     }
   }
+}
+
+// The same, leaving out the dead and all that require them. If none is dead, that's the whole
+// group.
+pub spec fn spares_the_living(
+  nodes: [Node],
+  before: [Goal],
+  after: [Goal],
+  group: [Id],
+  dead: Set<Id>,
+) -> Bool {
+  every living: [Id] {
+    if is_living_part(nodes, living, group, dead) { spares(nodes, before, after, living) }
+  }
+}
+
+spec fn is_living_part(nodes: [Node], living: [Id], group: [Id], dead: Set<Id>) -> Bool {
+  can_run_together(nodes, living) and every id in living { group.has(id) and not dead.has(id) }
 }
 
 // No component that should be up requires one that shouldn't be.
@@ -970,21 +1168,25 @@ spec fn has_no_rivals(nodes: [Node], goals: [Goal]) -> Bool {
   }
 }
 
-spec fn is_user(nodes: [Node], user: Id, id: Id) -> Bool {
-  user < nodes.size and (nodes[user].requires.has(id) or nodes[user].wants.has(id))
+spec fn is_user(nodes: [Node], goals: [Goal], user: Id, id: Id) -> Bool {
+  user < nodes.size and keeps_up(nodes[user], goals, id)
+}
+
+spec fn keeps_up(user: Node, goals: [Goal], id: Id) -> Bool {
+  user.requires.has(id) or (user.wants.has(id) and not is_held(goals, id))
 }
 
 // A component that should be up, and isn't in the group, requires or wants this one.
 spec fn is_used_from_outside(nodes: [Node], goals: [Goal], id: Id, group: [Id]) -> Bool {
   any user: Id {
-    is_up(goals, user) and is_user(nodes, user, id) and not group.has(user)
+    is_up(goals, user) and is_user(nodes, goals, user, id) and not group.has(user)
   }
 }
 
 // They're all helpers, and at most need each other.
 spec fn is_unneeded(nodes: [Node], goals: [Goal], group: [Id]) -> Bool {
   every id in group {
-    id < goals.size and goals[id] == :helper and not is_used_from_outside(nodes, goals, id, group)
+    id < goals.size and goals[id].is_helper and not is_used_from_outside(nodes, goals, id, group)
   }
 }
 
@@ -1002,8 +1204,8 @@ spec fn are_helpers_of(nodes: [Node], goals: [Goal], order: [Id], roots: [Id]) -
   every at, id in order {
     roots.has(id)
       or (id < goals.size
-        and goals[id] == :helper
-        and any earlier in 0..at { is_user(nodes, order[earlier], id) })
+        and goals[id].is_helper
+        and any earlier in 0..at { is_user(nodes, goals, order[earlier], id) })
   }
 }
 

@@ -2,12 +2,12 @@
 
 import ./ondemand { Component, Manager }
 
-pub proof fn requirements_are_running(manager: Manager, components: [Component]) {
+pub proof fn requirements_are_running_or_dead(manager: Manager, components: [Component]) {
   require manager.is_for(components)
   claim every user in components {
     every other in components {
       if user.requires.has(other.name) and manager.state(user.name) != :stopped {
-        manager.state(other.name) == :running
+        manager.state(other.name) is :running | :dead
       }
     }
   }

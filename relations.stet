@@ -55,6 +55,7 @@ pub data Node {
 
 pub type Relations { pub readonly nodes: List<Node>, ids: Map<Text, Id> }
   claim is_two_way(@nodes)
+  claim every node in @nodes { node.retries >= 0 }
   claim every id, node in @nodes { @ids.get(node.name) == id }
   claim every name, id in @ids { id < @nodes.size and @nodes[id].name == name }
 
@@ -65,6 +66,7 @@ pub fn Relations.new(components: [Component]) -> Relations fails DeclarationErro
   var nodes = components.map(component => Node { name: component.name, retries: component.retries })
   for id, component in components {
     invariant is_two_way(nodes) and records_first(nodes, components, id)
+    invariant every at in 0..id { components[at].retries >= 0 }
 
     requires = resolve(ids, component.requires)
     wants = resolve(ids, component.wants)

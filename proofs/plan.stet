@@ -73,7 +73,7 @@ proof fn still_no_rivals(nodes: [Node], before: [Goal], after: [Goal], group: [I
 proof fn group_joined(nodes: [Node], before: [Goal], after: [Goal], group: Set<Id>) {
   require is_two_way(nodes), is_sound(nodes, before), after.size == before.size
   require every id, goal in before {
-    after[id] == if group.has(id) and not goal.is_up { :helper } else { goal }
+    after[id] == if group.has(id) and not goal.is_meant_to_run { :helper } else { goal }
   }
 
   require every id in group.keys() {
@@ -93,14 +93,14 @@ proof fn rest_is_unneeded(
   rest: Set<Id>,
 ) {
   require every id: Id { rest.has(id) == (in_doubt.has(id) and not used.has(id)) }
-  require every id in in_doubt.keys() { id < goals.size and goals[id] == :helper }
+  require every id in in_doubt.keys() { id < goals.size and goals[id].is_helper }
   require every id in in_doubt.keys() {
     used.has(id) or not is_used_from_outside(nodes, goals, id, in_doubt.keys())
   }
 
   require every id in in_doubt.keys() {
     every user in used.keys() {
-      if is_user(nodes, user, id) { used.has(id) }
+      if is_user(nodes, goals, user, id) { used.has(id) }
     }
   }
 
@@ -128,13 +128,15 @@ proof fn none_idle_after_adding(
   require has_no_idle_helpers(nodes, before), is_required_by(nodes, order, roots)
   require after.size == before.size, every id in order { is_up(after, id) }
   require every id, goal in before {
-    after[id] == goal or after[id] == :requested or (not goal.is_up and order.has(id))
+    after[id] == goal
+      or after[id] == :requested
+      or (not goal.is_meant_to_run and after[id] == :helper and order.has(id))
   }
 
   require every id in roots {
     id < after.size
       and (after[id] == :requested
-        or any user: Id { is_up(before, user) and is_user(nodes, user, id) })
+        or any user: Id { is_up(before, user) and is_user(nodes, after, user, id) })
   }
 
   claim has_no_idle_helpers(nodes, after)
@@ -145,6 +147,33 @@ proof fn none_idle_after_adding(
     spec earlier = group.filter(id => is_up(before, id))
     prove is_unneeded(nodes, before, earlier)
     requirements_are_needed(nodes, after, order, roots, group)
+  }
+}
+
+proof fn sound_after_reviving(nodes: [Node], before: [Goal], after: [Goal]) {
+  require is_sound(nodes, before), only_revives(before, after)
+  claim is_sound(nodes, after)
+
+  prove every group: [Id] {
+    if is_unneeded(nodes, after, group) { group.is_empty() }
+  } by {
+    prove is_unneeded(nodes, before, group)
+  }
+}
+
+// Some of what a requested component requires has come to be held. None of that needed a want.
+proof fn sound_after_holding(nodes: [Node], before: [Goal], after: [Goal], order: [Id], root: Id) {
+  require is_sound(nodes, before), after.size == before.size, is_required_by(nodes, order, [root])
+  require every id in order { is_up(before, id) }
+  require root < after.size, after[root] == :requested
+  require every id, goal in before { after[id] == goal or (after[id] == :held and order.has(id)) }
+  claim is_sound(nodes, after)
+
+  prove every group: [Id] {
+    if is_unneeded(nodes, after, group) { group.is_empty() }
+  } by {
+    requirements_are_needed(nodes, after, order, [root], group)
+    prove is_unneeded(nodes, before, group)
   }
 }
 
@@ -180,7 +209,7 @@ proof fn doubtful_after_leaving(
 
   require every id in leaving {
     every other, goal in after {
-      if goal == :helper and is_user(nodes, id, other) { served.has(other) }
+      if goal.is_helper and is_user(nodes, after, id, other) { served.has(other) }
     }
   }
 
@@ -241,7 +270,7 @@ proof fn unneeded_are_in_doubt(nodes: [Node], goals: [Goal], suspects: [Id], in_
   require is_only_doubtful(nodes, goals, suspects), every id in suspects { in_doubt.has(id) }
   require every id in in_doubt {
     every other, goal in goals {
-      if goal == :helper and is_user(nodes, id, other) { in_doubt.has(other) }
+      if goal.is_helper and is_user(nodes, goals, id, other) { in_doubt.has(other) }
     }
   }
 
@@ -336,7 +365,9 @@ proof fn spares_from_less(
 ) {
   require spares(nodes, raised, after, group), raised.size == before.size
   require every id, goal in before {
-    if goal.is_up { raised[id] == goal or raised[id] == :requested }
+    if goal.is_up {
+      raised[id] == goal or raised[id] == :requested or (goal == :held and raised[id] == :helper)
+    }
   }
 
   claim spares(nodes, before, after, group)
@@ -348,11 +379,39 @@ proof fn still_spares(nodes: [Node], before: [Goal], between: [Goal], after: [Go
     after.size == before.size
   require every id, goal in between {
     if goal.is_up {
-      after[id].is_up and (before[id] != :requested or after[id] == goal)
+      after[id].is_up
+        and (before[id] != :requested or goal != :requested or after[id] == goal)
+        and (after[id] != :held or goal == :held)
     }
   }
 
   claim spares(nodes, before, after, group)
+}
+
+// Three changes in a row each spare a part of the group. The second doesn't touch it.
+proof fn spares_part(
+  nodes: [Node],
+  before: [Goal],
+  raised: [Goal],
+  held: [Goal],
+  after: [Goal],
+  group: [Id],
+  living: [Id],
+) {
+  require spares(nodes, before, raised, group),
+    spares(nodes, held, after, living),
+    held.size == raised.size
+  require every id in living { group.has(id) and id < held.size and held[id] == raised[id] }
+  claim spares(nodes, before, after, living)
+
+  prove every chain: [Id] {
+    if is_in_use(nodes, before, chain) and every id in chain { living.has(id) } {
+      is_in_use(nodes, after, chain)
+    }
+  } by {
+    prove is_in_use(nodes, raised, chain)
+    prove is_in_use(nodes, held, chain)
+  }
 }
 
 // A request's own wants can't bring back what it displaced. All that's up afterward could run along
