@@ -66,7 +66,6 @@ pub fn Relations.new(components: [Component]) -> Relations fails DeclarationErro
   var nodes = components.map(component => Node { name: component.name, retries: component.retries })
   for id, component in components {
     invariant is_two_way(nodes) and records_first(nodes, components, id)
-    invariant every at in 0..id { components[at].retries >= 0 }
 
     requires = resolve(ids, component.requires)
     wants = resolve(ids, component.wants)

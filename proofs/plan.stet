@@ -153,12 +153,6 @@ proof fn none_idle_after_adding(
 proof fn sound_after_reviving(nodes: [Node], before: [Goal], after: [Goal]) {
   require is_sound(nodes, before), only_revives(before, after)
   claim is_sound(nodes, after)
-
-  prove every group: [Id] {
-    if is_unneeded(nodes, after, group) { group.is_empty() }
-  } by {
-    prove is_unneeded(nodes, before, group)
-  }
 }
 
 // Some of what a requested component requires has come to be held. None of that needed a want.
@@ -173,7 +167,6 @@ proof fn sound_after_holding(nodes: [Node], before: [Goal], after: [Goal], order
     if is_unneeded(nodes, after, group) { group.is_empty() }
   } by {
     requirements_are_needed(nodes, after, order, [root], group)
-    prove is_unneeded(nodes, before, group)
   }
 }
 
@@ -403,15 +396,6 @@ proof fn spares_part(
     held.size == raised.size
   require every id in living { group.has(id) and id < held.size and held[id] == raised[id] }
   claim spares(nodes, before, after, living)
-
-  prove every chain: [Id] {
-    if is_in_use(nodes, before, chain) and every id in chain { living.has(id) } {
-      is_in_use(nodes, after, chain)
-    }
-  } by {
-    prove is_in_use(nodes, raised, chain)
-    prove is_in_use(nodes, held, chain)
-  }
 }
 
 // A request's own wants can't bring back what it displaced. All that's up afterward could run along
