@@ -59,8 +59,8 @@ on db.
   started by name again, each time.
 - If nothing fails or dies, what ends up running depends only on the order of the requests, and not
   on how quickly actions finish.
-- A component that dies or fails to start uses no retry if it isn't meant to run, or if its job is a
-  restart, even one that a requirement's death called for. That restart carries on as a start.
+- A restart that a requirement's death called for is like any other. If the component then dies or
+  fails to start, it carries on as a start, and uses no retry.
 - What a death stops and a retry starts again is named or a helper as before. A component that's
   given up no longer counts as started by name.
 - A dependent that's starting when its requirement dies is stopped after its report.
@@ -70,6 +70,6 @@ on db.
   and stays down, unless a failed stop has kept it too.
 - What a failed stop keeps on a dead component isn't handed a stop again without a new request or
   death. The dead one keeps its requirements, and its rivals out, for as long as any of that is meant
-  to run. A want of the dead one doesn't prolong that.
-- A want that needs a dead component is shed, unless that was already to come back, or the same
-  request brings it back. It's listed as shed even if a failed stop has kept it running.
+  to run. A want of the dead one doesn't prolong that, but a want of a helper that's running does.
+- A want that needs a dead component isn't shed if the same request brings that back. One that is
+  shed is listed even if a failed stop has kept it running.

@@ -1,5 +1,5 @@
 # ondemand
-A Stet package that turns start, stop and restart requests for interdependent components into ordered actions. It merges requests that overlap, and stops helpers that nobody needs anymore. It runs nothing itself: each call returns the actions that can run now, and you report how each one ended.
+A Stet package that turns start, stop and restart requests for interdependent components into ordered actions. It merges requests that overlap, stops helpers that nobody needs anymore, and retries components that die or fail to start. It runs nothing itself: each call returns the actions that can run now, and you report how each one ended.
 
 Add it with `stet add DIR app/ondemand`, where DIR is this folder.
 
@@ -29,7 +29,7 @@ That prints `start cache`, `start db`, `start web`, `stop web`, `start upgrade` 
 ## Relations
 | A component that | |
 |-|-|
-| `requires` another | starts after it and stops before it. It's stopped or restarted whenever the other is, and its start is canceled if the other's fails. |
+| `requires` another | starts after it and stops before it. It's stopped or restarted whenever the other is, and its start is canceled if the other is given up. |
 | `wants` another | starts it too, but doesn't wait for it, and carries on without it. |
 | `conflicts` with another | never runs at the same time. Starting either one stops the other first. |
 
@@ -38,61 +38,108 @@ A component that was only started for the sake of others is a *helper*. It's sto
 ## Calls
 | Call | What it does |
 |-|-|
-| `Manager.new(components)` | Begins with everything stopped. It fails on a name that's repeated or undeclared, a cycle of requirements, or a component that conflicts with itself. |
+| `Manager.new(components)` | Begins with everything stopped. It fails on a name that's repeated or undeclared, a cycle of requirements, a component that conflicts with itself, or a negative number of retries. |
 | `start(name)`, `stop(name)`, `restart(name)` | Makes a request. |
 | `request([:stop("a"), :start("b")])` | Makes one request of several changes, which are accepted or refused together. |
 | `report(action, outcome)` | Says that an action `:succeeded` or `:failed`. A second report of it fails with `NotOutstanding`. |
-| `state(name)` | Returns `:stopped`, `:starting`, `:running` or `:stopping`. |
+| `report_death(name)` | Says that a component died. It fails with `NotRunning` unless its state is `:running`. |
+| `state(name)` | Returns `:stopped`, `:starting`, `:running`, `:stopping` or `:dead`. |
 | `job(name)` | Returns the `:start`, `:stop` or `:restart` that's still to be handed out, or none. |
+| `retries_left(name)` | Returns how many of its retries a component hasn't used. |
+| `refill_retries(name)` | Gives it all of them again, and does nothing else. |
 
-A request or a report returns an `Update`:
+A request, a report or a death returns an `Update`:
 - `actions` can all run now, in any order or at once. Each is returned only once, and you have to report it.
 - `canceled` lists the waiting jobs that won't be done after all. A restart whose stop has been handed out is listed as a `:start`, as `job` shows it.
-- `shed` lists the wanted components that were left out, because they'd have contradicted the request, an earlier want, or something that's meant to be running.
+- `shed` lists the wanted components that were left out, because they'd have contradicted the request, an earlier want, or something that's meant to be running, or because they need a dead component that isn't to come back.
 
 A request fails with a `Contradiction` if it needs two components that conflict, or needs one that it also stops. Where it only contradicts earlier requests, it replaces their waiting jobs. An action that you've been given is never called back, so the new work follows your report.
 
-After a failed start, the component is stopped. After a failed stop, it's still running, and the jobs that waited for it are canceled. If a component dies by itself, request a restart or a stop, and report its stop as having succeeded. A restart is safer, since a later start can undo a stop that's still waiting. If either is canceled, the component still counts as running, so ask again. NOTES.md has the finer rules.
+After a failed start, the component is stopped. After a failed stop, it's still running, and the jobs that waited for it are canceled. NOTES.md has the finer rules.
 
 If you replace a Manager, never give its successor a report for one of the old one's actions. A Manager has no identity, so it can take that for the report of its own action on the same component. It would then count a start or a stop as over while it's still under way, and could start a dependent or a rival too early.
 
+## Deaths and retries
+A declaration can give a number of `retries`, which is 0 by default.
+
+```stet
+import app/ondemand { Component, Manager, Update }
+
+fn carry_out(edit manager: Manager, update: Update) {
+  var to_do = copy update.actions
+  while to_do.pop() is some(action) {
+    Console.print("{action}")
+    to_do.extend(manager.report(action, :succeeded).actions)
+  }
+}
+
+fn main() {
+  var manager = Manager.new([
+    Component { name: "db", retries: 1 },
+    Component { name: "web", requires: ["db"] },
+  ])
+
+  carry_out(edit manager, manager.start("web"))  // start db, start web
+  carry_out(edit manager, manager.report_death("db"))  // stop web, start db, start web
+  carry_out(edit manager, manager.report_death("db"))  // stop web, since no retry is left
+}
+```
+When a component dies, all that require it are stopped, and those that only want it carry on. It's never handed a stop itself. It's `:dead` until they've all stopped, and until then its rivals wait and its requirements stay. Its job is `:start` if it's to come back, and otherwise none.
+
+| If a component that dies or fails to start | Then |
+|-|-|
+| isn't meant to run | it stays down, and uses no retry. |
+| has a restart waiting | that carries on as a start, and uses no retry. |
+| has a retry left | it uses one. It's started again, and so is whatever was stopped only for that. |
+| has none left | it's *given up*. It and all that require it stay down, and unneeded helpers stop. |
+
+A component has all its retries again when a request starts or restarts it by name, or brings it back when it wasn't meant to run. The package has no clock, so call `refill_retries` once a component has run well for a while.
+
+If something that requires a dead component fails to stop, the dead one is given up, and stays dead under it. A request that starts or restarts either one tries that stop again, and then brings both back.
+
 ## What's proved
-These hold for any declarations, requests and reports, of every call that returns.
+These hold for any declarations, requests, reports and deaths, of every call that returns.
 
 **What's running,** as `state` shows it for the names that you declared (proved.stet):
-- From when a component's start is handed out until it has stopped, all that it requires is running.
-- Of two components that conflict, at least one is always fully stopped.
-- A start is only handed out for a stopped component, and a stop for a running one, so none has two actions outstanding. A state only changes by an action that you're given, or by your report of one.
+- A start is only handed out when all that the component requires, however indirectly, is running. From then until it has stopped, all of that is running or dead.
+- Of two components that conflict, at least one is always fully stopped, and a dead one isn't.
+- A start is only handed out for a component that's stopped by then, and a stop for a running one, so none has two actions outstanding. A state only changes by an action that you're given, by your report of one or of a death, or from dead to stopped.
 
 **What's refused:**
 - A request is accepted exactly if its names are declared, and all that it starts or restarts could run together with their requirements, without a conflict and without anything that it stops. Wants and pending work play no part in that.
-- A report is accepted exactly if it's of the action that's outstanding for its component, and an action stays outstanding until you report it. `state` and `job` fail exactly if the name isn't declared.
-- A refused request or report changes nothing.
+- A report is accepted exactly if it's of the action that's outstanding for its component, and an action stays outstanding until you report it. A death is accepted exactly if its component is running.
+- `state`, `job`, `retries_left` and `refill_retries` fail exactly if the name isn't declared.
+- A refused call changes nothing.
 
 **What's meant to run.** That's each component whose `job` is a start or a restart, or that has none and is starting or running.
-- After a request, what it starts or restarts is meant to run, and what it stops isn't. What it starts isn't a helper.
-- All that those components require is meant to run too, and no two of them conflict.
-- A helper is only meant to run while a chain of requirements and wants leads to it from one that isn't a helper. Helpers that only need each other don't count.
+- After a request, what it starts or restarts is meant to run with all that it requires, even what's dead, and what it stops isn't. What it starts isn't a helper.
+- No two components that are meant to run conflict. All that they require is meant to run too, or else is dead and has been given up.
+- A helper is only meant to run while a chain of requirements and wants leads to it from one that isn't a helper. Helpers that only need each other don't count. A chain may pass through a dead component that's been given up, but can't reach it by a want.
 - At first, nothing is meant to run. Whatever comes to be is a helper, and stays one, unless a request starts or restarts it by name or its own stop fails. The one exception is a component that counted as started by name when it was taken down, hasn't been stopped by name since, and is kept by the failed stop of something that requires it.
-- A component that counts as started by name is never made a helper by a report, or by the request that takes it down. So if a failed stop keeps it, it counts as started by name again. That only ends if a request stops it by name, its start fails, or a later request brings it back as a helper.
+- A component that counts as started by name is never made a helper by a report, a death or the request that takes it down. So if a failed stop keeps it, it counts as started by name again. That only ends if a request stops it by name, its start fails, it dies, or a later request brings it back as a helper.
 - Nothing is given up without cause. A request keeps a component that isn't a helper, and each chain of helpers from it, if those could run along with what the request requires and without what it stops. So none of those gives way to a want.
-- A failure is as sparing: it keeps those that could run without the component whose start failed, or along with the one whose stop failed. The first is no longer meant to run, unless it was to be restarted, and the second is. A success changes nothing about what's meant to run.
+- A failure is as sparing: it keeps those that could run without the component whose start failed, or along with the one whose stop failed. A failed stop may also give up what's dead or requires that, and always gives up the dead that its own component requires. That component is then meant to run. A success changes nothing about what's meant to run.
 - A start is only handed out for a component that's meant to run, and a stop for one that isn't or that's marked for a restart.
 
-## What's only tested
-The proofs don't say that any action is ever handed out, so it's only tested that no job is left waiting, and that an unneeded helper really gets its stop. Nor do they say which components are marked for a restart, so it's only tested that a restart takes down what it should, and that nothing else gets restarted.
+**Retries:**
+- A component that dies or fails to start uses a retry exactly if it's still meant to run afterward, and wasn't marked for a restart. No report or death changes any other count, and none goes below zero. So without a request or a refill, none is retried more often than declared.
+- If a component that's meant to run fails to start with a retry left, nothing changes about what's meant to run.
+- A death brings nothing up, and a refill changes no state or job.
 
-Random runs test those. One kind watches for harm, such as a stop without cause, a named component that stops with its users, a want that pushes something out, or a job that vanishes without being listed in `canceled`. Another compares every answer with a slow, plain version. That also tests which wants are started or shed, when a restarted helper stays a helper, and that wanters stop first. A third checks which declarations are refused, and why. Examples test the names in a `Contradiction`, and that neither a repeated report nor another Manager's action is taken for a different action.
+## What's only tested
+The proofs don't say that any action is ever handed out, so it's only tested that no job is left waiting, and that an unneeded helper really gets its stop. Nor do they say which components are marked for a restart, so it's only tested that a restart takes down what it should, and that nothing else gets restarted. It's also only tested that a death is retried when it can be and takes down just what it should, that a dead component counts as stopped as soon as it can, which retries a request refills, and that the actions come to an end.
+
+Random runs test those. One kind watches for harm, such as a stop without cause, a named component that stops with its users, a want that pushes something out, a job that vanishes without being listed in `canceled`, or a failed stop on a dead component that's handed out again. Another compares every answer with a slow, plain version, with and without deaths. That also tests which wants are started or shed, when a restarted helper stays a helper, and that wanters stop first. A third checks which declarations are refused, and why. Examples test the names in a `Contradiction`, and that neither a repeated report nor another Manager's action is taken for a different action.
 
 Calls aren't proved to end, or never to panic. Indexes and counters are checked at run time.
 
 ## Size
-Declaring, starting, restarting and stopping 100,000 components in a chain or a fan takes about a quarter of a second. But a call goes through all the components that it reaches, and their direct relations, even if it changes none of them. So many calls that reach the same large part take quadratic time in all:
+Declaring, starting, restarting and stopping 100,000 components in a chain or a fan takes about a quarter of a second, and so does a death at the base with its retry. But a call goes through all the components that it reaches, and their direct relations, even if it changes none of them. So many calls that reach the same large part take quadratic time in all:
 
 | Each | May go through | Measured |
 |-|-|-|
 | request to start or restart | all that the component requires or wants, however indirectly. A restart also goes through all that require it | 1 s for 5,000 users of one chain of 5,000 helpers |
-| request to stop, or failed start | all the helpers under what it takes down, and all of their users | 2 to 3 s for those 5,000 users, and 5 s for 100,000 users of a single helper |
+| request to stop, or a component that's given up | all the helpers under what it takes down, and all of their users | 2 to 3 s for those 5,000 users, and 5 s for 100,000 users of a single helper |
 | failed stop | as much as a start does | 1.5 s for those 5,000 users |
 | want that's shed, even within one call | all that the wanted component requires | 1 s when those 5,000 users are wanted |
 
