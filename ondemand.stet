@@ -376,8 +376,9 @@ fn Manager.update_after(edit self, id: Id, own_job: Job?) -> Update {
   var earlier = @jobs_under(@plan.take_changes())
   earlier[id] = own_job
   canceled = @canceled_since(earlier)
-  cleared = @clear_dead_under(id)
-  Update { actions: @hand_out(earlier.keys() + cleared), canceled }
+  var changed = earlier.keys()
+  changed.extend(@clear_dead_under(id))
+  Update { actions: @hand_out(changed), canceled }
 }
 
 // Counts a dead component as stopped once all that require it are. Only this component and its
@@ -537,7 +538,7 @@ fn Manager.is_outstanding(self, action: Action) -> Bool {
 }
 
 fn Manager.jobs_under(self, intents: Map<Id, Intent>) -> Map<Id, Job?> {
-  Map.of(intents.keys(), id => (id, job_for(@state_of(id), intents[id])))
+  Map.of(intents.entry_list(), each => (each.key, job_for(@state_of(each.key), each.value)))
 }
 
 // Returns those of the earlier jobs that the plan no longer calls for.

@@ -371,6 +371,7 @@ pub fn Plan.mark_stopped(edit self, id: Id) {
     @broken.has(each) == (each != id and (old @broken).has(each))
   }
 
+  if @dead.is_empty() and @broken.is_empty() { return }
   @dead.swap_remove(id)
   @broken.swap_remove(id)
 }
