@@ -1,15 +1,12 @@
 # Notes
 
 ## Open questions
-These only arise once a failed stop has left something running on a dead component. Say that's web,
-on db.
-- What if a request restarts web without naming it, by restarting or bringing back another of its
-  requirements? For now that counts as restarting web, so it brings db back too.
-- What if web, or another of its requirements, dies with a retry left? Only a request brings db
-  back, so for now web goes down and stays down. The one that died only uses a retry if it's still
-  meant to run after that.
-- Does db keep the helpers that it wants while web keeps it dead? For now it does, like any other
-  requirement that a failed stop keeps.
+- What if I adopt a component while one that conflicts with it isn't stopped? The ticket lists no
+  such refusal, but accepting would break rule 2. For now it's refused, if nothing else refuses it,
+  with the name and state of the first such rival in the declarations.
+- What if I adopt api while db, which it requires, is running with a restart waiting? A start doesn't
+  undo a restart, and db can't stop under api. So for now api is adopted with a restart waiting too.
+  It has to be running when the call returns, so its stop comes no sooner than the next update.
 
 ## Rules that always hold
 1. Nothing starts unless all that it requires, however indirectly, is running, and none of that is
@@ -18,19 +15,24 @@ on db.
 3. I'm never given a second action for a component before I've reported the first, nor any action
    for one that's dead.
 4. A request is refused only if it contradicts itself or names an unknown component, and a refused
-   request changes nothing.
+   request or adoption changes nothing.
 5. Something that's merely wanted never gets my request refused, and never stops anything.
 6. Once I've reported every action, no job is left waiting.
 7. A helper is stopped when nobody needs it anymore, and not before.
-8. A component that I started by name is never stopped for being unneeded, unless I've stopped it by
-   name, it has gone down for good or been given up, or a request has brought it back as a helper.
-9. Without a new request or a refill, no component is retried more often than declared, and the
-   actions come to an end.
+8. A component that I started by name or adopted is never stopped for being unneeded, unless I've
+   stopped it by name, it has gone down for good or been given up, or a request has brought it back
+   as a helper.
+9. Without a new request, an adoption or a refill, no component is retried more often than declared,
+   and the actions come to an end.
+10. An adoption never hands out an action for the component that it adopts, which is running when
+    the call returns.
 
 ## Other rules
 - Actions and canceled jobs are listed in the order of the declarations.
 - Another Manager's action is refused, unless it's the same as one that's awaited: the same
   component, declared in the same place, with the same operation and as many actions before it.
+- An adoption that's accepted counts as a request to start, wherever these rules speak of one. If the
+  component's own start was waiting, that isn't listed as canceled.
 - Of two wants that conflict, the one that's tried first wins. First come the wants of what the
   request names, then those of its requirements, nearest first, and only then those of what the
   wants brought in, in the order that it came. Ties go to the one that's listed first. A wanted
@@ -71,5 +73,11 @@ on db.
 - What a failed stop keeps on a dead component isn't handed a stop again without a new request or
   death. The dead one keeps its requirements, and its rivals out, for as long as any of that is meant
   to run. A want of the dead one doesn't prolong that, but a want of a helper that's running does.
+- If a failed stop has kept web on a dead db, a request that restarts or brings back another of web's
+  requirements counts as restarting web, so it brings db back too.
+- If that web, or another of its requirements, dies with a retry left, web goes down and stays down,
+  since only a request brings db back. The one that died only uses a retry if it's still meant to run
+  after that.
+- That db keeps the helpers that it wants, like any other requirement that a failed stop keeps.
 - A want that needs a dead component isn't shed if the same request brings that back. One that is
   shed is listed even if a failed stop has kept it running.
