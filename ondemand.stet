@@ -7,8 +7,8 @@ pub module
 
 import ./plan {
   Goal, Intent, Plan, Targets, displaces_only_requested, has_all_it_needs, has_name, is_held,
-  is_meant_to_run, is_newly_requested, is_sound, is_up, only_gives_up, spares, spares_the_living,
-  survives_request,
+  is_meant_to_run, is_newly_requested, is_sound, is_up, only_gives_up, required_for, spares,
+  spares_the_living, survives_request,
 }
 import ./relations { Id, Relations, can_run_together, is_declared, needs }
 
@@ -70,11 +70,27 @@ NotOutstanding is Shown {
   fn text(self) -> Text { "no report is awaited for the action to {@action}" }
 }
 
-// Only a component that's running can die.
+// Only a component that's running can die, or have one that requires it adopted.
 pub data NotRunning { name: Text, state: State }
 
 NotRunning is Shown {
   fn text(self) -> Text { "{@name} is {@state.name}, and not running" }
+}
+
+// Only a component that's stopped can be adopted.
+pub data NotStopped { name: Text, state: State }
+
+NotStopped is Shown {
+  fn text(self) -> Text { "{@name} is {@state.name}, and not stopped" }
+}
+
+// This component conflicts with the one that was to be adopted, and has to be stopped first.
+pub data RivalNotStopped { name: Text, state: State }
+
+RivalNotStopped is Shown {
+  fn text(self) -> Text {
+    "the conflicting component {@name} is {@state.name}, and not stopped"
+  }
 }
 
 pub type Manager { relations: Relations, plan: Plan, progress: List<Progress> }
@@ -182,14 +198,21 @@ pub fn Manager.request(edit self, changes: [Change]) -> Update
   claim if succeeds { @has_handed_out(result.actions, (old self).states()) }
   claim if succeeds { @has_granted(changes, (old self).plan.goals()) }
 
+  (update, changed) = @merge(changes)
+  Update { ..update, actions: @hand_out(changed) }
+}
+
+// Does all of a request but hand out its actions. Also returns the components that it changed.
+fn Manager.merge(edit self, changes: [Change]) -> (Update, List<Id>)
+    fails UnknownComponent | Contradiction {
   targets = @targets_of(changes)
   shed = @plan.apply(@relations.nodes, targets, id => has_run(@progress, id))
   changed = @plan.take_changes()
   @refill_for_request(targets, changed)
   earlier = @jobs_under(changed)
   canceled = @canceled_since(earlier)
-  actions = @hand_out(earlier.keys())
-  Update { actions, canceled, shed: shed.map(id => @relations.nodes[id].name) }
+  update = Update { actions: [], canceled, shed: shed.map(id => @relations.nodes[id].name) }
+  (update, earlier.keys())
 }
 
 // Starts a component and all that it requires, after stopping whatever conflicts with those. What
@@ -222,6 +245,46 @@ pub fn Manager.restart(edit self, name: Str) -> Update fails UnknownComponent | 
   claim if succeeds { @has_granted([:restart(name)], (old self).plan.goals()) }
 
   @request([:restart(name)])
+}
+
+// Takes over a component that's already running. This is like `start`, except that the component is
+// running when the call returns, with no action to report. Adopt what it requires first, and also
+// what it wants, or you'll be handed a start for that.
+pub fn Manager.adopt(edit self, name: Str) -> Update
+    fails UnknownComponent | Contradiction | NotStopped | NotRunning | RivalNotStopped {
+  id = @id_of(name)
+  @check_adoption(id, required_for(@relations.nodes, @targets_of([:start(name)])))
+  (update, changed) = @merge([:start(name)])
+  @mark_adopted(id)
+  Update { ..update, actions: @hand_out(changed) }
+}
+
+// Refuses unless the component can go straight from stopped to running. `required` has it and all
+// that it requires.
+fn Manager.check_adoption(self, id: Id, required: Set<Id>)
+    fails NotStopped | NotRunning | RivalNotStopped {
+  nodes = @relations.nodes
+  if @state_of(id) != :stopped {
+    fail NotStopped { name: nodes[id].name, state: @state_of(id) }
+  }
+
+  missing = required.keys().filter(other => other != id and @state_of(other) != :running)
+  if missing.min() is some(first) {
+    fail NotRunning { name: nodes[first].name, state: @state_of(first) }
+  }
+
+  // A start would wait for these to stop, which an adoption can't do.
+  rivals = nodes[id].conflicts.filter(other => @state_of(other) != :stopped)
+  if rivals.min() is some(first) {
+    fail RivalNotStopped { name: nodes[first].name, state: @state_of(first) }
+  }
+}
+
+fn Manager.mark_adopted(edit self, id: Id) {
+  @progress[id].state = :running
+
+  // What an earlier start was waiting for mustn't hold up its stop.
+  @progress[id].waits.clear()
 }
 
 // Says how an action ended. A component is stopped after a failed start, and still running after a

@@ -122,24 +122,7 @@ pub fn Plan.apply(edit self, nodes: [Node], targets: Targets, has_run: fn(Id) ->
     targets.stops.has(id) or survives_request(goal, @goals()[id])
   }
 
-  required = with_requirements(nodes, targets.ups.keys())
-  prove every group: [Id] {
-    if targets.are_met_by(nodes, group) {
-      every id in required { group.has(id) }
-    }
-  } by {
-    has_all_required(nodes, required.keys(), targets.ups.keys(), group)
-  }
-
-  if targets.stops.keys().first_where(id => required.has(id)) is some(id) {
-    fail :needed_and_stopped(nodes[id].name)
-  }
-
-  if conflict_within(nodes, required) is some((first, second)) {
-    fail :conflict(nodes[first].name, nodes[second].name)
-  }
-
-  proof keys_can_run_together(nodes, required)
+  required = required_for(nodes, targets)
   spec needed = required.keys()
   prove targets.are_met_by(nodes, needed)
   restarted_helpers =
@@ -170,6 +153,31 @@ pub fn Plan.apply(edit self, nodes: [Node], targets: Targets, has_run: fn(Id) ->
   prove every id in needed { is_meant_to_run(@goals(), id) }
   proof none_come_back(nodes, (old self).goals(), @goals(), targets)
   shed
+}
+
+// Returns all that has to run for a request to be met.
+pub fn required_for(nodes: [Node], targets: Targets) -> Set<Id> fails Contradiction {
+  proved require is_two_way(nodes) and every id in targets.ups { id < nodes.size }
+
+  required = with_requirements(nodes, targets.ups.keys())
+  prove every group: [Id] {
+    if targets.are_met_by(nodes, group) {
+      every id in required { group.has(id) }
+    }
+  } by {
+    has_all_required(nodes, required.keys(), targets.ups.keys(), group)
+  }
+
+  if targets.stops.keys().first_where(id => required.has(id)) is some(id) {
+    fail :needed_and_stopped(nodes[id].name)
+  }
+
+  if conflict_within(nodes, required) is some((first, second)) {
+    fail :conflict(nodes[first].name, nodes[second].name)
+  }
+
+  proof keys_can_run_together(nodes, required)
+  required
 }
 
 // Restarting a helper leaves it a helper, unless the same request took its last user away.

@@ -12,6 +12,8 @@ pub fn Driver.stop(edit self, name: Str) -> Text { @accept(@manager.stop(name)) 
 
 pub fn Driver.restart(edit self, name: Str) -> Text { @accept(@manager.restart(name)) }
 
+pub fn Driver.adopt(edit self, name: Str) -> Text { @accept(@manager.adopt(name)) }
+
 pub fn Driver.request(edit self, changes: [Change]) -> Text { @accept(@manager.request(changes)) }
 
 // Starts some components, and finishes all the actions that this takes.
