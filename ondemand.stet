@@ -93,7 +93,13 @@ RivalNotStopped is Shown {
   }
 }
 
-pub type Manager { relations: Relations, plan: Plan, progress: List<Progress> }
+pub type Manager {
+  relations: Relations,
+  plan: Plan,
+  progress: List<Progress>,
+  // The component that the last update passed over, because that call adopted it.
+  just_adopted: Id? = none,
+}
   claim @progress.size == @relations.nodes.size
 
   // From a component's start until it has stopped, all that it requires is running, or has died.
@@ -256,7 +262,7 @@ pub fn Manager.adopt(edit self, name: Str) -> Update
   @check_adoption(id, required_for(@relations.nodes, @targets_of([:start(name)])))
   (update, changed) = @merge([:start(name)])
   @mark_adopted(id)
-  Update { ..update, actions: @hand_out(changed) }
+  Update { ..update, actions: @hand_out(changed, adopted: id) }
 }
 
 // Refuses unless the component can go straight from stopped to running. `required` has it and all
@@ -281,6 +287,7 @@ fn Manager.check_adoption(self, id: Id, required: Set<Id>)
 }
 
 fn Manager.mark_adopted(edit self, id: Id) {
+  @plan.run_adopted(@relations.nodes, id)
   @progress[id].state = :running
 
   // What an earlier start was waiting for mustn't hold up its stop.
@@ -617,7 +624,7 @@ fn Manager.canceled_since(self, earlier: Map<Id, Job?>) -> List<Canceled> {
 
 // Hands out every action that has become possible since these components changed, in the order of
 // the declarations.
-fn Manager.hand_out(edit self, changed: [Id]) -> List<Action> {
+fn Manager.hand_out(edit self, changed: [Id], adopted: Id? = none) -> List<Action> {
   claim @has_handed_out(result, (old self).states()) and @has_same_retries(old self)
   claim every action: Action {
     if (old self).awaits(action) { @awaits(action) }
@@ -635,6 +642,12 @@ fn Manager.hand_out(edit self, changed: [Id]) -> List<Action> {
     candidates.extend(node.conflicts)
   }
 
+  // What's adopted has to be running when that call returns. If it has a restart waiting, its stop
+  // is left for the next update. There will be one, since its requirement's restart awaits a
+  // report.
+  if @just_adopted is some(id) { candidates.add(id) }
+  @just_adopted = adopted
+
   var actions = List<Action>()
   for id in candidates.keys().sorted() {
     invariant every at, intent in @plan.intents {
@@ -645,7 +658,7 @@ fn Manager.hand_out(edit self, changed: [Id]) -> List<Action> {
       action.operation == :stop or not @plan.broken.has(action.id)
     }
 
-    if @try_action(id) is some(action) { actions.push(action) }
+    if id != adopted and @try_action(id) is some(action) { actions.push(action) }
   }
 
   prove every action in actions { action.operation == :stop or @stands_on_running(action.id) } by {

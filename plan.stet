@@ -538,6 +538,12 @@ pub fn Plan.run_ended(edit self, id: Id) {
   @intents[id].is_stale = false
 }
 
+// Notes that a component has been adopted. No start is handed out on a run that has to end, but an
+// adoption may find itself on one, and then its run has to end too.
+pub fn Plan.run_adopted(edit self, nodes: [Node], id: Id) {
+  @intents[id].is_stale = nodes[id].requires.any(other => @intents[other].is_stale)
+}
+
 // Brings up the named components and all that they require, and takes down their rivals along with
 // the stops.
 fn Plan.make_room_for(edit self, nodes: [Node], named: [Id], required: Set<Id>, stops: [Id]) {

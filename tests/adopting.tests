@@ -128,3 +128,34 @@ test "what a canceled start was waiting for doesn't hold up the stop after an ad
   expect app.adopt("db") == "" and app.adopt("api") == ""
   expect app.stop("db") == "stop api"
 }
+
+// db is running, with a restart that waits for job to stop.
+fn restarting_db() -> Driver {
+  var app = Driver.new(site())
+  app.run(["job", "cache"])
+  expect app.restart("db") == "stop job"
+  app
+}
+
+test "what's adopted on a waiting restart is running, and is then restarted too" {
+  var app = restarting_db()
+  has_start_waiting = each(false, true)
+  if has_start_waiting { expect app.start("api") == "" }
+  expect app.adopt("api") == "" and app.status("api") == "running, to restart"
+  expect app.finish("stop job") == "stop api"
+  expect app.settle() == ["stop db", "start db", "start api, start job"]
+}
+
+test "a whole chain can be adopted on a waiting restart" {
+  var app = restarting_db()
+  expect app.adopt("api") == "" and app.adopt("web") == ""
+  expect app.settle()
+    == ["stop web", "stop api", "stop db", "start db", "start api, start job", "start web"]
+}
+
+test "an adoption undoes a stop, but not the restart that it replaced" {
+  var app = restarting_db()
+  expect app.stop("db") == "cancel restart db, cancel start job"
+  expect app.adopt("api") == "cancel stop db"
+  expect app.settle() == ["stop api", "stop db", "start db", "start api"]
+}
