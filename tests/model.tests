@@ -119,6 +119,13 @@ fn Model.add_wants(edit self, required: Names, barred: Names) -> List<Text> {
 // The request isn't one that's refused, which the tests of the rules look after.
 fn Model.request(edit self, changes: [Change]) -> Answer {
   before = self
+  shed = @merge(changes)
+  Answer { ..@answer(before), shed }
+}
+
+// Returns the wants that were shed.
+fn Model.merge(edit self, changes: [Change]) -> List<Text> {
+  before = self
   var ups = List<Text>(), starts = Set<Text>(), stops = Set<Text>(), restarts = Set<Text>()
   for change in changes {
     match change {
@@ -158,7 +165,37 @@ fn Model.request(edit self, changes: [Change]) -> Answer {
 
   @to_restart.add_all(@above(ending).filter(name => @has_run(name)))
   for name in ups + @meant_to_run().difference(before.meant_to_run()).keys() { @refill(name) }
-  Answer { ..@answer(before), shed }
+  shed
+}
+
+// Says why a component can't be adopted, given that a request to start it would be accepted.
+fn Model.refusal_to_adopt(self, name: Text) -> Text? {
+  if @states[name] != :stopped { return "{name} is {@states[name].name}, and not stopped" }
+  required = @needs(@declared(name).requires)
+  for other, state in @states {
+    if required.has(other) and state != :running {
+      return "{other} is {state.name}, and not running"
+    }
+  }
+
+  for other, state in @states {
+    if state != :stopped and @clash(Set.of([name]), Set.of([other])) {
+      return "the conflicting component {other} is {state.name}, and not stopped"
+    }
+  }
+
+  none
+}
+
+fn Model.adopt(edit self, name: Text) -> Answer {
+  var before = copy self
+  shed = @merge([:start(name)])
+  @states[name] = :running
+  if @needs([name]).has_any(@to_restart) { @to_restart.add(name) }
+
+  // A start of its own that was waiting isn't canceled.
+  before.up.swap_remove(name)
+  Answer { ..@answer(before, adopted: name), shed }
 }
 
 fn Model.report(edit self, action: Action, outcome: Outcome) -> Answer {
@@ -213,7 +250,7 @@ fn Model.retry_or_give_up(edit self, name: Text) {
   }
 }
 
-fn Model.answer(edit self, before: Model) -> Answer {
+fn Model.answer(edit self, before: Model, adopted: Text? = none) -> Answer {
   for name in @dead() {
     if @above(Set.of([name])).all(each => @states[each] is :stopped | :dead) {
       @states[name] = :stopped
@@ -228,7 +265,7 @@ fn Model.answer(edit self, before: Model) -> Answer {
 
   var actions = List<Text>()
   for name in @states.keys() {
-    if @job(name) is none { continue }
+    if @job(name) is none or name == adopted { continue }
     if @states[name] == :stopped and @can_start(name) {
       actions.push("start {name}")
       @states[name] = :starting
@@ -304,8 +341,21 @@ test "a Manager agrees with the plain version" {
   }
 }
 
-test "a Manager agrees with the plain version when components die and are retried" {
-  set_time_limit(120s)
+// Tries an adoption on both, and returns the actions that it handed out.
+fn adopt_in_both(edit manager: Manager, edit model: Model, name: Text) -> List<Action> {
+  before = manager
+  var refusal = model.refusal_to_adopt(name), starter = copy manager
+  _ = starter.start(name) catch error { refusal = "{error}" }
+  update = manager.adopt(name) catch error {
+    expect refusal == "{error}" and manager == before
+    return []
+  }
+
+  expect refusal is none and answer_of(update) == model.adopt(name)
+  update.actions
+}
+
+fn compare_with_deaths(is_adopting: Bool) {
   for seed in 0..1000 {
     var rng = random.new(u64(seed))
     components = random_mortals(edit rng)
@@ -313,7 +363,9 @@ test "a Manager agrees with the plain version when components die and are retrie
     var outstanding = List<Action>()
     for _ in 0..80 {
       name = components[rng.below(components.size)].name
-      if rng.below(30) == 0 {
+      if is_adopting and rng.below(3) == 0 {
+        outstanding.extend(adopt_in_both(edit manager, edit model, name))
+      } else if rng.below(30) == 0 {
         manager.refill_retries(name)
         model.refill(name)
       } else if rng.below(3) == 0 and model.states[name] == :running {
@@ -336,4 +388,14 @@ test "a Manager agrees with the plain version when components die and are retrie
       expect_same(manager, model)
     }
   }
+}
+
+test "a Manager agrees with the plain version when components die and are retried" {
+  set_time_limit(120s)
+  compare_with_deaths(is_adopting: false)
+}
+
+test "a Manager agrees with the plain version when components are adopted too" {
+  set_time_limit(120s)
+  compare_with_deaths(is_adopting: true)
 }

@@ -1,4 +1,5 @@
-// Watches for the harms that a death or a retry could do, knowing only what a user would.
+// Watches for the harms that a death, a retry or an adoption could do, knowing only what a user
+// would.
 
 import ondemand { Action, Change, Component, Manager, Outcome, State, Update }
 import random { Rng }
@@ -42,6 +43,16 @@ fn Watcher.in_state(self, state: State) -> List<Text> {
 
 fn Watcher.request(edit self, changes: [Change]) {
   update = @manager.request(changes) catch _ { return }
+  @retried.clear()
+  @stuck.clear()
+  @accept(update)
+}
+
+fn Watcher.adopt(edit self, name: Text) {
+  update = @manager.adopt(name) catch _ { return }
+  expect @states[name] == :stopped and @under(name).all(each => @states[each] == :running)
+  expect update.actions.all(action => action.component != name)
+  @states[name] = :running
   @retried.clear()
   @stuck.clear()
   @accept(update)
@@ -117,10 +128,14 @@ fn Watcher.accept(edit self, update: Update) {
   }
 }
 
-// Makes requests, kills components and reports actions, in any order.
-fn stirred(edit rng: Rng) -> Watcher {
+// Makes requests, kills components, reports actions and perhaps adopts, in any order.
+fn stirred(edit rng: Rng, is_adopting: Bool) -> Watcher {
   var watcher = Watcher.new(random_mortals(edit rng))
   for _ in 0..50 {
+    if is_adopting and rng.choice(watcher.in_state(:stopped)) is some(found) {
+      watcher.adopt(found)
+    }
+
     name = watcher.components[rng.below(watcher.components.size)].name
     if rng.below(30) == 0 {
       watcher.refill(name)
@@ -137,11 +152,10 @@ fn stirred(edit rng: Rng) -> Watcher {
   watcher
 }
 
-test "no harm is done, and without requests the work ends, whatever dies or fails" {
-  set_time_limit(120s)
+fn stir_and_kill_all(is_adopting: Bool) {
   for seed in 0..1000 {
     var rng = random.new(u64(seed))
-    var watcher = stirred(edit rng)
+    var watcher = stirred(edit rng, is_adopting)
 
     // Each can die three times, and each death can restart them all.
     count = watcher.components.size
@@ -157,6 +171,16 @@ test "no harm is done, and without requests the work ends, whatever dies or fail
 
     expect watcher.in_state(:stopped).size == count
   }
+}
+
+test "no harm is done, and without requests the work ends, whatever dies or fails" {
+  set_time_limit(120s)
+  stir_and_kill_all(is_adopting: false)
+}
+
+test "no harm is done, and the work ends, whenever components are adopted" {
+  set_time_limit(120s)
+  stir_and_kill_all(is_adopting: true)
 }
 
 fn running(app: Driver, names: [Text]) -> List<Text> {
