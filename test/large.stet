@@ -134,6 +134,22 @@ fn helper_of_all_dies() {
   drain(edit manager, manager.report(update.actions[0], :succeeded), 2 * count, :failed)
 }
 
+// All but one of a helper's users are adopted while its restart waits for that one to stop.
+fn adoptions_on_a_restart() {
+  var manager = around_one_helper()
+  drain(edit manager, manager.start("c0"), 2)
+  var update = manager.restart("base")
+  for name in names()[1..] { update.actions.extend(manager.adopt(name).actions) }
+  drain(edit manager, update, 2 * (count + 1))
+}
+
+fn chain_is_adopted() {
+  links = chain_of(quadratic_count)
+  var manager = Manager.new(links)
+  for link in links { drain(edit manager, manager.adopt(link.name), 0) }
+  drain(edit manager, manager.stop("c0"), quadratic_count)
+}
+
 // Returns a chain of helpers, and the names of as many users that each require its top.
 fn around_one_chain() -> (List<Component>, List<Text>) {
   links = chain_of(quadratic_count)
@@ -200,6 +216,8 @@ fn main() {
   timed("the base of a chain dies", () => base_of_a_chain_dies())
   timed("a whole chain dies", () => whole_chain_dies())
   timed("the helper of all dies", () => helper_of_all_dies())
+  timed("adoptions on a restart", () => adoptions_on_a_restart())
+  timed("a chain is adopted", () => chain_is_adopted())
   timed("a request for each on a chain", () => request_for_each_on_a_chain())
   timed("starts fail on a chain", () => starts_fail_on_a_chain())
   timed("stops fail on a chain", () => stops_fail_on_a_chain())
