@@ -10,7 +10,7 @@ import ./plan {
   is_meant_to_run, is_newly_requested, is_sound, is_up, only_gives_up, required_for, spares,
   spares_the_living, survives_request,
 }
-import ./relations { Id, Relations, can_run_together, is_declared, needs }
+import ./relations { Id, Node, Relations, can_run_together, is_declared, needs }
 
 pub type Component = relations.Component
 pub type DeclarationError = relations.DeclarationError
@@ -125,6 +125,9 @@ pub type Manager {
     }
   }
 
+  claim every id in @plan.broken {
+    id < @progress.size and needs_one_of(@relations.nodes, id, @plan.dead)
+  }
   claim every id: Id {
     if is_held(@plan.goals(), id) { @plan.dead.has(id) }
   }
@@ -211,6 +214,24 @@ pub fn Manager.request(edit self, changes: [Change]) -> Update
 // Does all of a request but hand out its actions. Also returns the components that it changed.
 fn Manager.merge(edit self, changes: [Change]) -> (Update, List<Id>)
     fails UnknownComponent | Contradiction {
+  claim succeeds == (old self).is_possible(changes)
+  claim (fails UnknownComponent)
+    == any change in changes { not is_declared(@relations.nodes, name_in(change)) }
+  claim if fails { identical(self, old self) }
+  claim if succeeds { @has_granted(changes, (old self).plan.goals()) }
+  claim identical(@relations, old @relations)
+  claim displaces_only_requested((old self).plan.goals(), @plan.goals())
+  claim every id, before in old @progress {
+    @progress[id].state == before.state and @progress[id].action_count == before.action_count
+  }
+
+  claim every id, node in @relations.nodes {
+    if succeeds
+        and any change in changes { name_in(change) == node.name and change is not :stop(_) } {
+      @progress[id].retries_used == 0
+    }
+  }
+
   targets = @targets_of(changes)
   shed = @plan.apply(@relations.nodes, targets, id => has_run(@progress, id))
   changed = @plan.take_changes()
@@ -258,6 +279,31 @@ pub fn Manager.restart(edit self, name: Str) -> Update fails UnknownComponent | 
 // what it wants, or you'll be handed a start for that.
 pub fn Manager.adopt(edit self, name: Str) -> Update
     fails UnknownComponent | Contradiction | NotStopped | NotRunning | RivalNotStopped {
+  claim (fails UnknownComponent) == not is_declared(@relations.nodes, name)
+  claim ((fails UnknownComponent) or (fails Contradiction))
+    == not (old self).is_possible([:start(name)])
+  claim every id, node in @relations.nodes {
+    if node.name == name {
+      succeeds == ((old self).is_possible([:start(name)]) and (old self).is_adoptable(id))
+    }
+  }
+
+  claim if fails { identical(self, old self) }
+  claim if succeeds { @has_granted([:start(name)], (old self).plan.goals()) }
+
+  // It's running with all its retries, and there's nothing to report for it.
+  claim if succeeds {
+    every action in result.actions { action.component != name }
+  }
+
+  claim every id, node in @relations.nodes {
+    if succeeds and node.name == name {
+      @progress[id].state == :running
+        and @progress[id].retries_used == 0
+        and @has_handed_out(result.actions, with_state((old self).states(), id, :running))
+    }
+  }
+
   id = @id_of(name)
   @check_adoption(id, required_for(@relations.nodes, @targets_of([:start(name)])))
   (update, changed) = @merge([:start(name)])
@@ -269,6 +315,10 @@ pub fn Manager.adopt(edit self, name: Str) -> Update
 // that it requires.
 fn Manager.check_adoption(self, id: Id, required: Set<Id>)
     fails NotStopped | NotRunning | RivalNotStopped {
+  proved require id < @progress.size
+  proved require every other: Id { required.has(other) == needs(@relations.nodes, id, other) }
+  claim succeeds == @is_adoptable(id)
+
   nodes = @relations.nodes
   if @state_of(id) != :stopped {
     fail NotStopped { name: nodes[id].name, state: @state_of(id) }
@@ -287,6 +337,14 @@ fn Manager.check_adoption(self, id: Id, required: Set<Id>)
 }
 
 fn Manager.mark_adopted(edit self, id: Id) {
+  proved require @is_adoptable(id)
+  claim identical(@relations, old @relations) and @plan.goals() == (old self).plan.goals()
+  claim every each, before in old @progress {
+    @progress[each].state == (if each == id { :running } else { before.state })
+      and @progress[each].action_count == before.action_count
+      and @progress[each].retries_used == before.retries_used
+  }
+
   @plan.run_adopted(@relations.nodes, id)
   @progress[id].state = :running
 
@@ -466,9 +524,15 @@ fn Manager.clear_dead_under(edit self, id: Id) -> List<Id> {
     invariant only_clears_dead(old @progress, @progress)
 
     if @state_of(each) != :dead or @plan.is_held(each) or @has_to_wait(each) { continue }
+    proof nothing_runs_on(self, each)
+    spec before = @plan
     @progress[each].state = :stopped
     @plan.mark_stopped(each)
     @plan.run_ended(each)
+    prove every user in @plan.broken { needs_one_of(@relations.nodes, user, @plan.dead) } by {
+      still_needs_one(@relations.nodes, user, before.dead, @plan.dead, each)
+    }
+
     cleared.push(each)
     candidates.extend(@relations.nodes[each].requires)
   }
@@ -539,6 +603,8 @@ fn Manager.refill_for_request(edit self, targets: Targets, earlier: Map<Id, Inte
   claim every id, before in old @progress {
     @progress[id].state == before.state and @progress[id].action_count == before.action_count
   }
+
+  claim every id in targets.ups { id < @progress.size and @progress[id].retries_used == 0 }
 
   for id in targets.ups { @progress[id].retries_used = 0 }
   for id, intent in earlier {
@@ -630,6 +696,7 @@ fn Manager.hand_out(edit self, changed: [Id], adopted: Id? = none) -> List<Actio
     if (old self).awaits(action) { @awaits(action) }
   }
 
+  claim every action in result { action.id != adopted }
   claim every action in result { is_called_for(action, (old self).plan.intents) }
   claim identical(@relations, old @relations) and @plan.goals() == (old self).plan.goals()
 
@@ -893,6 +960,46 @@ spec fn Manager.stands_on_running(self, id: Id) -> Bool {
       other < @progress.size and @progress[other].state == :running
     }
   }
+}
+
+// It's stopped and so are its rivals, and it has only running components under it.
+spec fn Manager.is_adoptable(self, id: Id) -> Bool {
+  id < @progress.size
+    and @progress[id].state == :stopped
+    and @stands_on_running(id)
+    and every other in @relations.nodes[id].conflicts { @progress[other].state == :stopped }
+}
+
+spec fn needs_one_of(nodes: [Node], id: Id, others: Set<Id>) -> Bool {
+  any other: Id { others.has(other) and needs(nodes, id, other) }
+}
+
+proof fn still_needs_one(nodes: [Node], id: Id, before: Set<Id>, after: Set<Id>, gone: Id) {
+  require needs_one_of(nodes, id, before), not needs(nodes, id, gone)
+  require every each in before { each == gone or after.has(each) }
+  claim needs_one_of(nodes, id, after)
+}
+
+// Once all that directly require a component have stopped, so has all else that needs it.
+proof fn nothing_runs_on(manager: Manager, id: Id) {
+  require id < manager.progress.size
+  require every user in manager.relations.nodes[id].required_by {
+    manager.progress[user].state == :stopped
+  }
+
+  claim every user in manager.plan.broken {
+    user == id or not needs(manager.relations.nodes, user, id)
+  }
+
+  spec group = manager.active().filter(each => each != id)
+  prove every each: Id {
+    group.has(each) == (each != id and manager.active().has(each))
+  }
+
+  prove group.size <= manager.progress.size
+  prove every user in manager.plan.broken { user == id or group.has(user) }
+  prove not group.has(id)
+  prove can_run_together(manager.relations.nodes, group)
 }
 
 proof fn unbroken_stands_on_running(manager: Manager, id: Id) {

@@ -130,6 +130,11 @@ pub fn Plan.apply(edit self, nodes: [Node], targets: Targets, has_run: fn(Id) ->
 
   @make_room_for(nodes, targets.ups.keys(), required, targets.stops.keys())
   spec between = @goals()
+  prove every id in restarted_helpers { targets.ups.has(id) }
+  prove every id: Id {
+    if is_newly_requested((old self).goals(), between, id) { targets.ups.has(id) }
+  }
+
   @end_runs(nodes, targets.restarts.keys() + @kept_among(required), has_run)
   prove every id, goal in (old self).goals() {
     targets.stops.has(id) or survives_request(goal, between[id])
@@ -158,6 +163,19 @@ pub fn Plan.apply(edit self, nodes: [Node], targets: Targets, has_run: fn(Id) ->
 // Returns all that has to run for a request to be met.
 pub fn required_for(nodes: [Node], targets: Targets) -> Set<Id> fails Contradiction {
   proved require is_two_way(nodes) and every id in targets.ups { id < nodes.size }
+  claim succeeds == any group: [Id] { targets.are_met_by(nodes, group) }
+  claim if succeeds {
+    targets.are_met_by(nodes, result.keys())
+      and is_required_by(nodes, result.keys(), targets.ups.keys())
+  }
+
+  claim if succeeds {
+    every group: [Id] {
+      if targets.are_met_by(nodes, group) {
+        every id in result { group.has(id) }
+      }
+    }
+  }
 
   required = with_requirements(nodes, targets.ups.keys())
   prove every group: [Id] {
@@ -177,6 +195,7 @@ pub fn required_for(nodes: [Node], targets: Targets) -> Set<Id> fails Contradict
   }
 
   proof keys_can_run_together(nodes, required)
+  prove targets.are_met_by(nodes, required.keys())
   required
 }
 
@@ -327,8 +346,9 @@ fn Plan.retry_or_give_up(edit self, nodes: [Node], id: Id, has_retry: Bool) -> B
 
 // Notes that a component is dead. `is_active` says whether a component hasn't stopped.
 pub fn Plan.mark_dead(edit self, nodes: [Node], id: Id, is_active: fn(Id) -> Bool) {
-  proved require stay_inside(nodes) and id < nodes.size
+  proved require is_two_way(nodes) and id < nodes.size
   claim identical(@intents, old @intents)
+  claim every each in @broken { (old @broken).has(each) or needs(nodes, each, id) }
   claim every each: Id { @dead.has(each) == (each == id or (old @dead).has(each)) }
   claim @broken.has(id) and every each in old @broken { @broken.has(each) }
   claim every each in @broken {
@@ -339,7 +359,9 @@ pub fn Plan.mark_dead(edit self, nodes: [Node], id: Id, is_active: fn(Id) -> Boo
   }
 
   @dead.add(id)
-  @broken.add_all(with_active_dependents(nodes, id, @broken, is_active))
+  dependents = with_active_dependents(nodes, id, @broken, is_active)
+  proof dependents_need_root(nodes, dependents.keys(), id)
+  @broken.add_all(dependents)
 }
 
 // Returns a component, and the active ones that require it and aren't included yet.
@@ -351,6 +373,7 @@ fn with_active_dependents(
 ) -> Set<Id> {
   proved require stay_inside(nodes) and root < nodes.size
   claim result.has(root)
+  claim depends_on(nodes, result.keys(), [root])
   claim every id in result { id < nodes.size and (id == root or is_active(id)) }
   claim every id in result.keys() {
     every user in nodes[id].required_by {
@@ -364,6 +387,7 @@ fn with_active_dependents(
 fn active_users(nodes: [Node], id: Id, included: Set<Id>, is_active: fn(Id) -> Bool) -> List<Id> {
   proved require stay_inside(nodes)
   claim every user in result { user < nodes.size and is_active(user) }
+  claim id < nodes.size and every user in result { nodes[id].required_by.has(user) }
   claim id < nodes.size and every user in nodes[id].required_by {
     result.has(user) or included.has(user) or not is_active(user)
   }
@@ -541,6 +565,8 @@ pub fn Plan.run_ended(edit self, id: Id) {
 // Notes that a component has been adopted. No start is handed out on a run that has to end, but an
 // adoption may find itself on one, and then its run has to end too.
 pub fn Plan.run_adopted(edit self, nodes: [Node], id: Id) {
+  claim @goals() == (old self).goals()
+
   @intents[id].is_stale = nodes[id].requires.any(other => @intents[other].is_stale)
 }
 
