@@ -1,5 +1,5 @@
 # ondemand
-A Stet package that turns start, stop and restart requests for interdependent components into ordered actions. It merges requests that overlap, stops helpers that nobody needs anymore, and retries components that die or fail to start. It runs nothing itself: each call returns the actions that can run now, and you report how each one ended.
+A Stet package that turns start, stop and restart requests for interdependent components into ordered actions. It merges requests that overlap, stops helpers that nobody needs anymore, retries components that die or fail to start, and adopts those that are already running. It runs nothing itself: each call returns the actions that can run now, and you report how each one ended.
 
 Add it with `stet add DIR app/ondemand`, where DIR is this folder.
 
@@ -41,6 +41,7 @@ A component that was only started for the sake of others is a *helper*. It's sto
 | `Manager.new(components)` | Begins with everything stopped. It fails on a name that's repeated or undeclared, a cycle of requirements, a component that conflicts with itself, or a negative number of retries. |
 | `start(name)`, `stop(name)`, `restart(name)` | Makes a request. |
 | `request([:stop("a"), :start("b")])` | Makes one request of several changes, which are accepted or refused together. |
+| `adopt(name)` | Takes over a component that's already running. |
 | `report(action, outcome)` | Says that an action `:succeeded` or `:failed`. A second report of it fails with `NotOutstanding`. |
 | `report_death(name)` | Says that a component died. It fails with `NotRunning` unless its state is `:running`. |
 | `state(name)` | Returns `:stopped`, `:starting`, `:running`, `:stopping` or `:dead`. |
@@ -48,7 +49,7 @@ A component that was only started for the sake of others is a *helper*. It's sto
 | `retries_left(name)` | Returns how many of its retries a component hasn't used. |
 | `refill_retries(name)` | Gives it all of them again, and does nothing else. |
 
-A request, a report or a death returns an `Update`:
+A request, an adoption, a report or a death returns an `Update`:
 - `actions` can all run now, in any order or at once. Each is returned only once, and you have to report it.
 - `canceled` lists the waiting jobs that won't be done after all. A restart whose stop has been handed out is listed as a `:start`, as `job` shows it.
 - `shed` lists the wanted components that were left out, because they'd have contradicted the request, an earlier want, or something that's meant to be running, or because they need a dead component that isn't to come back.
@@ -93,25 +94,70 @@ When a component dies, all that require it are stopped, and those that only want
 | has a retry left | it uses one. It's started again, and so is whatever was stopped only for that. |
 | has none left | it's *given up*. It and all that require it stay down, and unneeded helpers stop. |
 
-A component has all its retries again when a request starts or restarts it by name, or brings it back when it wasn't meant to run. The package has no clock, so call `refill_retries` once a component has run well for a while.
+A component has all its retries again when it's adopted, and when a request starts or restarts it by name, or brings it back when it wasn't meant to run. The package has no clock, so call `refill_retries` once a component has run well for a while.
 
 If something that requires a dead component fails to stop, the dead one is given up, and stays dead under it. A request that starts or restarts either one tries that stop again, and then brings both back.
 
+## Taking over after your program restarts
+A new Manager takes everything for stopped. Find out which components lived on, and `adopt` each one after those that it requires or wants.
+
+```stet
+import app/ondemand { Component, Manager, Update }
+
+fn carry_out(edit manager: Manager, update: Update) {
+  var to_do = copy update.actions
+  while to_do.pop() is some(action) {
+    Console.print("{action}")
+    to_do.extend(manager.report(action, :succeeded).actions)
+  }
+}
+
+fn main() {
+  var manager = Manager.new([
+    Component { name: "db" },
+    Component { name: "cache" },
+    Component { name: "web", requires: ["db"], wants: ["cache"] },
+  ])
+
+  // Say that db and web lived on, and cache didn't.
+  carry_out(edit manager, manager.adopt("db"))  // nothing to do
+  carry_out(edit manager, manager.adopt("web"))  // start cache
+  carry_out(edit manager, manager.stop("web"))  // stop web, stop cache
+}
+```
+An adoption is like `start`, except that the component is running when the call returns, and you have nothing to report for it. So:
+- Its wants are started. Had cache lived on too, you'd adopt it before web, or be handed a start for it. On a cycle of wants and requirements, no order avoids such a start, so just report that it succeeded.
+- It counts as started by name, even if it was a helper before your program restarted. That's why db stays above.
+- If a requirement has a restart waiting, it gets one too, and a later call hands out its stop.
+
+It's refused for the first of these reasons that applies. The last three give a `name` and a `state`, of the first such component in the declarations.
+
+| Error | When |
+|-|-|
+| `UnknownComponent`, `Contradiction` | `start` would fail with that. |
+| `NotStopped` | Its state isn't `:stopped`. |
+| `NotRunning` | Something that it requires, however indirectly, isn't running. Adopt or start that first. |
+| `RivalNotStopped` | Something that conflicts with it isn't stopped. |
+
+A refusal changes nothing, so the Manager doesn't know that the component is up. Stop it yourself, or remove the cause and adopt it again.
+
 ## What's proved
-These hold for any declarations, requests, reports and deaths, of every call that returns.
+These hold for any declarations, requests, adoptions, reports and deaths, of every call that returns.
 
 **What's running,** as `state` shows it for the names that you declared (proved.stet):
 - A start is only handed out when all that the component requires, however indirectly, is running. From then until it has stopped, all of that is running or dead.
 - Of two components that conflict, at least one is always fully stopped, and a dead one isn't.
-- A start is only handed out for a component that's stopped by then, and a stop for a running one, so none has two actions outstanding. A state only changes by an action that you're given, by your report of one or of a death, or from dead to stopped.
+- A start is only handed out for a component that's stopped by then, and a stop for a running one, so none has two actions outstanding. A state only changes by an action that you're given, by your report of one or of a death, by an adoption, or from dead to stopped.
+- An adoption leaves its component running, and hands out no action for it.
 
 **What's refused:**
 - A request is accepted exactly if its names are declared, and all that it starts or restarts could run together with their requirements, without a conflict and without anything that it stops. Wants and pending work play no part in that.
+- An adoption is accepted exactly if a request to start its component would be, that and its rivals are stopped, and all that it requires, however indirectly, is running.
 - A report is accepted exactly if it's of the action that's outstanding for its component, and an action stays outstanding until you report it. A death is accepted exactly if its component is running.
 - `state`, `job`, `retries_left` and `refill_retries` fail exactly if the name isn't declared.
 - A refused call changes nothing.
 
-**What's meant to run.** That's each component whose `job` is a start or a restart, or that has none and is starting or running.
+**What's meant to run.** That's each component whose `job` is a start or a restart, or that has none and is starting or running. Here, an adoption counts as a request to start.
 - After a request, what it starts or restarts is meant to run with all that it requires, even what's dead, and what it stops isn't. What it starts isn't a helper.
 - No two components that are meant to run conflict. All that they require is meant to run too, or else is dead and has been given up.
 - A helper is only meant to run while a chain of requirements and wants leads to it from one that isn't a helper. Helpers that only need each other don't count. A chain may pass through a dead component that's been given up, but can't reach it by a want.
@@ -122,14 +168,15 @@ These hold for any declarations, requests, reports and deaths, of every call tha
 - A start is only handed out for a component that's meant to run, and a stop for one that isn't or that's marked for a restart.
 
 **Retries:**
-- A component that dies or fails to start uses a retry exactly if it's still meant to run afterward, and wasn't marked for a restart. No report or death changes any other count, and none goes below zero. So without a request or a refill, none is retried more often than declared.
+- A component that dies or fails to start uses a retry exactly if it's still meant to run afterward, and wasn't marked for a restart. No report or death changes any other count, and none goes below zero. So without a request, an adoption or a refill, none is retried more often than declared.
 - If a component that's meant to run fails to start with a retry left, nothing changes about what's meant to run.
+- An adopted component has all its retries.
 - A death brings nothing up, and a refill changes no state or job.
 
 ## What's only tested
 The proofs don't say that any action is ever handed out, so it's only tested that no job is left waiting, and that an unneeded helper really gets its stop. Nor do they say which components are marked for a restart, so it's only tested that a restart takes down what it should, and that nothing else gets restarted. It's also only tested that a death is retried when it can be and takes down just what it should, that a dead component counts as stopped as soon as it can, which retries a request refills, and that the actions come to an end.
 
-Random runs test those. One kind watches for harm, such as a stop without cause, a named component that stops with its users, a want that pushes something out, a job that vanishes without being listed in `canceled`, or a failed stop on a dead component that's handed out again. Another compares every answer with a slow, plain version, with and without deaths. That also tests which wants are started or shed, when a restarted helper stays a helper, and that wanters stop first. A third checks which declarations are refused, and why. Examples test the names in a `Contradiction`, and that neither a repeated report nor another Manager's action is taken for a different action.
+Random runs test those. One kind watches for harm, such as a stop without cause, a named component that stops with its users, a want that pushes something out, a job that vanishes without being listed in `canceled`, or a failed stop on a dead component that's handed out again. Another compares every answer with a slow, plain version, with and without deaths and adoptions. That also tests which error refuses an adoption and what it names, which wants are started or shed, when a restarted helper stays a helper, and that wanters stop first. A third checks which declarations are refused, and why. Examples test the names in a `Contradiction`, and that neither a repeated report nor another Manager's action is taken for a different action.
 
 Calls aren't proved to end, or never to panic. Indexes and counters are checked at run time.
 
@@ -138,9 +185,9 @@ Declaring, starting, restarting and stopping 100,000 components in a chain or a 
 
 | Each | May go through | Measured |
 |-|-|-|
-| request to start or restart | all that the component requires or wants, however indirectly. A restart also goes through all that require it | 1 s for 5,000 users of one chain of 5,000 helpers |
+| request to start or restart, or adoption | all that the component requires or wants, however indirectly. A restart also goes through all that require it | 1 s for 5,000 users of one chain of 5,000 helpers, or to adopt a chain of 5,000 |
 | request to stop, or a component that's given up | all the helpers under what it takes down, and all of their users | 2 to 3 s for those 5,000 users, and 5 s for 100,000 users of a single helper |
 | failed stop | as much as a start does | 1.5 s for those 5,000 users |
 | want that's shed, even within one call | all that the wanted component requires | 1 s when those 5,000 users are wanted |
 
-With four times as many users and helpers, each takes about sixteen times as long: 20,000 failed starts on a chain of 20,000 take 35 to 50 s. One request of many changes goes through a shared part only a few times, so batch them where you can. test/large.stet runs these shapes, with a shorter chain.
+With four times as many users and helpers, each takes about sixteen times as long: 20,000 failed starts on a chain of 20,000 take 35 to 50 s. One request of many changes goes through a shared part only a few times, so batch them where you can. Adoptions can't be batched. test/large.stet runs these shapes, with a shorter chain.
