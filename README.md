@@ -142,17 +142,17 @@ It's refused for the first of these reasons that applies. The last three give a 
 A refusal changes nothing, so the Manager doesn't know that the component is up. Stop it yourself, or remove the cause and adopt it again.
 
 ## What's proved
-These hold for any declarations, requests, adoptions, reports and deaths, of every call that returns.
+These hold for any declarations that `Manager.new` accepts, after every call that returns. They're about what the Manager has been told. A component that's up but not adopted yet counts as stopped, so you may be handed a start for it, or for one that conflicts with it.
 
 **What's running,** as `state` shows it for the names that you declared (proved.stet):
 - A start is only handed out when all that the component requires, however indirectly, is running. From then until it has stopped, all of that is running or dead.
-- Of two components that conflict, at least one is always fully stopped, and a dead one isn't.
+- Of two components that conflict, at least one is always stopped. Starting, stopping and dead don't count as stopped.
 - A start is only handed out for a component that's stopped by then, and a stop for a running one, so none has two actions outstanding. A state only changes by an action that you're given, by your report of one or of a death, by an adoption, or from dead to stopped.
 - An adoption leaves its component running, and hands out no action for it.
 
 **What's refused:**
 - A request is accepted exactly if its names are declared, and all that it starts or restarts could run together with their requirements, without a conflict and without anything that it stops. Wants and pending work play no part in that.
-- An adoption is accepted exactly if a request to start its component would be, that and its rivals are stopped, and all that it requires, however indirectly, is running.
+- An adoption is accepted exactly if `start` would be accepted, the component and its rivals are stopped, and all that it requires, however indirectly, is running.
 - A report is accepted exactly if it's of the action that's outstanding for its component, and an action stays outstanding until you report it. A death is accepted exactly if its component is running.
 - `state`, `job`, `retries_left` and `refill_retries` fail exactly if the name isn't declared.
 - A refused call changes nothing.
@@ -161,20 +161,30 @@ These hold for any declarations, requests, adoptions, reports and deaths, of eve
 - After a request, what it starts or restarts is meant to run with all that it requires, even what's dead, and what it stops isn't. What it starts isn't a helper.
 - No two components that are meant to run conflict. All that they require is meant to run too, or else is dead and has been given up.
 - A helper is only meant to run while a chain of requirements and wants leads to it from one that isn't a helper. Helpers that only need each other don't count. A chain may pass through a dead component that's been given up, but can't reach it by a want.
-- At first, nothing is meant to run. Whatever comes to be is a helper, and stays one, unless a request starts or restarts it by name or its own stop fails. The one exception is a component that counted as started by name when it was taken down, hasn't been stopped by name since, and is kept by the failed stop of something that requires it.
-- A component that counts as started by name is never made a helper by a report, a death or the request that takes it down. So if a failed stop keeps it, it counts as started by name again. That only ends if a request stops it by name, its start fails, it dies, or a later request brings it back as a helper.
-- Nothing is given up without cause. A request keeps a component that isn't a helper, and each chain of helpers from it, if those could run along with what the request requires and without what it stops. So none of those gives way to a want.
-- A failure is as sparing: it keeps those that could run without the component whose start failed, or along with the one whose stop failed. A failed stop may also give up what's dead or requires that, and always gives up the dead that its own component requires. That component is then meant to run. A success changes nothing about what's meant to run.
-- A start is only handed out for a component that's meant to run, and a stop for one that isn't or that's marked for a restart.
+- At first, nothing is meant to run. A component only comes to count as started by name if a request starts or restarts it by name, or its own stop fails. Any other that's meant to run is a helper.
+- A component that counts as started by name only loses that if a request stops it by name, its start fails, it dies, or it's taken down and a later request brings it back as a helper. So if a dependent's failed stop keeps it from going down, it still counts as started by name.
+- After a failed stop, the component is meant to run, and anything dead that it requires is given up.
+- A success changes nothing about what's meant to run, and a death adds nothing to it.
+- A start is only handed out for a component that's meant to run, and a stop for one that isn't or that has a restart waiting.
+
+**What's kept.** Take a component that's meant to run and counts as started by name, along with any chain of its helpers. None of them is given up:
+- by a request, if they could run along with what it requires and without what it stops. So they never give way to a want.
+- by a failed start, if they could run without the component that failed.
+- by a failed stop, if they could run along with the component that failed, and none is dead or requires something dead.
+
+What's kept after a death is only tested.
 
 **Retries:**
-- A component that dies or fails to start uses a retry exactly if it's still meant to run afterward, and wasn't marked for a restart. No report or death changes any other count, and none goes below zero. So without a request, an adoption or a refill, none is retried more often than declared.
+- A component that dies or fails to start uses a retry exactly if it's still meant to run afterward, and had no restart waiting. No report or death changes any other count, and none goes below zero. So without a request, an adoption or a refill, none uses more retries than declared. A restart uses none, so it's only tested that a failing component isn't started again and again.
 - If a component that's meant to run fails to start with a retry left, nothing changes about what's meant to run.
 - An adopted component has all its retries.
-- A death brings nothing up, and a refill changes no state or job.
+- A refill changes no state or job.
 
 ## What's only tested
-The proofs don't say that any action is ever handed out, so it's only tested that no job is left waiting, and that an unneeded helper really gets its stop. Nor do they say which components are marked for a restart, so it's only tested that a restart takes down what it should, and that nothing else gets restarted. It's also only tested that a death is retried when it can be and takes down just what it should, that a dead component counts as stopped as soon as it can, which retries a request refills, and that the actions come to an end.
+- No job is left waiting, an unneeded helper really gets its stop, and the actions come to an end. The proofs don't say that any action is ever handed out.
+- A restart takes down what it should, happens once, and restarts nothing else. The proofs don't say which components have a restart waiting.
+- A death takes down just what it should, and is retried when it can be. The dead component counts as stopped as soon as it can.
+- A request refills the retries that it should, and `canceled` and `shed` list what they should.
 
 Random runs test those. One kind watches for harm, such as a stop without cause, a named component that stops with its users, a want that pushes something out, a job that vanishes without being listed in `canceled`, or a failed stop on a dead component that's handed out again. Another compares every answer with a slow, plain version, with and without deaths and adoptions. That also tests which error refuses an adoption and what it names, which wants are started or shed, when a restarted helper stays a helper, and that wanters stop first. A third checks which declarations are refused, and why. Examples test the names in a `Contradiction`, and that neither a repeated report nor another Manager's action is taken for a different action.
 
