@@ -1,13 +1,5 @@
 # Notes
 
-## Open questions
-- What if I adopt a component while one that conflicts with it isn't stopped? The ticket lists no
-  such refusal, but accepting would break rule 2. For now it's refused, if nothing else refuses it,
-  with the name and state of the first such rival in the declarations.
-- What if I adopt api while db, which it requires, is running with a restart waiting? A start doesn't
-  undo a restart, and db can't stop under api. So for now api is adopted with a restart waiting too.
-  It has to be running when the call returns, so its stop comes no sooner than the next update.
-
 ## Rules that always hold
 1. Nothing starts unless all that it requires, however indirectly, is running, and none of that is
    stopped under it. What dies under it stays dead until it has stopped.
@@ -33,6 +25,10 @@
   component, declared in the same place, with the same operation and as many actions before it.
 - An adoption that's accepted counts as a request to start, wherever these rules speak of one. If the
   component's own start was waiting, that isn't listed as canceled.
+- An adoption can't wait for a rival to stop, so it's refused until that has.
+- What's adopted on a requirement with a restart waiting has a restart waiting too, which stands even
+  if the requirement's is then canceled. Its stop comes no sooner than the next update, which may be
+  that of an unrelated call.
 - Of two wants that conflict, the one that's tried first wins. First come the wants of what the
   request names, then those of its requirements, nearest first, and only then those of what the
   wants brought in, in the order that it came. Ties go to the one that's listed first. A wanted
@@ -45,7 +41,8 @@
 - A component that was pushed out by a rival, or stopped with its requirement, doesn't come back by
   itself, even if the rival then fails to start.
 - When a component and one that wants it are both stopping, the wanter goes first, unless they're on
-  a cycle of requirements and wants. Helpers that only need each other are stopped.
+  a cycle of requirements and wants, even one that's partly stopped. Helpers that only need each
+  other are stopped.
 - A stop that hasn't been handed out is undone by a later start or want, so the component never goes
   down. A restart isn't, even by a stop and then a start, and nor is a stop that a death calls for.
 - A restart of what isn't meant to be running counts as a start by name. A restart of a helper leaves

@@ -51,7 +51,7 @@ A component that was only started for the sake of others is a *helper*. It's sto
 
 A request, an adoption, a report or a death returns an `Update`:
 - `actions` can all run now, in any order or at once. Each is returned only once, and you have to report it.
-- `canceled` lists the waiting jobs that won't be done after all. A restart whose stop has been handed out is listed as a `:start`, as `job` shows it.
+- `canceled` lists the waiting jobs that won't be done after all. A restart whose stop has been handed out is listed as a `:start`, as `job` shows it. One that a stop replaces is listed too, but still happens if that stop is undone.
 - `shed` lists the wanted components that were left out, because they'd have contradicted the request, an earlier want, or something that's meant to be running, or because they need a dead component that isn't to come back.
 
 A request fails with a `Contradiction` if it needs two components that conflict, or needs one that it also stops. Where it only contradicts earlier requests, it replaces their waiting jobs. An action that you've been given is never called back, so the new work follows your report.
