@@ -1,0 +1,81 @@
+// Follows README.md's steps for taking over, and watches what's really up.
+
+import ondemand { Component, Manager, Update }
+
+// What's really up needn't be what the Manager has been told.
+type Machine { components: List<Component>, manager: Manager, up: Set<Text> }
+
+fn Machine.new(components: [Component], survivors: [Text]) -> Machine {
+  Machine { components, manager: Manager.new(components), up: Set.of(survivors) }
+}
+
+fn Machine.declared(self, name: Str) -> Component {
+  @components.first_where(each => each.name == name) else panic("an undeclared name")
+}
+
+fn Machine.start(edit self, name: Text) {
+  expect not @up.has(name)
+  for other in @up {
+    expect not @declared(name).conflicts.has(other) and not @declared(other).conflicts.has(name)
+  }
+
+  @up.add(name)
+}
+
+fn Machine.stop(edit self, name: Text) { expect @up.swap_remove(name) }
+
+fn Machine.carry_out(edit self, update: Update) {
+  var to_do = copy update.actions
+  while to_do.pop() is some(action) {
+    match action.operation {
+      :start => @start(action.component)
+      :stop => @stop(action.component)
+    }
+
+    to_do.extend(@manager.report(action, :succeeded).actions)
+  }
+}
+
+// These are README.md's steps, so the two have to change together.
+fn Machine.take_over(edit self) {
+  var left = @up.keys()
+  while not left.is_empty() {
+    ready = left.filter(name => not @declared(name).requires.any(other => left.has(other)))
+    next = ready.first_where(name => not @declared(name).wants.any(other => left.has(other)))
+    name = copy (next else ready[0])
+    left.retain(each => each != name)
+    @carry_out(@manager.adopt(name))
+  }
+}
+
+// Returns what's up afterward.
+fn after_taking_over(components: [Component], survivors: [Text]) -> List<Text> {
+  var machine = Machine.new(components, survivors)
+  machine.take_over()
+  for each in components {
+    expect machine.manager.state(each.name)
+      == if machine.up.has(each.name) { :running } else { :stopped }
+  }
+
+  machine.up.keys().sorted()
+}
+
+test "taking over doesn't start a want that conflicts with a survivor" {
+  components = [
+    Component { name: "backup" },
+    Component { name: "web", wants: ["backup"] },
+    Component { name: "upgrade", conflicts: ["backup"] },
+  ]
+
+  expect after_taking_over(components, ["web", "upgrade"]) == ["upgrade", "web"]
+}
+
+test "taking over doesn't start a survivor that a want requires" {
+  components = [
+    Component { name: "web", wants: ["backup"] },
+    Component { name: "backup", requires: ["disk"] },
+    Component { name: "disk" },
+  ]
+
+  expect after_taking_over(components, ["web", "disk"]) == ["backup", "disk", "web"]
+}
