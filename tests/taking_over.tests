@@ -1,6 +1,8 @@
 // Follows README.md's steps for taking over, and watches what's really up.
 
 import ondemand { Component, Manager, Update }
+import random { Rng }
+import ./worlds { random_mortals, random_request }
 
 // What's really up needn't be what the Manager has been told.
 type Machine { components: List<Component>, manager: Manager, up: Set<Text> }
@@ -78,4 +80,27 @@ test "taking over doesn't start a survivor that a want requires" {
   ]
 
   expect after_taking_over(components, ["web", "disk"]) == ["backup", "disk", "web"]
+}
+
+// Returns what an earlier run of the program left running, in any order.
+fn left_running(edit rng: Rng, components: [Component]) -> List<Text> {
+  var earlier = Machine.new(components, [])
+  for _ in 0..6 {
+    update = earlier.manager.request(random_request(edit rng, components.size)) catch _ { continue }
+    earlier.carry_out(update)
+  }
+
+  var names = earlier.up.keys()
+  rng.shuffle(edit names)
+  names
+}
+
+test "whatever lived on is taken over, and neither it nor a rival of it is started" {
+  for seed in 0..1000 {
+    var rng = random.new(u64(seed))
+    components = random_mortals(edit rng)
+    survivors = left_running(edit rng, components)
+    up = after_taking_over(components, survivors)
+    expect survivors.all(name => up.has(name))
+  }
 }
