@@ -16,15 +16,17 @@
    as a helper.
 9. Without a new request, an adoption or a refill, no component is retried more often than declared,
    and the actions come to an end.
-10. An adoption never hands out an action for the component that it adopts, which is running when
-    the call returns.
+10. An adoption never hands out an action for anything that it adopts, which is running when the
+    call returns, nor a start for a rival of that.
 
 ## Other rules
 - Actions and canceled jobs are listed in the order of the declarations.
 - Another Manager's action is refused, unless it's the same as one that's awaited: the same
   component, declared in the same place, with the same operation and as many actions before it.
-- An adoption that's accepted counts as a request to start, wherever these rules speak of one. If the
-  component's own start was waiting, that isn't listed as canceled.
+- An adoption that's accepted counts as a request to start, wherever these rules speak of one. If an
+  adopted component's own start was waiting, that isn't listed as canceled.
+- An adoption of several names is refused for the first unknown one in my list. Its contradiction is
+  that of a request that lists them in the order of the declarations.
 - An adoption can't wait for a rival to stop, so it's refused until that has.
 - What's adopted on a requirement with a restart waiting has a restart waiting too, which stands even
   if the requirement's is then canceled. Its stop comes no sooner than the next update, which may be

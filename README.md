@@ -42,6 +42,7 @@ A component that was only started for the sake of others is a *helper*. It's sto
 | `start(name)`, `stop(name)`, `restart(name)` | Makes a request. |
 | `request([:stop("a"), :start("b")])` | Makes one request of several changes, which are accepted or refused together. |
 | `adopt(name)` | Takes over a component that's already running. |
+| `adopt_all(names)` | Takes over several, which are accepted or refused together. |
 | `report(action, outcome)` | Says that an action `:succeeded` or `:failed`. A second report of it fails with `NotOutstanding`. |
 | `report_death(name)` | Says that a component died. It fails with `NotRunning` unless its state is `:running`. |
 | `state(name)` | Returns `:stopped`, `:starting`, `:running`, `:stopping` or `:dead`. |
@@ -99,7 +100,7 @@ A component has all its retries again when it's adopted, and when a request star
 If something that requires a dead component fails to stop, the dead one is given up, and stays dead under it. A request that starts or restarts either one tries that stop again, and then brings both back.
 
 ## Taking over after your program restarts
-A new Manager takes everything for stopped. Find out which components lived on, and `adopt` each one after those that it requires or wants.
+A new Manager takes everything for stopped. Find out which components lived on, and pass them all to one call of `adopt_all`, before you make any request. Until a survivor is adopted, you could be handed a start for it, or for a rival of it.
 
 ```stet
 import app/ondemand { Component, Manager, Update }
@@ -120,26 +121,25 @@ fn main() {
   ])
 
   // Say that db and web lived on, and cache didn't.
-  carry_out(edit manager, manager.adopt("db"))  // nothing to do
-  carry_out(edit manager, manager.adopt("web"))  // start cache
+  carry_out(edit manager, manager.adopt_all(["db", "web"]))  // start cache
   carry_out(edit manager, manager.stop("web"))  // stop web, stop cache
 }
 ```
-An adoption is like `start`, except that the component is running when the call returns, and you have nothing to report for it. So:
-- Its wants are started. Had cache lived on too, you'd adopt it before web, or be handed a start for it. On a cycle of wants and requirements, no order avoids such a start, so just report that it succeeded.
-- It counts as started by name, even if it was a helper before your program restarted. That's why db stays above.
-- If a requirement has a restart waiting, it gets one too, and a later call hands out its stop.
+An adoption is like one request to start them all, except that they're running when the call returns, and you have nothing to report for them. So:
+- Their wants are started, or else shed. The order of the names only settles ties between wants. A repeated name counts once, and an empty list is an empty request.
+- Each counts as started by name, even if it was a helper before your program restarted. That's why db stays above.
+- If one's requirement has a restart waiting, it gets one too, and a later call hands out its stop.
 
-It's refused for the first of these reasons that applies. The last three give a `name` and a `state`, of the first such component in the declarations.
+It's refused for the first of these reasons that applies to any of them. The last three give a `name` and a `state`, of the first such component in the declarations.
 
 | Error | When |
 |-|-|
-| `UnknownComponent`, `Contradiction` | `start` would fail with that. |
-| `NotStopped` | Its state isn't `:stopped`. |
-| `NotRunning` | Something that it requires, however indirectly, isn't running. Adopt or start that first. |
-| `RivalNotStopped` | Something that conflicts with it isn't stopped. |
+| `UnknownComponent`, `Contradiction` | A request to start them would fail with that. |
+| `NotStopped` | The state of one of them isn't `:stopped`. |
+| `NotRunning` | Something that they require, however indirectly, is neither running nor among them. Adopt or start that first. |
+| `RivalNotStopped` | Something that conflicts with one of them isn't stopped. |
 
-A refusal changes nothing, so the Manager doesn't know that the component is up. Stop it yourself, or remove the cause and adopt it again.
+A refusal changes nothing, so the Manager doesn't know that any of them is up. Stop them yourself, or remove the cause and adopt them again.
 
 ## What's proved
 These hold for any declarations that `Manager.new` accepts, after every call that returns. They're about what the Manager has been told. A component that's up but not adopted yet counts as stopped, so you may be handed a start for it, or for one that conflicts with it.
@@ -200,4 +200,4 @@ Declaring, starting, restarting and stopping 100,000 components in a chain or a 
 | failed stop | as much as a start does | 1.5 s for those 5,000 users |
 | want that's shed, even within one call | all that the wanted component requires | 1 s when those 5,000 users are wanted |
 
-With four times as many users and helpers, each takes about sixteen times as long: 20,000 failed starts on a chain of 20,000 take 35 to 50 s. One request of many changes goes through a shared part only a few times, so batch them where you can. Adoptions can't be batched. test/large.stet runs these shapes, with a shorter chain.
+With four times as many users and helpers, each takes about sixteen times as long: 20,000 failed starts on a chain of 20,000 take 35 to 50 s. One request of many changes goes through a shared part only a few times, and so does one `adopt_all`, so batch them where you can. test/large.stet runs these shapes, with a shorter chain.

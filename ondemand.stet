@@ -84,7 +84,7 @@ NotStopped is Shown {
   fn text(self) -> Text { "{@name} is {@state.name}, and not stopped" }
 }
 
-// This component conflicts with the one that was to be adopted, and has to be stopped first.
+// This component conflicts with one that was to be adopted, and has to be stopped first.
 pub data RivalNotStopped { name: Text, state: State }
 
 RivalNotStopped is Shown {
@@ -97,8 +97,8 @@ pub type Manager {
   relations: Relations,
   plan: Plan,
   progress: List<Progress>,
-  // The component that the last update passed over, because that call adopted it.
-  just_adopted: Id? = none,
+  // The components that the last update passed over, because that call adopted them.
+  just_adopted: Set<Id> = Set(),
 }
   claim @progress.size == @relations.nodes.size
 
@@ -275,8 +275,8 @@ pub fn Manager.restart(edit self, name: Str) -> Update fails UnknownComponent | 
 }
 
 // Takes over a component that's already running. This is like `start`, except that the component is
-// running when the call returns, with no action to report. Adopt what it requires first, and also
-// what it wants, or you'll be handed a start for that.
+// running when the call returns, with no action to report. If others are up too, use `adopt_all`,
+// or you may be handed a start for one of them or for a rival of theirs.
 pub fn Manager.adopt(edit self, name: Str) -> Update
     fails UnknownComponent | Contradiction | NotStopped | NotRunning | RivalNotStopped {
   claim (fails UnknownComponent) == not is_declared(@relations.nodes, name)
@@ -284,7 +284,7 @@ pub fn Manager.adopt(edit self, name: Str) -> Update
     == not (old self).is_possible([:start(name)])
   claim every id, node in @relations.nodes {
     if node.name == name {
-      succeeds == ((old self).is_possible([:start(name)]) and (old self).is_adoptable(id))
+      succeeds == ((old self).is_possible([:start(name)]) and (old self).are_adoptable([id]))
     }
   }
 
@@ -304,52 +304,75 @@ pub fn Manager.adopt(edit self, name: Str) -> Update
     }
   }
 
-  id = @id_of(name)
-  @check_adoption(id, required_for(@relations.nodes, @targets_of([:start(name)])))
-  (update, changed) = @merge([:start(name)])
-  @mark_adopted(id)
-  Update { ..update, actions: @hand_out(changed, adopted: id) }
+  @adopt_all([name])
 }
 
-// Refuses unless the component can go straight from stopped to running. `required` has it and all
-// that it requires.
-fn Manager.check_adoption(self, id: Id, required: Set<Id>)
-    fails NotStopped | NotRunning | RivalNotStopped {
-  proved require id < @progress.size
-  proved require every other: Id { required.has(other) == needs(@relations.nodes, id, other) }
-  claim succeeds == @is_adoptable(id)
+// Takes over several components that are already running, so that all are accepted or none is. This
+// is like one request to start them, except that they're running when the call returns, with no
+// action to report. Their order only settles ties between wants that conflict.
+pub fn Manager.adopt_all(edit self, names: [Text]) -> Update
+    fails UnknownComponent | Contradiction | NotStopped | NotRunning | RivalNotStopped {
+  claim if fails { identical(self, old self) }
 
-  nodes = @relations.nodes
-  if @state_of(id) != :stopped {
-    fail NotStopped { name: nodes[id].name, state: @state_of(id) }
+  changes = names.map(name => Change.start(name))
+  ids = @targets_of(changes).ups
+
+  // They're sorted so that what a Contradiction names doesn't depend on their order.
+  required = required_for(@relations.nodes, Targets { ups: Set.of(ids.keys().sorted()) })
+  @check_adoption(ids, required)
+  (update, changed) = @merge(changes)
+  @mark_adopted(ids)
+  Update { ..update, actions: @hand_out(changed, adopted: ids) }
+}
+
+// Refuses unless the components can go straight from stopped to running. `required` has them and
+// all that they require.
+fn Manager.check_adoption(self, ids: Set<Id>, required: Set<Id>)
+    fails NotStopped | NotRunning | RivalNotStopped {
+  proved require every id in ids { id < @progress.size }
+  proved require every other: Id {
+    required.has(other) == any id in ids { needs(@relations.nodes, id, other) }
   }
 
-  missing = required.keys().filter(other => other != id and @state_of(other) != :running)
+  claim succeeds == @are_adoptable(ids.keys())
+
+  nodes = @relations.nodes
+  if @not_stopped_among(ids.keys()).min() is some(first) {
+    fail NotStopped { name: nodes[first].name, state: @state_of(first) }
+  }
+
+  missing = required.keys().filter(other => not ids.has(other) and @state_of(other) != :running)
   if missing.min() is some(first) {
     fail NotRunning { name: nodes[first].name, state: @state_of(first) }
   }
 
   // A start would wait for these to stop, which an adoption can't do.
-  rivals = nodes[id].conflicts.filter(other => @state_of(other) != :stopped)
+  rivals = ids.keys().flat_map(id => @not_stopped_among(nodes[id].conflicts))
   if rivals.min() is some(first) {
     fail RivalNotStopped { name: nodes[first].name, state: @state_of(first) }
   }
 }
 
-fn Manager.mark_adopted(edit self, id: Id) {
-  proved require @is_adoptable(id)
+fn Manager.not_stopped_among(self, ids: [Id]) -> List<Id> {
+  ids.filter(id => @state_of(id) != :stopped)
+}
+
+fn Manager.mark_adopted(edit self, ids: Set<Id>) {
+  proved require @are_adoptable(ids.keys())
   claim identical(@relations, old @relations) and @plan.goals() == (old self).plan.goals()
-  claim every each, before in old @progress {
-    @progress[each].state == (if each == id { :running } else { before.state })
-      and @progress[each].action_count == before.action_count
-      and @progress[each].retries_used == before.retries_used
+  claim every id, before in old @progress {
+    @progress[id].state == (if ids.has(id) { :running } else { before.state })
+      and @progress[id].action_count == before.action_count
+      and @progress[id].retries_used == before.retries_used
   }
 
-  @plan.run_adopted(@relations.nodes, id)
-  @progress[id].state = :running
+  @plan.runs_adopted(@relations.nodes, ids)
+  for id in ids {
+    @progress[id].state = :running
 
-  // What an earlier start was waiting for mustn't hold up its stop.
-  @progress[id].waits.clear()
+    // What an earlier start was waiting for mustn't hold up its stop.
+    @progress[id].waits.clear()
+  }
 }
 
 // Says how an action ended. A component is stopped after a failed start, and still running after a
@@ -690,13 +713,13 @@ fn Manager.canceled_since(self, earlier: Map<Id, Job?>) -> List<Canceled> {
 
 // Hands out every action that has become possible since these components changed, in the order of
 // the declarations.
-fn Manager.hand_out(edit self, changed: [Id], adopted: Id? = none) -> List<Action> {
+fn Manager.hand_out(edit self, changed: [Id], adopted: Set<Id> = Set()) -> List<Action> {
   claim @has_handed_out(result, (old self).states()) and @has_same_retries(old self)
   claim every action: Action {
     if (old self).awaits(action) { @awaits(action) }
   }
 
-  claim every action in result { action.id != adopted }
+  claim every action in result { not adopted.has(action.id) }
   claim every action in result { is_called_for(action, (old self).plan.intents) }
   claim identical(@relations, old @relations) and @plan.goals() == (old self).plan.goals()
 
@@ -712,7 +735,7 @@ fn Manager.hand_out(edit self, changed: [Id], adopted: Id? = none) -> List<Actio
   // What's adopted has to be running when that call returns. If it has a restart waiting, its stop
   // is left for the next update. There will be one, since its requirement's restart awaits a
   // report.
-  if @just_adopted is some(id) { candidates.add(id) }
+  candidates.add_all(@just_adopted)
   @just_adopted = adopted
 
   var actions = List<Action>()
@@ -725,7 +748,7 @@ fn Manager.hand_out(edit self, changed: [Id], adopted: Id? = none) -> List<Actio
       action.operation == :stop or not @plan.broken.has(action.id)
     }
 
-    if id != adopted and @try_action(id) is some(action) { actions.push(action) }
+    if not adopted.has(id) and @try_action(id) is some(action) { actions.push(action) }
   }
 
   prove every action in actions { action.operation == :stop or @stands_on_running(action.id) } by {
@@ -962,12 +985,18 @@ spec fn Manager.stands_on_running(self, id: Id) -> Bool {
   }
 }
 
-// It's stopped and so are its rivals, and it has only running components under it.
-spec fn Manager.is_adoptable(self, id: Id) -> Bool {
-  id < @progress.size
-    and @progress[id].state == :stopped
-    and @stands_on_running(id)
-    and every other in @relations.nodes[id].conflicts { @progress[other].state == :stopped }
+// They're stopped and so are their rivals, and all else that they require is running.
+spec fn Manager.are_adoptable(self, ids: [Id]) -> Bool {
+  every id in ids {
+    id < @progress.size
+      and @progress[id].state == :stopped
+      and (every other: Id {
+        if needs(@relations.nodes, id, other) and not ids.has(other) {
+          other < @progress.size and @progress[other].state == :running
+        }
+      })
+      and every other in @relations.nodes[id].conflicts { @progress[other].state == :stopped }
+  }
 }
 
 spec fn needs_one_of(nodes: [Node], id: Id, others: Set<Id>) -> Bool {

@@ -562,12 +562,14 @@ pub fn Plan.run_ended(edit self, id: Id) {
   @intents[id].is_stale = false
 }
 
-// Notes that a component has been adopted. No start is handed out on a run that has to end, but an
-// adoption may find itself on one, and then its run has to end too.
-pub fn Plan.run_adopted(edit self, nodes: [Node], id: Id) {
+// Notes that these components have been adopted. No start is handed out on a run that has to end,
+// but an adoption may find itself on one, and then its run has to end too.
+pub fn Plan.runs_adopted(edit self, nodes: [Node], ids: Set<Id>) {
   claim @goals() == (old self).goals()
 
-  @intents[id].is_stale = nodes[id].requires.any(other => @intents[other].is_stale)
+  lowest = ids.keys().filter(id => nodes[id].requires.any(other => @intents[other].is_stale))
+  stale = graph.reachable(lowest, id => nodes[id].required_by.filter(user => ids.has(user)))
+  for id in ids { @intents[id].is_stale = stale.has(id) }
 }
 
 // Brings up the named components and all that they require, and takes down their rivals along with

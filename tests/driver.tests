@@ -14,6 +14,8 @@ pub fn Driver.restart(edit self, name: Str) -> Text { @accept(@manager.restart(n
 
 pub fn Driver.adopt(edit self, name: Str) -> Text { @accept(@manager.adopt(name)) }
 
+pub fn Driver.adopt_all(edit self, names: [Text]) -> Text { @accept(@manager.adopt_all(names)) }
+
 pub fn Driver.request(edit self, changes: [Change]) -> Text { @accept(@manager.request(changes)) }
 
 // Starts some components, and finishes all the actions that this takes.

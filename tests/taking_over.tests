@@ -39,16 +39,7 @@ fn Machine.carry_out(edit self, update: Update) {
 }
 
 // These are README.md's steps, so the two have to change together.
-fn Machine.take_over(edit self) {
-  var left = @up.keys()
-  while not left.is_empty() {
-    ready = left.filter(name => not @declared(name).requires.any(other => left.has(other)))
-    next = ready.first_where(name => not @declared(name).wants.any(other => left.has(other)))
-    name = copy (next else ready[0])
-    left.retain(each => each != name)
-    @carry_out(@manager.adopt(name))
-  }
-}
+fn Machine.take_over(edit self) { @carry_out(@manager.adopt_all(@up.keys())) }
 
 // Returns what's up afterward.
 fn after_taking_over(components: [Component], survivors: [Text]) -> List<Text> {
