@@ -143,6 +143,18 @@ fn adoptions_on_a_restart() {
   drain(edit manager, update, 2 * (count + 1))
 }
 
+// All but the base of a chain is adopted in one call, from either end, while the base's restart
+// waits for another user to stop.
+fn chain_is_adopted_at_once() {
+  for adopted in [copy names()[1..], names()[1..].reversed()] {
+    var manager = Manager.new(chain_of(count) + [Component { name: "other", requires: ["c0"] }])
+    drain(edit manager, manager.start("other"), 2)
+    update = manager.restart("c0")
+    drain(edit manager, manager.adopt_all(adopted), 0)
+    drain(edit manager, update, 2 * (count + 1))
+  }
+}
+
 fn chain_is_adopted() {
   links = chain_of(quadratic_count)
   var manager = Manager.new(links)
@@ -217,6 +229,7 @@ fn main() {
   timed("a whole chain dies", () => whole_chain_dies())
   timed("the helper of all dies", () => helper_of_all_dies())
   timed("adoptions on a restart", () => adoptions_on_a_restart())
+  timed("a chain is adopted at once", () => chain_is_adopted_at_once())
   timed("a chain is adopted", () => chain_is_adopted())
   timed("a request for each on a chain", () => request_for_each_on_a_chain())
   timed("starts fail on a chain", () => starts_fail_on_a_chain())

@@ -4,7 +4,8 @@
 import ondemand { Action, Canceled, Change, Component, Job, Manager, Outcome, State, Update }
 import random
 import ./worlds {
-  random_components, random_mortals, random_outcome, random_request, random_sweep, stubborn_outcome,
+  random_batch, random_components, random_mortals, random_outcome, random_request, random_sweep,
+  stubborn_outcome,
 }
 
 type Names = Set<Text>
@@ -168,18 +169,21 @@ fn Model.merge(edit self, changes: [Change]) -> List<Text> {
   shed
 }
 
-// Says why a component can't be adopted, given that a request to start it would be accepted.
-fn Model.refusal_to_adopt(self, name: Text) -> Text? {
-  if @states[name] != :stopped { return "{name} is {@states[name].name}, and not stopped" }
-  required = @needs(@declared(name).requires)
+// Says why components can't be adopted, given that a request to start them would be accepted.
+fn Model.refusal_to_adopt(self, names: [Text]) -> Text? {
+  for name, state in @states {
+    if names.has(name) and state != :stopped { return "{name} is {state.name}, and not stopped" }
+  }
+
+  required = @needs(names)
   for other, state in @states {
-    if required.has(other) and state != :running {
+    if required.has(other) and not names.has(other) and state != :running {
       return "{other} is {state.name}, and not running"
     }
   }
 
   for other, state in @states {
-    if state != :stopped and @clash(Set.of([name]), Set.of([other])) {
+    if state != :stopped and @clash(Set.of(names), Set.of([other])) {
       return "the conflicting component {other} is {state.name}, and not stopped"
     }
   }
@@ -187,15 +191,18 @@ fn Model.refusal_to_adopt(self, name: Text) -> Text? {
   none
 }
 
-fn Model.adopt(edit self, name: Text) -> Answer {
+fn Model.adopt(edit self, names: [Text]) -> Answer {
   var before = copy self
-  shed = @merge([:start(name)])
-  @states[name] = :running
-  if @needs([name]).has_any(@to_restart) { @to_restart.add(name) }
+  shed = @merge(names.map(name => Change.start(name)))
+  for name in names {
+    @states[name] = :running
+    if @needs([name]).has_any(@to_restart) { @to_restart.add(name) }
 
-  // A start of its own that was waiting isn't canceled.
-  before.up.swap_remove(name)
-  Answer { ..@answer(before, adopted: name), shed }
+    // A start of its own that was waiting isn't canceled.
+    before.up.swap_remove(name)
+  }
+
+  Answer { ..@answer(before, adopted: names), shed }
 }
 
 fn Model.report(edit self, action: Action, outcome: Outcome) -> Answer {
@@ -250,7 +257,7 @@ fn Model.retry_or_give_up(edit self, name: Text) {
   }
 }
 
-fn Model.answer(edit self, before: Model, adopted: Text? = none) -> Answer {
+fn Model.answer(edit self, before: Model, adopted: [Text] = []) -> Answer {
   for name in @dead() {
     if @above(Set.of([name])).all(each => @states[each] is :stopped | :dead) {
       @states[name] = :stopped
@@ -265,7 +272,7 @@ fn Model.answer(edit self, before: Model, adopted: Text? = none) -> Answer {
 
   var actions = List<Text>()
   for name in @states.keys() {
-    if @job(name) is none or name == adopted { continue }
+    if @job(name) is none or adopted.has(name) { continue }
     if @states[name] == :stopped and @can_start(name) {
       actions.push("start {name}")
       @states[name] = :starting
@@ -342,16 +349,21 @@ test "a Manager agrees with the plain version" {
 }
 
 // Tries an adoption on both, and returns the actions that it handed out.
-fn adopt_in_both(edit manager: Manager, edit model: Model, name: Text) -> List<Action> {
+fn adopt_in_both(edit manager: Manager, edit model: Model, names: [Text]) -> List<Action> {
   before = manager
-  var refusal = model.refusal_to_adopt(name), starter = copy manager
-  _ = starter.start(name) catch error { refusal = "{error}" }
-  update = manager.adopt(name) catch error {
+  var refusal = model.refusal_to_adopt(names), starter = copy manager
+  starts = model.states.keys().filter(name => names.has(name)).map(name => Change.start(name))
+  _ = starter.request(starts) catch error { refusal = "{error}" }
+  update = (if names is [name] {
+    manager.adopt(name)
+  } else {
+    manager.adopt_all(names)
+  }) catch error {
     expect refusal == "{error}" and manager == before
     return []
   }
 
-  expect refusal is none and answer_of(update) == model.adopt(name)
+  expect refusal is none and answer_of(update) == model.adopt(names)
   update.actions
 }
 
@@ -364,7 +376,9 @@ fn compare_with_deaths(is_adopting: Bool) {
     for _ in 0..80 {
       name = components[rng.below(components.size)].name
       if is_adopting and rng.below(3) == 0 {
-        outstanding.extend(adopt_in_both(edit manager, edit model, name))
+        stopped = model.names_where(each => model.states[each] == :stopped).keys()
+        names = if rng.below(2) == 0 { [name] } else { random_batch(edit rng, components, stopped) }
+        outstanding.extend(adopt_in_both(edit manager, edit model, names))
       } else if rng.below(30) == 0 {
         manager.refill_retries(name)
         model.refill(name)

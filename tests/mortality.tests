@@ -4,7 +4,7 @@
 import ondemand { Action, Change, Component, Manager, Outcome, State, Update }
 import random { Rng }
 import ./driver { Driver }
-import ./worlds { random_mortals, random_request, stubborn_outcome }
+import ./worlds { random_batch, random_mortals, random_request, stubborn_outcome }
 
 type Watcher {
   components: List<Component>,
@@ -48,11 +48,12 @@ fn Watcher.request(edit self, changes: [Change]) {
   @accept(update)
 }
 
-fn Watcher.adopt(edit self, name: Text) {
-  update = @manager.adopt(name) catch _ { return }
-  expect @states[name] == :stopped and @under(name).all(each => @states[each] == :running)
-  expect update.actions.all(action => action.component != name)
-  @states[name] = :running
+fn Watcher.adopt(edit self, names: [Text]) {
+  update = @manager.adopt_all(names) catch _ { return }
+  expect names.all(name => @states[name] == :stopped)
+  expect update.actions.all(action => not names.has(action.component))
+  for name in names { @states[name] = :running }
+  expect names.all(name => @under(name).all(each => @states[each] == :running))
   @retried.clear()
   @stuck.clear()
   @accept(update)
@@ -133,7 +134,11 @@ fn stirred(edit rng: Rng, is_adopting: Bool) -> Watcher {
   var watcher = Watcher.new(random_mortals(edit rng))
   for _ in 0..50 {
     if is_adopting and rng.choice(watcher.in_state(:stopped)) is some(found) {
-      watcher.adopt(found)
+      watcher.adopt([found])
+    }
+
+    if is_adopting and rng.below(4) == 0 {
+      watcher.adopt(random_batch(edit rng, watcher.components, watcher.in_state(:stopped)))
     }
 
     name = watcher.components[rng.below(watcher.components.size)].name

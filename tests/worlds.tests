@@ -62,6 +62,14 @@ pub fn random_sweep(edit rng: Rng, component_count: Int, in_use: [Text]) -> List
   changes
 }
 
+// Names to adopt in one call, which may be none. Most are stopped, and some are repeated.
+pub fn random_batch(edit rng: Rng, components: [Component], stopped: [Text]) -> List<Text> {
+  var names = stopped.filter(_ => rng.below(2) == 0)
+  if rng.below(4) == 0 { names.push(components[rng.below(components.size)].name) }
+  rng.shuffle(edit names)
+  names
+}
+
 pub fn random_outcome(edit rng: Rng) -> Outcome {
   if rng.below(5) == 0 { :failed } else { :succeeded }
 }
