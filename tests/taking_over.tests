@@ -19,6 +19,7 @@ fn Machine.start(edit self, name: Text) {
   expect not @up.has(name)
   for other in @up {
     expect not @declared(name).conflicts.has(other) and not @declared(other).conflicts.has(name)
+    expect not @declared(other).requires.has(name)
   }
 
   @up.add(name)
@@ -39,7 +40,16 @@ fn Machine.carry_out(edit self, update: Update) {
 }
 
 // These are README.md's steps, so the two have to change together.
-fn Machine.take_over(edit self) { @carry_out(@manager.adopt_all(@up.keys())) }
+fn Machine.take_over(edit self) {
+  survivors = @up.keys()
+  for name in survivors {
+    for other in @declared(name).requires {
+      if not survivors.has(other) { @carry_out(@manager.start(other)) }
+    }
+  }
+
+  @carry_out(@manager.adopt_all(survivors))
+}
 
 // Returns what's up afterward.
 fn after_taking_over(components: [Component], survivors: [Text]) -> List<Text> {
@@ -71,6 +81,17 @@ test "taking over doesn't start a survivor that a want requires" {
   ]
 
   expect after_taking_over(components, ["web", "disk"]) == ["backup", "disk", "web"]
+}
+
+test "a survivor doesn't keep a run that lost its requirement" {
+  components = [
+    Component { name: "db" },
+    Component { name: "api", requires: ["db"] },
+    Component { name: "web", requires: ["api"] },
+    Component { name: "mon", wants: ["api"] },
+  ]
+
+  expect after_taking_over(components, ["api", "web", "mon"]) == ["api", "db", "mon", "web"]
 }
 
 // Returns what an earlier run of the program left running, in any order.
