@@ -22,10 +22,14 @@ fn Machine.start(edit self, name: Text) {
     expect not @declared(other).requires.has(name)
   }
 
+  expect @declared(name).requires.all(other => @up.has(other))
   @up.add(name)
 }
 
-fn Machine.stop(edit self, name: Text) { expect @up.swap_remove(name) }
+fn Machine.stop(edit self, name: Text) {
+  expect @up.swap_remove(name)
+  expect not @up.any(other => @declared(other).requires.has(name))
+}
 
 fn Machine.carry_out(edit self, update: Update) {
   var to_do = copy update.actions
@@ -56,6 +60,7 @@ fn after_taking_over(components: [Component], survivors: [Text]) -> List<Text> {
   var machine = Machine.new(components, survivors)
   machine.take_over()
   for each in components {
+    expect not machine.up.has(each.name) or each.requires.all(name => machine.up.has(name))
     expect machine.manager.state(each.name)
       == if machine.up.has(each.name) { :running } else { :stopped }
   }
@@ -112,6 +117,16 @@ test "whatever lived on is taken over, and neither it nor a rival of it is start
     var rng = random.new(u64(seed))
     components = random_mortals(edit rng)
     survivors = left_running(edit rng, components)
+    up = after_taking_over(components, survivors)
+    expect survivors.all(name => up.has(name))
+  }
+}
+
+test "whichever components didn't live on, none is started under a survivor" {
+  for seed in 0..1000 {
+    var rng = random.new(u64(seed))
+    components = random_mortals(edit rng)
+    survivors = left_running(edit rng, components).filter(_ => rng.below(3) != 0)
     up = after_taking_over(components, survivors)
     expect survivors.all(name => up.has(name))
   }
