@@ -100,7 +100,12 @@ A component has all its retries again when it's adopted, and when a request star
 If something that requires a dead component fails to stop, the dead one is given up, and stays dead under it. A request that starts or restarts either one tries that stop again, and then brings both back.
 
 ## Taking over after your program restarts
-A new Manager takes everything for stopped. Find out which components lived on, and pass them all to one call of `adopt_all`, before you make any request. Until a survivor is adopted, you could be handed a start for it, or for a rival of it.
+A new Manager takes everything for stopped, so until a survivor is adopted, you could be handed a start for it, or for a rival of it. Before you make any request:
+1. Find out which components lived on.
+2. If one of them requires something that didn't, its run has lost that requirement. Stop it yourself, and before it all that require it, however indirectly.
+3. Pass all the other survivors to one call of `adopt_all`.
+
+Then start those that you stopped, by a request.
 
 ```stet
 import app/ondemand { Component, Manager, Update }
@@ -118,10 +123,13 @@ fn main() {
     Component { name: "db" },
     Component { name: "cache" },
     Component { name: "web", requires: ["db"], wants: ["cache"] },
+    Component { name: "queue" },
+    Component { name: "worker", requires: ["queue"] },
   ])
 
-  // Say that db and web lived on, and cache didn't.
+  // Say that db, web and worker lived on. queue didn't, so really stop worker here.
   carry_out(edit manager, manager.adopt_all(["db", "web"]))  // start cache
+  carry_out(edit manager, manager.start("worker"))  // start queue, start worker
   carry_out(edit manager, manager.stop("web"))  // stop web, stop cache
 }
 ```
@@ -136,10 +144,10 @@ It's refused for the first of these reasons that applies to any of them. The las
 |-|-|
 | `UnknownComponent`, `Contradiction` | A request to start them would fail with that. |
 | `NotStopped` | The state of one of them isn't `:stopped`. |
-| `NotRunning` | Something that they require, however indirectly, is neither running nor among them. Adopt or start that first. |
+| `NotRunning` | Something that they require, however indirectly, is neither running nor among them. If that's up, adopt it in the same call. If it's gone, see step 2. |
 | `RivalNotStopped` | Something that conflicts with one of them isn't stopped. |
 
-A refusal changes nothing, so the Manager doesn't know that any of them is up. Stop them yourself, or remove the cause and adopt them again.
+A refusal changes nothing, so the Manager doesn't know that any of them is up. Stop them yourself, or adopt them again without the cause. Don't start a requirement under one of them.
 
 ## What's proved
 These hold for any declarations that `Manager.new` accepts, after every call that returns. They're about what the Manager has been told. A component that's up but not adopted yet counts as stopped, so you may be handed a start for it, or for one that conflicts with it.

@@ -1,6 +1,6 @@
 // Follows README.md's steps for taking over, and watches what's really up.
 
-import ondemand { Component, Manager, Update }
+import ondemand { Change, Component, Manager, Update }
 import random { Rng }
 import ./worlds { random_mortals, random_request }
 
@@ -45,14 +45,23 @@ fn Machine.carry_out(edit self, update: Update) {
 
 // These are README.md's steps, so the two have to change together.
 fn Machine.take_over(edit self) {
-  survivors = @up.keys()
-  for name in survivors {
-    for other in @declared(name).requires {
-      if not survivors.has(other) { @carry_out(@manager.start(other)) }
-    }
+  stranded = @up.keys().filter(name => not @has_all_it_needs(name))
+  for name in stranded { @stop_with_dependents(name) }
+  @carry_out(@manager.adopt_all(@up.keys()))
+  @carry_out(@manager.request(stranded.map(name => Change.start(name))))
+}
+
+fn Machine.has_all_it_needs(self, name: Text) -> Bool {
+  @declared(name).requires.all(other => @up.has(other) and @has_all_it_needs(other))
+}
+
+fn Machine.stop_with_dependents(edit self, name: Text) {
+  if not @up.has(name) { return }
+  for user in @up.keys() {
+    if @declared(user).requires.has(name) { @stop_with_dependents(user) }
   }
 
-  @carry_out(@manager.adopt_all(survivors))
+  @stop(name)
 }
 
 // Returns what's up afterward.
