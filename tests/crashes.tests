@@ -1,6 +1,8 @@
 // Follows README.md when a component crashes, whatever the Manager is waiting for at the time.
 
+import random
 import ./driver { Driver, shop }
+import ./worlds { random_mortals, random_request }
 
 // The crash is heard of first, and then how any outstanding action ended, which is that the start
 // worked or that the stop found nothing to stop. These are README.md's steps, so the two have to
@@ -27,4 +29,29 @@ test "a component that crashed during its stop has stopped" {
   app.run(["db"])
   expect app.stop("db") == "stop db"
   expect crash(edit app, "db") == "stop disk" and app.status("db") == "stopped"
+}
+
+test "whenever a component crashes, it no longer counts as running, and nothing starts on it" {
+  for seed in 0..500 {
+    var rng = random.new(u64(seed))
+    components = random_mortals(edit rng)
+    var app = Driver.new(components)
+    for _ in 0..30 {
+      name = components[rng.below(components.size)].name
+      if rng.below(2) == 0 and app.manager.state(name) is :starting | :running | :stopping {
+        earlier = app.outstanding
+        _ = crash(edit app, name)
+        expect app.manager.state(name) != :running
+        for user in components.filter(each => each.requires.has(name)) {
+          expect app.outstanding.all(action => {
+            action.component != user.name or action.operation == :stop or earlier.has(action)
+          })
+        }
+      } else if rng.choice(app.outstanding) is some(action) {
+        _ = app.finish("{action}")
+      } else {
+        _ = app.request(random_request(edit rng, components.size)) catch _ { continue }
+      }
+    }
+  }
 }
