@@ -44,7 +44,7 @@ A component that was only started for the sake of others is a *helper*. It's sto
 | `adopt(name)` | Takes over a component that's already running. |
 | `adopt_all(names)` | Takes over several, which are accepted or refused together. |
 | `report(action, outcome)` | Says that an action `:succeeded` or `:failed`. A second report of it fails with `NotOutstanding`. |
-| `report_death(name)` | Says that a component died. It fails with `NotRunning` unless its state is `:running`. |
+| `report_death(name)` | Says that a component died. It fails with `NotRunning` unless its state is `:running`. "Deaths and retries" says what to do then. |
 | `state(name)` | Returns `:stopped`, `:starting`, `:running`, `:stopping` or `:dead`. |
 | `job(name)` | Returns the `:start`, `:stop` or `:restart` that's still to be handed out, or none. |
 | `retries_left(name)` | Returns how many of its retries a component hasn't used. |
@@ -94,6 +94,13 @@ When a component dies, all that require it are stopped, and those that only want
 | has a restart waiting | that carries on as a start, and uses no retry. |
 | has a retry left | it uses one. It's started again, and so is whatever was stopped only for that. |
 | has none left | it's *given up*. It and all that require it stay down, and unneeded helpers stop. |
+
+You may hear of a death while the component's own action is outstanding. `report_death` then fails with `NotRunning` and changes nothing, so the action's report has to carry the news, however the action itself seems to end:
+
+| If the error's `state` is | Report |
+|-|-|
+| `:starting` | that start as `:failed`. A success would start its dependents on something that's gone. |
+| `:stopping` | that stop as `:succeeded`. A failure would leave it counted as running. |
 
 A component has all its retries again when it's adopted, and when a request starts or restarts it by name, or brings it back when it wasn't meant to run. The package has no clock, so call `refill_retries` once a component has run well for a while.
 

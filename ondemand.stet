@@ -485,6 +485,9 @@ pub fn Manager.report(edit self, action: Action, outcome: Outcome) -> Update fai
 
 // Says that a running component has died. All that require it are stopped, and it's never handed a
 // stop itself. They all start again if it was to be restarted, or is meant to run and has a retry.
+//
+// This is refused while the component's own action is outstanding. Report that start as failed
+// instead, or that stop as succeeded.
 pub fn Manager.report_death(edit self, name: Str) -> Update fails UnknownComponent | NotRunning {
   claim (fails UnknownComponent) == not is_declared(@relations.nodes, name)
   claim if fails { identical(self, old self) }

@@ -1,19 +1,14 @@
 // Follows README.md when a component crashes, whatever the Manager is waiting for at the time.
 
+import ondemand { NotRunning }
 import random
 import ./driver { Driver, shop }
 import ./worlds { random_mortals, random_request }
 
-// The crash is heard of first, and then how any outstanding action ended, which is that the start
-// worked or that the stop found nothing to stop. These are README.md's steps, so the two have to
-// change together.
+// These are README.md's steps, so the two have to change together.
 fn crash(edit app: Driver, name: Str) -> Text {
-  app.kill(name) catch _ {
-    if app.manager.state(name) == :starting {
-      app.finish("start {name}")
-    } else {
-      app.botch("stop {name}")
-    }
+  app.kill(name) catch NotRunning(refusal) {
+    if refusal.state == :starting { app.botch("start {name}") } else { app.finish("stop {name}") }
   }
 }
 
