@@ -16,6 +16,8 @@ type Watcher {
   asked_for: Set<Text> = Set(),
   // Those that were asked for, and are only on their way down for another's sake.
   giving_way: Set<Text> = Set(),
+  // Those that a request stopped by name, and that haven't been meant to run since.
+  told_to_stop: Set<Text> = Set(),
   // Those whose present run a restart has given cause to end.
   to_restart: Set<Text> = Set(),
   // The jobs that were waiting after the last call.
@@ -31,6 +33,10 @@ fn Watcher.declared(self, name: Str) -> Component {
 }
 
 fn Watcher.is_busy(self, name: Str) -> Bool { @outstanding.any(action => action.component == name) }
+
+fn Watcher.starting(self) -> List<Text> {
+  @outstanding.filter(action => action.operation == :start).map(action => action.component)
+}
 
 fn Watcher.is_active(self, name: Str) -> Bool { @running.has(name) or @is_busy(name) }
 
@@ -84,13 +90,13 @@ fn Watcher.request(edit self, changes: [Change]) {
   @asked_for.extend(starts + restarts.filter(name => not @meant_to_run.has(name)))
   @expect_no_needless_loss(needed, stops)
   expect not stops.any(name => @meant_to_run.has(name))
+  @told_to_stop.extend(stops)
 
   // A request may bring one of these back as a helper, which a report never may.
   @giving_way.remove_all(@meant_to_run)
 
   @asked_for.extend(restarts.filter(name => @has_no_user(name)))
-  starting = @outstanding.filter(action => action.operation == :start).map(each => each.component)
-  for name in @running.keys() + starting {
+  for name in @running.keys() + @starting() {
     if @needs([name]).any(each => restarts.has(each)) { @to_restart.add(name) }
   }
 
@@ -108,14 +114,33 @@ fn Watcher.report(edit self, at: Int, outcome: Outcome) {
     is_tried_again = @to_restart.swap_remove(name)
     @expect_no_needless_loss(Set(), if is_tried_again { [] } else { [name] })
   } else {
-    if not @meant_to_run.has(name) { @asked_for.add(name) }
+    was_to_stay_down = not @meant_to_run.has(name)
+    if was_to_stay_down { @asked_for.add(name) }
     @asked_for.add_all(@giving_way.intersection(@needs([name])))
     @giving_way.remove_all(@asked_for)
     @to_restart.remove_all(@needs([name]))
     @expect_no_needless_loss(@needs([name]), [])
+    expect @needs([name]).has_all(@told_to_stop.intersection(@meant_to_run))
+    if was_to_stay_down { @expect_wants_kept(name) }
   }
 
   @accept(update)
+}
+
+// After a component has failed to stop, nothing that it wants, however indirectly, is left to stop
+// without a reason that still stands.
+fn Watcher.expect_wants_kept(edit self, name: Text) {
+  kept = @used_by(Set.of([name]), @meant_to_run)
+  for wanted in kept.keys().flat_map(user => @declared(user).wants) {
+    expect @meant_to_run.has(wanted) or @needs([wanted]).any(each => {
+      not (@running.has(each) or @starting().has(each))
+        or @told_to_stop.has(each)
+        or @meant_to_run.any(other => @are_rivals(each, other))
+    })
+  }
+
+  @asked_for.add_all(@giving_way.intersection(kept))
+  @giving_way.remove_all(kept)
 }
 
 // Looks at what's meant to run after a call that needed some components and barred others. Only
@@ -177,6 +202,7 @@ fn Watcher.accept(edit self, update: Update) {
   @expect_jobs_accounted_for(update)
   expect @meant_to_run == @used_by(@asked_for, @meant_to_run)
   expect not @giving_way.has_any(@meant_to_run)
+  @told_to_stop.remove_all(@meant_to_run)
   for action in update.actions {
     name = action.component
     expect not @is_busy(name)
