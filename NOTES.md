@@ -18,6 +18,8 @@
    and the actions come to an end.
 10. An adoption never hands out an action for anything that it adopts, which is running when the
     call returns, nor a start for a rival of that.
+11. A failed stop only cancels a stop that I asked for by name if the failed component requires that
+    one.
 
 ## Other rules
 - Actions and canceled jobs are listed in the order of the declarations.
@@ -41,7 +43,7 @@
   That brings back a want that was shed or given up, or that an earlier request stopped. Nothing
   else does, not even a retry of its wanter.
 - A component that was pushed out by a rival, or stopped with its requirement, doesn't come back by
-  itself, even if the rival then fails to start.
+  itself, even if the rival then fails to start. Only a failed stop can keep it from going down.
 - When a component and one that wants it are both stopping, the wanter goes first, unless they're on
   a cycle of requirements and wants, even one that's partly stopped. Helpers that only need each
   other are stopped.
@@ -53,8 +55,12 @@
 - A restart that arrives while a component is starting gets a start of its own, whether the first
   one succeeds or fails.
 - A component that was meant to stay down and fails to stop counts as started by name. All that it
-  requires stays. So do the helpers that it wants, unless they've begun to stop, were asked to, or
-  are in a rival's way.
+  requires stays. So do their wants, and the wants of those, whether they were unneeded or were taken
+  down for another's sake. A want stays with all that it requires, or not at all. None of that may
+  have begun to stop, have been stopped by name and not brought back, or conflict with something
+  that's still meant to run.
+- A want that a failed stop keeps still has any restart that was waiting, or that a death calls for.
+  So one update may list its stop as canceled, and hand out the stop of that restart.
 - When another's failed stop cancels a component's stop, it's kept as a helper if it was one when it
   was taken down, or if that request or a later one stopped it by name. Otherwise it counts as
   started by name again, each time.
@@ -77,6 +83,6 @@
 - If that web, or another of its requirements, dies with a retry left, web goes down and stays down,
   since only a request brings db back. The one that died only uses a retry if it's still meant to run
   after that.
-- That db keeps the helpers that it wants, like any other requirement that a failed stop keeps.
+- That db keeps its wants, like any other requirement that a failed stop keeps.
 - A want that needs a dead component isn't shed if the same request brings that back. One that is
   shed is listed even if a failed stop has kept it running.

@@ -33,7 +33,7 @@ That prints `start cache`, `start db`, `start web`, `stop web`, `start upgrade` 
 | `wants` another | starts it too, but doesn't wait for it, and carries on without it. |
 | `conflicts` with another | never runs at the same time. Starting either one stops the other first. |
 
-A component that was only started for the sake of others is a *helper*. It's stopped after the last one that requires or wants it. One that you started by name stays. If that's pushed out by a rival or stopped along with a requirement, and a dependent's failed stop then keeps it running, it still counts as started by name. But if a later request brings it back for another's sake, it's a helper.
+A component that was only started for the sake of others is a *helper*. It's stopped after the last one that requires or wants it. One that you started by name stays. If that's pushed out by a rival or stopped along with a requirement, and the failed stop of a dependent or a wanter then keeps it running, it still counts as started by name. But if a later request brings it back for another's sake, it's a helper.
 
 ## Calls
 | Call | What it does |
@@ -57,7 +57,7 @@ A request, an adoption, a report or a death returns an `Update`:
 
 A request fails with a `Contradiction` if it needs two components that conflict, or needs one that it also stops. Where it only contradicts earlier requests, it replaces their waiting jobs. An action that you've been given is never called back, so the new work follows your report.
 
-After a failed start, the component is stopped. After a failed stop, it's still running, and the jobs that waited for it are canceled. NOTES.md has the finer rules.
+After a failed start, the component is stopped. After a failed stop, it's still running, and the jobs that waited for it are canceled. If it was to stay down, it also keeps the wants that haven't begun to stop, unless you stopped them by name or a rival still needs them gone. NOTES.md has the finer rules.
 
 If you replace a Manager, never give its successor a report for one of the old one's actions. A Manager has no identity, so it can take that for the report of its own action on the same component. It would then count a start or a stop as over while it's still under way, and could start a dependent or a rival too early.
 

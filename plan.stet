@@ -8,10 +8,9 @@ part proofs/plan
 import graph
 import ./relations { Id, Node, can_run_together, ids_below, is_two_way, needs, stay_inside }
 
-// A requested component was asked for by name. A helper is only up for the sake of others. An
-// unneeded one is a helper whose users are leaving, and may be kept if one of them fails to stop.
-// A displaced one was requested, and is only down for another's sake. It's requested again if a
-// failed stop keeps it.
+// A requested component was asked for by name. A helper is only up for the sake of others. If one
+// of them is taken down without being stopped by name, a failed stop may still keep it as what it
+// was. Until then, the requested one is displaced, and the helper is released.
 //
 // A held one is dead and isn't to come back, but a failed stop has kept something running on it.
 // It's up like a helper, to keep its requirements and hold off its rivals, but no want keeps it.
@@ -19,7 +18,7 @@ pub table Goal | is_up: Bool | is_meant_to_run: Bool | is_helper: Bool {
   requested    | true        | true                  | false
   helper       | true        | true                  | true
   held         | true        | false                 | true
-  unneeded     | false       | false                 | false
+  released     | false       | false                 | false
   displaced    | false       | false                 | false
   stopped      | false       | false                 | false
 }
@@ -141,7 +140,7 @@ pub fn Plan.apply(edit self, nodes: [Node], targets: Targets, has_run: fn(Id) ->
   }
 
   // Wants come after that, so that none is shed for a rival that's no longer needed.
-  shed = @add_wants(nodes, required, (id, _) => not targets.stops.has(id))
+  shed = @add_wants(nodes, required, (id, _) => not targets.stops.has(id)).shed
   @return_to_helpers(nodes, restarted_helpers)
   prove every group: [Id] {
     if targets.are_met_by(nodes, group) { spares(nodes, (old self).goals(), @goals(), group) }
@@ -416,7 +415,7 @@ fn Plan.kept_among(self, group: Set<Id>) -> List<Id> {
   if @broken.is_empty() { [] } else { group.keys().filter(id => @is_kept(id)) }
 }
 
-// It's dead, and isn't to come back. A helper that changes hands is unneeded for a moment, so its
+// It's dead, and isn't to come back. A helper that changes hands is released for a moment, so its
 // goal from before this call counts too.
 fn Plan.stays_dead(self, id: Id) -> Bool {
   claim result or not is_held(@goals(), id)
@@ -505,13 +504,15 @@ pub fn Plan.stop_failed(edit self, nodes: [Node], id: Id, has_run: fn(Id) -> Boo
   proof requirements_are_up(nodes, between, required.keys(), [id])
   prove every each in required.keys() { between[each] == held[each] }
 
-  // It keeps the wanted helpers that haven't begun to stop, unless they require one of the dead.
-  _ = @add_wants(
+  // It keeps the wants that haven't begun to stop, unless they were stopped by name or require one
+  // of the dead. Those that were displaced haven't gone down either.
+  wants = @add_wants(
     nodes,
     required,
-    (each, goal) => (goal.is_up or (goal == :unneeded and has_run(each)))
+    (each, goal) => (goal.is_up or (goal != :stopped and has_run(each)))
       and not nodes[each].requires.any(other => broken.has(other)),
   )
+  @set_goals(wants.were_displaced, :requested)
   prove identical(@dead, old @dead)
   prove every each in dead { is_held(@goals(), each) }
   prove every group: [Id] {
@@ -658,14 +659,17 @@ fn Plan.rivals_up(self, nodes: [Node], group: Set<Id>) -> List<Id> {
   group.keys().flat_map(id => @up_among(nodes[id].conflicts))
 }
 
-// Brings up what the included components want, then what those want, and so on. A wanted component
-// comes with all that it requires or not at all. Returns those that were shed.
+// The wanted components that were shed, and those of the new helpers that had been displaced.
+data AddedWants { shed: List<Id>, were_displaced: List<Id> }
+
+// Brings up what the included components want, then what those want, and so on, as helpers. A
+// wanted component comes with all that it requires or not at all.
 fn Plan.add_wants(
   edit self,
   nodes: [Node],
   take included: Set<Id>,
   is_allowed: fn(Id, Goal) -> Bool,
-) -> List<Id> {
+) -> AddedWants {
   proved require is_two_way(nodes) and is_sound(nodes, @goals())
   proved require every id in included { is_up(@goals(), id) }
   claim is_sound(nodes, @goals())
@@ -677,7 +681,7 @@ fn Plan.add_wants(
 
   claim only_adds_helpers((old self).goals(), @goals())
 
-  var shed = Set<Id>(), visited = 0
+  var shed = Set<Id>(), were_displaced = List<Id>(), visited = 0
   while visited < included.size {
     invariant only_adds_helpers((old self).goals(), @goals())
     invariant is_sound(nodes, @goals()) and every id in included { is_up(@goals(), id) }
@@ -712,6 +716,7 @@ fn Plan.add_wants(
           every other in nodes[id].requires { is_up(before, other) or group.has(other) }
         }
 
+        were_displaced.extend(group.keys().filter(id => @intents[id].goal == :displaced))
         @bring_up(group)
         proof group_joined(nodes, before, @goals(), group)
         prove is_up(before, wanter) and is_user(nodes, @goals(), wanter, wanted)
@@ -723,7 +728,7 @@ fn Plan.add_wants(
     }
   }
 
-  shed.into_list()
+  AddedWants { shed: shed.into_list(), were_displaced }
 }
 
 fn conflict_within(nodes: [Node], group: Set<Id>) -> (Id, Id)? {
@@ -750,7 +755,7 @@ fn conflict_within(nodes: [Node], group: Set<Id>) -> (Id, Id)? {
 }
 
 // Plans to stop these components, all that require them, and the helpers that only they needed.
-// What was requested is only displaced, unless it's one of the stops.
+// All but the stops are only displaced or released.
 fn Plan.take_down(edit self, nodes: [Node], stops: [Id], rivals: [Id]) {
   spec ids = stops + rivals
 
@@ -778,7 +783,7 @@ fn Plan.take_down(edit self, nodes: [Node], stops: [Id], rivals: [Id]) {
 
   leaving = @with_dependents(nodes, stops + rivals).keys()
   requested = leaving.filter(id => @intents[id].goal == :requested)
-  @set_goals(leaving, :stopped)
+  @set_goals(leaving, :released)
   @set_goals(requested, :displaced)
   @set_goals(stops, :stopped)
   proof dependents_left(nodes, (old self).goals(), @goals(), leaving)
@@ -786,7 +791,7 @@ fn Plan.take_down(edit self, nodes: [Node], stops: [Id], rivals: [Id]) {
   proof doubtful_after_leaving(nodes, (old self).goals(), @goals(), leaving, served)
   unused = @unused_helpers(nodes, served).keys()
   spec before = @goals()
-  @set_goals(unused, :unneeded)
+  @set_goals(unused, :released)
   proof unneeded_left(nodes, before, @goals(), unused)
   proof none_idle_after_releasing(nodes, before, @goals(), unused)
   prove every group: [Id] {

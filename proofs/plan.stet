@@ -64,7 +64,7 @@ proof fn unneeded_left(nodes: [Node], before: [Goal], after: [Goal], unused: [Id
     is_unneeded(nodes, before, unused),
     after.size == before.size
   require every id, goal in before {
-    after[id] == if unused.has(id) { :unneeded } else { goal }
+    after[id] == if unused.has(id) { :released } else { goal }
   }
 
   claim has_requirements(nodes, after)
@@ -256,7 +256,7 @@ proof fn none_idle_after_releasing(nodes: [Node], before: [Goal], after: [Goal],
   require before.size <= Size.max_items()
   require after.size == before.size
   require every id, goal in before {
-    after[id] == if unused.has(id) { :unneeded } else { goal }
+    after[id] == if unused.has(id) { :released } else { goal }
   }
 
   claim has_no_idle_helpers(nodes, after)

@@ -63,3 +63,61 @@ test "a want that a later request stopped by name is still stopped" {
   expect app.stop("log") == ""
   expect app.botch("stop web") == "stop log, cancel start upgrade"
 }
+
+// web wants log, which requires disk and wants rotate. upgrade leaves all of them to stop.
+fn upgrading_with_disk() -> Driver {
+  var app = Driver.new([
+    Component { name: "disk" },
+    Component { name: "rotate" },
+    Component { name: "log", requires: ["disk"], wants: ["rotate"] },
+    Component { name: "web", wants: ["log"] },
+    Component { name: "upgrade", conflicts: ["web", "disk"] },
+    Component { name: "format", conflicts: ["disk"] },
+  ])
+
+  app.run(["disk", "web"])
+  expect app.start("upgrade") == "stop web"
+  app
+}
+
+test "a want is kept with what it requires and wants, each named or a helper as before" {
+  var app = upgrading_with_disk()
+  expect app.botch("stop web")
+    == "cancel stop disk, cancel stop rotate, cancel stop log, cancel start upgrade"
+  expect stop_web(edit app) == "stop log"
+  expect app.settle() == ["stop rotate"] and app.status("disk") == "running"
+}
+
+test "a want isn't kept without its requirement" {
+  var app = upgrading_with_disk()
+  expect app.request([each(Change.stop("disk"), Change.start("format"))]) == ""
+  expect app.botch("stop web") == "stop log, cancel start upgrade"
+}
+
+test "a want isn't kept on a dead requirement" {
+  var app = upgrading_with_disk()
+  expect app.kill("disk") == "cancel stop disk"
+  expect app.botch("stop web") == "stop log, cancel start upgrade"
+}
+
+test "a want that has begun to stop isn't started again" {
+  var app = Driver.new([
+    Component { name: "log" },
+    Component { name: "web", wants: ["log"] },
+    Component { name: "upgrade", conflicts: ["log"] },
+  ])
+
+  app.run(["log", "web"])
+  expect app.start("upgrade") == "stop log"
+  expect app.request([:stop("upgrade"), :stop("web")]) == "stop web, cancel start upgrade"
+  expect app.botch("stop web") == "" and app.settle() == []
+}
+
+test "a kept want still has the restart that was waiting" {
+  var app = upgrading_after(["log", "web"])
+  expect app.restart("log") == "cancel stop log, cancel start upgrade"
+  expect app.start("upgrade") == "cancel restart log"
+  expect app.botch("stop web") == "stop log, cancel stop log, cancel start upgrade"
+  expect app.settle() == ["start log"]
+  expect stop_web(edit app) == ""
+}

@@ -15,7 +15,8 @@ type Model {
   states: Map<Text, State>,
   up: Names = Set(),
   requested: Names = Set(),
-  released: Names = Set(),
+  // Those that were stopped by name, and haven't been brought back.
+  told_to_stop: Names = Set(),
   // Those that counted as started by name when they were last taken down, for another's sake.
   displaced: Names = Set(),
   to_restart: Names = Set(),
@@ -93,9 +94,7 @@ fn Model.impose(edit self, required: Names, stops: Names, lost: Names = Set()) {
   )
   @displaced = @displaced.union(@requested.difference(@up)).difference(stops)
   @requested.retain_all(@up)
-  in_use = @in_use()
-  @released = @released.difference(stops).difference(required).union(@up.difference(in_use))
-  @up = in_use
+  @up = @in_use()
 }
 
 fn Model.add_wants(edit self, required: Names, barred: Names) -> List<Text> {
@@ -108,7 +107,6 @@ fn Model.add_wants(edit self, required: Names, barred: Names) -> List<Text> {
         shed.push_unique(wanted)
       } else {
         @up.add_all(group)
-        @released.remove_all(group)
         for name in group { queue.push_unique(name) }
       }
     }
@@ -143,6 +141,7 @@ fn Model.merge(edit self, changes: [Change]) -> List<Text> {
   }
 
   @requested.extend(ups)
+  @told_to_stop.add_all(stops)
   @impose(@needs(ups), stops)
 
   // What's restarted along with a requirement may have a dead one of its own.
@@ -225,12 +224,12 @@ fn Model.report(edit self, action: Action, outcome: Outcome) -> Answer {
       @displaced.remove_all(dead)
       @requested.add(name)
       @impose(@needs([name]), Set(), lost)
-      available = @up.union(@released.filter(each => @has_run(each) or @states[each] == :dead))
+      not_stopping = @names_where(each => @has_run(each) or @states[each] == :dead)
+      available = @up.union(not_stopping.difference(@told_to_stop))
       _ = @add_wants(@needs([name]), Set.of(@states.keys()).difference(available).union(@given_up))
     }
 
-    kept = @displaced.filter(each => before.job(each) == :stop and @job(each) is none)
-    @requested.add_all(kept)
+    @requested.add_all(@displaced.intersection(@up))
     @displaced.remove_all(@requested)
   }
 
@@ -265,6 +264,7 @@ fn Model.answer(edit self, before: Model, adopted: [Text] = []) -> Answer {
   }
 
   @given_up = @dead().difference(@meant_to_run())
+  @told_to_stop.remove_all(@up)
   canceled = @components.filter_map(each => {
     job = try before.job(each.name)
     if @job(each.name) == job { none } else { Canceled { component: each.name, job } }
