@@ -5,6 +5,9 @@ import ondemand { Change, Component, Manager, Outcome, Update }
 
 const count = 1_000
 
+// One call on this many does as much needless work, if it does any, as `count` calls on `count`.
+const one_call_count = 30_000
+
 // Going through the chain again for each plugin takes hundreds of times as long as shedding none.
 const allowed_ratio = 30
 
@@ -17,15 +20,28 @@ fn drain(edit manager: Manager, update: Update, outcome: Outcome = :succeeded) {
   }
 }
 
-fn numbered(prefix: Str) -> List<Text> { List.filled_by(count, n => "{prefix}{n}") }
+fn numbered(prefix: Str, size: Size = count) -> List<Text> {
+  List.filled_by(size, n => "{prefix}{n}")
+}
+
+type Shape = chain | fan
+
+// Returns helpers of which the last needs all the others, and they all need c0.
+fn helpers(shape: Shape, size: Size) -> List<Component> {
+  List.filled_by(size, n => {
+    requires: List<Text> = match shape {
+      _ if n == 0 => []
+      :chain => ["c{n - 1}"]
+      :fan => if n == size - 1 { numbered("c", n) } else { ["c0"] }
+    }
+
+    Component { name: "c{n}", requires }
+  })
+}
 
 // Apps require a host, which wants plugins that all require one chain of helpers.
 fn application() -> List<Component> {
-  chain = List.filled_by(count, n => {
-    Component { name: "c{n}", requires: if n == 0 { [] } else { ["c{n - 1}"] } }
-  })
-
-  chain
+  helpers(:chain, count)
     + numbered("plugin").map(name => Component { name, requires: ["c{count - 1}"] })
     + [Component { name: "host", wants: numbered("plugin") }]
     + numbered("app").map(name => Component { name, requires: ["host"] })
@@ -73,6 +89,51 @@ fn failed_stops_pass_over() {
   check_only_apps_run(manager)
 }
 
+// The reasons for which a want that could run at another time is shed.
+type Obstacle =
+  | rival_of_base
+  | rival_of_each_plugin
+  | rival_of_other_requirement
+  | rival_wanted_midway
+  | base_is_told_to_stop
+  | base_is_dead
+
+// One request sheds plugins that share their requirements.
+fn one_call_sheds(shape: Shape, obstacle: Obstacle) {
+  plugins = numbered("plugin", one_call_count)
+  top = "c{one_call_count - 1}"
+  conflicts: List<Text> = match obstacle {
+    :rival_of_base | :rival_wanted_midway => ["c0"]
+    :rival_of_each_plugin => plugins
+    :rival_of_other_requirement => ["other"]
+    :base_is_told_to_stop | :base_is_dead => []
+  }
+
+  // The first plugins are shed for the host's own sake, while the helpers are still free to run.
+  host = Component {
+    name: "host",
+    wants: plugins[..9] + ["rival"] + plugins[9..],
+    conflicts: plugins[..9],
+  }
+
+  var manager = Manager.new(
+    helpers(shape, one_call_count)
+      + plugins.map(name => Component { name, requires: [top, "other"] })
+      + [host, Component { name: "other" }, Component { name: "rival", conflicts }]
+      + [Component { name: "user", requires: ["c0"] }]
+  )
+
+  if obstacle != :rival_wanted_midway { drain(edit manager, manager.start("rival")) }
+  if obstacle == :base_is_dead {
+    drain(edit manager, manager.start("user"))
+    drain(edit manager, manager.report_death("c0"), :failed)
+  }
+
+  var changes: List<Change> = [:start("host")]
+  if obstacle == :base_is_told_to_stop { changes.push(:stop("c0")) }
+  if manager.request(changes).shed != plugins { fail Wrong { what: "the wrong wants were shed" } }
+}
+
 fn time_of<E>(work: fn() fails E) -> Duration fails E {
   began = Clock.monotonic()
   work()
@@ -88,4 +149,10 @@ fn main() {
   limit = time_of(() => nothing_is_shed()) * allowed_ratio
   check_time("starts shed the plugins", time_of(() => starts_shed()), limit)
   check_time("failed stops pass over them", time_of(() => failed_stops_pass_over()), limit)
+  for shape in Shape.all {
+    for obstacle in Obstacle.all {
+      taken = time_of(() => one_call_sheds(shape, obstacle))
+      check_time("{shape.name}, {obstacle.name}", taken, limit)
+    }
+  }
 }
