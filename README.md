@@ -210,9 +210,12 @@ Declaring, starting, restarting and stopping 100,000 components in a chain or a 
 
 | Each | May go through | Measured |
 |-|-|-|
-| request to start or restart, or adoption | all that the component requires or wants, however indirectly. A restart also goes through all that require it | 1 s for 5,000 users of one chain of 5,000 helpers, or to adopt a chain of 5,000 |
+| request to start or restart, or adoption | all that the component requires or wants, however indirectly. A restart also goes through all that require it | 1 s for 5,000 users of one chain of 5,000 helpers, or to adopt a chain of 5,000 one by one. 0.4 s for 1,000 starts that each shed 1,000 wants on a chain of 1,000 |
 | request to stop, or a component that's given up | all the helpers under what it takes down, and all of their users | 2 to 3 s for those 5,000 users, and 5 s for 100,000 users of a single helper |
 | failed stop | as much as a start does | 1.5 s for those 5,000 users |
-| want that's shed, even within one call | all that the wanted component requires | 1 s when those 5,000 users are wanted |
 
-With four times as many users and helpers, each takes about sixteen times as long: 20,000 failed starts on a chain of 20,000 take 35 to 50 s. One request of many changes goes through a shared part only a few times, and so does one `adopt_all`, so batch them where you can. test/large.stet runs these shapes, with a shorter chain.
+With four times as many users and helpers, each takes about sixteen times as long: 20,000 failed starts on a chain of 20,000 take 35 to 50 s. One request of many changes goes through a shared part only a few times, and so does one `adopt_all`, so batch them where you can.
+
+One shape is worse. A want that could never run, because there's a conflict among itself and its requirements, may go through all of those each time it's shed, even within one call. If 1,000 such wants share a chain of 1,000, then 1,000 starts or failed stops that pass over them take cubic time, which is about 40 s. `start` refuses such a component with a `Contradiction`, so mend its declaration.
+
+test/large.stet and test/shedding.stet run these shapes, some at a smaller size.

@@ -7,6 +7,7 @@ part proofs/plan
 
 import graph
 import ./relations { Id, Node, can_run_together, ids_below, is_two_way, needs, stay_inside }
+import ./survey { Survey }
 
 // A requested component was asked for by name. A helper is only up for the sake of others. If one
 // of them is taken down without being stopped by name, a failed stop may still keep it as what it
@@ -681,7 +682,7 @@ fn Plan.add_wants(
 
   claim only_adds_helpers((old self).goals(), @goals())
 
-  var shed = Set<Id>(), were_displaced = List<Id>(), visited = 0
+  var shed = Set<Id>(), were_displaced = List<Id>(), survey = Survey.new(), visited = 0
   while visited < included.size {
     invariant only_adds_helpers((old self).goals(), @goals())
     invariant is_sound(nodes, @goals()) and every id in included { is_up(@goals(), id) }
@@ -700,11 +701,16 @@ fn Plan.add_wants(
       }
 
       if included.has(wanted) or shed.has(wanted) { continue }
-      group = with_missing_requirements(nodes, wanted, included)
-      fits = group.all(id => {
-        is_allowed(id, @intents[id].goal) and not @has_rival_up(nodes[id]) and not @stays_dead(id)
-      })
 
+      // Only shedding can go through a component twice, so most calls need no survey.
+      if not shed.is_empty()
+          and survey.rules_out(nodes, wanted, included, id => @can_come_up(nodes, id, is_allowed)) {
+        shed.add(wanted)
+        continue
+      }
+
+      group = with_missing_requirements(nodes, wanted, included)
+      fits = group.all(id => @can_come_up(nodes, id, is_allowed))
       if fits and conflict_within(nodes, group) is none {
         spec before = @goals()
         prove every id in group.keys() { not is_held(before, id) }
@@ -721,6 +727,7 @@ fn Plan.add_wants(
         proof group_joined(nodes, before, @goals(), group)
         prove is_up(before, wanter) and is_user(nodes, @goals(), wanter, wanted)
         proof none_idle_after_adding(nodes, before, @goals(), group.keys(), [wanted])
+        survey.note_up(nodes, group)
         included.add_all(group)
       } else {
         shed.add(wanted)
@@ -729,6 +736,11 @@ fn Plan.add_wants(
   }
 
   AddedWants { shed: shed.into_list(), were_displaced }
+}
+
+// Says whether a want may bring this one up, leaving aside what it requires.
+fn Plan.can_come_up(self, nodes: [Node], id: Id, is_allowed: fn(Id, Goal) -> Bool) -> Bool {
+  is_allowed(id, @intents[id].goal) and not @has_rival_up(nodes[id]) and not @stays_dead(id)
 }
 
 fn conflict_within(nodes: [Node], group: Set<Id>) -> (Id, Id)? {

@@ -211,6 +211,17 @@ fn wants_shed_on_a_chain() {
   drain(edit manager, manager.start("top"), 1)
 }
 
+// Each want conflicts with what it requires.
+fn impossible_wants_on_a_chain() {
+  (components, users) = around_one_chain()
+  impossible = components.map(each => {
+    if users.has(each.name) { Component { ..each, conflicts: ["c0"] } } else { each }
+  })
+
+  var manager = Manager.new(impossible + [Component { name: "top", wants: users }])
+  drain(edit manager, manager.start("top"), 1)
+}
+
 fn timed<E>(name: Str, work: fn() fails E) fails E {
   began = Clock.monotonic()
   work()
@@ -235,4 +246,5 @@ fn main() {
   timed("starts fail on a chain", () => starts_fail_on_a_chain())
   timed("stops fail on a chain", () => stops_fail_on_a_chain())
   timed("wants shed on a chain", () => wants_shed_on_a_chain())
+  timed("impossible wants on a chain", () => impossible_wants_on_a_chain())
 }
