@@ -8,9 +8,9 @@ pub module
 import ./plan {
   Goal, Intent, Plan, Targets, displaces_only_requested, has_all_it_needs, has_name, is_held,
   is_meant_to_run, is_newly_requested, is_sound, is_up, only_gives_up, required_for, spares,
-  spares_the_living, survives_request,
+  spares_the_living, stays_stopped_until_up, survives_request,
 }
-import ./relations { Id, Node, Relations, can_run_together, is_declared, needs }
+import ./relations { Id, Node, Relations, can_run_together, is_declared, leads_to, needs }
 
 pub type Component = relations.Component
 pub type DeclarationError = relations.DeclarationError
@@ -152,6 +152,11 @@ pub type Manager {
     displaces_only_requested((old self).plan.goals(), @plan.goals())
   }
 
+  // So a failed stop can tell what was stopped by name, for as long as that isn't brought back.
+  claim every pub method {
+    stays_stopped_until_up((old self).plan.goals(), @plan.goals())
+  }
+
   // An action is awaited until it's reported.
   claim every pub method except [report] {
     every action: Action {
@@ -221,6 +226,7 @@ fn Manager.merge(edit self, changes: [Change]) -> (Update, List<Id>)
   claim if succeeds { @has_granted(changes, (old self).plan.goals()) }
   claim identical(@relations, old @relations)
   claim displaces_only_requested((old self).plan.goals(), @plan.goals())
+  claim stays_stopped_until_up((old self).plan.goals(), @plan.goals())
   claim every id, before in old @progress {
     @progress[id].state == before.state and @progress[id].action_count == before.action_count
   }
@@ -282,28 +288,12 @@ pub fn Manager.adopt(edit self, name: Str) -> Update
   claim (fails UnknownComponent) == not is_declared(@relations.nodes, name)
   claim ((fails UnknownComponent) or (fails Contradiction))
     == not (old self).is_possible([:start(name)])
-  claim every id, node in @relations.nodes {
-    if node.name == name {
-      succeeds == ((old self).is_possible([:start(name)]) and (old self).are_adoptable([id]))
-    }
-  }
-
+  claim succeeds == ((old self).is_possible([:start(name)]) and (old self).are_adoptable([name]))
   claim if fails { identical(self, old self) }
   claim if succeeds { @has_granted([:start(name)], (old self).plan.goals()) }
+  claim if succeeds { @has_adopted([name], result.actions, (old self).states()) }
 
-  // It's running with all its retries, and there's nothing to report for it.
-  claim if succeeds {
-    every action in result.actions { action.component != name }
-  }
-
-  claim every id, node in @relations.nodes {
-    if succeeds and node.name == name {
-      @progress[id].state == :running
-        and @progress[id].retries_used == 0
-        and @has_handed_out(result.actions, with_state((old self).states(), id, :running))
-    }
-  }
-
+  prove starts_of([name]) == [:start(name)]
   @adopt_all([name])
 }
 
@@ -312,17 +302,35 @@ pub fn Manager.adopt(edit self, name: Str) -> Update
 // action to report. Their order only settles ties between wants that conflict.
 pub fn Manager.adopt_all(edit self, names: [Text]) -> Update
     fails UnknownComponent | Contradiction | NotStopped | NotRunning | RivalNotStopped {
+  claim (fails UnknownComponent) == any name in names { not is_declared(@relations.nodes, name) }
+  claim ((fails UnknownComponent) or (fails Contradiction))
+    == not (old self).is_possible(starts_of(names))
+  claim succeeds == ((old self).is_possible(starts_of(names)) and (old self).are_adoptable(names))
   claim if fails { identical(self, old self) }
+  claim if succeeds { @has_granted(starts_of(names), (old self).plan.goals()) }
+  claim if succeeds { @has_adopted(names, result.actions, (old self).states()) }
 
   changes = names.map(name => Change.start(name))
+  prove changes == starts_of(names)
   ids = @targets_of(changes).ups
+  prove @are_ids_of(ids, names)
 
   // They're sorted so that what a Contradiction names doesn't depend on their order.
-  required = required_for(@relations.nodes, Targets { ups: Set.of(ids.keys().sorted()) })
+  in_order = Targets { ups: Set.of(ids.keys().sorted()) }
+  prove every id: Id { in_order.ups.has(id) == ids.has(id) }
+  proof meeting_is_fulfilling(self, in_order, names)
+  required = required_for(@relations.nodes, in_order)
+  prove @is_possible(changes)
+  proof adoptable_by_ids(self, ids, names)
   @check_adoption(ids, required)
   (update, changed) = @merge(changes)
+  prove every id in ids { @progress[id].retries_used == 0 }
   @mark_adopted(ids)
-  Update { ..update, actions: @hand_out(changed, adopted: ids) }
+  prove @states() == @with_running((old self).states(), names)
+  spec adopted = self
+  actions = @hand_out(changed, adopted: ids)
+  proof handed_out_after_adopting(adopted, self, ids, names, actions)
+  Update { ..update, actions }
 }
 
 // Refuses unless the components can go straight from stopped to running. `required` has them and
@@ -334,7 +342,7 @@ fn Manager.check_adoption(self, ids: Set<Id>, required: Set<Id>)
     required.has(other) == any id in ids { needs(@relations.nodes, id, other) }
   }
 
-  claim succeeds == @are_adoptable(ids.keys())
+  claim succeeds == @can_all_be_running(ids)
 
   nodes = @relations.nodes
   if @not_stopped_among(ids.keys()).min() is some(first) {
@@ -358,7 +366,11 @@ fn Manager.not_stopped_among(self, ids: [Id]) -> List<Id> {
 }
 
 fn Manager.mark_adopted(edit self, ids: Set<Id>) {
-  proved require @are_adoptable(ids.keys())
+  proved require @can_all_be_running(ids)
+  proved require every id in ids {
+    every other in @relations.nodes[id].conflicts { not ids.has(other) }
+  }
+
   claim identical(@relations, old @relations) and @plan.goals() == (old self).plan.goals()
   claim every id, before in old @progress {
     @progress[id].state == (if ids.has(id) { :running } else { before.state })
@@ -366,8 +378,21 @@ fn Manager.mark_adopted(edit self, ids: Set<Id>) {
       and @progress[id].retries_used == before.retries_used
   }
 
+  prove every id in ids {
+    every other in @relations.nodes[id].requires { not @plan.broken.has(other) }
+  } by {
+    nothing_broken_under(self, id)
+  }
+
   @plan.runs_adopted(@relations.nodes, ids)
   for id in ids {
+    invariant @progress.size == (old @progress).size and every each, before in old @progress {
+      @progress[each].state
+          == (if ids.has(each) and not _rest.has(each) { :running } else { before.state })
+        and @progress[each].action_count == before.action_count
+        and @progress[each].retries_used == before.retries_used
+    }
+
     @progress[id].state = :running
 
     // What an earlier start was waiting for mustn't hold up its stop.
@@ -443,14 +468,23 @@ pub fn Manager.report(edit self, action: Action, outcome: Outcome) -> Update fai
     }
   }
 
-  // Only a component whose stop failed comes to count as started by name, and those of its
-  // requirements that were displaced.
+  // Only a component whose stop failed comes to count as started by name, and what it keeps that
+  // was displaced. That's its requirements, and those of its wants that haven't begun to stop.
   claim every id: Id {
     if is_newly_requested((old self).plan.goals(), @plan.goals(), id) {
       action.operation == :stop
         and outcome == :failed
         and (id == action.id
-          or ((old self).plan.goals()[id] == :displaced and needs(@relations.nodes, action.id, id)))
+          or ((old self).plan.goals()[id] == :displaced
+            and (needs(@relations.nodes, action.id, id)
+              or (has_run(old @progress, id) and leads_to(@relations.nodes, action.id, id)))))
+    }
+  }
+
+  // A report only undoes a stop by name if that's of something that a failed stop requires.
+  claim every id, goal in (old self).plan.goals() {
+    if goal == :stopped and @plan.goals()[id] != :stopped {
+      action.operation == :stop and outcome == :failed and needs(@relations.nodes, action.id, id)
     }
   }
 
@@ -988,18 +1022,63 @@ spec fn Manager.stands_on_running(self, id: Id) -> Bool {
   }
 }
 
+spec fn starts_of(names: [Text]) -> [Change] { names.map(name => Change.start(name)) }
+
+spec fn Manager.are_ids_of(self, ids: Set<Id>, names: [Text]) -> Bool {
+  (every id in ids { id < @relations.nodes.size })
+    and every id, node in @relations.nodes { ids.has(id) == names.has(node.name) }
+}
+
 // They're stopped and so are their rivals, and all else that they require is running.
-spec fn Manager.are_adoptable(self, ids: [Id]) -> Bool {
-  every id in ids {
-    id < @progress.size
-      and @progress[id].state == :stopped
-      and (every other: Id {
-        if needs(@relations.nodes, id, other) and not ids.has(other) {
-          other < @progress.size and @progress[other].state == :running
+spec fn Manager.are_adoptable(self, names: [Text]) -> Bool {
+  every id, node in @relations.nodes {
+    if names.has(node.name) {
+      @is_stopped_with_rivals(id) and every other, under in @relations.nodes {
+        if needs(@relations.nodes, id, other) and not names.has(under.name) {
+          @progress[other].state == :running
         }
-      })
-      and every other in @relations.nodes[id].conflicts { @progress[other].state == :stopped }
+      }
+    }
   }
+}
+
+// The same, by their ids.
+spec fn Manager.can_all_be_running(self, ids: Set<Id>) -> Bool {
+  every id in ids {
+    @is_stopped_with_rivals(id) and every other, progress in @progress {
+      if needs(@relations.nodes, id, other) and not ids.has(other) { progress.state == :running }
+    }
+  }
+}
+
+spec fn Manager.is_stopped_with_rivals(self, id: Id) -> Bool {
+  id < @progress.size
+    and @progress[id].state == :stopped
+    and every other in @relations.nodes[id].conflicts { @progress[other].state == :stopped }
+}
+
+// They're running with all their retries, and there's no action for them or for a rival of theirs.
+spec fn Manager.has_adopted(self, names: [Text], actions: [Action], before: [State]) -> Bool {
+  before.size == @relations.nodes.size
+    and @has_handed_out(actions, @with_running(before, names))
+    and (every action in actions { not names.has(action.component) })
+    and every id, node in @relations.nodes {
+      if names.has(node.name) {
+        @progress[id].state == :running
+          and @progress[id].retries_used == 0
+          and every action in actions { not node.conflicts.has(action.id) }
+      }
+    }
+}
+
+spec fn Manager.with_running(self, states: [State], names: [Text]) -> [State] {
+  range_list(0, states.size).map(id => {
+    if id < @relations.nodes.size and names.has(@relations.nodes[id].name) {
+      :running
+    } else {
+      states[id]
+    }
+  })
 }
 
 spec fn needs_one_of(nodes: [Node], id: Id, others: Set<Id>) -> Bool {
@@ -1032,6 +1111,55 @@ proof fn nothing_runs_on(manager: Manager, id: Id) {
   prove every user in manager.plan.broken { user == id or group.has(user) }
   prove not group.has(id)
   prove can_run_together(manager.relations.nodes, group)
+}
+
+proof fn meeting_is_fulfilling(manager: Manager, targets: Targets, names: [Text]) {
+  require manager.are_ids_of(targets.ups, names), targets.stops.is_empty()
+  claim every group: [Id] {
+    targets.are_met_by(manager.relations.nodes, group) == manager.fulfills(group, starts_of(names))
+  }
+}
+
+proof fn adoptable_by_ids(manager: Manager, ids: Set<Id>, names: [Text]) {
+  require manager.are_ids_of(ids, names)
+  claim manager.are_adoptable(names) == manager.can_all_be_running(ids)
+}
+
+proof fn handed_out_after_adopting(
+  before: Manager,
+  after: Manager,
+  ids: Set<Id>,
+  names: [Text],
+  actions: [Action],
+) {
+  require identical(after.relations, before.relations), before.are_ids_of(ids, names)
+  require after.has_handed_out(actions, before.states()), after.has_same_retries(before)
+  require every action in actions { not ids.has(action.id) }
+  require every id in ids {
+    before.progress[id].state == :running and before.progress[id].retries_used == 0
+  }
+
+  claim every action in actions { not names.has(action.component) }
+  claim every id, node in after.relations.nodes {
+    if names.has(node.name) {
+      after.progress[id].state == :running
+        and after.progress[id].retries_used == 0
+        and every action in actions { not node.conflicts.has(action.id) }
+    }
+  }
+}
+
+proof fn nothing_broken_under(manager: Manager, id: Id) {
+  spec nodes = manager.relations.nodes
+
+  require id < manager.progress.size
+  require every dead in manager.plan.dead { not needs(nodes, id, dead) }
+
+  claim every other in nodes[id].requires { not manager.plan.broken.has(other) } by {
+    prove every under: Id {
+      if needs(nodes, other, under) { needs(nodes, id, under) }
+    }
+  }
 }
 
 proof fn unbroken_stands_on_running(manager: Manager, id: Id) {

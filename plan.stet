@@ -6,7 +6,9 @@
 part proofs/plan
 
 import graph
-import ./relations { Id, Node, can_run_together, ids_below, is_two_way, needs, stay_inside }
+import ./relations {
+  Id, Node, can_run_together, has_all_it_uses, ids_below, is_two_way, leads_to, needs, stay_inside,
+}
 import ./survey { Survey }
 
 // A requested component was asked for by name. A helper is only up for the sake of others. If one
@@ -118,6 +120,7 @@ pub fn Plan.apply(edit self, nodes: [Node], targets: Targets, has_run: fn(Id) ->
 
   claim displaces_only_requested((old self).goals(), @goals())
   claim holds_no_more((old self).goals(), @goals())
+  claim stays_stopped_until_up((old self).goals(), @goals())
   claim every id, goal in (old self).goals() {
     targets.stops.has(id) or survives_request(goal, @goals()[id])
   }
@@ -177,7 +180,14 @@ pub fn required_for(nodes: [Node], targets: Targets) -> Set<Id> fails Contradict
     }
   }
 
+  claim if succeeds {
+    every id: Id {
+      result.has(id) == any user in targets.ups { needs(nodes, user, id) }
+    }
+  }
+
   required = with_requirements(nodes, targets.ups.keys())
+  proof required_are_needed(nodes, required.keys(), targets.ups.keys())
   prove every group: [Id] {
     if targets.are_met_by(nodes, group) {
       every id in required { group.has(id) }
@@ -449,7 +459,15 @@ pub fn Plan.stop_failed(edit self, nodes: [Node], id: Id, has_run: fn(Id) -> Boo
 
   claim every each: Id {
     if is_newly_requested((old self).goals(), @goals(), each) {
-      each == id or ((old self).goals()[each] == :displaced and needs(nodes, id, each))
+      each == id
+        or ((old self).goals()[each] == :displaced
+          and (needs(nodes, id, each) or (has_run(each) and leads_to(nodes, id, each))))
+    }
+  }
+
+  claim every each, goal in (old self).goals() {
+    if goal == :stopped and @goals()[each] != :stopped {
+      needs(nodes, id, each) and is_up(@goals(), each)
     }
   }
 
@@ -504,6 +522,7 @@ pub fn Plan.stop_failed(edit self, nodes: [Node], id: Id, has_run: fn(Id) -> Boo
   proof spares_requested(nodes, held, between, required.keys())
   proof requirements_are_up(nodes, between, required.keys(), [id])
   prove every each in required.keys() { between[each] == held[each] }
+  spec needed = required.keys()
 
   // It keeps the wants that haven't begun to stop, unless they were stopped by name or require one
   // of the dead. Those that were displaced haven't gone down either.
@@ -513,7 +532,17 @@ pub fn Plan.stop_failed(edit self, nodes: [Node], id: Id, has_run: fn(Id) -> Boo
     (each, goal) => (goal.is_up or (goal != :stopped and has_run(each)))
       and not nodes[each].requires.any(other => broken.has(other)),
   )
+  spec kept = @goals()
   @set_goals(wants.were_displaced, :requested)
+  proof sound_after_naming(nodes, kept, @goals())
+  prove every each in wants.were_displaced { leads_to(nodes, id, each) } by {
+    prove every group: [Id] {
+      if has_all_it_uses(nodes, group) and group.has(id) { group.has(each) }
+    } by {
+      uses_all_required(nodes, needed, [id], group)
+    }
+  }
+
   prove identical(@dead, old @dead)
   prove every each in dead { is_held(@goals(), each) }
   prove every group: [Id] {
@@ -601,6 +630,10 @@ fn Plan.make_room_for(edit self, nodes: [Node], named: [Id], required: Set<Id>, 
   claim displaces_only_requested((old self).goals(), @goals())
   claim holds_no_more((old self).goals(), @goals())
   claim every id, goal in (old self).goals() {
+    if goal == :stopped and not required.has(id) { @goals()[id] == :stopped }
+  }
+
+  claim every id, goal in (old self).goals() {
     if has_name(goal) and not stops.has(id) {
       has_name(@goals()[id]) or (goal == :displaced and required.has(id))
     }
@@ -681,9 +714,18 @@ fn Plan.add_wants(
   }
 
   claim only_adds_helpers((old self).goals(), @goals())
+  claim were_brought_back((old self).goals(), @goals(), result.were_displaced)
+  claim every group: [Id] {
+    if has_all_it_uses(nodes, group) and every id in old included { group.has(id) } {
+      every id in result.were_displaced { group.has(id) }
+    }
+  }
 
   var shed = Set<Id>(), were_displaced = List<Id>(), survey = Survey.new(), visited = 0
   while visited < included.size {
+    invariant were_brought_back((old self).goals(), @goals(), were_displaced)
+    invariant every id in were_displaced { included.has(id) }
+    invariant are_reached_from(nodes, old included, included)
     invariant only_adds_helpers((old self).goals(), @goals())
     invariant is_sound(nodes, @goals()) and every id in included { is_up(@goals(), id) }
     invariant every id, goal in (old self).goals() {
@@ -693,7 +735,10 @@ fn Plan.add_wants(
     wanter = included.key_at(visited)
     visited += 1
     for wanted in nodes[wanter].wants {
-      invariant is_up(@goals(), wanter)
+      invariant is_up(@goals(), wanter) and included.has(wanter)
+      invariant were_brought_back((old self).goals(), @goals(), were_displaced)
+      invariant every id in were_displaced { included.has(id) }
+      invariant are_reached_from(nodes, old included, included)
       invariant only_adds_helpers((old self).goals(), @goals())
       invariant is_sound(nodes, @goals()) and every id in included { is_up(@goals(), id) }
       invariant every id, goal in (old self).goals() {
@@ -722,11 +767,26 @@ fn Plan.add_wants(
           every other in nodes[id].requires { is_up(before, other) or group.has(other) }
         }
 
-        were_displaced.extend(group.keys().filter(id => @intents[id].goal == :displaced))
+        spec listed = were_displaced
+        displaced = @displaced_among(group)
+        were_displaced.extend(displaced)
+        prove every id: Id {
+          were_displaced.has(id) == (listed.has(id) or displaced.has(id))
+        }
+
         @bring_up(group)
+        prove were_brought_back((old self).goals(), @goals(), were_displaced)
         proof group_joined(nodes, before, @goals(), group)
         prove is_up(before, wanter) and is_user(nodes, @goals(), wanter, wanted)
         proof none_idle_after_adding(nodes, before, @goals(), group.keys(), [wanted])
+        prove every all: [Id] {
+          if has_all_it_uses(nodes, all) and all.has(wanter) {
+            every id in group { all.has(id) }
+          }
+        } by {
+          uses_all_required(nodes, group.keys(), [wanted], all)
+        }
+
         survey.note_up(nodes, group)
         included.add_all(group)
       } else {
@@ -783,6 +843,7 @@ fn Plan.take_down(edit self, nodes: [Node], stops: [Id], rivals: [Id]) {
 
   claim every id in stops { @goals()[id] == :stopped }
   claim displaces_only_requested((old self).goals(), @goals())
+  claim keeps_stopped((old self).goals(), @goals())
   claim every id, goal in (old self).goals() {
     if has_name(goal) and not stops.has(id) { has_name(@goals()[id]) }
   }
@@ -985,6 +1046,14 @@ fn Plan.up_among(self, ids: [Id]) -> List<Id> {
   ids.filter(id => @is_up(id))
 }
 
+fn Plan.displaced_among(self, group: Set<Id>) -> List<Id> {
+  claim every id: Id {
+    result.has(id) == (group.has(id) and id < @goals().size and @goals()[id] == :displaced)
+  }
+
+  group.keys().filter(id => @intents.get(id)?.goal == :displaced)
+}
+
 fn Plan.has_rival_up(self, node: Node) -> Bool {
   claim result == any id in node.conflicts { is_up(@goals(), id) }
 
@@ -1098,6 +1167,19 @@ pub spec fn displaces_only_requested(before: [Goal], after: [Goal]) -> Bool {
   }
 }
 
+// What was stopped by name can't pass for something that was taken down for another's sake.
+pub spec fn stays_stopped_until_up(before: [Goal], after: [Goal]) -> Bool {
+  after.size == before.size and every id, goal in before {
+    if goal == :stopped { after[id] == :stopped or after[id].is_up }
+  }
+}
+
+spec fn keeps_stopped(before: [Goal], after: [Goal]) -> Bool {
+  after.size == before.size and every id, goal in before {
+    if goal == :stopped { after[id] == :stopped }
+  }
+}
+
 spec fn holds_no_more(before: [Goal], after: [Goal]) -> Bool {
   after.size == before.size and every id, goal in before {
     if after[id] == :held { goal == :held }
@@ -1105,9 +1187,11 @@ spec fn holds_no_more(before: [Goal], after: [Goal]) -> Bool {
 }
 
 spec fn only_takes_down(before: [Goal], after: [Goal]) -> Bool {
-  displaces_only_requested(before, after) and every id, goal in after {
-    if goal.is_up { before[id] == goal }
-  }
+  displaces_only_requested(before, after)
+    and keeps_stopped(before, after)
+    and every id, goal in after {
+      if goal.is_up { before[id] == goal }
+    }
 }
 
 // Nothing has come up or changed its kind, and only the one that went down may have lost its name.
@@ -1120,6 +1204,22 @@ pub spec fn only_gives_up(before: [Goal], after: [Goal], went_down: Id) -> Bool 
 spec fn only_revives(before: [Goal], after: [Goal]) -> Bool {
   after.size == before.size and every id, goal in before {
     after[id] == goal or (goal == :held and after[id] == :helper)
+  }
+}
+
+// The list has just those that were displaced, and are helpers now.
+spec fn were_brought_back(before: [Goal], after: [Goal], list: [Id]) -> Bool {
+  after.size == before.size and every id: Id {
+    list.has(id) == (id < before.size and before[id] == :displaced and after[id] == :helper)
+  }
+}
+
+// Requirements and wants lead to all of these from the roots.
+spec fn are_reached_from(nodes: [Node], roots: Set<Id>, ids: Set<Id>) -> Bool {
+  every group: [Id] {
+    if has_all_it_uses(nodes, group) and every id in roots { group.has(id) } {
+      every id in ids { group.has(id) }
+    }
   }
 }
 

@@ -193,6 +193,21 @@ pub spec fn needs(nodes: [Node], user: Id, other: Id) -> Bool {
   }
 }
 
+// The other is this one, or is reached from it by requirements and wants.
+pub spec fn leads_to(nodes: [Node], user: Id, other: Id) -> Bool {
+  every group: [Id] {
+    if has_all_it_uses(nodes, group) and group.has(user) { group.has(other) }
+  }
+}
+
+pub spec fn has_all_it_uses(nodes: [Node], group: [Id]) -> Bool {
+  every id in group {
+    id < nodes.size
+      and (every other in nodes[id].requires { group.has(other) })
+      and every other in nodes[id].wants { group.has(other) }
+  }
+}
+
 // This follows from `is_two_way`. It's all that a search needs, and is quicker to prove things
 // from.
 pub spec fn stay_inside(nodes: [Node]) -> Bool {

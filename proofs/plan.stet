@@ -20,6 +20,19 @@ proof fn has_all_required(nodes: [Node], order: [Id], roots: [Id], group: [Id]) 
   claim every at in 0..order.size { group.has(order[at]) }
 }
 
+proof fn uses_all_required(nodes: [Node], order: [Id], roots: [Id], group: [Id]) {
+  require is_required_by(nodes, order, roots)
+  require has_all_it_uses(nodes, group), every id in roots { group.has(id) }
+  claim every at in 0..order.size { group.has(order[at]) }
+}
+
+proof fn required_are_needed(nodes: [Node], order: [Id], roots: [Id]) {
+  require is_required_by(nodes, order, roots)
+  claim every at in 0..order.size {
+    any root in roots { needs(nodes, root, order[at]) }
+  }
+}
+
 proof fn has_no_dependents(nodes: [Node], order: [Id], roots: [Id], group: [Id]) {
   require is_two_way(nodes), depends_on(nodes, order, roots)
   require can_run_together(nodes, group), every id in roots { not group.has(id) }
@@ -165,6 +178,15 @@ proof fn none_idle_after_adding(
 
 proof fn sound_after_reviving(nodes: [Node], before: [Goal], after: [Goal]) {
   require is_sound(nodes, before), only_revives(before, after)
+  claim is_sound(nodes, after)
+}
+
+proof fn sound_after_naming(nodes: [Node], before: [Goal], after: [Goal]) {
+  require is_sound(nodes, before), after.size == before.size
+  require every id, goal in before {
+    after[id] == goal or (goal == :helper and after[id] == :requested)
+  }
+
   claim is_sound(nodes, after)
 }
 
