@@ -293,7 +293,6 @@ pub fn Manager.adopt(edit self, name: Str) -> Update
   claim if succeeds { @has_granted([:start(name)], (old self).plan.goals()) }
   claim if succeeds { @has_adopted([name], result.actions, (old self).states()) }
 
-  prove starts_of([name]) == [:start(name)]
   @adopt_all([name])
 }
 

@@ -152,12 +152,6 @@ pub fn Plan.apply(edit self, nodes: [Node], targets: Targets, has_run: fn(Id) ->
     still_spares(nodes, (old self).goals(), between, @goals(), group)
   }
 
-  prove every id, goal in (old self).goals() {
-    if has_name(goal) and not targets.stops.has(id) {
-      has_name(@goals()[id]) or @goals()[id] == :helper
-    }
-  }
-
   prove every id in needed { is_meant_to_run(@goals(), id) }
   proof none_come_back(nodes, (old self).goals(), @goals(), targets)
   shed
