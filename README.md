@@ -163,11 +163,11 @@ These hold for any declarations that `Manager.new` accepts, after every call tha
 - A start is only handed out when all that the component requires, however indirectly, is running. From then until it has stopped, all of that is running or dead.
 - Of two components that conflict, at least one is always stopped. Starting, stopping and dead don't count as stopped.
 - A start is only handed out for a component that's stopped by then, and a stop for a running one, so none has two actions outstanding. A state only changes by an action that you're given, by your report of one or of a death, by an adoption, or from dead to stopped.
-- An adoption leaves its component running, and hands out no action for it.
+- An adoption leaves all that it names running, and hands out no action for any of them, or for a rival of theirs.
 
 **What's refused:**
 - A request is accepted exactly if its names are declared, and all that it starts or restarts could run together with their requirements, without a conflict and without anything that it stops. Wants and pending work play no part in that.
-- An adoption is accepted exactly if `start` would be accepted, the component and its rivals are stopped, and all that it requires, however indirectly, is running.
+- An adoption is accepted exactly if a request to start all that it names would be accepted, they and their rivals are stopped, and all else that they require, however indirectly, is running.
 - A report is accepted exactly if it's of the action that's outstanding for its component, and an action stays outstanding until you report it. A death is accepted exactly if its component is running.
 - `state`, `job`, `retries_left` and `refill_retries` fail exactly if the name isn't declared.
 - A refused call changes nothing.
@@ -177,8 +177,9 @@ These hold for any declarations that `Manager.new` accepts, after every call tha
 - No two components that are meant to run conflict. All that they require is meant to run too, or else is dead and has been given up.
 - A helper is only meant to run while a chain of requirements and wants leads to it from one that isn't a helper. Helpers that only need each other don't count. A chain may pass through a dead component that's been given up, but can't reach it by a want.
 - At first, nothing is meant to run. A component only comes to count as started by name if a request starts or restarts it by name, or its own stop fails. Any other that's meant to run is a helper.
-- A component that counts as started by name only loses that if a request stops it by name, its start fails, it dies, or it's taken down and a later request brings it back as a helper. So if a dependent's failed stop keeps it from going down, it still counts as started by name.
+- A component that counts as started by name only loses that if a request stops it by name, its start fails, it dies, or it's taken down and a later request brings it back as a helper. So if another's failed stop keeps it from going down, it still counts as started by name.
 - After a failed stop, the component is meant to run, and anything dead that it requires is given up.
+- Once you've stopped a component by name, it's only meant to run again after a later request, or a failed stop of itself or of one that requires it.
 - A success changes nothing about what's meant to run, and a death adds nothing to it.
 - A start is only handed out for a component that's meant to run, and a stop for one that isn't or that has a restart waiting.
 
@@ -187,7 +188,7 @@ These hold for any declarations that `Manager.new` accepts, after every call tha
 - by a failed start, if they could run without the component that failed.
 - by a failed stop, if they could run along with the component that failed, and none is dead or requires something dead.
 
-What's kept after a death is only tested.
+What's kept after a death is only tested. So is which wants a failed stop keeps, of those that were on their way down.
 
 **Retries:**
 - A component that dies or fails to start uses a retry exactly if it's still meant to run afterward, and had no restart waiting. No report or death changes any other count, and none goes below zero. So without a request, an adoption or a refill, none uses more retries than declared. A restart uses none, so it's only tested that a failing component isn't started again and again.
@@ -200,8 +201,9 @@ What's kept after a death is only tested.
 - A restart takes down what it should, happens once, and restarts nothing else. The proofs don't say which components have a restart waiting.
 - A death takes down just what it should, and is retried when it can be. The dead component counts as stopped as soon as it can.
 - A request refills the retries that it should, and `canceled` and `shed` list what they should.
+- The steps above, for taking over and for a death during an action, do no harm to what's really up.
 
-Random runs test those. One kind watches for harm, such as a stop without cause, a named component that stops with its users, a want that pushes something out, a job that vanishes without being listed in `canceled`, or a failed stop on a dead component that's handed out again. Another compares every answer with a slow, plain version, with and without deaths and adoptions. That also tests which error refuses an adoption and what it names, which wants are started or shed, when a restarted helper stays a helper, and that wanters stop first. A third checks which declarations are refused, and why. Examples test the names in a `Contradiction`, and that neither a repeated report nor another Manager's action is taken for a different action.
+Random runs test those. One kind watches for harm, such as a stop without cause, a named component that stops with its users, a want that pushes something out, a want that's stopped for something that's been called off, a job that vanishes without being listed in `canceled`, or a failed stop on a dead component that's handed out again. Another compares every answer with a slow, plain version, with and without deaths and adoptions. That also tests which error refuses an adoption and what it names, which wants are started or shed, when a restarted helper stays a helper, and that wanters stop first. A third checks which declarations are refused, and why, and a fourth follows this page's steps. Examples test the names in a `Contradiction`, and that neither a repeated report nor another Manager's action is taken for a different action.
 
 Calls aren't proved to end, or never to panic. Indexes and counters are checked at run time.
 
