@@ -30,9 +30,9 @@
 - An adoption of several names is refused for the first unknown one in my list. Its contradiction is
   that of a request that lists them in the order of the declarations.
 - An adoption can't wait for a rival to stop, so it's refused until that has.
-- What's adopted on a requirement with a restart waiting has a restart waiting too, which stands even
-  if the requirement's is then canceled. Its stop comes no sooner than the next update, which may be
-  that of an unrelated call.
+- What's adopted on a requirement with a restart waiting has a restart waiting too, which stands
+  even if the requirement's is then canceled. Its stop comes no sooner than the next update, which
+  may be that of an unrelated call.
 - Of two wants that conflict, the one that's tried first wins. First come the wants of what the
   request names, then those of its requirements, nearest first, and only then those of what the
   wants brought in, in the order that it came. Ties go to the one that's listed first. A wanted
@@ -43,7 +43,7 @@
   That brings back a want that was shed or given up, or that an earlier request stopped. Nothing
   else does, not even a retry of its wanter.
 - A component that was pushed out by a rival, or stopped with its requirement, doesn't come back by
-  itself, even if the rival then fails to start. Only a failed stop can keep it from going down.
+  itself, even if the rival then fails to start.
 - When a component and one that wants it are both stopping, the wanter goes first, unless they're on
   a cycle of requirements and wants, even one that's partly stopped. Helpers that only need each
   other are stopped.
@@ -55,10 +55,12 @@
 - A restart that arrives while a component is starting gets a start of its own, whether the first
   one succeeds or fails.
 - A component that was meant to stay down and fails to stop counts as started by name. All that it
-  requires stays. So do their wants, and the wants of those, whether they were unneeded or were taken
-  down for another's sake. A want stays with all that it requires, or not at all. None of that may
-  have begun to stop, have been stopped by name and not brought back, or conflict with something
+  requires stays. So do their wants, and the wants of those, whether they were unneeded or were
+  taken down for another's sake. A want stays with all that it requires, or not at all. None of that
+  may have begun to stop, have been stopped by name and not brought back, or conflict with something
   that's still meant to run.
+- A helper of the rival that a failed stop calls off is still meant to run if the failed component
+  or a requirement of it wants that too. So it wins over a want that it was pushing out.
 - A want that a failed stop keeps still has any restart that was waiting, or that a death calls for.
   So one update may list its stop as canceled, and hand out the stop of that restart.
 - When another's failed stop cancels a component's stop, it's kept as a helper if it was one when it

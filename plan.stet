@@ -13,7 +13,8 @@ import ./survey { Survey }
 
 // A requested component was asked for by name. A helper is only up for the sake of others. If one
 // of them is taken down without being stopped by name, a failed stop may still keep it as what it
-// was. Until then, the requested one is displaced, and the helper is released.
+// was. Until then, the requested one is displaced, and the helper is released. A stopped one never
+// ran, was stopped by name or was given up, so a failed stop only keeps it as a requirement.
 //
 // A held one is dead and isn't to come back, but a failed stop has kept something running on it.
 // It's up like a helper, to keep its requirements and hold off its rivals, but no want keeps it.

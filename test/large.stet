@@ -95,6 +95,18 @@ fn named_chain_is_kept() {
   drain(edit manager, manager.stop("c1"), count - 1)
 }
 
+// A whole chain is named, and the failed stop of its wanter keeps it from giving way to a rival.
+fn wanted_chain_is_kept() {
+  wanter = Component { name: "wanter", wants: names() }
+  rival = Component { name: "rival", conflicts: ["wanter", "c0"] }
+  var manager = Manager.new(chain_of(count) + [wanter, rival])
+  starts = (names() + ["wanter"]).map(name => Change.start(name))
+  drain(edit manager, manager.request(starts), count + 1)
+  drain(edit manager, manager.start("rival"), 1, :failed)
+  drain(edit manager, manager.stop("wanter"), 1)
+  drain(edit manager, manager.stop("c0"), count)
+}
+
 fn with_a_retry(components: [Component]) -> Manager {
   Manager.new(components.map(each => Component { ..each, retries: 1 }))
 }
@@ -236,6 +248,7 @@ fn main() {
   timed("a request for each", () => request_for_each())
   timed("all stops fail", () => all_stops_fail())
   timed("a named chain is kept", () => named_chain_is_kept())
+  timed("a wanted chain is kept", () => wanted_chain_is_kept())
   timed("the base of a chain dies", () => base_of_a_chain_dies())
   timed("a whole chain dies", () => whole_chain_dies())
   timed("the helper of all dies", () => helper_of_all_dies())

@@ -121,3 +121,17 @@ test "a kept want still has the restart that was waiting" {
   expect app.settle() == ["start log"]
   expect stop_web(edit app) == ""
 }
+
+test "a called-off rival's helper is still meant to run if the wanter wants it too" {
+  var app = Driver.new([
+    Component { name: "log" },
+    Component { name: "syslog", conflicts: ["log"] },
+    Component { name: "web", wants: ["log", "syslog"] },
+    Component { name: "upgrade", requires: ["syslog"], conflicts: ["web"] },
+  ])
+
+  app.run(["web"])
+  expect app.start("upgrade") == "stop web"
+  expect app.botch("stop web") == "stop log, cancel start upgrade"
+  expect app.settle() == ["start syslog"]
+}
