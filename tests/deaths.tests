@@ -1,5 +1,5 @@
 import ondemand { Component, NotRunning, UnknownComponent }
-import ./driver { Driver, running_site, shop, site }
+import ./driver { Driver, running_site, running_with_log, shop, site }
 
 test "a dead component comes back once its dependents have stopped, and so do they" {
   var app = running_site()
@@ -128,4 +128,9 @@ test "a named component is still named after a retry" {
   expect app.settle() == ["start db", "start job"]
   expect app.stop("job") == "stop job"
   expect app.settle() == []
+}
+
+test "the helpers that a dead component wants don't wait for it" {
+  var app = running_with_log(retries: 0)
+  expect app.kill("db") == "stop log, stop web" and app.status("db") == "dead"
 }

@@ -97,3 +97,15 @@ pub fn running_site(retries: Int = 2) -> Driver {
   expect app.settle() == ["start api, start job", "start web"]
   app
 }
+
+// web requires db, which wants log, and all three are running.
+pub fn running_with_log(retries: Int) -> Driver {
+  var app = Driver.new([
+    Component { name: "log" },
+    Component { name: "db", wants: ["log"], retries },
+    Component { name: "web", requires: ["db"] },
+  ])
+
+  app.run(["web"])
+  app
+}

@@ -95,3 +95,36 @@ test "a named component that a rival pushed out keeps its own helper if a failed
   expect app.stop("db") == "stop db"
   expect app.settle() == ["stop disk"]
 }
+
+test "a failed stop cancels a requirement's restart, but not those of its other dependents" {
+  var app = Driver.new([
+    Component { name: "db" },
+    Component { name: "api", requires: ["db"] },
+    Component { name: "web", requires: ["api"] },
+    Component { name: "job", requires: ["db"] },
+  ])
+
+  expect app.request([:start("web"), :start("job")]) == "start db"
+  expect app.settle() == ["start api, start job", "start web"]
+  expect app.restart("db") == "stop web, stop job"
+  expect app.botch("stop job") == "cancel restart db, cancel start job"
+  expect app.finish("stop web") == "stop api"
+  expect app.finish("stop api") == "start api"
+  expect app.finish("start api") == "start web"
+  expect app.finish("start web") == ""
+}
+
+test "what a rival pushed out doesn't come back when the rival fails to start" {
+  var app = Driver.new([
+    Component { name: "db" },
+    Component { name: "web", requires: ["db"] },
+    Component { name: "upgrade", requires: ["db"], conflicts: ["web"] },
+  ])
+
+  app.run(["web"])
+  expect app.start("upgrade") == "stop web"
+  expect app.finish("stop web") == "start upgrade"
+  expect app.botch("start upgrade") == "stop db"
+  expect app.finish("stop db") == ""
+  expect ["db", "web", "upgrade"].all(name => app.status(name) == "stopped")
+}

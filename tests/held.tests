@@ -1,7 +1,7 @@
 // Has a failed stop keep something running on a dead component.
 
 import ondemand { Change, Component }
-import ./driver { Driver, running_site }
+import ./driver { Driver, running_site, running_with_log }
 
 const all_given_up = "cancel start db, cancel restart api, cancel start web, cancel start job"
 
@@ -143,4 +143,13 @@ test "a want of a dead component doesn't keep the helpers that run on it" {
   expect app.botch("stop web") == "cancel stop plugin"
   expect app.stop("web") == "stop web"
   expect app.settle() == ["stop plugin"] and app.status("db") == "stopped"
+}
+
+test "a dead component keeps its wants for as long as a failed stop keeps something on it" {
+  var app = running_with_log(retries: 1)
+  expect app.kill("db") == "stop web"
+  expect app.botch("stop web") == "cancel start db, cancel start web"
+  expect ["log", "db", "web"].map(name => app.status(name)) == ["running", "dead", "running"]
+  expect app.stop("web") == "stop log, stop web"
+  expect app.finish("stop web") == "" and app.status("db") == "stopped"
 }

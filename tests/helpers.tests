@@ -93,3 +93,22 @@ test "a helper that only a new want would want is unneeded, so a nearer want tak
     == "stop radio, start phone, start ringer, shed speaker"
   expect app.settle() == ["stop speaker", "start headset"]
 }
+
+// web and log are running, and audit has been shed.
+fn running_without_audit(audit_wants: [Text]) -> Driver {
+  var app = Driver.new([
+    Component { name: "web", wants: ["log"] },
+    Component { name: "log", wants: ["audit"] },
+    Component { name: "audit", wants: audit_wants, conflicts: ["log"] },
+  ])
+
+  expect app.start("web") == "start web, start log, shed audit"
+  expect app.settle() == []
+  app
+}
+
+test "a wanter stops first unless it's on a cycle, even one that's partly stopped" {
+  var on_cycle = running_without_audit(["web"]), off_cycle = running_without_audit([])
+  expect on_cycle.stop("web") == "stop web, stop log"
+  expect off_cycle.stop("web") == "stop web" and off_cycle.finish("stop web") == "stop log"
+}

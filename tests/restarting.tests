@@ -1,3 +1,4 @@
+import ondemand { Component }
 import ./driver { Driver, shop }
 
 test "a restart takes along the dependents that are up, and leaves the requirements running" {
@@ -65,4 +66,15 @@ test "a restarted helper stays a helper if its user is restarted with it" {
   expect app.settle() == ["stop db", "stop disk", "start disk", "start db"]
   expect app.stop("db") == "stop db"
   expect app.settle() == ["stop disk"]
+}
+
+test "a restart that a stop canceled still happens if that stop is undone" {
+  var app = Driver.new([Component { name: "db" }, Component { name: "job", requires: ["db"] }])
+  app.run(["job"])
+  expect app.restart("db") == "stop job"
+  expect app.stop("db") == "cancel restart db, cancel start job"
+  expect app.start("db") == "cancel stop db" and app.status("db") == "running, to restart"
+  expect app.finish("stop job") == "stop db"
+  expect app.finish("stop db") == "start db"
+  expect app.finish("start db") == "" and app.status("job") == "stopped"
 }
