@@ -1,3 +1,5 @@
+// Reports the death of a running component, and follows what stops and what comes back.
+
 import ondemand { Component, NotRunning, UnknownComponent }
 import ./driver { Driver, running_site, running_with_log, shop, site }
 
