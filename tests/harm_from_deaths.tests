@@ -3,11 +3,12 @@
 
 import ondemand { Action, Change, Component, Manager, Outcome, State, Update }
 import random { Rng }
+import ./blueprint { Blueprint }
 import ./driver { Driver }
 import ./worlds { random_batch, random_mortals, random_request, stubborn_outcome }
 
 type Watcher {
-  components: List<Component>,
+  blueprint: Blueprint,
   manager: Manager,
   // Each one's state, going by the actions, the reports and the deaths.
   states: Map<Text, State>,
@@ -20,21 +21,7 @@ type Watcher {
 
 fn Watcher.new(components: [Component]) -> Watcher {
   states = Map.of(components, each => (each.name, State.stopped))
-  Watcher { components, manager: Manager.new(components), states }
-}
-
-fn Watcher.declared(self, name: Str) -> Component {
-  @components.first_where(each => each.name == name) else panic("an undeclared name")
-}
-
-// Returns all that a component requires, however indirectly.
-fn Watcher.under(self, name: Str) -> Set<Text> {
-  var found = Set.of(@declared(name).requires)
-  for _ in @components {
-    for each in found.keys() { found.extend(@declared(each).requires) }
-  }
-
-  found
+  Watcher { blueprint: Blueprint { components }, manager: Manager.new(components), states }
 }
 
 fn Watcher.in_state(self, state: State) -> List<Text> {
@@ -53,7 +40,7 @@ fn Watcher.adopt(edit self, names: [Text]) {
   expect names.all(name => @states[name] == :stopped)
   expect update.actions.all(action => not names.has(action.component))
   for name in names { @states[name] = :running }
-  expect names.all(name => @under(name).all(each => @states[each] == :running))
+  expect names.all(name => @blueprint.under(name).all(each => @states[each] == :running))
   @retried.clear()
   @stuck.clear()
   @accept(update)
@@ -72,7 +59,7 @@ fn Watcher.kill(edit self, name: Text) {
   @accept(update)
   if not was_restarting { @count_retry(name) }
   for user in @in_state(:running) + @in_state(:starting) {
-    if @under(user).has(name) { expect @manager.job(user) is some(:stop | :restart) }
+    if @blueprint.under(user).has(name) { expect @manager.job(user) is some(:stop | :restart) }
   }
 }
 
@@ -84,7 +71,7 @@ fn Watcher.report(edit self, at: Int, outcome: Outcome) {
   is_start = action.operation == :start
   @states[name] = if is_start == (outcome == :succeeded) { :running } else { :stopped }
   if outcome == :failed and not is_start {
-    dead = @under(name).filter(each => @states[each] == :dead)
+    dead = @blueprint.under(name).filter(each => @states[each] == :dead)
     if not dead.is_empty() { @stuck.add(name) }
     expect dead.all(each => @manager.job(each) is none)
   }
@@ -96,19 +83,20 @@ fn Watcher.report(edit self, at: Int, outcome: Outcome) {
 fn Watcher.count_retry(edit self, name: Text) {
   if @states[name] != :starting and @manager.job(name) is none { return }
   @retried.increment(name)
-  expect @retried[name] <= @declared(name).retries
+  expect @retried[name] <= @blueprint.declared(name).retries
 }
 
 fn Watcher.accept(edit self, update: Update) {
   for name in @in_state(:dead) {
-    users = @states.keys().filter(user => @under(user).has(name))
+    users = @states.keys().filter(user => @blueprint.under(user).has(name))
     if users.all(user => @states[user] is :stopped | :dead) { @states[name] = :stopped }
   }
 
   for action in update.actions {
     name = action.component
     if action.operation == :start {
-      expect @states[name] == :stopped and @under(name).all(each => @states[each] == :running)
+      expect @states[name] == :stopped
+        and @blueprint.under(name).all(each => @states[each] == :running)
       @states[name] = :starting
     } else {
       expect @states[name] == :running and not @stuck.has(name)
@@ -118,7 +106,7 @@ fn Watcher.accept(edit self, update: Update) {
     @outstanding.push(action)
   }
 
-  for each in @components {
+  for each in @blueprint.components {
     expect @manager.state(each.name) == @states[each.name]
     if @states[each.name] != :stopped {
       expect each.requires.all(name => @states[name] is :running | :dead)
@@ -138,16 +126,18 @@ fn stirred(edit rng: Rng, is_adopting: Bool) -> Watcher {
     }
 
     if is_adopting and rng.below(4) == 0 {
-      watcher.adopt(random_batch(edit rng, watcher.components, watcher.in_state(:stopped)))
+      watcher.adopt(
+        random_batch(edit rng, watcher.blueprint.components, watcher.in_state(:stopped))
+      )
     }
 
-    name = watcher.components[rng.below(watcher.components.size)].name
+    name = watcher.blueprint.components[rng.below(watcher.blueprint.components.size)].name
     if rng.below(30) == 0 {
       watcher.refill(name)
     } else if rng.below(3) == 0 and watcher.states[name] == :running {
       watcher.kill(name)
     } else if watcher.outstanding.is_empty() or rng.below(5) == 0 {
-      watcher.request(random_request(edit rng, watcher.components.size))
+      watcher.request(random_request(edit rng, watcher.blueprint.components.size))
     } else {
       at = rng.below(watcher.outstanding.size)
       watcher.report(at, stubborn_outcome(edit rng, watcher.outstanding[at]))
@@ -163,7 +153,7 @@ fn stir_and_kill_all(is_adopting: Bool) {
     var watcher = stirred(edit rng, is_adopting)
 
     // Each can die three times, and each death can restart them all.
-    count = watcher.components.size
+    count = watcher.blueprint.components.size
     for _ in 0..6 * count * (count + 1) {
       running = watcher.in_state(:running)
       if not watcher.outstanding.is_empty() and (running.is_empty() or rng.below(4) != 0) {

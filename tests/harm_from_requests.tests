@@ -3,10 +3,11 @@
 
 import ondemand { Action, Canceled, Change, Component, Job, Manager, Operation, Outcome, Update }
 import random
+import ./blueprint { Blueprint }
 import ./worlds { random_components, random_outcome, random_request, random_sweep }
 
 type Watcher {
-  components: List<Component>,
+  blueprint: Blueprint,
   manager: Manager,
   running: Set<Text> = Set(),
   outstanding: List<Action> = [],
@@ -25,11 +26,7 @@ type Watcher {
 }
 
 fn Watcher.new(components: [Component]) -> Watcher {
-  Watcher { components, manager: Manager.new(components) }
-}
-
-fn Watcher.declared(self, name: Str) -> Component {
-  @components.first_where(each => each.name == name) else panic("an undeclared name")
+  Watcher { blueprint: Blueprint { components }, manager: Manager.new(components) }
 }
 
 fn Watcher.is_busy(self, name: Str) -> Bool { @outstanding.any(action => action.component == name) }
@@ -40,21 +37,12 @@ fn Watcher.starting(self) -> List<Text> {
 
 fn Watcher.is_active(self, name: Str) -> Bool { @running.has(name) or @is_busy(name) }
 
-// Returns the names and all that they lead to, through the given relation.
-fn Watcher.closure(self, names: [Text], next: fn(Component) -> List<Text>) -> Set<Text> {
-  var found = Set.of(names)
-  for _ in @components {
-    for name in found.keys() { found.extend(next(@declared(name))) }
-  }
-
-  found
-}
-
-fn Watcher.needs(self, names: [Text]) -> Set<Text> { @closure(names, each => each.requires) }
-
 // Returns the users, and what they require or want among the given components, and so on.
 fn Watcher.used_by(self, users: Set<Text>, among: Set<Text>) -> Set<Text> {
-  @closure(users.keys(), each => (each.requires + each.wants).filter(name => among.has(name)))
+  @blueprint.closure(
+    users.keys(),
+    each => (each.requires + each.wants).filter(name => among.has(name)),
+  )
 }
 
 // Nothing that's meant to run leads to it, except for helpers on a cycle with it.
@@ -64,19 +52,15 @@ fn Watcher.has_no_user(self, name: Text) -> Bool {
   not @used_by(others, @meant_to_run).has(name)
 }
 
-fn Watcher.are_rivals(self, first: Str, second: Str) -> Bool {
-  @declared(first).conflicts.has(second) or @declared(second).conflicts.has(first)
-}
-
 fn Watcher.request(edit self, changes: [Change]) {
   starts: List<Text> =
     changes.filter_map(change => if change is :start(name) { name } else { none })
   stops: List<Text> = changes.filter_map(change => if change is :stop(name) { name } else { none })
   restarts: List<Text> =
     changes.filter_map(change => if change is :restart(name) { name } else { none })
-  needed = @needs(starts + restarts)
+  needed = @blueprint.needs(starts + restarts)
   is_contradictory = needed.any(name => {
-    stops.has(name) or @declared(name).conflicts.any(rival => needed.has(rival))
+    stops.has(name) or @blueprint.declared(name).conflicts.any(rival => needed.has(rival))
   })
 
   before = @manager
@@ -97,7 +81,7 @@ fn Watcher.request(edit self, changes: [Change]) {
 
   @asked_for.extend(restarts.filter(name => @has_no_user(name)))
   for name in @running.keys() + @starting() {
-    if @needs([name]).any(each => restarts.has(each)) { @to_restart.add(name) }
+    if @blueprint.needs([name]).any(each => restarts.has(each)) { @to_restart.add(name) }
   }
 
   @accept(update)
@@ -116,11 +100,11 @@ fn Watcher.report(edit self, at: Int, outcome: Outcome) {
   } else {
     was_to_stay_down = not @meant_to_run.has(name)
     if was_to_stay_down { @asked_for.add(name) }
-    @asked_for.add_all(@giving_way.intersection(@needs([name])))
+    @asked_for.add_all(@giving_way.intersection(@blueprint.needs([name])))
     @giving_way.remove_all(@asked_for)
-    @to_restart.remove_all(@needs([name]))
-    @expect_no_needless_loss(@needs([name]), [])
-    expect @needs([name]).has_all(@told_to_stop.intersection(@meant_to_run))
+    @to_restart.remove_all(@blueprint.needs([name]))
+    @expect_no_needless_loss(@blueprint.needs([name]), [])
+    expect @blueprint.needs([name]).has_all(@told_to_stop.intersection(@meant_to_run))
     if was_to_stay_down { @expect_wants_kept(name) }
   }
 
@@ -131,11 +115,11 @@ fn Watcher.report(edit self, at: Int, outcome: Outcome) {
 // without a reason that still stands.
 fn Watcher.expect_wants_kept(edit self, name: Text) {
   kept = @used_by(Set.of([name]), @meant_to_run)
-  for wanted in kept.keys().flat_map(user => @declared(user).wants) {
-    expect @meant_to_run.has(wanted) or @needs([wanted]).any(each => {
+  for wanted in kept.keys().flat_map(user => @blueprint.declared(user).wants) {
+    expect @meant_to_run.has(wanted) or @blueprint.needs([wanted]).any(each => {
       not (@running.has(each) or @starting().has(each))
         or @told_to_stop.has(each)
-        or @meant_to_run.any(other => @are_rivals(each, other))
+        or @meant_to_run.any(other => @blueprint.are_rivals(each, other))
     })
   }
 
@@ -147,15 +131,15 @@ fn Watcher.expect_wants_kept(edit self, name: Text) {
 // those two give cause to give anything up, and what the call merely wants never does.
 fn Watcher.expect_no_needless_loss(edit self, needed: Set<Text>, barred: [Text]) {
   spared = @meant_to_run.union(needed).filter(name => {
-    not @needs([name])
-      .any(each => barred.has(each) or needed.any(other => @are_rivals(each, other)))
+    not @blueprint.needs([name])
+      .any(each => barred.has(each) or needed.any(other => @blueprint.are_rivals(each, other)))
   })
 
   @giving_way =
     @giving_way.union(@asked_for.difference(spared)).filter(name => not barred.has(name))
   @asked_for.retain_all(spared)
   @meant_to_run = Set()
-  for each in @components {
+  for each in @blueprint.components {
     is_meant_to_run = match @manager.job(each.name) {
       some(job) => job != :stop
       none => @manager.state(each.name) is :starting | :running
@@ -180,7 +164,7 @@ fn operations_of(job: Job?) -> List<Operation> {
 // canceled, and nothing else is listed.
 fn Watcher.expect_jobs_accounted_for(edit self, update: Update) {
   var dropped = List<Canceled>()
-  for each in @components {
+  for each in @blueprint.components {
     name = each.name
     job = @manager.job(name)
     if @jobs.swap_remove(name) is some(earlier) {
@@ -216,7 +200,7 @@ fn Watcher.accept(edit self, update: Update) {
   }
 
   @giving_way = @giving_way.filter(name => @is_active(name))
-  for each in @components {
+  for each in @blueprint.components {
     if @is_active(each.name) {
       expect each.requires.all(name => @running.has(name))
       expect not each.conflicts.any(name => @is_active(name))
@@ -224,14 +208,14 @@ fn Watcher.accept(edit self, update: Update) {
   }
 
   if @outstanding.is_empty() {
-    expect @components.all(each => @manager.job(each.name) is none)
+    expect @blueprint.components.all(each => @manager.job(each.name) is none)
     expect @running == @meant_to_run and @to_restart.is_empty()
   }
 }
 
 // Each component has at most three actions left: the outstanding one, a stop and a start.
 fn Watcher.settle(edit self) {
-  for _ in 0..3 * @components.size {
+  for _ in 0..3 * @blueprint.components.size {
     if not @outstanding.is_empty() { @report(0, :succeeded) }
   }
 
@@ -245,7 +229,7 @@ test "no harm is done, however requests overlap and whichever actions fail" {
     var watcher = Watcher.new(random_components(edit rng))
     for _ in 0..60 {
       if watcher.outstanding.is_empty() or rng.below(3) == 0 {
-        watcher.request(random_request(edit rng, watcher.components.size))
+        watcher.request(random_request(edit rng, watcher.blueprint.components.size))
       } else {
         watcher.report(rng.below(watcher.outstanding.size), random_outcome(edit rng))
       }
@@ -261,7 +245,7 @@ test "however much one request restarts, each helper still stops with its last u
   for seed in 0..1500 {
     var rng = random.new(u64(seed))
     var watcher = Watcher.new(random_components(edit rng))
-    count = watcher.components.size
+    count = watcher.blueprint.components.size
     for _ in 0..3 { watcher.request(random_request(edit rng, count)) }
     if rng.below(2) == 0 { watcher.settle() }
     watcher.request(random_sweep(edit rng, count, watcher.meant_to_run.keys()))
@@ -277,7 +261,7 @@ test "whichever stops fail, what was named outlasts its users, and helpers don't
   for seed in 0..1000 {
     var rng = random.new(u64(seed))
     var watcher = Watcher.new(random_components(edit rng))
-    names = watcher.components.map(each => each.name)
+    names = watcher.blueprint.components.map(each => each.name)
     for name in names { watcher.request([:start(name)]) }
     watcher.settle()
     for _ in 0..3 {
@@ -339,11 +323,11 @@ test "the work comes to an end even if every action fails" {
     var rng = random.new(u64(seed))
     var watcher = Watcher.new(random_components(edit rng))
     for round in 0..8 {
-      watcher.request(random_request(edit rng, watcher.components.size))
+      watcher.request(random_request(edit rng, watcher.blueprint.components.size))
       if round < 4 { watcher.settle() }
     }
 
-    for _ in 0..3 * watcher.components.size {
+    for _ in 0..3 * watcher.blueprint.components.size {
       if not watcher.outstanding.is_empty() { watcher.report(0, :failed) }
     }
 

@@ -3,6 +3,7 @@
 
 import ondemand { Action, Canceled, Change, Component, Job, Manager, Outcome, State, Update }
 import random
+import ./blueprint { Blueprint }
 import ./worlds {
   random_batch, random_components, random_mortals, random_outcome, random_request, random_sweep,
   stubborn_outcome,
@@ -11,7 +12,7 @@ import ./worlds {
 type Names = Set<Text>
 
 type Model {
-  components: List<Component>,
+  blueprint: Blueprint,
   states: Map<Text, State>,
   up: Names = Set(),
   requested: Names = Set(),
@@ -29,29 +30,14 @@ data Answer { actions: List<Text>, canceled: List<Canceled>, shed: List<Text> = 
 
 fn Model.new(components: [Component]) -> Model {
   Model {
-    components,
+    blueprint: Blueprint { components },
     states: Map.of(components, each => (each.name, State.stopped)),
     retries_left: Map.of(components, each => (each.name, each.retries)),
   }
 }
 
-fn Model.declared(self, name: Str) -> Component {
-  @components.first_where(each => each.name == name) else panic("an undeclared name")
-}
-
-fn Model.closure(self, names: [Text], next: fn(Component) -> List<Text>) -> Names {
-  var found = Set.of(names)
-  for _ in @components {
-    for name in found.keys() { found.extend(next(@declared(name))) }
-  }
-
-  found
-}
-
-fn Model.needs(self, names: [Text]) -> Names { @closure(names, each => each.requires) }
-
 fn Model.clash(self, left: Names, right: Names) -> Bool {
-  left.any(a => right.any(b => @declared(a).conflicts.has(b) or @declared(b).conflicts.has(a)))
+  left.any(a => right.any(b => @blueprint.are_rivals(a, b)))
 }
 
 fn Model.has_run(self, name: Str) -> Bool { @states[name] is :starting | :running }
@@ -61,11 +47,13 @@ fn Model.names_where(self, test: fn(Text) -> Bool) -> Names { Set.of(@states.key
 fn Model.dead(self) -> Names { @names_where(name => @states[name] == :dead) }
 
 // Returns these and all that require them.
-fn Model.above(self, names: Names) -> Names { @names_where(name => @needs([name]).has_any(names)) }
+fn Model.above(self, names: Names) -> Names {
+  @names_where(name => @blueprint.needs([name]).has_any(names))
+}
 
 fn Model.meant_to_run(self) -> Names { @up.difference(@given_up) }
 
-fn Model.refill(edit self, name: Text) { @retries_left[name] = @declared(name).retries }
+fn Model.refill(edit self, name: Text) { @retries_left[name] = @blueprint.declared(name).retries }
 
 fn Model.job(self, name: Str) -> Job? {
   if not @has_run(name) {
@@ -76,7 +64,7 @@ fn Model.job(self, name: Str) -> Job? {
 }
 
 fn Model.used_by(self, users: [Text]) -> Names {
-  @closure(users, each => {
+  @blueprint.closure(users, each => {
     wants = each.wants.filter(name => not @given_up.has(name))
     (each.requires + wants).filter(name => @up.has(name))
   })
@@ -90,7 +78,8 @@ fn Model.impose(edit self, required: Names, stops: Names, lost: Names = Set()) {
   @up.add_all(required)
   @up.remove_all(lost)
   @up = @up.filter(
-    name => not @needs([name]).has_any(stops) and not @clash(@needs([name]), required)
+    name => not @blueprint.needs([name]).has_any(stops)
+      and not @clash(@blueprint.needs([name]), required)
   )
   @displaced = @displaced.union(@requested.difference(@up)).difference(stops)
   @requested.retain_all(@up)
@@ -99,10 +88,10 @@ fn Model.impose(edit self, required: Names, stops: Names, lost: Names = Set()) {
 
 fn Model.add_wants(edit self, required: Names, barred: Names) -> List<Text> {
   var queue = required.keys(), shed = List<Text>()
-  for at in 0..@components.size {
+  for at in 0..@blueprint.components.size {
     wanter = queue.get(at) else break
-    for wanted in @declared(wanter).wants {
-      group = @needs([wanted])
+    for wanted in @blueprint.declared(wanter).wants {
+      group = @blueprint.needs([wanted])
       if group.has_any(barred) or @clash(group, @up.union(group)) {
         shed.push_unique(wanted)
       } else {
@@ -142,17 +131,17 @@ fn Model.merge(edit self, changes: [Change]) -> List<Text> {
 
   @requested.extend(ups)
   @told_to_stop.add_all(stops)
-  @impose(@needs(ups), stops)
+  @impose(@blueprint.needs(ups), stops)
 
   // What's restarted along with a requirement may have a dead one of its own.
-  var ending = restarts.union(@given_up.intersection(@needs(ups)))
-  for _ in @components {
+  var ending = restarts.union(@given_up.intersection(@blueprint.needs(ups)))
+  for _ in @blueprint.components {
     again = @above(ending).intersection(@up)
-    ending.add_all(@given_up.intersection(@needs(again.keys())))
+    ending.add_all(@given_up.intersection(@blueprint.needs(again.keys())))
   }
 
   @given_up.remove_all(ending.intersection(@up))
-  shed = @add_wants(@needs(ups), stops.union(@given_up))
+  shed = @add_wants(@blueprint.needs(ups), stops.union(@given_up))
   @displaced.remove_all(@up)
 
   helpers =
@@ -174,7 +163,7 @@ fn Model.refusal_to_adopt(self, names: [Text]) -> Text? {
     if names.has(name) and state != :stopped { return "{name} is {state.name}, and not stopped" }
   }
 
-  required = @needs(names)
+  required = @blueprint.needs(names)
   for other, state in @states {
     if required.has(other) and not names.has(other) and state != :running {
       return "{other} is {state.name}, and not running"
@@ -195,7 +184,7 @@ fn Model.adopt(edit self, names: [Text]) -> Answer {
   shed = @merge(names.map(name => Change.start(name)))
   for name in names {
     @states[name] = :running
-    if @needs([name]).has_any(@to_restart) { @to_restart.add(name) }
+    if @blueprint.needs([name]).has_any(@to_restart) { @to_restart.add(name) }
 
     // A start of its own that was waiting isn't canceled.
     before.up.swap_remove(name)
@@ -215,18 +204,21 @@ fn Model.report(edit self, action: Action, outcome: Outcome) -> Answer {
     // A restart isn't canceled, since it still gets its start.
     if before.job(name) == :restart { before.states[name] = :stopped }
   } else if outcome == :failed {
-    @to_restart.remove_all(@needs([name]))
-    dead = @dead().intersection(@needs([name]))
+    @to_restart.remove_all(@blueprint.needs([name]))
+    dead = @dead().intersection(@blueprint.needs([name]))
     if not @up.has(name) or not dead.is_empty() {
-      lost = @above(dead.difference(@given_up)).difference(@needs([name]))
+      lost = @above(dead.difference(@given_up)).difference(@blueprint.needs([name]))
       @given_up.add_all(dead)
       @requested.remove_all(dead)
       @displaced.remove_all(dead)
       @requested.add(name)
-      @impose(@needs([name]), Set(), lost)
+      @impose(@blueprint.needs([name]), Set(), lost)
       not_stopping = @names_where(each => @has_run(each) or @states[each] == :dead)
       available = @up.union(not_stopping.difference(@told_to_stop))
-      _ = @add_wants(@needs([name]), Set.of(@states.keys()).difference(available).union(@given_up))
+      _ = @add_wants(
+        @blueprint.needs([name]),
+        Set.of(@states.keys()).difference(available).union(@given_up),
+      )
     }
 
     @requested.add_all(@displaced.intersection(@up))
@@ -265,7 +257,7 @@ fn Model.answer(edit self, before: Model, adopted: [Text] = []) -> Answer {
 
   @given_up = @dead().difference(@meant_to_run())
   @told_to_stop.remove_all(@up)
-  canceled = @components.filter_map(each => {
+  canceled = @blueprint.components.filter_map(each => {
     job = try before.job(each.name)
     if @job(each.name) == job { none } else { Canceled { component: each.name, job } }
   })
@@ -288,13 +280,13 @@ fn Model.answer(edit self, before: Model, adopted: [Text] = []) -> Answer {
 
 fn Model.can_start(self, name: Text) -> Bool {
   active = Set.of(@states.keys()).filter(each => @states[each] != :stopped)
-  @needs(@declared(name).requires).all(each => @states[each] == :running and @job(each) is none)
+  @blueprint.under(name).all(each => @states[each] == :running and @job(each) is none)
     and not @clash(Set.of([name]), active)
 }
 
 fn Model.can_stop(self, name: Text) -> Bool {
-  leads_to = @closure([name], each => each.requires + each.wants)
-  not @components.any(user => {
+  leads_to = @blueprint.closure([name], each => each.requires + each.wants)
+  not @blueprint.components.any(user => {
     state = @states[user.name]
     is_leaving = state == :stopping or @job(user.name) is some(:stop | :restart)
     (user.requires.has(name) and state != :stopped)

@@ -2,33 +2,34 @@
 
 import ondemand { Change, Component, Manager, Update }
 import random { Rng }
+import ./blueprint { Blueprint }
 import ./worlds { random_mortals, random_request }
 
 // What's really up needn't be what the Manager has been told.
-type Machine { components: List<Component>, manager: Manager, up: Set<Text> }
+type Machine { blueprint: Blueprint, manager: Manager, up: Set<Text> }
 
 fn Machine.new(components: [Component], survivors: [Text]) -> Machine {
-  Machine { components, manager: Manager.new(components), up: Set.of(survivors) }
-}
-
-fn Machine.declared(self, name: Str) -> Component {
-  @components.first_where(each => each.name == name) else panic("an undeclared name")
+  Machine {
+    blueprint: Blueprint { components },
+    manager: Manager.new(components),
+    up: Set.of(survivors),
+  }
 }
 
 fn Machine.start(edit self, name: Text) {
   expect not @up.has(name)
   for other in @up {
-    expect not @declared(name).conflicts.has(other) and not @declared(other).conflicts.has(name)
-    expect not @declared(other).requires.has(name)
+    expect not @blueprint.are_rivals(name, other)
+    expect not @blueprint.declared(other).requires.has(name)
   }
 
-  expect @declared(name).requires.all(other => @up.has(other))
+  expect @blueprint.declared(name).requires.all(other => @up.has(other))
   @up.add(name)
 }
 
 fn Machine.stop(edit self, name: Text) {
   expect @up.swap_remove(name)
-  expect not @up.any(other => @declared(other).requires.has(name))
+  expect not @up.any(other => @blueprint.declared(other).requires.has(name))
 }
 
 fn Machine.carry_out(edit self, update: Update) {
@@ -45,20 +46,16 @@ fn Machine.carry_out(edit self, update: Update) {
 
 // These are README.md's steps, so the two have to change together.
 fn Machine.take_over(edit self) {
-  stranded = @up.keys().filter(name => not @has_all_it_needs(name))
+  stranded = @up.keys().filter(name => not @up.has_all(@blueprint.under(name)))
   for name in stranded { @stop_with_dependents(name) }
   @carry_out(@manager.adopt_all(@up.keys()))
   @carry_out(@manager.request(stranded.map(name => Change.start(name))))
 }
 
-fn Machine.has_all_it_needs(self, name: Text) -> Bool {
-  @declared(name).requires.all(other => @up.has(other) and @has_all_it_needs(other))
-}
-
 fn Machine.stop_with_dependents(edit self, name: Text) {
   if not @up.has(name) { return }
   for user in @up.keys() {
-    if @declared(user).requires.has(name) { @stop_with_dependents(user) }
+    if @blueprint.declared(user).requires.has(name) { @stop_with_dependents(user) }
   }
 
   @stop(name)
