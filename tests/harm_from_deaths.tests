@@ -7,7 +7,7 @@ import ./blueprint { Blueprint }
 import ./driver { Driver }
 import ./worlds { random_batch, random_mortals, random_request, stubborn_outcome }
 
-type Watcher {
+type DeathWatcher {
   blueprint: Blueprint,
   manager: Manager,
   // Each one's state, going by the actions, the reports and the deaths.
@@ -19,23 +19,23 @@ type Watcher {
   stuck: Set<Text> = Set(),
 }
 
-fn Watcher.new(components: [Component]) -> Watcher {
+fn DeathWatcher.new(components: [Component]) -> DeathWatcher {
   states = Map.of(components, each => (each.name, State.stopped))
-  Watcher { blueprint: Blueprint { components }, manager: Manager.new(components), states }
+  DeathWatcher { blueprint: Blueprint { components }, manager: Manager.new(components), states }
 }
 
-fn Watcher.in_state(self, state: State) -> List<Text> {
+fn DeathWatcher.in_state(self, state: State) -> List<Text> {
   @states.keys().filter(name => @states[name] == state)
 }
 
-fn Watcher.request(edit self, changes: [Change]) {
+fn DeathWatcher.request(edit self, changes: [Change]) {
   update = @manager.request(changes) catch _ { return }
   @retried.clear()
   @stuck.clear()
   @accept(update)
 }
 
-fn Watcher.adopt(edit self, names: [Text]) {
+fn DeathWatcher.adopt(edit self, names: [Text]) {
   update = @manager.adopt_all(names) catch _ { return }
   expect names.all(name => @states[name] == :stopped)
   expect update.actions.all(action => not names.has(action.component))
@@ -46,12 +46,12 @@ fn Watcher.adopt(edit self, names: [Text]) {
   @accept(update)
 }
 
-fn Watcher.refill(edit self, name: Str) {
+fn DeathWatcher.refill(edit self, name: Str) {
   @manager.refill_retries(name)
   @retried.swap_remove(name)
 }
 
-fn Watcher.kill(edit self, name: Text) {
+fn DeathWatcher.kill(edit self, name: Text) {
   was_restarting = @manager.job(name) == :restart
   update = @manager.report_death(name)
   @states[name] = :dead
@@ -63,7 +63,7 @@ fn Watcher.kill(edit self, name: Text) {
   }
 }
 
-fn Watcher.report(edit self, at: Int, outcome: Outcome) {
+fn DeathWatcher.report(edit self, at: Int, outcome: Outcome) {
   action = @outstanding.remove(at)
   name = action.component
   was_restarting = @manager.job(name) == :restart
@@ -80,13 +80,13 @@ fn Watcher.report(edit self, at: Int, outcome: Outcome) {
   if outcome == :failed and is_start and not was_restarting { @count_retry(name) }
 }
 
-fn Watcher.count_retry(edit self, name: Text) {
+fn DeathWatcher.count_retry(edit self, name: Text) {
   if @states[name] != :starting and @manager.job(name) is none { return }
   @retried.increment(name)
   expect @retried[name] <= @blueprint.declared(name).retries
 }
 
-fn Watcher.accept(edit self, update: Update) {
+fn DeathWatcher.accept(edit self, update: Update) {
   for name in @in_state(:dead) {
     users = @states.keys().filter(user => @blueprint.under(user).has(name))
     if users.all(user => @states[user] is :stopped | :dead) { @states[name] = :stopped }
@@ -118,8 +118,8 @@ fn Watcher.accept(edit self, update: Update) {
 }
 
 // Makes requests, kills components, reports actions and perhaps adopts, in any order.
-fn stirred(edit rng: Rng, is_adopting: Bool) -> Watcher {
-  var watcher = Watcher.new(random_mortals(edit rng))
+fn stirred(edit rng: Rng, is_adopting: Bool) -> DeathWatcher {
+  var watcher = DeathWatcher.new(random_mortals(edit rng))
   for _ in 0..50 {
     if is_adopting and rng.choice(watcher.in_state(:stopped)) is some(found) {
       watcher.adopt([found])

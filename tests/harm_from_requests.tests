@@ -6,7 +6,7 @@ import random
 import ./blueprint { Blueprint }
 import ./worlds { random_components, random_outcome, random_request, random_sweep }
 
-type Watcher {
+type RequestWatcher {
   blueprint: Blueprint,
   manager: Manager,
   running: Set<Text> = Set(),
@@ -21,24 +21,29 @@ type Watcher {
   told_to_stop: Set<Text> = Set(),
   // Those whose present run a restart has given cause to end.
   to_restart: Set<Text> = Set(),
-  // The jobs that were waiting after the last call.
-  jobs: Map<Text, Job> = Map(),
+  // Each one's job after the last call.
+  jobs: Map<Text, Job?>,
 }
 
-fn Watcher.new(components: [Component]) -> Watcher {
-  Watcher { blueprint: Blueprint { components }, manager: Manager.new(components) }
+fn RequestWatcher.new(components: [Component]) -> RequestWatcher {
+  jobs: Map<Text, Job?> = Map.of(components, each => (each.name, none))
+  RequestWatcher { blueprint: Blueprint { components }, manager: Manager.new(components), jobs }
 }
 
-fn Watcher.is_busy(self, name: Str) -> Bool { @outstanding.any(action => action.component == name) }
+fn RequestWatcher.names(self) -> List<Text> { @blueprint.components.map(each => each.name) }
 
-fn Watcher.starting(self) -> List<Text> {
+fn RequestWatcher.is_busy(self, name: Str) -> Bool {
+  @outstanding.any(action => action.component == name)
+}
+
+fn RequestWatcher.starting(self) -> List<Text> {
   @outstanding.filter(action => action.operation == :start).map(action => action.component)
 }
 
-fn Watcher.is_active(self, name: Str) -> Bool { @running.has(name) or @is_busy(name) }
+fn RequestWatcher.is_active(self, name: Str) -> Bool { @running.has(name) or @is_busy(name) }
 
 // Returns the users, and what they require or want among the given components, and so on.
-fn Watcher.used_by(self, users: Set<Text>, among: Set<Text>) -> Set<Text> {
+fn RequestWatcher.used_by(self, users: Set<Text>, among: Set<Text>) -> Set<Text> {
   @blueprint.closure(
     users.keys(),
     each => (each.requires + each.wants).filter(name => among.has(name)),
@@ -46,13 +51,13 @@ fn Watcher.used_by(self, users: Set<Text>, among: Set<Text>) -> Set<Text> {
 }
 
 // Nothing that's meant to run leads to it, except for helpers on a cycle with it.
-fn Watcher.has_no_user(self, name: Text) -> Bool {
+fn RequestWatcher.has_no_user(self, name: Text) -> Bool {
   leads_to = @used_by(Set.of([name]), @meant_to_run)
   others = @asked_for.union(@meant_to_run.difference(leads_to))
   not @used_by(others, @meant_to_run).has(name)
 }
 
-fn Watcher.request(edit self, changes: [Change]) {
+fn RequestWatcher.request(edit self, changes: [Change]) {
   starts: List<Text> =
     changes.filter_map(change => if change is :start(name) { name } else { none })
   stops: List<Text> = changes.filter_map(change => if change is :stop(name) { name } else { none })
@@ -72,7 +77,7 @@ fn Watcher.request(edit self, changes: [Change]) {
   expect not is_contradictory
   expect update.shed.all(name => not needed.has(name))
   @asked_for.extend(starts + restarts.filter(name => not @meant_to_run.has(name)))
-  @expect_no_needless_loss(needed, stops)
+  @catch_up(needed, stops)
   expect not stops.any(name => @meant_to_run.has(name))
   @told_to_stop.extend(stops)
 
@@ -87,34 +92,46 @@ fn Watcher.request(edit self, changes: [Change]) {
   @accept(update)
 }
 
-fn Watcher.report(edit self, at: Int, outcome: Outcome) {
+fn RequestWatcher.report(edit self, at: Int, outcome: Outcome) {
   action = @outstanding.remove(at)
   name = action.component
   if (action.operation == :start) == (outcome == :succeeded) { @running.add(name) }
   update = @manager.report(action, outcome)
   if outcome == :succeeded {
-    @expect_no_needless_loss(Set(), [])
+    @catch_up(Set(), [])
   } else if action.operation == :start {
     is_tried_again = @to_restart.swap_remove(name)
-    @expect_no_needless_loss(Set(), if is_tried_again { [] } else { [name] })
+    @catch_up(Set(), if is_tried_again { [] } else { [name] })
   } else {
     was_to_stay_down = not @meant_to_run.has(name)
     if was_to_stay_down { @asked_for.add(name) }
     @asked_for.add_all(@giving_way.intersection(@blueprint.needs([name])))
     @giving_way.remove_all(@asked_for)
     @to_restart.remove_all(@blueprint.needs([name]))
-    @expect_no_needless_loss(@blueprint.needs([name]), [])
+    @catch_up(@blueprint.needs([name]), [])
     expect @blueprint.needs([name]).has_all(@told_to_stop.intersection(@meant_to_run))
-    if was_to_stay_down { @expect_wants_kept(name) }
+    if was_to_stay_down {
+      kept = @kept_by(name)
+      @expect_wants_kept(kept)
+      @name_again(kept)
+    }
   }
 
   @accept(update)
 }
 
-// After a component has failed to stop, nothing that it wants, however indirectly, is left to stop
-// without a reason that still stands.
-fn Watcher.expect_wants_kept(edit self, name: Text) {
-  kept = @used_by(Set.of([name]), @meant_to_run)
+// Returns a component whose stop has failed, and all that it uses of what's meant to run.
+fn RequestWatcher.kept_by(self, name: Text) -> Set<Text> { @used_by(Set.of([name]), @meant_to_run) }
+
+// Those that were giving way count as asked for again, now that a failed stop has kept them.
+fn RequestWatcher.name_again(edit self, kept: Set<Text>) {
+  @asked_for.add_all(@giving_way.intersection(kept))
+  @giving_way.remove_all(kept)
+}
+
+// Nothing that's wanted by what a failed stop kept is left to stop without a reason that still
+// stands.
+fn RequestWatcher.expect_wants_kept(self, kept: Set<Text>) {
   for wanted in kept.keys().flat_map(user => @blueprint.declared(user).wants) {
     expect @meant_to_run.has(wanted) or @blueprint.needs([wanted]).any(each => {
       not (@running.has(each) or @starting().has(each))
@@ -122,14 +139,11 @@ fn Watcher.expect_wants_kept(edit self, name: Text) {
         or @meant_to_run.any(other => @blueprint.are_rivals(each, other))
     })
   }
-
-  @asked_for.add_all(@giving_way.intersection(kept))
-  @giving_way.remove_all(kept)
 }
 
-// Looks at what's meant to run after a call that needed some components and barred others. Only
-// those two give cause to give anything up, and what the call merely wants never does.
-fn Watcher.expect_no_needless_loss(edit self, needed: Set<Text>, barred: [Text]) {
+// Catches up with what's meant to run after a call that needed some components and barred others.
+// Only those two give cause to give anything up, and what the call merely wants never does.
+fn RequestWatcher.catch_up(edit self, needed: Set<Text>, barred: [Text]) {
   spared = @meant_to_run.union(needed).filter(name => {
     not @blueprint.needs([name])
       .any(each => barred.has(each) or needed.any(other => @blueprint.are_rivals(each, other)))
@@ -138,17 +152,19 @@ fn Watcher.expect_no_needless_loss(edit self, needed: Set<Text>, barred: [Text])
   @giving_way =
     @giving_way.union(@asked_for.difference(spared)).filter(name => not barred.has(name))
   @asked_for.retain_all(spared)
-  @meant_to_run = Set()
-  for each in @blueprint.components {
-    is_meant_to_run = match @manager.job(each.name) {
-      some(job) => job != :stop
-      none => @manager.state(each.name) is :starting | :running
-    }
+  @meant_to_run = Set.of(@names().filter(name => is_meant_to_run(@manager, name)))
+  @expect_no_needless_loss(needed, spared)
+}
 
-    if is_meant_to_run { @meant_to_run.add(each.name) }
-  }
-
+fn RequestWatcher.expect_no_needless_loss(self, needed: Set<Text>, spared: Set<Text>) {
   expect @meant_to_run.has_all(@used_by(@asked_for.union(needed), spared))
+}
+
+fn is_meant_to_run(manager: Manager, name: Str) -> Bool {
+  match manager.job(name) {
+    some(job) => job != :stop
+    none => manager.state(name) is :starting | :running
+  }
 }
 
 fn operations_of(job: Job?) -> List<Operation> {
@@ -162,28 +178,25 @@ fn operations_of(job: Job?) -> List<Operation> {
 
 // No job vanishes. Each one that was waiting is handed out or still waits, or else it's listed as
 // canceled, and nothing else is listed.
-fn Watcher.expect_jobs_accounted_for(edit self, update: Update) {
+fn RequestWatcher.expect_jobs_accounted_for(self, update: Update) {
   var dropped = List<Canceled>()
-  for each in @blueprint.components {
-    name = each.name
-    job = @manager.job(name)
-    if @jobs.swap_remove(name) is some(earlier) {
+  for name in @names() {
+    if @jobs[name] is some(earlier) {
       handed_out = update.actions.filter(action => action.component == name)
-      ahead = handed_out.map(action => action.operation) + operations_of(job)
+      ahead = handed_out.map(action => action.operation) + operations_of(@manager.job(name))
 
       // After a failed start, a restart has nothing left to stop.
       owed = if earlier == :restart and not @is_active(name) { Job.start } else { earlier }
       if ahead != operations_of(owed) { dropped.push(Canceled { component: name, job: earlier }) }
     }
-
-    if job is some(waiting) { @jobs[name] = waiting }
   }
 
   expect update.canceled == dropped
 }
 
-fn Watcher.accept(edit self, update: Update) {
+fn RequestWatcher.accept(edit self, update: Update) {
   @expect_jobs_accounted_for(update)
+  for name in @names() { @jobs[name] = @manager.job(name) }
   expect @meant_to_run == @used_by(@asked_for, @meant_to_run)
   expect not @giving_way.has_any(@meant_to_run)
   @told_to_stop.remove_all(@meant_to_run)
@@ -214,7 +227,7 @@ fn Watcher.accept(edit self, update: Update) {
 }
 
 // Each component has at most three actions left: the outstanding one, a stop and a start.
-fn Watcher.settle(edit self) {
+fn RequestWatcher.settle(edit self) {
   for _ in 0..3 * @blueprint.components.size {
     if not @outstanding.is_empty() { @report(0, :succeeded) }
   }
@@ -226,7 +239,7 @@ test "no harm is done, however requests overlap and whichever actions fail" {
   set_time_limit(120s)
   for seed in 0..1500 {
     var rng = random.new(u64(seed))
-    var watcher = Watcher.new(random_components(edit rng))
+    var watcher = RequestWatcher.new(random_components(edit rng))
     for _ in 0..60 {
       if watcher.outstanding.is_empty() or rng.below(3) == 0 {
         watcher.request(random_request(edit rng, watcher.blueprint.components.size))
@@ -244,7 +257,7 @@ test "however much one request restarts, each helper still stops with its last u
   set_time_limit(120s)
   for seed in 0..1500 {
     var rng = random.new(u64(seed))
-    var watcher = Watcher.new(random_components(edit rng))
+    var watcher = RequestWatcher.new(random_components(edit rng))
     count = watcher.blueprint.components.size
     for _ in 0..3 { watcher.request(random_request(edit rng, count)) }
     if rng.below(2) == 0 { watcher.settle() }
@@ -260,8 +273,8 @@ test "whichever stops fail, what was named outlasts its users, and helpers don't
   set_time_limit(120s)
   for seed in 0..1000 {
     var rng = random.new(u64(seed))
-    var watcher = Watcher.new(random_components(edit rng))
-    names = watcher.blueprint.components.map(each => each.name)
+    var watcher = RequestWatcher.new(random_components(edit rng))
+    names = watcher.names()
     for name in names { watcher.request([:start(name)]) }
     watcher.settle()
     for _ in 0..3 {
@@ -283,7 +296,7 @@ test "if nothing fails, what ends up running doesn't depend on how quickly actio
   for seed in 0..1000 {
     var rng = random.new(u64(seed))
     components = random_components(edit rng)
-    var patient = Watcher.new(components), hasty = Watcher.new(components)
+    var patient = RequestWatcher.new(components), hasty = RequestWatcher.new(components)
     for _ in 0..12 {
       changes = random_request(edit rng, components.size)
       patient.request(changes)
@@ -306,8 +319,8 @@ test "whatever would be meant to run if there were no wants is meant to run with
   for seed in 0..500 {
     var rng = random.new(u64(seed))
     components = random_components(edit rng)
-    var wanting = Watcher.new(components)
-    var content = Watcher.new(components.map(each => Component { ..each, wants: [] }))
+    var wanting = RequestWatcher.new(components)
+    var content = RequestWatcher.new(components.map(each => Component { ..each, wants: [] }))
     for _ in 0..12 {
       changes = random_request(edit rng, components.size).filter(each => each is not :restart(_))
       wanting.request(changes)
@@ -321,7 +334,7 @@ test "whatever would be meant to run if there were no wants is meant to run with
 test "the work comes to an end even if every action fails" {
   for seed in 0..500 {
     var rng = random.new(u64(seed))
-    var watcher = Watcher.new(random_components(edit rng))
+    var watcher = RequestWatcher.new(random_components(edit rng))
     for round in 0..8 {
       watcher.request(random_request(edit rng, watcher.blueprint.components.size))
       if round < 4 { watcher.settle() }
