@@ -2,7 +2,7 @@
 // every call. A Manager only looks at what changed, and has to give exactly the same answers.
 
 import ondemand { Action, Canceled, Change, Component, Job, Manager, Outcome, State, Update }
-import random
+import random { Rng }
 import ./blueprint { Blueprint }
 import ./worlds {
   random_batch, random_components, random_mortals, random_outcome, random_request, random_sweep,
@@ -302,106 +302,128 @@ fn answer_of(update: Update) -> Answer {
   }
 }
 
-fn expect_same(manager: Manager, model: Model) {
-  for name, state in model.states {
-    expect manager.state(name) == state and manager.job(name) == model.job(name)
-    expect manager.retries_left(name) == model.retries_left[name]
+// A Manager and the plain version, which are given the same calls.
+type Comparison { manager: Manager, model: Model, outstanding: List<Action> = [] }
+
+fn Comparison.accept(edit self, update: Update, expected: Answer) {
+  expect answer_of(update) == expected
+  @outstanding.extend(update.actions)
+}
+
+fn Comparison.request(edit self, changes: [Change]) {
+  update = @manager.request(changes) catch _ { return }
+  @accept(update, @model.request(changes))
+}
+
+fn Comparison.report(edit self, action: Action, outcome: Outcome) {
+  @accept(@manager.report(action, outcome), @model.report(action, outcome))
+}
+
+fn Comparison.kill(edit self, name: Text) {
+  @accept(@manager.report_death(name), @model.report_death(name))
+}
+
+fn Comparison.refill(edit self, name: Text) {
+  @manager.refill_retries(name)
+  @model.refill(name)
+}
+
+fn Comparison.adopt(edit self, names: [Text]) {
+  before = @manager
+  var refusal = @model.refusal_to_adopt(names), starter = copy @manager
+  starts = @model.states.keys().filter(name => names.has(name)).map(name => Change.start(name))
+  _ = starter.request(starts) catch error { refusal = "{error}" }
+  update = (if names is [name] {
+    @manager.adopt(name)
+  } else {
+    @manager.adopt_all(names)
+  }) catch error {
+    expect refusal == "{error}" and @manager == before
+    return
+  }
+
+  expect refusal is none
+  @accept(update, @model.adopt(names))
+}
+
+fn Comparison.expect_same(self) {
+  for name, state in @model.states {
+    expect @manager.state(name) == state and @manager.job(name) == @model.job(name)
+    expect @manager.retries_left(name) == @model.retries_left[name]
+  }
+}
+
+// What a random run is made of. Sweeps are requests that restart much of what's in use.
+table Mix   | steps: Int | request_odds: Int | has_sweeps: Bool | has_deaths: Bool {
+  requests  | 60         | 3                 | true             | false
+  deaths    | 80         | 5                 | false            | true
+  adoptions | 80         | 5                 | false            | true
+}
+
+fn Comparison.take_random_step(edit self, edit rng: Rng, mix: Mix) {
+  if mix.has_deaths and @perhaps_adopt_refill_or_kill(edit rng, mix) { return }
+  count = @model.states.size
+  if @outstanding.is_empty() or rng.below(mix.request_odds) == 0 {
+    @request(
+      if mix.has_sweeps and rng.below(8) == 0 {
+        random_sweep(edit rng, count, @model.up.keys())
+      } else {
+        random_request(edit rng, count)
+      }
+    )
+  } else {
+    action = @outstanding.remove(rng.below(@outstanding.size))
+    outcome = if mix.has_deaths {
+      stubborn_outcome(edit rng, action)
+    } else {
+      random_outcome(edit rng)
+    }
+
+    @report(action, outcome)
+  }
+}
+
+// Returns whether it did any of those.
+fn Comparison.perhaps_adopt_refill_or_kill(edit self, edit rng: Rng, mix: Mix) -> Bool {
+  components = @model.blueprint.components
+  name = components[rng.below(components.size)].name
+  if mix == :adoptions and rng.below(3) == 0 {
+    stopped = @model.names_where(each => @model.states[each] == :stopped).keys()
+    @adopt(if rng.below(2) == 0 { [name] } else { random_batch(edit rng, components, stopped) })
+  } else if rng.below(30) == 0 {
+    @refill(name)
+  } else if rng.below(3) == 0 and @model.states[name] == :running {
+    @kill(name)
+  } else {
+    return false
+  }
+
+  true
+}
+
+fn compare_random_runs(mix: Mix) {
+  for seed in 0..1000 {
+    var rng = random.new(u64(seed))
+    components = if mix.has_deaths { random_mortals(edit rng) } else { random_components(edit rng) }
+    var both = Comparison { manager: Manager.new(components), model: Model.new(components) }
+    for _ in 0..mix.steps {
+      both.take_random_step(edit rng, mix)
+      both.expect_same()
+    }
   }
 }
 
 test "a Manager agrees with the plain version" {
   set_time_limit(120s)
-  for seed in 0..1000 {
-    var rng = random.new(u64(seed))
-    components = random_components(edit rng)
-    var manager = Manager.new(components), model = Model.new(components)
-    var outstanding = List<Action>()
-    for _ in 0..60 {
-      if outstanding.is_empty() or rng.below(3) == 0 {
-        changes = if rng.below(8) == 0 {
-          random_sweep(edit rng, components.size, model.up.keys())
-        } else {
-          random_request(edit rng, components.size)
-        }
-
-        update = manager.request(changes) catch _ { continue }
-        expect answer_of(update) == model.request(changes)
-        outstanding.extend(update.actions)
-      } else {
-        action = outstanding.remove(rng.below(outstanding.size))
-        outcome = random_outcome(edit rng)
-        update = manager.report(action, outcome)
-        expect answer_of(update) == model.report(action, outcome)
-        outstanding.extend(update.actions)
-      }
-
-      expect_same(manager, model)
-    }
-  }
-}
-
-// Tries an adoption on both, and returns the actions that it handed out.
-fn adopt_in_both(edit manager: Manager, edit model: Model, names: [Text]) -> List<Action> {
-  before = manager
-  var refusal = model.refusal_to_adopt(names), starter = copy manager
-  starts = model.states.keys().filter(name => names.has(name)).map(name => Change.start(name))
-  _ = starter.request(starts) catch error { refusal = "{error}" }
-  update = (if names is [name] {
-    manager.adopt(name)
-  } else {
-    manager.adopt_all(names)
-  }) catch error {
-    expect refusal == "{error}" and manager == before
-    return []
-  }
-
-  expect refusal is none and answer_of(update) == model.adopt(names)
-  update.actions
-}
-
-fn compare_with_deaths(is_adopting: Bool) {
-  for seed in 0..1000 {
-    var rng = random.new(u64(seed))
-    components = random_mortals(edit rng)
-    var manager = Manager.new(components), model = Model.new(components)
-    var outstanding = List<Action>()
-    for _ in 0..80 {
-      name = components[rng.below(components.size)].name
-      if is_adopting and rng.below(3) == 0 {
-        stopped = model.names_where(each => model.states[each] == :stopped).keys()
-        names = if rng.below(2) == 0 { [name] } else { random_batch(edit rng, components, stopped) }
-        outstanding.extend(adopt_in_both(edit manager, edit model, names))
-      } else if rng.below(30) == 0 {
-        manager.refill_retries(name)
-        model.refill(name)
-      } else if rng.below(3) == 0 and model.states[name] == :running {
-        update = manager.report_death(name)
-        expect answer_of(update) == model.report_death(name)
-        outstanding.extend(update.actions)
-      } else if outstanding.is_empty() or rng.below(5) == 0 {
-        changes = random_request(edit rng, components.size)
-        update = manager.request(changes) catch _ { continue }
-        expect answer_of(update) == model.request(changes)
-        outstanding.extend(update.actions)
-      } else {
-        action = outstanding.remove(rng.below(outstanding.size))
-        outcome = stubborn_outcome(edit rng, action)
-        update = manager.report(action, outcome)
-        expect answer_of(update) == model.report(action, outcome)
-        outstanding.extend(update.actions)
-      }
-
-      expect_same(manager, model)
-    }
-  }
+  compare_random_runs(:requests)
 }
 
 test "a Manager agrees with the plain version when components die and are retried" {
   set_time_limit(120s)
-  compare_with_deaths(is_adopting: false)
+  compare_random_runs(:deaths)
 }
 
 test "a Manager agrees with the plain version when components are adopted too" {
   set_time_limit(120s)
-  compare_with_deaths(is_adopting: true)
+  compare_random_runs(:adoptions)
 }
