@@ -4,7 +4,7 @@ import ondemand {
   Component, Contradiction, Manager, NotOutstanding, NotRunning, NotStopped, RivalNotStopped,
   UnknownComponent,
 }
-import ./driver { Driver, running_site, site }
+import ./driver { Driver, restarting_db, running_site, site }
 
 test "an adopted component is running, and counts as started by name" {
   var app = Driver.new(site())
@@ -129,16 +129,8 @@ test "what a canceled start was waiting for doesn't hold up the stop after an ad
   expect app.stop("db") == "stop api"
 }
 
-// db is running, with a restart that waits for job to stop.
-fn restarting_db() -> Driver {
-  var app = Driver.new(site())
-  app.run(["job", "cache"])
-  expect app.restart("db") == "stop job"
-  app
-}
-
 test "what's adopted on a waiting restart is running, and is then restarted too" {
-  var app = restarting_db()
+  var app = restarting_db(site(), ["job", "cache"])
   has_start_waiting = each(false, true)
   if has_start_waiting { expect app.start("api") == "" }
   expect app.adopt("api") == "" and app.status("api") == "running, to restart"
@@ -147,14 +139,14 @@ test "what's adopted on a waiting restart is running, and is then restarted too"
 }
 
 test "a whole chain can be adopted on a waiting restart" {
-  var app = restarting_db()
+  var app = restarting_db(site(), ["job", "cache"])
   expect app.adopt("api") == "" and app.adopt("web") == ""
   expect app.settle()
     == ["stop web", "stop api", "stop db", "start db", "start api, start job", "start web"]
 }
 
 test "an adoption undoes a stop, but not the restart that it replaced" {
-  var app = restarting_db()
+  var app = restarting_db(site(), ["job", "cache"])
   expect app.stop("db") == "cancel restart db, cancel start job"
   expect app.adopt("api") == "cancel stop db"
   expect app.settle() == ["stop api", "stop db", "start db", "start api"]

@@ -3,7 +3,7 @@
 import ondemand {
   Component, Contradiction, Manager, NotRunning, NotStopped, RivalNotStopped, UnknownComponent,
 }
-import ./driver { Driver }
+import ./driver { Driver, restarting_db }
 
 fn either_order(first: Text, second: Text) -> List<Text> {
   if each(false, true) { [first, second] } else { [second, first] }
@@ -101,16 +101,8 @@ test "one running rival refuses them all" {
   expect app.manager == before
 }
 
-// db is running, with a restart that waits for job to stop.
-fn restarting_db() -> Driver {
-  var app = Driver.new(stack())
-  app.run(["job"])
-  expect app.restart("db") == "stop job"
-  app
-}
-
 test "all that's adopted on a waiting restart is restarted too" {
-  var app = restarting_db()
+  var app = restarting_db(stack(), ["job"])
   expect app.adopt_all(either_order("web", "api")) == ""
   expect app.status("web") == "running, to restart" and app.status("api") == "running, to restart"
   expect app.finish("stop job") == "stop web"
@@ -122,7 +114,7 @@ test "all that's adopted on a waiting restart is restarted too" {
 }
 
 test "adopting nothing is an empty request" {
-  var app = restarting_db()
+  var app = restarting_db(stack(), ["job"])
   expect app.adopt("api") == ""
   var other = copy app
   expect app.adopt_all([]) == "stop api" and other.request([]) == "stop api"

@@ -32,6 +32,12 @@ pub fn Driver.botch(edit self, action: Str) -> Text {
   @accept(@manager.report(@take_action(action), :failed))
 }
 
+// Stops a component that has nothing to wait for, and returns what follows once it has stopped.
+pub fn Driver.stop_fully(edit self, name: Str) -> Text {
+  expect @stop(name) == "stop {name}"
+  @finish("stop {name}")
+}
+
 pub fn Driver.kill(edit self, name: Str) -> Text { @accept(@manager.report_death(name)) }
 
 // Describes a component in words such as "dead, to start".
@@ -107,5 +113,13 @@ pub fn running_with_log(retries: Int) -> Driver {
   ])
 
   app.run(["web"])
+  app
+}
+
+// Runs these, which include job, and leaves db with a restart that waits for job to stop.
+pub fn restarting_db(components: [Component], names: [Str]) -> Driver {
+  var app = Driver.new(components)
+  app.run(names)
+  expect app.restart("db") == "stop job"
   app
 }

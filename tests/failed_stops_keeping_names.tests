@@ -22,20 +22,10 @@ fn fail_to_stop_web(edit app: Driver) {
   expect app.botch("stop web") == "cancel stop db, cancel start restore"
 }
 
-// Returns what follows once web has stopped.
-fn stop_web(edit app: Driver) -> Text {
-  expect app.stop("web") == "stop web"
-  app.finish("stop web")
-}
-
-fn stays(app: Driver, name: Str) -> Bool {
-  app.manager.state(name) == :running and app.manager.job(name) is none
-}
-
 test "a named component that a failed stop kept outlasts that user" {
   var app = restoring_after(["db", "web"])
   fail_to_stop_web(edit app)
-  expect stop_web(edit app) == "" and stays(app, "db")
+  expect app.stop_fully("web") == "" and app.status("db") == "running"
 }
 
 test "a named component that a failed stop kept outlasts that user's failed restart" {
@@ -43,7 +33,7 @@ test "a named component that a failed stop kept outlasts that user's failed rest
   fail_to_stop_web(edit app)
   expect app.restart("web") == "stop web"
   expect app.finish("stop web") == "start web"
-  expect app.botch("start web") == "" and stays(app, "db")
+  expect app.botch("start web") == "" and app.status("db") == "running"
 }
 
 test "a component is named again each time that a failed stop keeps it" {
@@ -51,7 +41,7 @@ test "a component is named again each time that a failed stop keeps it" {
   fail_to_stop_web(edit app)
   expect app.start("restore") == "stop web"
   fail_to_stop_web(edit app)
-  expect stop_web(edit app) == "" and stays(app, "db")
+  expect app.stop_fully("web") == "" and app.status("db") == "running"
 }
 
 test "a component that was to stop with its requirement is named again, but not that requirement" {
@@ -64,7 +54,9 @@ test "a component that was to stop with its requirement is named again, but not 
   app.run(["api", "web"])
   expect app.stop("db") == "stop web"
   expect app.botch("stop web") == "cancel stop db, cancel stop api"
-  expect stop_web(edit app) == "" and stays(app, "api") and stays(app, "db")
+  expect app.stop_fully("web") == ""
+    and app.status("api") == "running"
+    and app.status("db") == "running"
   expect app.stop("api") == "stop api"
   expect app.finish("stop api") == "stop db"
 }
@@ -72,14 +64,14 @@ test "a component that was to stop with its requirement is named again, but not 
 test "a helper that a failed stop kept is still a helper" {
   var app = restoring_after(["web"])
   fail_to_stop_web(edit app)
-  expect stop_web(edit app) == "stop db"
+  expect app.stop_fully("web") == "stop db"
 }
 
 test "a component that a later request stopped by name is only kept as a helper" {
   var app = restoring_after(["db", "web"])
   expect app.stop("db") == ""
   fail_to_stop_web(edit app)
-  expect stop_web(edit app) == "stop db"
+  expect app.stop_fully("web") == "stop db"
 }
 
 test "a component that was stopped by name as it was pushed out is only kept as a helper" {
@@ -87,7 +79,7 @@ test "a component that was stopped by name as it was pushed out is only kept as 
   fail_to_stop_web(edit app)
   expect app.request([:start("restore"), :stop("db")]) == "stop web"
   fail_to_stop_web(edit app)
-  expect stop_web(edit app) == "stop db"
+  expect app.stop_fully("web") == "stop db"
 }
 
 test "a component that a later request brought back as a helper stays one" {

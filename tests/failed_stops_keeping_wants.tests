@@ -18,22 +18,16 @@ fn upgrading_after(names: [Str]) -> Driver {
   app
 }
 
-// Returns what follows once web has stopped.
-fn stop_web(edit app: Driver) -> Text {
-  expect app.stop("web") == "stop web"
-  app.finish("stop web")
-}
-
 test "a named want isn't stopped for a rival that's called off, and is named again" {
   var app = upgrading_after(["log", "web"])
   expect app.botch("stop web") == "cancel stop log, cancel start upgrade"
-  expect stop_web(edit app) == "" and app.status("log") == "running"
+  expect app.stop_fully("web") == "" and app.status("log") == "running"
 }
 
 test "a wanted helper isn't stopped for a rival that's called off, and is still a helper" {
   var app = upgrading_after(["web"])
   expect app.botch("stop web") == "cancel stop log, cancel start upgrade"
-  expect stop_web(edit app) == "stop log"
+  expect app.stop_fully("web") == "stop log"
 }
 
 test "a want isn't stopped for a requirement whose stop is called off" {
@@ -47,7 +41,7 @@ test "a want isn't stopped for a requirement whose stop is called off" {
   expect app.settle() == ["start log, start web"]
   expect app.stop("db") == "stop web"
   expect app.botch("stop web") == "cancel stop db, cancel stop log"
-  expect stop_web(edit app) == ""
+  expect app.stop_fully("web") == ""
   expect app.status("db") == "running" and app.status("log") == "running"
 }
 
@@ -84,7 +78,7 @@ test "a want is kept with what it requires and wants, each named or a helper as 
   var app = upgrading_with_disk()
   expect app.botch("stop web")
     == "cancel stop disk, cancel stop rotate, cancel stop log, cancel start upgrade"
-  expect stop_web(edit app) == "stop log"
+  expect app.stop_fully("web") == "stop log"
   expect app.settle() == ["stop rotate"] and app.status("disk") == "running"
 }
 
@@ -119,7 +113,7 @@ test "a kept want still has the restart that was waiting" {
   expect app.start("upgrade") == "cancel restart log"
   expect app.botch("stop web") == "stop log, cancel stop log, cancel start upgrade"
   expect app.settle() == ["start log"]
-  expect stop_web(edit app) == ""
+  expect app.stop_fully("web") == ""
 }
 
 test "a called-off rival's helper is still meant to run if the wanter wants it too" {
