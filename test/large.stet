@@ -2,38 +2,33 @@
 // in the shapes that README.md says are quadratic.
 
 import ondemand { Change, Component, Manager, Outcome, Update }
+import ./support { chain_of, drain, numbered, timed }
 
 const count = 100_000
 const quadratic_count = 1_000
 
 data WrongCount { expected: Int, found: Int }
 
-// Reports every action, newest first, and checks how many there were.
-fn drain(edit manager: Manager, update: Update, expected: Int, outcome: Outcome = :succeeded) {
-  var outstanding = copy update.actions, found = 0
-  while outstanding.pop() is some(action) {
-    found += 1
-    outstanding.extend(manager.report(action, outcome).actions)
-  }
-
+// Reports every action, and checks how many there were.
+fn expect_actions(
+  edit manager: Manager,
+  update: Update,
+  expected: Int,
+  outcome: Outcome = :succeeded,
+) {
+  found = drain(edit manager, update, outcome)
   if found != expected { fail WrongCount { expected, found } }
 }
 
-fn names() -> List<Text> { List.filled_by(count, n => "c{n}") }
+fn names() -> List<Text> { numbered("c", count) }
 
 // Starts, restarts and stops an application in which the top needs all the others, and they all
 // need the base.
 fn cycle_through(components: [Component], top: Str, base: Str) {
   var manager = Manager.new(components)
-  drain(edit manager, manager.start(top), components.size)
-  drain(edit manager, manager.restart(base), 2 * components.size)
-  drain(edit manager, manager.stop(top), components.size)
-}
-
-fn chain_of(length: Size) -> List<Component> {
-  List.filled_by(length, n => {
-    Component { name: "c{n}", requires: if n == 0 { [] } else { ["c{n - 1}"] } }
-  })
+  expect_actions(edit manager, manager.start(top), components.size)
+  expect_actions(edit manager, manager.restart(base), 2 * components.size)
+  expect_actions(edit manager, manager.stop(top), components.size)
 }
 
 fn chain() { cycle_through(chain_of(count), "c{count - 1}", "c0") }
@@ -43,9 +38,9 @@ fn restart_of_every_helper() {
   restarts = names()[..count - 1].map(name => Change.restart(name))
   for changes in [restarts, restarts.reversed()] {
     var manager = Manager.new(chain_of(count))
-    drain(edit manager, manager.start("c{count - 1}"), count)
-    drain(edit manager, manager.request(changes + [:stop("c{count - 1}")]), 2 * count - 1)
-    drain(edit manager, manager.stop("c{count - 2}"), count - 1)
+    expect_actions(edit manager, manager.start("c{count - 1}"), count)
+    expect_actions(edit manager, manager.request(changes + [:stop("c{count - 1}")]), 2 * count - 1)
+    expect_actions(edit manager, manager.stop("c{count - 2}"), count - 1)
   }
 }
 
@@ -60,8 +55,8 @@ fn ring_of_wants() {
     Component { name: "c{n}", wants: ["c{(n + 1) % count}"] }
   }))
 
-  drain(edit manager, manager.start("c0"), count)
-  drain(edit manager, manager.stop("c0"), count)
+  expect_actions(edit manager, manager.start("c0"), count)
+  expect_actions(edit manager, manager.stop("c0"), count)
 }
 
 fn around_one_helper() -> Manager {
@@ -72,27 +67,27 @@ fn around_one_helper() -> Manager {
 fn request_for_each() {
   var manager = around_one_helper()
   for n, name in names() {
-    drain(edit manager, manager.start(name), if n == 0 { 2 } else { 1 })
+    expect_actions(edit manager, manager.start(name), if n == 0 { 2 } else { 1 })
   }
 
   for n, name in names() {
-    drain(edit manager, manager.stop(name), if n == count - 1 { 2 } else { 1 })
+    expect_actions(edit manager, manager.stop(name), if n == count - 1 { 2 } else { 1 })
   }
 }
 
 fn all_stops_fail() {
   var manager = around_one_helper()
-  drain(edit manager, manager.request(names().map(name => Change.start(name))), count + 1)
-  drain(edit manager, manager.stop("base"), count, :failed)
+  expect_actions(edit manager, manager.request(names().map(name => Change.start(name))), count + 1)
+  expect_actions(edit manager, manager.stop("base"), count, :failed)
 }
 
 // A whole chain is named, and one failed stop keeps it. Only its base was stopped by name.
 fn named_chain_is_kept() {
   var manager = Manager.new(chain_of(count))
-  drain(edit manager, manager.request(names().map(name => Change.start(name))), count)
-  drain(edit manager, manager.stop("c0"), 1, :failed)
-  drain(edit manager, manager.stop("c{count - 1}"), 1)
-  drain(edit manager, manager.stop("c1"), count - 1)
+  expect_actions(edit manager, manager.request(names().map(name => Change.start(name))), count)
+  expect_actions(edit manager, manager.stop("c0"), 1, :failed)
+  expect_actions(edit manager, manager.stop("c{count - 1}"), 1)
+  expect_actions(edit manager, manager.stop("c1"), count - 1)
 }
 
 // A whole chain is named, and the failed stop of its wanter keeps it from giving way to a rival.
@@ -101,10 +96,10 @@ fn wanted_chain_is_kept() {
   rival = Component { name: "rival", conflicts: ["wanter", "c0"] }
   var manager = Manager.new(chain_of(count) + [wanter, rival])
   starts = (names() + ["wanter"]).map(name => Change.start(name))
-  drain(edit manager, manager.request(starts), count + 1)
-  drain(edit manager, manager.start("rival"), 1, :failed)
-  drain(edit manager, manager.stop("wanter"), 1)
-  drain(edit manager, manager.stop("c0"), count)
+  expect_actions(edit manager, manager.request(starts), count + 1)
+  expect_actions(edit manager, manager.start("rival"), 1, :failed)
+  expect_actions(edit manager, manager.stop("wanter"), 1)
+  expect_actions(edit manager, manager.stop("c0"), count)
 }
 
 fn with_a_retry(components: [Component]) -> Manager {
@@ -114,9 +109,9 @@ fn with_a_retry(components: [Component]) -> Manager {
 // The base of a chain dies, is retried, dies again and is given up.
 fn base_of_a_chain_dies() {
   var manager = with_a_retry(chain_of(count))
-  drain(edit manager, manager.start("c{count - 1}"), count)
-  drain(edit manager, manager.report_death("c0"), 2 * count - 1)
-  drain(edit manager, manager.report_death("c0"), count - 1)
+  expect_actions(edit manager, manager.start("c{count - 1}"), count)
+  expect_actions(edit manager, manager.report_death("c0"), 2 * count - 1)
+  expect_actions(edit manager, manager.report_death("c0"), count - 1)
 }
 
 // All but the top of a chain die, from either end. They're held by its failed stop, and brought
@@ -124,11 +119,11 @@ fn base_of_a_chain_dies() {
 fn whole_chain_dies() {
   for dying in [copy names()[..count - 1], names()[..count - 1].reversed()] {
     var manager = with_a_retry(chain_of(count))
-    drain(edit manager, manager.start("c{count - 1}"), count)
+    expect_actions(edit manager, manager.start("c{count - 1}"), count)
     first = manager.report_death(dying[0])
-    for name in dying[1..] { drain(edit manager, manager.report_death(name), 0) }
-    drain(edit manager, first, 1, :failed)
-    drain(edit manager, manager.start("c0"), count + 1)
+    for name in dying[1..] { expect_actions(edit manager, manager.report_death(name), 0) }
+    expect_actions(edit manager, first, 1, :failed)
+    expect_actions(edit manager, manager.start("c0"), count + 1)
   }
 }
 
@@ -137,22 +132,22 @@ fn whole_chain_dies() {
 fn helper_of_all_dies() {
   users = names().map(name => Component { name, requires: ["base"] })
   var manager = with_a_retry(users + [Component { name: "base" }])
-  drain(edit manager, manager.request(names().map(name => Change.start(name))), count + 1)
-  drain(edit manager, manager.report_death("base"), count, :failed)
-  drain(edit manager, manager.start("base"), 2 * count + 1)
+  expect_actions(edit manager, manager.request(names().map(name => Change.start(name))), count + 1)
+  expect_actions(edit manager, manager.report_death("base"), count, :failed)
+  expect_actions(edit manager, manager.start("base"), 2 * count + 1)
 
   var update = manager.report_death("base")
   for stop in copy update.actions { update = manager.report(stop, :succeeded) }
-  drain(edit manager, manager.report(update.actions[0], :succeeded), 2 * count, :failed)
+  expect_actions(edit manager, manager.report(update.actions[0], :succeeded), 2 * count, :failed)
 }
 
 // All but one of a helper's users are adopted while its restart waits for that one to stop.
 fn adoptions_on_a_restart() {
   var manager = around_one_helper()
-  drain(edit manager, manager.start("c0"), 2)
+  expect_actions(edit manager, manager.start("c0"), 2)
   var update = manager.restart("base")
   for name in names()[1..] { update.actions.extend(manager.adopt(name).actions) }
-  drain(edit manager, update, 2 * (count + 1))
+  expect_actions(edit manager, update, 2 * (count + 1))
 }
 
 // All but the base of a chain is adopted in one call, from either end, while the base's restart
@@ -160,24 +155,24 @@ fn adoptions_on_a_restart() {
 fn chain_is_adopted_at_once() {
   for adopted in [copy names()[1..], names()[1..].reversed()] {
     var manager = Manager.new(chain_of(count) + [Component { name: "other", requires: ["c0"] }])
-    drain(edit manager, manager.start("other"), 2)
+    expect_actions(edit manager, manager.start("other"), 2)
     update = manager.restart("c0")
-    drain(edit manager, manager.adopt_all(adopted), 0)
-    drain(edit manager, update, 2 * (count + 1))
+    expect_actions(edit manager, manager.adopt_all(adopted), 0)
+    expect_actions(edit manager, update, 2 * (count + 1))
   }
 }
 
 fn chain_is_adopted() {
   links = chain_of(quadratic_count)
   var manager = Manager.new(links)
-  for link in links { drain(edit manager, manager.adopt(link.name), 0) }
-  drain(edit manager, manager.stop("c0"), quadratic_count)
+  for link in links { expect_actions(edit manager, manager.adopt(link.name), 0) }
+  expect_actions(edit manager, manager.stop("c0"), quadratic_count)
 }
 
 // Returns a chain of helpers, and the names of as many users that each require its top.
 fn around_one_chain() -> (List<Component>, List<Text>) {
   links = chain_of(quadratic_count)
-  users = List.filled_by(quadratic_count, n => "user{n}")
+  users = numbered("user", quadratic_count)
   (links + users.map(name => Component { name, requires: ["c{quadratic_count - 1}"] }), users)
 }
 
@@ -185,12 +180,12 @@ fn request_for_each_on_a_chain() {
   (components, users) = around_one_chain()
   var manager = Manager.new(components)
   for n, name in users {
-    drain(edit manager, manager.start(name), if n == 0 { 1 + quadratic_count } else { 1 })
+    expect_actions(edit manager, manager.start(name), if n == 0 { 1 + quadratic_count } else { 1 })
   }
 
   for n, name in users {
     is_last = n == quadratic_count - 1
-    drain(edit manager, manager.stop(name), if is_last { 1 + quadratic_count } else { 1 })
+    expect_actions(edit manager, manager.stop(name), if is_last { 1 + quadratic_count } else { 1 })
   }
 }
 
@@ -201,7 +196,11 @@ fn starts_fail_on_a_chain() {
   for _ in 0..quadratic_count { update = manager.report(update.actions[0], :succeeded) }
   for n, action in update.actions {
     is_last = n == quadratic_count - 1
-    drain(edit manager, manager.report(action, :failed), if is_last { quadratic_count } else { 0 })
+    expect_actions(
+      edit manager,
+      manager.report(action, :failed),
+      if is_last { quadratic_count } else { 0 },
+    )
   }
 
   if update.actions.size != quadratic_count {
@@ -212,15 +211,19 @@ fn starts_fail_on_a_chain() {
 fn stops_fail_on_a_chain() {
   (components, users) = around_one_chain()
   var manager = Manager.new(components)
-  drain(edit manager, manager.request(users.map(name => Change.start(name))), components.size)
-  drain(edit manager, manager.stop("c0"), quadratic_count, :failed)
+  expect_actions(
+    edit manager,
+    manager.request(users.map(name => Change.start(name))),
+    components.size,
+  )
+  expect_actions(edit manager, manager.stop("c0"), quadratic_count, :failed)
 }
 
 fn wants_shed_on_a_chain() {
   (components, users) = around_one_chain()
   var manager =
     Manager.new(components + [Component { name: "top", wants: users, conflicts: ["c0"] }])
-  drain(edit manager, manager.start("top"), 1)
+  expect_actions(edit manager, manager.start("top"), 1)
 }
 
 // Each want conflicts with what it requires.
@@ -231,13 +234,7 @@ fn impossible_wants_on_a_chain() {
   })
 
   var manager = Manager.new(impossible + [Component { name: "top", wants: users }])
-  drain(edit manager, manager.start("top"), 1)
-}
-
-fn timed<E>(name: Str, work: fn() fails E) fails E {
-  began = Clock.monotonic()
-  work()
-  Console.print("{name}: {(Clock.monotonic() - began).ms()} ms")
+  expect_actions(edit manager, manager.start("top"), 1)
 }
 
 fn main() {

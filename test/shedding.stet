@@ -1,7 +1,8 @@
 // Checks that passing over wants takes about as long as bringing them up, so that many calls take
 // quadratic time and not cubic.
 
-import ondemand { Change, Component, Manager, Outcome, Update }
+import ondemand { Change, Component, Manager }
+import ./support { chain_of, drain, numbered, timed }
 
 const count = 1_000
 
@@ -13,38 +14,32 @@ const allowed_ratio = 30
 
 data Wrong { what: Text }
 
-fn drain(edit manager: Manager, update: Update, outcome: Outcome = :succeeded) {
-  var outstanding = copy update.actions
-  while outstanding.pop() is some(action) {
-    outstanding.extend(manager.report(action, outcome).actions)
-  }
-}
-
-fn numbered(prefix: Str, size: Size = count) -> List<Text> {
-  List.filled_by(size, n => "{prefix}{n}")
-}
-
 type Shape = chain | fan
 
 // Returns helpers of which the last needs all the others, and they all need c0.
 fn helpers(shape: Shape, size: Size) -> List<Component> {
-  List.filled_by(size, n => {
-    requires: List<Text> = match shape {
-      _ if n == 0 => []
-      :chain => ["c{n - 1}"]
-      :fan => if n == size - 1 { numbered("c", n) } else { ["c0"] }
-    }
+  match shape {
+    :chain => chain_of(size)
+    :fan => List.filled_by(size, n => {
+      requires: List<Text> = if n == size - 1 {
+        numbered("c", n)
+      } else if n == 0 {
+        []
+      } else {
+        ["c0"]
+      }
 
-    Component { name: "c{n}", requires }
-  })
+      Component { name: "c{n}", requires }
+    })
+  }
 }
 
 // Apps require a host, which wants plugins that all require one chain of helpers.
 fn application() -> List<Component> {
-  helpers(:chain, count)
-    + numbered("plugin").map(name => Component { name, requires: ["c{count - 1}"] })
-    + [Component { name: "host", wants: numbered("plugin") }]
-    + numbered("app").map(name => Component { name, requires: ["host"] })
+  chain_of(count)
+    + numbered("plugin", count).map(name => Component { name, requires: ["c{count - 1}"] })
+    + [Component { name: "host", wants: numbered("plugin", count) }]
+    + numbered("app", count).map(name => Component { name, requires: ["host"] })
     + [Component { name: "offline", conflicts: ["c0"] }]
 }
 
@@ -57,12 +52,12 @@ fn check_settled(manager: Manager, names: [Text], state: ondemand.State) {
 }
 
 fn check_only_apps_run(manager: Manager) {
-  check_settled(manager, numbered("app") + ["host"], :running)
-  check_settled(manager, numbered("c") + numbered("plugin"), :stopped)
+  check_settled(manager, numbered("app", count) + ["host"], :running)
+  check_settled(manager, numbered("c", count) + numbered("plugin", count), :stopped)
 }
 
 fn start_each_app(edit manager: Manager, shed_count: Int) {
-  for name in numbered("app") {
+  for name in numbered("app", count) {
     update = manager.start(name)
     if update.shed.size != shed_count { fail Wrong { what: "{name} shed {update.shed.size}" } }
     drain(edit manager, update)
@@ -83,9 +78,13 @@ fn starts_shed() {
 
 fn failed_stops_pass_over() {
   var manager = Manager.new(application())
-  drain(edit manager, manager.request(numbered("app").map(name => Change.start(name))))
+  drain(edit manager, manager.request(numbered("app", count).map(name => Change.start(name))))
   drain(edit manager, manager.stop("c0"))
-  drain(edit manager, manager.request(numbered("app").map(name => Change.stop(name))), :failed)
+  drain(
+    edit manager,
+    manager.request(numbered("app", count).map(name => Change.stop(name))),
+    :failed,
+  )
   check_only_apps_run(manager)
 }
 
@@ -134,25 +133,17 @@ fn one_call_sheds(shape: Shape, obstacle: Obstacle) {
   if manager.request(changes).shed != plugins { fail Wrong { what: "the wrong wants were shed" } }
 }
 
-fn time_of<E>(work: fn() fails E) -> Duration fails E {
-  began = Clock.monotonic()
-  work()
-  Clock.monotonic() - began
-}
-
-fn check_time(name: Str, taken: Duration, limit: Duration) {
-  Console.print("{name}: {taken.ms()} ms")
-  if taken > limit { fail Wrong { what: "{name} took over {limit.ms()} ms" } }
+fn check_time<E>(name: Str, limit: Duration, work: fn() fails E) fails E | Wrong {
+  if timed(name, work) > limit { fail Wrong { what: "{name} took over {limit.ms()} ms" } }
 }
 
 fn main() {
-  limit = time_of(() => nothing_is_shed()) * allowed_ratio
-  check_time("starts shed the plugins", time_of(() => starts_shed()), limit)
-  check_time("failed stops pass over them", time_of(() => failed_stops_pass_over()), limit)
+  limit = timed("nothing is shed", () => nothing_is_shed()) * allowed_ratio
+  check_time("starts shed the plugins", limit, () => starts_shed())
+  check_time("failed stops pass over them", limit, () => failed_stops_pass_over())
   for shape in Shape.all {
     for obstacle in Obstacle.all {
-      taken = time_of(() => one_call_sheds(shape, obstacle))
-      check_time("{shape.name}, {obstacle.name}", taken, limit)
+      check_time("{shape.name}, {obstacle.name}", limit, () => one_call_sheds(shape, obstacle))
     }
   }
 }
