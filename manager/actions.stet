@@ -1,0 +1,137 @@
+// Hands out the actions that have nothing left to wait for.
+
+part of ondemand
+
+// What has to become of another component before this one can take its next step.
+type Wait = until_steady(Id) | until_stopped(Id) | while_leaving(Id)
+
+// Hands out every action that has become possible since these components changed, in the order of
+// the declarations.
+fn Manager.hand_out(edit self, changed: [Id], adopted: Set<Id> = Set()) -> List<Action> {
+  claim @has_handed_out(result, (old self).states()) and @has_same_retries(old self)
+  claim every action: Action {
+    if (old self).awaits(action) { @awaits(action) }
+  }
+
+  claim every action in result { not adopted.has(action.id) }
+  claim every action in result { is_called_for(action, (old self).plan.intents) }
+  claim identical(@relations, old @relations) and @plan.goals() == (old self).plan.goals()
+
+  var candidates = Set.of(changed)
+  for id in changed {
+    node = @relations.nodes[id]
+    candidates.extend(node.requires)
+    candidates.extend(node.required_by)
+    candidates.extend(node.wants)
+    candidates.extend(node.conflicts)
+  }
+
+  // What's adopted has to be running when that call returns. If it has a restart waiting, its stop
+  // is left for the next update. There will be one, since its requirement's restart awaits a
+  // report.
+  candidates.add_all(@just_adopted)
+  @just_adopted = adopted
+
+  var actions = List<Action>()
+  for id in candidates.keys().sorted() {
+    invariant every at, intent in @plan.intents {
+      if intent.is_stale { (old self).plan.intents[at].is_stale }
+    }
+
+    invariant every action in actions {
+      action.operation == :stop or not @plan.broken.has(action.id)
+    }
+
+    if not adopted.has(id) and @try_action(id) is some(action) { actions.push(action) }
+  }
+
+  prove every action in actions { action.operation == :stop or @stands_on_running(action.id) } by {
+    if action.operation == :start { unbroken_stands_on_running(self, action.id) }
+  }
+
+  actions
+}
+
+// Hands out the component's next action, if it has one that needn't wait.
+fn Manager.try_action(edit self, id: Id) -> Action? {
+  claim @has_same_retries(old self) and identical(@plan.broken, old @plan.broken)
+  claim identical(@relations, old @relations) and @plan.goals() == (old self).plan.goals()
+  claim every other, before in old @progress {
+    (other == id and result is not none)
+      or (@progress[other].state == before.state
+        and @progress[other].action_count == before.action_count)
+  }
+
+  claim if result is some(action) {
+    action.id == id
+      and @awaits(action)
+      and (old @progress)[id].state == if action.operation == :start { :stopped } else { :running }
+  }
+
+  claim if result is some(action) { is_called_for(action, (old self).plan.intents) }
+  claim every at, intent in @plan.intents {
+    if intent.is_stale { (old self).plan.intents[at].is_stale }
+  }
+
+  if @job_of(id) is none { return none }
+  operation: Operation = match @state_of(id) {
+    :stopped => :start
+    :running => :stop
+    :starting | :stopping | :dead => return none
+  }
+
+  if @has_to_wait(id) { return none }
+  edit progress = @progress[id]
+  progress.state = state_during(operation)
+  progress.action_count += 1
+  if operation == :stop { @plan.run_ended(id) }
+  Action { component: @relations.nodes[id].name, operation, id, number: progress.action_count }
+}
+
+fn state_during(operation: Operation) -> State {
+  if operation == :start { :starting } else { :stopping }
+}
+
+// A component may wait for thousands of others, and is tried each time that one of them changes.
+// Going through them all again only when the remembered waits are over keeps that linear.
+fn Manager.has_to_wait(edit self, id: Id) -> Bool {
+  claim identical(@relations, old @relations) and identical(@plan, old @plan)
+  claim every at, before in old @progress {
+    @progress[at].state == before.state
+      and @progress[at].action_count == before.action_count
+      and @progress[at].retries_used == before.retries_used
+  }
+
+  claim result or @is_free_to_go_on(id)
+
+  while @progress[id].waits.last() is some(wait) {
+    if not @is_over(wait) { return true }
+    _ = @progress[id].waits.pop()
+  }
+
+  @progress[id].waits = @waits_of(id).filter(wait => not @is_over(wait))
+  not @progress[id].waits.is_empty()
+}
+
+// Returns what comes before a stopped component starts, a running one stops, or a dead one counts
+// as stopped.
+fn Manager.waits_of(self, id: Id) -> List<Wait> {
+  node = @relations.nodes[id]
+  match @state_of(id) {
+    :starting | :stopping => []
+    :dead => node.required_by.map(other => Wait.until_stopped(other))
+    :stopped => node.requires.map(other => Wait.until_steady(other))
+      + node.conflicts.map(other => Wait.until_stopped(other))
+    :running => node.required_by.map(other => Wait.until_stopped(other))
+      + node.outlasts.map(other => Wait.while_leaving(other))
+  }
+}
+
+fn Manager.is_over(self, wait: Wait) -> Bool {
+  match wait {
+    :until_steady(id) =>
+      @state_of(id) == :running and @job_of(id) is none and not @plan.broken.has(id)
+    :until_stopped(id) => @state_of(id) == :stopped
+    :while_leaving(id) => @state_of(id) != :stopping and @job_of(id) is not some(:stop | :restart)
+  }
+}

@@ -1,0 +1,71 @@
+// Merges a request into the pending work.
+
+part of ondemand
+
+// Does all of a request but hand out its actions. Also returns the components that it changed.
+fn Manager.merge(edit self, changes: [Change]) -> (Update, List<Id>)
+    fails UnknownComponent | Contradiction {
+  claim succeeds == (old self).is_possible(changes)
+  claim (fails UnknownComponent)
+    == any change in changes { not is_declared(@relations.nodes, name_in(change)) }
+  claim if fails { identical(self, old self) }
+  claim if succeeds { @has_granted(changes, (old self).plan.goals()) }
+  claim identical(@relations, old @relations)
+  claim displaces_only_requested((old self).plan.goals(), @plan.goals())
+  claim stays_stopped_until_up((old self).plan.goals(), @plan.goals())
+  claim every id, before in old @progress {
+    @progress[id].state == before.state and @progress[id].action_count == before.action_count
+  }
+
+  claim every id, node in @relations.nodes {
+    if succeeds
+        and any change in changes { name_in(change) == node.name and change is not :stop(_) } {
+      @progress[id].retries_used == 0
+    }
+  }
+
+  targets = @targets_of(changes)
+  shed = @plan.apply(@relations.nodes, targets, id => has_run(@progress, id))
+  changed = @plan.take_changes()
+  @refill_for_request(targets, changed)
+  earlier = @jobs_under(changed)
+  canceled = @canceled_since(earlier)
+  update = Update { actions: [], canceled, shed: shed.map(id => @relations.nodes[id].name) }
+  (update, earlier.keys())
+}
+
+fn Manager.targets_of(self, changes: [Change]) -> Targets fails UnknownComponent {
+  claim succeeds == every change in changes { is_declared(@relations.nodes, name_in(change)) }
+  claim if succeeds { @are_targets_of(result, changes) }
+
+  var targets = Targets {}
+  for at, change in changes {
+    invariant every done in changes[..at] { is_declared(@relations.nodes, name_in(done)) }
+    invariant @are_targets_of(targets, changes[..at])
+
+    match change {
+      :start(name) => targets.add_start(@id_of(name))
+      :stop(name) => targets.stops.add(@id_of(name))
+      :restart(name) => targets.add_restart(@id_of(name))
+    }
+  }
+
+  targets
+}
+
+// A request refills the retries of what it starts or restarts by name, and of what it brings back.
+fn Manager.refill_for_request(edit self, targets: Targets, earlier: Map<Id, Intent>) {
+  claim identical(@relations, old @relations) and identical(@plan, old @plan)
+  claim every id, before in old @progress {
+    @progress[id].state == before.state and @progress[id].action_count == before.action_count
+  }
+
+  claim every id in targets.ups { id < @progress.size and @progress[id].retries_used == 0 }
+
+  for id in targets.ups { @progress[id].retries_used = 0 }
+  for id, intent in earlier {
+    if not intent.goal.is_meant_to_run and @plan.intents[id].goal.is_meant_to_run {
+      @progress[id].retries_used = 0
+    }
+  }
+}

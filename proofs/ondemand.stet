@@ -1,0 +1,101 @@
+// Lemmas for the claims in ondemand.stet and manager/.
+
+part of ondemand
+
+proof fn still_needs_one(nodes: [Node], id: Id, before: Set<Id>, after: Set<Id>, gone: Id) {
+  require needs_one_of(nodes, id, before), not needs(nodes, id, gone)
+  require every each in before { each == gone or after.has(each) }
+  claim needs_one_of(nodes, id, after)
+}
+
+// Once all that directly require a component have stopped, so has all else that needs it.
+proof fn nothing_runs_on(manager: Manager, id: Id) {
+  require id < manager.progress.size
+  require every user in manager.relations.nodes[id].required_by {
+    manager.progress[user].state == :stopped
+  }
+
+  claim every user in manager.plan.broken {
+    user == id or not needs(manager.relations.nodes, user, id)
+  }
+
+  spec group = manager.active().filter(each => each != id)
+  prove every each: Id {
+    group.has(each) == (each != id and manager.active().has(each))
+  }
+
+  prove group.size <= manager.progress.size
+  prove every user in manager.plan.broken { user == id or group.has(user) }
+  prove not group.has(id)
+  prove can_run_together(manager.relations.nodes, group)
+}
+
+proof fn meeting_is_fulfilling(manager: Manager, targets: Targets, names: [Text]) {
+  require manager.are_ids_of(targets.ups, names), targets.stops.is_empty()
+  claim every group: [Id] {
+    targets.are_met_by(manager.relations.nodes, group) == manager.fulfills(group, starts_of(names))
+  }
+}
+
+proof fn adoptable_by_ids(manager: Manager, ids: Set<Id>, names: [Text]) {
+  require manager.are_ids_of(ids, names)
+  claim manager.are_adoptable(names) == manager.can_all_be_running(ids)
+}
+
+proof fn handed_out_after_adopting(
+  before: Manager,
+  after: Manager,
+  ids: Set<Id>,
+  names: [Text],
+  actions: [Action],
+) {
+  require identical(after.relations, before.relations), before.are_ids_of(ids, names)
+  require after.has_handed_out(actions, before.states()), after.has_same_retries(before)
+  require every action in actions { not ids.has(action.id) }
+  require every id in ids {
+    before.progress[id].state == :running and before.progress[id].retries_used == 0
+  }
+
+  claim every action in actions { not names.has(action.component) }
+  claim every id, node in after.relations.nodes {
+    if names.has(node.name) {
+      after.progress[id].state == :running
+        and after.progress[id].retries_used == 0
+        and every action in actions { not node.conflicts.has(action.id) }
+    }
+  }
+}
+
+proof fn nothing_broken_under(manager: Manager, id: Id) {
+  spec nodes = manager.relations.nodes
+
+  require id < manager.progress.size
+  require every dead in manager.plan.dead { not needs(nodes, id, dead) }
+
+  claim every other in nodes[id].requires { not manager.plan.broken.has(other) } by {
+    prove every under: Id {
+      if needs(nodes, other, under) { needs(nodes, id, under) }
+    }
+  }
+}
+
+proof fn unbroken_stands_on_running(manager: Manager, id: Id) {
+  require id < manager.progress.size,
+    manager.progress[id].state == :starting,
+    not manager.plan.broken.has(id)
+  claim manager.stands_on_running(id)
+
+  spec group = relations.ids_below(manager.progress.size).filter(
+    each => each == id
+      or (manager.progress[each].state == :running and not manager.plan.broken.has(each))
+  )
+  prove every each: Id {
+    group.has(each)
+      == (each == id
+        or (each < manager.progress.size
+          and manager.progress[each].state == :running
+          and not manager.plan.broken.has(each)))
+  }
+
+  prove can_run_together(manager.relations.nodes, group)
+}
