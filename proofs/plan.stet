@@ -1,4 +1,4 @@
-// Lemmas for the claims in plan.stet.
+// Lemmas for the claims in plan.stet and plan/.
 
 part of plan
 
