@@ -13,7 +13,7 @@ part manager/progress, manager/definitions, proofs/ondemand
 import ./plan {
   Goal, Intent, Plan, Targets, displaces_only_requested, has_all_it_needs, has_name, is_held,
   is_meant_to_run, is_newly_requested, is_sound, is_up, only_gives_up, required_for, spares,
-  spares_the_living, stays_stopped_until_up, survives_request,
+  spares_the_living, off_stays_off_or_comes_up, survives_request,
 }
 import ./relations { Id, Node, Relations, can_run_together, is_declared, leads_to, needs }
 
@@ -54,7 +54,8 @@ Action is Shown {
 pub data Update {
   // These can all run now, in any order or at once. No later call returns them again.
   actions: List<Action>,
-  // The earlier jobs that won't be done after all.
+  // The jobs that were waiting, and no longer are. A restart that a stop replaces is listed here,
+  // but comes back if that stop is undone.
   canceled: List<Canceled>,
   // The components that the request wanted, but left out for a contradiction or a death.
   shed: List<Text> = [],
@@ -159,7 +160,7 @@ pub type Manager {
 
   // So a failed stop can tell what was stopped by name, for as long as that isn't brought back.
   claim every pub method {
-    stays_stopped_until_up((old self).plan.goals(), @plan.goals())
+    off_stays_off_or_comes_up((old self).plan.goals(), @plan.goals())
   }
 
   // An action is awaited until it's reported.
@@ -177,7 +178,7 @@ pub fn Manager.new(components: [Component]) -> Manager fails DeclarationError {
   }
 
   claim if succeeds {
-    every goal in result.plan.goals() { goal == :stopped }
+    every goal in result.plan.goals() { goal == :off }
   }
 
   Manager {
@@ -363,13 +364,13 @@ pub fn Manager.report(edit self, action: Action, outcome: Outcome) -> Update fai
         and (id == action.id
           or ((old self).plan.goals()[id] == :displaced
             and (needs(@relations.nodes, action.id, id)
-              or (has_run(old @progress, id) and leads_to(@relations.nodes, action.id, id)))))
+              or (is_mid_run(old @progress, id) and leads_to(@relations.nodes, action.id, id)))))
     }
   }
 
   // A report only undoes a stop by name if that's of something that a failed stop requires.
   claim every id, goal in (old self).plan.goals() {
-    if goal == :stopped and @plan.goals()[id] != :stopped {
+    if goal == :off and @plan.goals()[id] != :off {
       action.operation == :stop and outcome == :failed and needs(@relations.nodes, action.id, id)
     }
   }
@@ -396,7 +397,7 @@ pub fn Manager.report(edit self, action: Action, outcome: Outcome) -> Update fai
       :start => if @plan.start_failed(@relations.nodes, action.id, has_retry) {
         @progress[action.id].retries_used += 1
       }
-      :stop => @plan.stop_failed(@relations.nodes, action.id, id => has_run(@progress, id))
+      :stop => @plan.stop_failed(@relations.nodes, action.id, id => is_mid_run(@progress, id))
     }
   }
 
@@ -426,11 +427,11 @@ pub fn Manager.report_death(edit self, name: Str) -> Update fails UnknownCompone
   id = @id_of(name)
   if @state_of(id) != :running { fail NotRunning { name, state: @state_of(id) } }
   own_job = @job_of(id)
-  if @plan.died(@relations.nodes, id, @has_retry(id), each => has_run(@progress, each)) {
+  if @plan.died(@relations.nodes, id, @has_retry(id), each => is_mid_run(@progress, each)) {
     @progress[id].retries_used += 1
   }
 
-  @plan.mark_dead(@relations.nodes, id, each => is_active(@progress, each))
+  @plan.mark_dead(@relations.nodes, id, each => is_not_stopped(@progress, each))
   @progress[id].state = :dead
 
   // Its stop may have been waiting for wanters, which it no longer has to outlast.

@@ -12,33 +12,40 @@ import ./relations {
 }
 import ./plan/survey { Survey }
 
-// A requested component was asked for by name. A helper is only up for the sake of others. If one
-// of them is taken down without being stopped by name, a failed stop may still keep it as what it
-// was. Until then, the requested one is displaced, and the helper is released. A stopped one never
-// ran, was stopped by name or was given up, so a failed stop only keeps it as a requirement.
-//
-// A held one is dead and isn't to come back, but a failed stop has kept something running on it.
-// It's up like a helper, to keep its requirements and hold off its rivals, but no want keeps it.
+// What's to become of a component, whatever its state is now. One that's up keeps its requirements
+// up and its rivals down.
 pub table Goal | is_up: Bool | is_meant_to_run: Bool | is_helper: Bool {
+  // It was started by name.
   requested    | true        | true                  | false
+  // It's only up for the sake of others.
   helper       | true        | true                  | true
+  // It's dead and isn't to come back, but a failed stop has left something running on it. It's like
+  // a helper, except that no want keeps it up.
   held         | true        | false                 | true
+  // It was a helper, and was taken down for another's sake or for being unneeded. A failed stop may
+  // make it a helper again.
   released     | false       | false                 | false
+  // It was requested, and was taken down for another's sake. A failed stop may make it requested
+  // again.
   displaced    | false       | false                 | false
-  stopped      | false       | false                 | false
+  // It never ran, was stopped by name or was given up. A failed stop only keeps it as a
+  // requirement.
+  off          | false       | false                 | false
 }
 
 pub data Intent {
-  goal: Goal = :stopped,
+  goal: Goal = :off,
   // The component's present run has to end, even if its goal is to be up. A dead component's run
-  // lasts until all that require it have stopped, so it's stale unless a failed stop has kept one.
+  // lasts until all that require it have stopped, so it's stale unless one of them is stuck on it.
   is_stale: Bool = false,
 }
 
 // `is_sound` says what it always keeps.
 pub type Plan {
   pub readonly intents: List<Intent>,
-  earlier: Map<Id, Intent> = Map(),
+  // For each component that the present call has touched, the intent that it had before. That shows
+  // which jobs the call canceled. `take_changes` leaves this empty for the next call.
+  intents_before_call: Map<Id, Intent> = Map(),
   // Those that have died, and don't count as stopped yet.
   pub readonly dead: Set<Id> = Set(),
   // Those, and all that require them and haven't stopped.
@@ -46,7 +53,7 @@ pub type Plan {
 }
 
 pub fn Plan.new(component_count: Size) -> Plan {
-  claim result.goals().size == component_count and every goal in result.goals() { goal == :stopped }
+  claim result.goals().size == component_count and every goal in result.goals() { goal == :off }
 
   Plan { intents: List.filled(component_count, Intent {}) }
 }
@@ -62,11 +69,11 @@ pub fn Plan.run_ended(edit self, id: Id) {
   @intents[id].is_stale = false
 }
 
-// Returns the components whose intents differ since the last call, each with what it had before.
+// Returns the components whose intents the present call has changed, each with what it had before.
 pub fn Plan.take_changes(edit self) -> Map<Id, Intent> {
   claim identical(@intents, old @intents)
 
-  replace(edit @earlier, Map()).filter((id, intent) => intent != @intents[id])
+  replace(edit @intents_before_call, Map()).filter((id, intent) => intent != @intents[id])
 }
 
 fn Plan.is_up(self, id: Id) -> Bool {
@@ -103,5 +110,5 @@ fn Plan.set_stale(edit self, id: Id, is_stale: Bool) {
 }
 
 fn Plan.remember(edit self, id: Id) {
-  if not @earlier.has(id) { @earlier[id] = @intents[id] }
+  if not @intents_before_call.has(id) { @intents_before_call[id] = @intents[id] }
 }

@@ -33,7 +33,7 @@ spec fn Manager.has_granted(self, changes: [Change], before: [Goal]) -> Bool {
         match change {
           :start(_) => id < @plan.goals().size and @plan.goals()[id] == :requested
           :restart(_) => is_meant_to_run(@plan.goals(), id)
-          :stop(_) => id < @plan.goals().size and @plan.goals()[id] == :stopped
+          :stop(_) => id < @plan.goals().size and @plan.goals()[id] == :off
         }
       }
     }

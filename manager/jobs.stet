@@ -24,7 +24,7 @@ fn Manager.canceled_since(self, earlier: Map<Id, Job?>) -> List<Canceled> {
     job = try earlier[id]
 
     // A restart carries on as a start if the run that it was to end failed to start, or died.
-    is_kept = @job_of(id) == job or (job == :restart and @job_of(id) == :start)
-    if is_kept { none } else { Canceled { component: @relations.nodes[id].name, job } }
+    still_stands = @job_of(id) == job or (job == :restart and @job_of(id) == :start)
+    if still_stands { none } else { Canceled { component: @relations.nodes[id].name, job } }
   })
 }

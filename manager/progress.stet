@@ -10,11 +10,13 @@ type Progress {
   waits: List<Wait> = [],
 }
 
-fn has_run(progress: [Progress], id: Id) -> Bool {
+// Its start has been handed out, and its stop hasn't. A dead component's run lasts until it counts
+// as stopped.
+fn is_mid_run(progress: [Progress], id: Id) -> Bool {
   progress.get(id)?.state is some(:starting | :running | :dead)
 }
 
-fn is_active(progress: [Progress], id: Id) -> Bool {
+fn is_not_stopped(progress: [Progress], id: Id) -> Bool {
   progress.get(id)?.state is some(:starting | :running | :stopping | :dead)
 }
 

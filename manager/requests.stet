@@ -12,7 +12,7 @@ fn Manager.merge(edit self, changes: [Change]) -> (Update, List<Id>)
   claim if succeeds { @has_granted(changes, (old self).plan.goals()) }
   claim identical(@relations, old @relations)
   claim displaces_only_requested((old self).plan.goals(), @plan.goals())
-  claim stays_stopped_until_up((old self).plan.goals(), @plan.goals())
+  claim off_stays_off_or_comes_up((old self).plan.goals(), @plan.goals())
   claim every id, before in old @progress {
     @progress[id].state == before.state and @progress[id].action_count == before.action_count
   }
@@ -25,7 +25,7 @@ fn Manager.merge(edit self, changes: [Change]) -> (Update, List<Id>)
   }
 
   targets = @targets_of(changes)
-  shed = @plan.apply(@relations.nodes, targets, id => has_run(@progress, id))
+  shed = @plan.apply(@relations.nodes, targets, id => is_mid_run(@progress, id))
   changed = @plan.take_changes()
   @refill_for_request(targets, changed)
   earlier = @jobs_under(changed)

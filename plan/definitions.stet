@@ -47,15 +47,15 @@ pub spec fn displaces_only_requested(before: [Goal], after: [Goal]) -> Bool {
 }
 
 // What was stopped by name can't pass for something that was taken down for another's sake.
-pub spec fn stays_stopped_until_up(before: [Goal], after: [Goal]) -> Bool {
+pub spec fn off_stays_off_or_comes_up(before: [Goal], after: [Goal]) -> Bool {
   after.size == before.size and every id, goal in before {
-    if goal == :stopped { after[id] == :stopped or after[id].is_up }
+    if goal == :off { after[id] == :off or after[id].is_up }
   }
 }
 
-spec fn keeps_stopped(before: [Goal], after: [Goal]) -> Bool {
+spec fn off_stays_off(before: [Goal], after: [Goal]) -> Bool {
   after.size == before.size and every id, goal in before {
-    if goal == :stopped { after[id] == :stopped }
+    if goal == :off { after[id] == :off }
   }
 }
 
@@ -67,7 +67,7 @@ spec fn holds_no_more(before: [Goal], after: [Goal]) -> Bool {
 
 spec fn only_takes_down(before: [Goal], after: [Goal]) -> Bool {
   displaces_only_requested(before, after)
-    and keeps_stopped(before, after)
+    and off_stays_off(before, after)
     and every id, goal in after {
       if goal.is_up { before[id] == goal }
     }

@@ -4,7 +4,7 @@ part of plan
 
 // Accepts that a component is still running, and so gives up on all that waited for it to stop.
 // That includes whatever is dead under it.
-pub fn Plan.stop_failed(edit self, nodes: [Node], id: Id, has_run: fn(Id) -> Bool) {
+pub fn Plan.stop_failed(edit self, nodes: [Node], id: Id, is_mid_run: fn(Id) -> Bool) {
   proved require is_two_way(nodes) and is_sound(nodes, @goals())
   proved require any group: [Id] { can_run_together(nodes, group) and group.has(id) }
   proved require not @dead.has(id)
@@ -27,14 +27,12 @@ pub fn Plan.stop_failed(edit self, nodes: [Node], id: Id, has_run: fn(Id) -> Boo
     if is_newly_requested((old self).goals(), @goals(), each) {
       each == id
         or ((old self).goals()[each] == :displaced
-          and (needs(nodes, id, each) or (has_run(each) and leads_to(nodes, id, each))))
+          and (needs(nodes, id, each) or (is_mid_run(each) and leads_to(nodes, id, each))))
     }
   }
 
   claim every each, goal in (old self).goals() {
-    if goal == :stopped and @goals()[each] != :stopped {
-      needs(nodes, id, each) and is_up(@goals(), each)
-    }
+    if goal == :off and @goals()[each] != :off { needs(nodes, id, each) and is_up(@goals(), each) }
   }
 
   claim displaces_only_requested((old self).goals(), @goals())
@@ -95,7 +93,7 @@ pub fn Plan.stop_failed(edit self, nodes: [Node], id: Id, has_run: fn(Id) -> Boo
   wants = @add_wants(
     nodes,
     required,
-    (each, goal) => (goal.is_up or (goal != :stopped and has_run(each)))
+    (each, goal) => (goal.is_up or (goal != :off and is_mid_run(each)))
       and not nodes[each].requires.any(other => broken.has(other)),
   )
   spec kept = @goals()

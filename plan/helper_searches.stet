@@ -75,12 +75,12 @@ fn Plan.without_helpers_of_earlier(self, nodes: [Node], ids: [Id]) -> List<Id> {
   claim every id in result { ids.has(id) }
   claim leads_to_all(nodes, @goals(), result, ids)
 
-  var kept = List<Id>(), reached = Set<Id>()
+  var leaders = List<Id>(), reached = Set<Id>()
   for id in ids {
-    invariant leads_to_all(nodes, @goals(), kept, reached.keys())
+    invariant leads_to_all(nodes, @goals(), leaders, reached.keys())
 
     if reached.has(id) { continue }
-    kept.push(id)
+    leaders.push(id)
     found = @with_missing_helpers(nodes, id, reached)
     prove every group: [Id] {
       if is_unneeded(nodes, @goals(), group) and not group.has(id) {
@@ -93,7 +93,7 @@ fn Plan.without_helpers_of_earlier(self, nodes: [Node], ids: [Id]) -> List<Id> {
     reached.add_all(found)
   }
 
-  kept
+  leaders
 }
 
 // Returns these components, their helpers, the helpers of those, and so on.

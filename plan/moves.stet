@@ -13,7 +13,7 @@ fn Plan.make_room_for(edit self, nodes: [Node], named: [Id], required: Set<Id>, 
   claim is_sound(nodes, @goals())
   claim every id in named { id < nodes.size and @goals()[id] == :requested }
   claim every id in required { is_meant_to_run(@goals(), id) }
-  claim every id in stops { @goals()[id] == :stopped }
+  claim every id in stops { @goals()[id] == :off }
   claim every group: [Id] {
     if can_run_together(nodes, group)
         and (every id in required { group.has(id) })
@@ -29,7 +29,7 @@ fn Plan.make_room_for(edit self, nodes: [Node], named: [Id], required: Set<Id>, 
   claim displaces_only_requested((old self).goals(), @goals())
   claim holds_no_more((old self).goals(), @goals())
   claim every id, goal in (old self).goals() {
-    if goal == :stopped and not required.has(id) { @goals()[id] == :stopped }
+    if goal == :off and not required.has(id) { @goals()[id] == :off }
   }
 
   claim every id, goal in (old self).goals() {
@@ -50,7 +50,7 @@ fn Plan.make_room_for(edit self, nodes: [Node], named: [Id], required: Set<Id>, 
 
   prove every id in leaving { not required.keys().has(id) }
   proof none_idle_after_adding(nodes, (old self).goals(), raised, required.keys(), named)
-  @take_down(nodes, stops, rivals)
+  @take_down(nodes, turned_off: stops, giving_way: rivals)
   proof spares_requested(nodes, raised, @goals(), required.keys())
   prove every id in required.keys() {
     if raised[id] == :requested { @goals()[id] == :requested }
@@ -85,13 +85,14 @@ fn Plan.bring_up(edit self, group: Set<Id>) {
 }
 
 // Plans to stop these components, all that require them, and the helpers that only they needed.
-// All but the stops are only displaced or released.
-fn Plan.take_down(edit self, nodes: [Node], stops: [Id], rivals: [Id]) {
-  spec ids = stops + rivals
+// Only the first list ends up off. The rest are displaced or released, so a failed stop may keep
+// them.
+fn Plan.take_down(edit self, nodes: [Node], turned_off: [Id], giving_way: [Id]) {
+  spec ids = turned_off + giving_way
 
   proved require is_two_way(nodes) and has_requirements(nodes, @goals())
   proved require every id in ids { id < nodes.size }
-  proved require every id in rivals { is_up(@goals(), id) }
+  proved require every id in giving_way { is_up(@goals(), id) }
   proved require has_no_idle_helpers(nodes, @goals())
   claim has_requirements(nodes, @goals()) and has_no_idle_helpers(nodes, @goals())
   claim every id in ids { not is_up(@goals(), id) }
@@ -99,11 +100,11 @@ fn Plan.take_down(edit self, nodes: [Node], stops: [Id], rivals: [Id]) {
     if goal.is_up { (old self).goals()[id] == goal }
   }
 
-  claim every id in stops { @goals()[id] == :stopped }
+  claim every id in turned_off { @goals()[id] == :off }
   claim displaces_only_requested((old self).goals(), @goals())
-  claim keeps_stopped((old self).goals(), @goals())
+  claim off_stays_off((old self).goals(), @goals())
   claim every id, goal in (old self).goals() {
-    if has_name(goal) and not stops.has(id) { has_name(@goals()[id]) }
+    if has_name(goal) and not turned_off.has(id) { has_name(@goals()[id]) }
   }
 
   claim every group: [Id] {
@@ -112,11 +113,11 @@ fn Plan.take_down(edit self, nodes: [Node], stops: [Id], rivals: [Id]) {
     }
   }
 
-  leaving = @with_dependents(nodes, stops + rivals).keys()
+  leaving = @with_dependents(nodes, turned_off + giving_way).keys()
   requested = leaving.filter(id => @intents[id].goal == :requested)
   @set_goals(leaving, :released)
   @set_goals(requested, :displaced)
-  @set_goals(stops, :stopped)
+  @set_goals(turned_off, :off)
   proof dependents_left(nodes, (old self).goals(), @goals(), leaving)
   served = @helpers_of_all(nodes, leaving)
   proof doubtful_after_leaving(nodes, (old self).goals(), @goals(), leaving, served)
@@ -149,5 +150,5 @@ fn Plan.displace(edit self, nodes: [Node], ids: [Id]) {
     }
   }
 
-  @take_down(nodes, [], @up_among(ids))
+  @take_down(nodes, turned_off: [], giving_way: @up_among(ids))
 }

@@ -84,8 +84,12 @@ pub fn required_for(nodes: [Node], targets: Targets) -> Set<Id> fails Contradict
 
 // Merges a request into the plan. Where it contradicts earlier requests, it wins. Returns the
 // wanted components that were shed.
-pub fn Plan.apply(edit self, nodes: [Node], targets: Targets, has_run: fn(Id) -> Bool) -> List<Id>
-    fails Contradiction {
+pub fn Plan.apply(
+  edit self,
+  nodes: [Node],
+  targets: Targets,
+  is_mid_run: fn(Id) -> Bool,
+) -> List<Id> fails Contradiction {
   proved require is_two_way(nodes) and is_sound(nodes, @goals())
   proved require every id in targets.ups { id < nodes.size }
   proved require every id in targets.stops { id < nodes.size }
@@ -99,7 +103,7 @@ pub fn Plan.apply(edit self, nodes: [Node], targets: Targets, has_run: fn(Id) ->
       and (every id in targets.ups {
         if targets.starts.has(id) { @goals()[id] == :requested }
       })
-      and every id in targets.stops { id < nodes.size and @goals()[id] == :stopped }
+      and every id in targets.stops { id < nodes.size and @goals()[id] == :off }
   }
 
   claim every group: [Id] {
@@ -112,7 +116,7 @@ pub fn Plan.apply(edit self, nodes: [Node], targets: Targets, has_run: fn(Id) ->
 
   claim displaces_only_requested((old self).goals(), @goals())
   claim holds_no_more((old self).goals(), @goals())
-  claim stays_stopped_until_up((old self).goals(), @goals())
+  claim off_stays_off_or_comes_up((old self).goals(), @goals())
   claim every id, goal in (old self).goals() {
     targets.stops.has(id) or survives_request(goal, @goals()[id])
   }
@@ -130,7 +134,7 @@ pub fn Plan.apply(edit self, nodes: [Node], targets: Targets, has_run: fn(Id) ->
     if is_newly_requested((old self).goals(), between, id) { targets.ups.has(id) }
   }
 
-  @end_runs(nodes, targets.restarts.keys() + @kept_among(required), has_run)
+  @end_runs(nodes, targets.restarts.keys() + @stuck_among(required), is_mid_run)
   prove every id, goal in (old self).goals() {
     targets.stops.has(id) or survives_request(goal, between[id])
   }
@@ -150,18 +154,17 @@ pub fn Plan.apply(edit self, nodes: [Node], targets: Targets, has_run: fn(Id) ->
 }
 
 // Ends the present runs of these components, and of all that require them, which brings back any
-// that are held. `has_run` says whether a component is starting, running or dead. Any other will
-// get a new run anyway, if it gets one at all.
-fn Plan.end_runs(edit self, nodes: [Node], ids: [Id], has_run: fn(Id) -> Bool) {
+// that are held. One that isn't mid-run will get a new run anyway, if it gets one at all.
+fn Plan.end_runs(edit self, nodes: [Node], ids: [Id], is_mid_run: fn(Id) -> Bool) {
   proved require is_sound(nodes, @goals())
   claim is_sound(nodes, @goals()) and only_revives((old self).goals(), @goals())
 
-  runs = graph.reachable(ids.filter(has_run), id => {
-    users = nodes[id].required_by.filter(has_run)
-    if not @is_kept(id) or not @is_up(id) { return users }
+  runs = graph.reachable(ids.filter(is_mid_run), id => {
+    users = nodes[id].required_by.filter(is_mid_run)
+    if not @is_stuck(id) or not @is_up(id) { return users }
 
     // It's to start again, so whatever is dead under it has to come back too.
-    users + nodes[id].requires.filter(other => @is_kept(other))
+    users + nodes[id].requires.filter(other => @is_stuck(other))
   })
 
   for id in runs { @set_stale(id, true) }

@@ -33,7 +33,7 @@ pub fn Plan.died(
   nodes: [Node],
   id: Id,
   has_retry: Bool,
-  has_run: fn(Id) -> Bool,
+  is_mid_run: fn(Id) -> Bool,
 ) -> Bool {
   proved require is_two_way(nodes) and is_sound(nodes, @goals()) and id < nodes.size
   claim is_sound(nodes, @goals()) and only_gives_up((old self).goals(), @goals(), id)
@@ -45,11 +45,11 @@ pub fn Plan.died(
 
   // Whatever runs on a stale component is stale already.
   runs = graph.reachable([id], each => {
-    nodes[each].required_by.filter(user => has_run(user) and not @intents[user].is_stale)
+    nodes[each].required_by.filter(user => is_mid_run(user) and not @intents[user].is_stale)
   })
 
-  // What a failed stop has kept on another dead component can't start again.
-  @displace(nodes, @kept_among(runs))
+  // What's stuck on another dead component can't start again.
+  @displace(nodes, @stuck_among(runs))
 
   is_retried = @retry_or_give_up(nodes, id, has_retry)
   for each in runs { @set_stale(each, true) }
@@ -76,12 +76,12 @@ fn Plan.retry_or_give_up(edit self, nodes: [Node], id: Id, has_retry: Bool) -> B
 
   if @intents[id].is_stale { return false }
   if has_retry and @is_up(id) { return true }
-  @take_down(nodes, [id], [])
+  @take_down(nodes, turned_off: [id], giving_way: [])
   false
 }
 
-// Notes that a component is dead. `is_active` says whether a component hasn't stopped.
-pub fn Plan.mark_dead(edit self, nodes: [Node], id: Id, is_active: fn(Id) -> Bool) {
+// Notes that a component is dead.
+pub fn Plan.mark_dead(edit self, nodes: [Node], id: Id, is_not_stopped: fn(Id) -> Bool) {
   proved require is_two_way(nodes) and id < nodes.size
   claim identical(@intents, old @intents)
   claim every each in @broken { (old @broken).has(each) or needs(nodes, each, id) }
@@ -89,13 +89,13 @@ pub fn Plan.mark_dead(edit self, nodes: [Node], id: Id, is_active: fn(Id) -> Boo
   claim @broken.has(id) and every each in old @broken { @broken.has(each) }
   claim every each in @broken {
     (old @broken).has(each)
-      or ((each == id or is_active(each))
+      or ((each == id or is_not_stopped(each))
         and each < nodes.size
-        and every user in nodes[each].required_by { @broken.has(user) or not is_active(user) })
+        and every user in nodes[each].required_by { @broken.has(user) or not is_not_stopped(user) })
   }
 
   @dead.add(id)
-  dependents = with_active_dependents(nodes, id, @broken, is_active)
+  dependents = with_active_dependents(nodes, id, @broken, is_not_stopped)
   proof dependents_need_root(nodes, dependents.keys(), id)
   @broken.add_all(dependents)
 }

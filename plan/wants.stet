@@ -125,5 +125,5 @@ fn Plan.stays_dead(self, id: Id) -> Bool {
 
   goal = @intents[id].goal
   if goal.is_up { return goal == :held }
-  @dead.has(id) and not (@earlier.get(id)?.goal.is_meant_to_run else false)
+  @dead.has(id) and not (@intents_before_call.get(id)?.goal.is_meant_to_run else false)
 }

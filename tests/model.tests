@@ -40,7 +40,7 @@ fn Model.clash(self, left: Names, right: Names) -> Bool {
   left.any(a => right.any(b => @blueprint.are_rivals(a, b)))
 }
 
-fn Model.has_run(self, name: Str) -> Bool { @states[name] is :starting | :running }
+fn Model.is_starting_or_running(self, name: Str) -> Bool { @states[name] is :starting | :running }
 
 fn Model.names_where(self, test: fn(Text) -> Bool) -> Names { Set.of(@states.keys().filter(test)) }
 
@@ -56,7 +56,7 @@ fn Model.meant_to_run(self) -> Names { @up.difference(@given_up) }
 fn Model.refill(edit self, name: Text) { @retries_left[name] = @blueprint.declared(name).retries }
 
 fn Model.job(self, name: Str) -> Job? {
-  if not @has_run(name) {
+  if not @is_starting_or_running(name) {
     return if @up.has(name) and not @given_up.has(name) { :start } else { none }
   }
 
@@ -152,7 +152,7 @@ fn Model.merge(edit self, changes: [Change]) -> List<Text> {
     stranded.all(other => @used_by([name]).has(other) or not @used_by([other]).has(name))
   }))
 
-  @to_restart.add_all(@above(ending).filter(name => @has_run(name)))
+  @to_restart.add_all(@above(ending).filter(name => @is_starting_or_running(name)))
   for name in ups + @meant_to_run().difference(before.meant_to_run()).keys() { @refill(name) }
   shed
 }
@@ -213,7 +213,7 @@ fn Model.report(edit self, action: Action, outcome: Outcome) -> Answer {
       @displaced.remove_all(dead)
       @requested.add(name)
       @impose(@blueprint.needs([name]), Set(), lost)
-      not_stopping = @names_where(each => @has_run(each) or @states[each] == :dead)
+      not_stopping = @names_where(each => @is_starting_or_running(each) or @states[each] == :dead)
       available = @up.union(not_stopping.difference(@told_to_stop))
       _ = @add_wants(
         @blueprint.needs([name]),
@@ -234,7 +234,7 @@ fn Model.report_death(edit self, name: Text) -> Answer {
   @impose(Set(), Set(), above.intersection(@above(@given_up)))
   @states[name] = :dead
   @retry_or_give_up(name)
-  @to_restart.add_all(above.filter(each => @has_run(each)))
+  @to_restart.add_all(above.filter(each => @is_starting_or_running(each)))
   if before.job(name) == :restart { before.states[name] = :stopped }
   @answer(before)
 }
