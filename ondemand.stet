@@ -16,17 +16,17 @@ import ./plan {
   spares_the_living, off_stays_off_or_comes_up, survives_request,
 }
 import ./relations { Id, Node, Relations, can_run_together, is_declared, leads_to, needs }
+import ./lifecycle { States, is_dead, needs_the_dead, with_state }
 
 pub type Component = relations.Component
 pub type DeclarationError = relations.DeclarationError
 pub type Contradiction = plan.Contradiction
 
+// A component is stopped, starting, running, stopping or dead.
+pub type State = lifecycle.State
+
 // One part of a request.
 pub type Change = start(Text) | stop(Text) | restart(Text)
-
-// A component is starting or stopping from when its action is handed out until it's reported. It's
-// dead from when it dies until all that require it have stopped.
-pub type State = stopped | starting | running | stopping | dead
 
 // Work that's planned for a component, and hasn't been handed out yet. A restart turns into a
 // start when its stop is handed out, when the start that it's waiting behind fails, or at a death.
@@ -102,40 +102,23 @@ RivalNotStopped is Shown {
 pub type Manager {
   relations: Relations,
   plan: Plan,
+  states: States,
   progress: List<Progress>,
   // The components that the last update passed over, because that call adopted them.
   just_adopted: Set<Id> = Set(),
 }
-  claim @progress.size == @relations.nodes.size
+  claim @states.of.size == @relations.nodes.size and @progress.size == @relations.nodes.size
 
   // From a component's start until it has stopped, all that it requires is running, or has died.
   claim every id, node in @relations.nodes {
     every other in node.requires {
-      @progress[id].state == :stopped or @progress[other].state is :running | :dead
+      @states.of[id] == :stopped or @states.of[other] is :running | :dead
     }
   }
 
-  // The plan knows what's dead, and what runs on that.
+  claim @states.knows_what_is_broken(@relations.nodes)
   claim every id: Id {
-    @plan.dead.has(id) == (id < @progress.size and @progress[id].state == :dead)
-  }
-
-  claim every id, progress in @progress {
-    (progress.state != :dead or @plan.broken.has(id))
-      and (progress.state != :stopped or not @plan.broken.has(id))
-  }
-
-  claim every id, node in @relations.nodes {
-    every other in node.requires {
-      if @plan.broken.has(other) { @progress[id].state == :stopped or @plan.broken.has(id) }
-    }
-  }
-
-  claim every id in @plan.broken {
-    id < @progress.size and needs_one_of(@relations.nodes, id, @plan.dead)
-  }
-  claim every id: Id {
-    if is_held(@plan.goals(), id) { @plan.dead.has(id) }
+    if is_held(@plan.goals(), id) { is_dead(@states.of, id) }
   }
 
   // No component uses more retries than it was declared with.
@@ -145,9 +128,7 @@ pub type Manager {
 
   // Of two components that conflict, at least one is fully stopped.
   claim every id, node in @relations.nodes {
-    every other in node.conflicts {
-      @progress[id].state == :stopped or @progress[other].state == :stopped
-    }
+    every other in node.conflicts { @states.of[id] == :stopped or @states.of[other] == :stopped }
   }
 
   claim is_sound(@relations.nodes, @plan.goals())
@@ -174,7 +155,8 @@ pub type Manager {
 pub fn Manager.new(components: [Component]) -> Manager fails DeclarationError {
   claim if succeeds { result.is_for(components) }
   claim if succeeds {
-    every progress in result.progress { progress.state == :stopped and progress.retries_used == 0 }
+    (every state in result.states.of { state == :stopped })
+      and every progress in result.progress { progress.retries_used == 0 }
   }
 
   claim if succeeds {
@@ -184,6 +166,7 @@ pub fn Manager.new(components: [Component]) -> Manager fails DeclarationError {
   Manager {
     relations: Relations.new(components),
     plan: Plan.new(components.size),
+    states: States.new(components.size),
     progress: List.filled(components.size, Progress {}),
   }
 }
@@ -196,7 +179,7 @@ pub fn Manager.request(edit self, changes: [Change]) -> Update
   claim (fails UnknownComponent)
     == any change in changes { not is_declared(@relations.nodes, name_in(change)) }
   claim if fails { identical(self, old self) }
-  claim if succeeds { @has_handed_out(result.actions, (old self).states()) }
+  claim if succeeds { @has_handed_out(result.actions, (old self).states.of) }
   claim if succeeds { @has_granted(changes, (old self).plan.goals()) }
 
   (update, changed) = @merge(changes)
@@ -208,7 +191,7 @@ pub fn Manager.request(edit self, changes: [Change]) -> Update
 pub fn Manager.start(edit self, name: Str) -> Update fails UnknownComponent | Contradiction {
   claim succeeds == (old self).is_possible([:start(name)])
   claim if fails { identical(self, old self) }
-  claim if succeeds { @has_handed_out(result.actions, (old self).states()) }
+  claim if succeeds { @has_handed_out(result.actions, (old self).states.of) }
   claim if succeeds { @has_granted([:start(name)], (old self).plan.goals()) }
 
   @request([:start(name)])
@@ -218,7 +201,7 @@ pub fn Manager.start(edit self, name: Str) -> Update fails UnknownComponent | Co
 pub fn Manager.stop(edit self, name: Str) -> Update fails UnknownComponent | Contradiction {
   claim succeeds == (old self).is_possible([:stop(name)])
   claim if fails { identical(self, old self) }
-  claim if succeeds { @has_handed_out(result.actions, (old self).states()) }
+  claim if succeeds { @has_handed_out(result.actions, (old self).states.of) }
   claim if succeeds { @has_granted([:stop(name)], (old self).plan.goals()) }
 
   @request([:stop(name)])
@@ -229,7 +212,7 @@ pub fn Manager.stop(edit self, name: Str) -> Update fails UnknownComponent | Con
 pub fn Manager.restart(edit self, name: Str) -> Update fails UnknownComponent | Contradiction {
   claim succeeds == (old self).is_possible([:restart(name)])
   claim if fails { identical(self, old self) }
-  claim if succeeds { @has_handed_out(result.actions, (old self).states()) }
+  claim if succeeds { @has_handed_out(result.actions, (old self).states.of) }
   claim if succeeds { @has_granted([:restart(name)], (old self).plan.goals()) }
 
   @request([:restart(name)])
@@ -246,7 +229,7 @@ pub fn Manager.adopt(edit self, name: Str) -> Update
   claim succeeds == ((old self).is_possible([:start(name)]) and (old self).are_adoptable([name]))
   claim if fails { identical(self, old self) }
   claim if succeeds { @has_granted([:start(name)], (old self).plan.goals()) }
-  claim if succeeds { @has_adopted([name], result.actions, (old self).states()) }
+  claim if succeeds { @has_adopted([name], result.actions, (old self).states.of) }
 
   @adopt_all([name])
 }
@@ -262,7 +245,7 @@ pub fn Manager.adopt_all(edit self, names: [Text]) -> Update
   claim succeeds == ((old self).is_possible(starts_of(names)) and (old self).are_adoptable(names))
   claim if fails { identical(self, old self) }
   claim if succeeds { @has_granted(starts_of(names), (old self).plan.goals()) }
-  claim if succeeds { @has_adopted(names, result.actions, (old self).states()) }
+  claim if succeeds { @has_adopted(names, result.actions, (old self).states.of) }
 
   changes = names.map(name => Change.start(name))
   prove changes == starts_of(names)
@@ -280,7 +263,7 @@ pub fn Manager.adopt_all(edit self, names: [Text]) -> Update
   (update, changed) = @merge(changes)
   prove every id in ids { @progress[id].retries_used == 0 }
   @mark_adopted(ids)
-  prove @states() == @with_running((old self).states(), names)
+  prove @states.of == @with_running((old self).states.of, names)
   spec adopted = self
   actions = @hand_out(changed, adopted: ids)
   proof handed_out_after_adopting(adopted, self, ids, names, actions)
@@ -298,12 +281,12 @@ pub fn Manager.report(edit self, action: Action, outcome: Outcome) -> Update fai
 
   claim if fails { identical(self, old self) }
   claim if succeeds {
-    (old self).states().get(action.id)
+    (old self).states.of.get(action.id)
       == if action.operation == :start { :starting } else { :stopping }
   }
 
   claim if succeeds {
-    @has_handed_out(result.actions, reported((old self).states(), action, outcome))
+    @has_handed_out(result.actions, reported((old self).states.of, action, outcome))
   }
 
   claim if outcome == :succeeded { @plan.goals() == (old self).plan.goals() }
@@ -330,8 +313,8 @@ pub fn Manager.report(edit self, action: Action, outcome: Outcome) -> Update fai
 
   // What's dead under a component that failed to stop isn't to come back.
   claim if succeeds and outcome == :failed and action.operation == :stop {
-    every id in (old self).plan.dead {
-      if needs(@relations.nodes, action.id, id) { is_held(@plan.goals(), id) }
+    every id, state in (old self).states.of {
+      if state == :dead and needs(@relations.nodes, action.id, id) { is_held(@plan.goals(), id) }
     }
   }
 
@@ -348,7 +331,7 @@ pub fn Manager.report(edit self, action: Action, outcome: Outcome) -> Update fai
             (old self).plan.goals(),
             @plan.goals(),
             group,
-            (old self).plan.dead,
+            (old self).states.of,
           )
         }
       }
@@ -364,7 +347,7 @@ pub fn Manager.report(edit self, action: Action, outcome: Outcome) -> Update fai
         and (id == action.id
           or ((old self).plan.goals()[id] == :displaced
             and (needs(@relations.nodes, action.id, id)
-              or (is_mid_run(old @progress, id) and leads_to(@relations.nodes, action.id, id)))))
+              or ((old self).states.is_mid_run(id) and leads_to(@relations.nodes, action.id, id)))))
     }
   }
 
@@ -380,24 +363,26 @@ pub fn Manager.report(edit self, action: Action, outcome: Outcome) -> Update fai
   claim every id, goal in (old self).plan.goals() {
     if has_name(goal) and not has_name(@plan.goals()[id]) {
       outcome == :failed
-        and if action.operation == :start { id == action.id } else { (old self).plan.dead.has(id) }
+        and if action.operation == :start {
+          id == action.id
+        } else {
+          is_dead((old self).states.of, id)
+        }
     }
   }
 
   if not @is_outstanding(action) { fail NotOutstanding { action } }
-  spec active = @active()
-  prove can_run_together(@relations.nodes, active) and active.has(action.id)
+  spec group = @not_stopped()
+  prove can_run_together(@relations.nodes, group) and group.has(action.id)
   own_job = @job_of(action.id)
   has_retry = @has_retry(action.id)
-  state = state_after(action.operation, outcome)
-  @progress[action.id].state = state
-  if state == :stopped { @plan.mark_stopped(action.id) }
+  @states.set(action.id, state_after(action.operation, outcome))
   if outcome == :failed {
     match action.operation {
       :start => if @plan.start_failed(@relations.nodes, action.id, has_retry) {
         @progress[action.id].retries_used += 1
       }
-      :stop => @plan.stop_failed(@relations.nodes, action.id, id => is_mid_run(@progress, id))
+      :stop => @plan.stop_failed(@relations.nodes, @states, action.id)
     }
   }
 
@@ -413,12 +398,12 @@ pub fn Manager.report_death(edit self, name: Str) -> Update fails UnknownCompone
   claim (fails UnknownComponent) == not is_declared(@relations.nodes, name)
   claim if fails { identical(self, old self) }
   claim every id, node in @relations.nodes {
-    if node.name == name { succeeds == ((old @progress)[id].state == :running) }
+    if node.name == name { succeeds == ((old self).states.of[id] == :running) }
   }
 
   claim every id, node in @relations.nodes {
     if succeeds and node.name == name {
-      @has_handed_out(result.actions, with_state((old self).states(), id, :dead))
+      @has_handed_out(result.actions, with_state((old self).states.of, id, :dead))
         and @has_paid_to_return(old self, id)
         and only_gives_up((old self).plan.goals(), @plan.goals(), id)
     }
@@ -427,12 +412,13 @@ pub fn Manager.report_death(edit self, name: Str) -> Update fails UnknownCompone
   id = @id_of(name)
   if @state_of(id) != :running { fail NotRunning { name, state: @state_of(id) } }
   own_job = @job_of(id)
-  if @plan.died(@relations.nodes, id, @has_retry(id), each => is_mid_run(@progress, each)) {
+
+  // The plan goes first, since it has to know what was already stuck on another dead component.
+  if @plan.decide_after_death(@relations.nodes, @states, id, @has_retry(id)) {
     @progress[id].retries_used += 1
   }
 
-  @plan.mark_dead(@relations.nodes, id, each => is_not_stopped(@progress, each))
-  @progress[id].state = :dead
+  @states.set_dead(@relations.nodes, id)
 
   // Its stop may have been waiting for wanters, which it no longer has to outlast.
   @progress[id].waits.clear()
@@ -442,7 +428,7 @@ pub fn Manager.report_death(edit self, name: Str) -> Update fails UnknownCompone
 pub fn Manager.state(self, name: Str) -> State fails UnknownComponent {
   claim succeeds == is_declared(@relations.nodes, name)
   claim every id, node in @relations.nodes {
-    if node.name == name { succeeds and result == @progress[id].state }
+    if node.name == name { succeeds and result == @states.of[id] }
   }
 
   @state_of(@id_of(name))
@@ -459,7 +445,7 @@ pub fn Manager.job(self, name: Str) -> Job? fails UnknownComponent {
     if succeeds and node.name == name {
       is_meant_to_run(@plan.goals(), id) == match result {
         some(job) => job != :stop
-        none => @progress[id].state is :starting | :running
+        none => @states.of[id] is :starting | :running
       }
     }
   }
@@ -485,11 +471,10 @@ pub fn Manager.retries_left(self, name: Str) -> Int fails UnknownComponent {
 pub fn Manager.refill_retries(edit self, name: Str) fails UnknownComponent {
   claim succeeds == is_declared(@relations.nodes, name)
   claim if fails { identical(self, old self) }
-  claim identical(@plan, old @plan)
+  claim identical(@plan, old @plan) and identical(@states, old @states)
   claim every id, before in old @progress {
-    @progress[id].state == before.state
-      and @progress[id].retries_used
-        == if @relations.nodes[id].name == name { 0 } else { before.retries_used }
+    @progress[id].retries_used
+      == if @relations.nodes[id].name == name { 0 } else { before.retries_used }
   }
 
   id = @id_of(name)

@@ -1,15 +1,18 @@
 // Keeps a goal for each component, and works out how a request changes the goals.
 //
 // There's no queue of jobs. A component's job is the difference between its state and its goal, so
-// requests that overlap merge just by setting the same goals.
+// requests that overlap merge just by setting the same goals. A Plan reads the states, and never
+// changes them.
 
 part plan/requests, plan/retries, plan/failed_stops, plan/moves, plan/wants
 part plan/searches, plan/helper_searches, plan/definitions, proofs/plan
 
 import graph
 import ./relations {
-  Id, Node, can_run_together, has_all_it_uses, ids_below, is_two_way, leads_to, needs, stay_inside,
+  Id, Node, can_run_together, depends_on, has_all_it_uses, has_no_dependents, ids_below, is_two_way,
+  leads_to, needs, stay_inside,
 }
+import ./lifecycle { State, States, is_dead }
 import ./plan/survey { Survey }
 
 // What's to become of a component, whatever its state is now. One that's up keeps its requirements
@@ -46,10 +49,6 @@ pub type Plan {
   // For each component that the present call has touched, the intent that it had before. That shows
   // which jobs the call canceled. `take_changes` leaves this empty for the next call.
   intents_before_call: Map<Id, Intent> = Map(),
-  // Those that have died, and don't count as stopped yet.
-  pub readonly dead: Set<Id> = Set(),
-  // Those, and all that require them and haven't stopped.
-  pub readonly broken: Set<Id> = Set(),
 }
 
 pub fn Plan.new(component_count: Size) -> Plan {
@@ -58,9 +57,9 @@ pub fn Plan.new(component_count: Size) -> Plan {
   Plan { intents: List.filled(component_count, Intent {}) }
 }
 
-// Notes that a component's stop has been handed out, or that a dead one counts as stopped. That
-// cancels no job, so it isn't recorded.
-pub fn Plan.run_ended(edit self, id: Id) {
+// The run that had to end has done so, since its stop has been handed out, or it was dead and now
+// counts as stopped. That cancels no job, so unlike `set_stale` this doesn't remember the intent.
+pub fn Plan.clear_stale(edit self, id: Id) {
   claim @goals() == (old self).goals()
   claim every at, intent in @intents {
     if intent.is_stale { (old @intents)[at].is_stale }

@@ -1,6 +1,8 @@
 // Checks the user's declarations, and numbers the components so that their relations can be
 // followed in both directions.
 
+part proofs/relations
+
 import graph
 
 // A component, and the names of those that it's related to.
@@ -271,5 +273,14 @@ spec fn has_gained(
             or (at == id and conflicts.has(other))
             or (other == id and conflicts.has(at)))
       }
+  }
+}
+
+// Each component in the list is one of the roots, or requires an earlier one.
+pub spec fn depends_on(nodes: [Node], order: [Id], roots: [Id]) -> Bool {
+  every at, id in order {
+    roots.has(id) or any earlier in 0..at {
+      order[earlier] < nodes.size and nodes[order[earlier]].required_by.has(id)
+    }
   }
 }

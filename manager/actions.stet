@@ -8,7 +8,7 @@ type Wait = until_steady(Id) | until_stopped(Id) | while_leaving(Id)
 // Hands out every action that has become possible since these components changed, in the order of
 // the declarations.
 fn Manager.hand_out(edit self, changed: [Id], adopted: Set<Id> = Set()) -> List<Action> {
-  claim @has_handed_out(result, (old self).states()) and @has_same_retries(old self)
+  claim @has_handed_out(result, (old self).states.of) and @has_same_retries(old self)
   claim every action: Action {
     if (old self).awaits(action) { @awaits(action) }
   }
@@ -39,7 +39,7 @@ fn Manager.hand_out(edit self, changed: [Id], adopted: Set<Id> = Set()) -> List<
     }
 
     invariant every action in actions {
-      action.operation == :stop or not @plan.broken.has(action.id)
+      action.operation == :stop or not @states.broken.has(action.id)
     }
 
     if not adopted.has(id) and @try_action(id) is some(action) { actions.push(action) }
@@ -54,18 +54,21 @@ fn Manager.hand_out(edit self, changed: [Id], adopted: Set<Id> = Set()) -> List<
 
 // Hands out the component's next action, if it has one that needn't wait.
 fn Manager.try_action(edit self, id: Id) -> Action? {
-  claim @has_same_retries(old self) and identical(@plan.broken, old @plan.broken)
+  claim @has_same_retries(old self) and every each: Id {
+    @states.broken.has(each) == (old self).states.broken.has(each)
+  }
+
   claim identical(@relations, old @relations) and @plan.goals() == (old self).plan.goals()
   claim every other, before in old @progress {
     (other == id and result is not none)
-      or (@progress[other].state == before.state
+      or (@states.of[other] == (old self).states.of[other]
         and @progress[other].action_count == before.action_count)
   }
 
   claim if result is some(action) {
     action.id == id
       and @awaits(action)
-      and (old @progress)[id].state == if action.operation == :start { :stopped } else { :running }
+      and (old self).states.of[id] == if action.operation == :start { :stopped } else { :running }
   }
 
   claim if result is some(action) { is_called_for(action, (old self).plan.intents) }
@@ -81,10 +84,10 @@ fn Manager.try_action(edit self, id: Id) -> Action? {
   }
 
   if @has_to_wait(id) { return none }
+  @states.set(id, state_during(operation))
   edit progress = @progress[id]
-  progress.state = state_during(operation)
   progress.action_count += 1
-  if operation == :stop { @plan.run_ended(id) }
+  if operation == :stop { @plan.clear_stale(id) }
   Action { component: @relations.nodes[id].name, operation, id, number: progress.action_count }
 }
 
@@ -96,12 +99,7 @@ fn state_during(operation: Operation) -> State {
 // Going through them all again only when the remembered waits are over keeps that linear.
 fn Manager.has_to_wait(edit self, id: Id) -> Bool {
   claim identical(@relations, old @relations) and identical(@plan, old @plan)
-  claim every at, before in old @progress {
-    @progress[at].state == before.state
-      and @progress[at].action_count == before.action_count
-      and @progress[at].retries_used == before.retries_used
-  }
-
+  claim identical(@states, old @states) and have_same_counts(old @progress, @progress)
   claim result or @is_free_to_go_on(id)
 
   while @progress[id].waits.last() is some(wait) {
@@ -130,7 +128,7 @@ fn Manager.waits_of(self, id: Id) -> List<Wait> {
 fn Manager.is_over(self, wait: Wait) -> Bool {
   match wait {
     :until_steady(id) =>
-      @state_of(id) == :running and @job_of(id) is none and not @plan.broken.has(id)
+      @state_of(id) == :running and @job_of(id) is none and not @states.broken.has(id)
     :until_stopped(id) => @state_of(id) == :stopped
     :while_leaving(id) => @state_of(id) != :stopping and @job_of(id) is not some(:stop | :restart)
   }

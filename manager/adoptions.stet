@@ -41,28 +41,30 @@ fn Manager.mark_adopted(edit self, ids: Set<Id>) {
   }
 
   claim identical(@relations, old @relations) and @plan.goals() == (old self).plan.goals()
-  claim every id, before in old @progress {
-    @progress[id].state == (if ids.has(id) { :running } else { before.state })
-      and @progress[id].action_count == before.action_count
-      and @progress[id].retries_used == before.retries_used
+  claim have_same_counts(old @progress, @progress)
+  claim every id, before in (old self).states.of {
+    @states.of[id] == if ids.has(id) { :running } else { before }
   }
 
   prove every id in ids {
-    every other in @relations.nodes[id].requires { not @plan.broken.has(other) }
+    every other in @relations.nodes[id].requires { not @states.broken.has(other) }
   } by {
     nothing_broken_under(self, id)
   }
 
   @plan.runs_adopted(@relations.nodes, ids)
   for id in ids {
-    invariant @progress.size == (old @progress).size and every each, before in old @progress {
-      @progress[each].state
-          == (if ids.has(each) and not _rest.has(each) { :running } else { before.state })
-        and @progress[each].action_count == before.action_count
-        and @progress[each].retries_used == before.retries_used
+    invariant have_same_counts(old @progress, @progress)
+    invariant every each: Id {
+      @states.broken.has(each) == (old self).states.broken.has(each)
     }
 
-    @progress[id].state = :running
+    invariant @states.of.size == (old self).states.of.size
+      and every each, before in (old self).states.of {
+        @states.of[each] == if ids.has(each) and not _rest.has(each) { :running } else { before }
+      }
+
+    @states.set(id, :running)
 
     // What an earlier start was waiting for mustn't hold up its stop.
     @progress[id].waits.clear()

@@ -79,25 +79,23 @@ spec fn Manager.are_targets_of(self, targets: Targets, changes: [Change]) -> Boo
     }
 }
 
-spec fn Manager.active(self) -> [Id] {
+spec fn Manager.not_stopped(self) -> [Id] {
   opaque
 
   claim result.size <= @progress.size
   claim every id: Id {
-    result.has(id) == (id < @progress.size and @progress[id].state != :stopped)
+    result.has(id) == (id < @progress.size and @states.of[id] != :stopped)
   }
 
-  relations.ids_below(@progress.size).filter(id => @progress[id].state != :stopped)
+  relations.ids_below(@progress.size).filter(id => @states.of[id] != :stopped)
 }
-
-spec fn Manager.states(self) -> [State] { @progress.map(progress => progress.state) }
 
 // The action is the latest that was handed out for its component, and hasn't been reported.
 spec fn Manager.awaits(self, action: Action) -> Bool {
   action.id < @progress.size
     and action.component == @relations.nodes[action.id].name
     and action.number == @progress[action.id].action_count
-    and @progress[action.id].state == if action.operation == :start { :starting } else { :stopping }
+    and @states.of[action.id] == if action.operation == :start { :starting } else { :stopping }
 }
 
 // Each action is for a different component, which had none outstanding before and has that one now.
@@ -107,8 +105,8 @@ spec fn Manager.has_handed_out(self, actions: [Action], before: [State]) -> Bool
   before.size == @progress.size
     and (every action in actions {
       action.id < before.size and @awaits(action) and match action.operation {
-        :start => before[action.id] is :stopped | :dead and @progress[action.id].state == :starting
-        :stop => before[action.id] == :running and @progress[action.id].state == :stopping
+        :start => before[action.id] is :stopped | :dead and @states.of[action.id] == :starting
+        :stop => before[action.id] == :running and @states.of[action.id] == :stopping
       }
     })
     and (every action in actions {
@@ -119,20 +117,20 @@ spec fn Manager.has_handed_out(self, actions: [Action], before: [State]) -> Bool
       every j in 0..i { actions[i].id != actions[j].id }
     })
     and every id, state in before {
-      @progress[id].state == state
-        or (state == :dead and @progress[id].state == :stopped)
+      @states.of[id] == state
+        or (state == :dead and @states.of[id] == :stopped)
         or any action in actions { action.id == id }
     }
 }
 
 // It would be safe to start it, to stop it or to count it as stopped, whichever comes next.
 spec fn Manager.is_free_to_go_on(self, id: Id) -> Bool {
-  id < @progress.size and match @progress[id].state {
+  id < @progress.size and match @states.of[id] {
     :stopped => (every other in @relations.nodes[id].requires {
-      @progress[other].state == :running and not @plan.broken.has(other)
-    }) and every other in @relations.nodes[id].conflicts { @progress[other].state == :stopped }
+      @states.of[other] == :running and not @states.broken.has(other)
+    }) and every other in @relations.nodes[id].conflicts { @states.of[other] == :stopped }
     :running | :dead => every user in @relations.nodes[id].required_by {
-      @progress[user].state == :stopped
+      @states.of[user] == :stopped
     }
     :starting | :stopping => true
   }
@@ -142,7 +140,7 @@ spec fn Manager.is_free_to_go_on(self, id: Id) -> Bool {
 spec fn Manager.stands_on_running(self, id: Id) -> Bool {
   every other: Id {
     if other != id and needs(@relations.nodes, id, other) {
-      other < @progress.size and @progress[other].state == :running
+      other < @progress.size and @states.of[other] == :running
     }
   }
 }
@@ -160,7 +158,7 @@ spec fn Manager.are_adoptable(self, names: [Text]) -> Bool {
     if names.has(node.name) {
       @is_stopped_with_rivals(id) and every other, under in @relations.nodes {
         if needs(@relations.nodes, id, other) and not names.has(under.name) {
-          @progress[other].state == :running
+          @states.of[other] == :running
         }
       }
     }
@@ -170,16 +168,16 @@ spec fn Manager.are_adoptable(self, names: [Text]) -> Bool {
 // The same, by their ids.
 spec fn Manager.can_all_be_running(self, ids: Set<Id>) -> Bool {
   every id in ids {
-    @is_stopped_with_rivals(id) and every other, progress in @progress {
-      if needs(@relations.nodes, id, other) and not ids.has(other) { progress.state == :running }
+    @is_stopped_with_rivals(id) and every other, state in @states.of {
+      if needs(@relations.nodes, id, other) and not ids.has(other) { state == :running }
     }
   }
 }
 
 spec fn Manager.is_stopped_with_rivals(self, id: Id) -> Bool {
   id < @progress.size
-    and @progress[id].state == :stopped
-    and every other in @relations.nodes[id].conflicts { @progress[other].state == :stopped }
+    and @states.of[id] == :stopped
+    and every other in @relations.nodes[id].conflicts { @states.of[other] == :stopped }
 }
 
 // They're running with all their retries, and there's no action for them or for a rival of theirs.
@@ -189,7 +187,7 @@ spec fn Manager.has_adopted(self, names: [Text], actions: [Action], before: [Sta
     and (every action in actions { not names.has(action.component) })
     and every id, node in @relations.nodes {
       if names.has(node.name) {
-        @progress[id].state == :running
+        @states.of[id] == :running
           and @progress[id].retries_used == 0
           and every action in actions { not node.conflicts.has(action.id) }
       }
@@ -204,10 +202,6 @@ spec fn Manager.with_running(self, states: [State], names: [Text]) -> [State] {
       states[id]
     }
   })
-}
-
-spec fn needs_one_of(nodes: [Node], id: Id, others: Set<Id>) -> Bool {
-  any other: Id { others.has(other) and needs(nodes, id, other) }
 }
 
 spec fn Manager.has_same_retries(self, before: Manager) -> Bool {
@@ -227,10 +221,16 @@ spec fn Manager.has_paid_to_return(self, before: Manager, id: Id) -> Bool {
     }
 }
 
-spec fn only_clears_dead(before: [Progress], after: [Progress]) -> Bool {
+spec fn only_clears_dead(before: [State], after: [State]) -> Bool {
+  after.size == before.size and every id, state in before {
+    after[id] == state or (state == :dead and after[id] == :stopped)
+  }
+}
+
+// No action has been handed out, and no retry has been used or gained.
+spec fn have_same_counts(before: [Progress], after: [Progress]) -> Bool {
   after.size == before.size and every id, progress in before {
-    (after[id].state == progress.state or (progress.state == :dead and after[id].state == :stopped))
-      and after[id].action_count == progress.action_count
+    after[id].action_count == progress.action_count
       and after[id].retries_used == progress.retries_used
   }
 }
@@ -247,8 +247,4 @@ spec fn is_called_for(action: Action, intents: [Intent]) -> Bool {
 spec fn reported(states: [State], action: Action, outcome: Outcome) -> [State] {
   is_running = (action.operation == :start) == (outcome == :succeeded)
   with_state(states, action.id, if is_running { :running } else { :stopped })
-}
-
-spec fn with_state(states: [State], id: Id, state: State) -> [State] {
-  range_list(0, states.size).map(each => if each == id { state } else { states[each] })
 }

@@ -4,7 +4,7 @@ part of ondemand
 
 fn Manager.is_outstanding(self, action: Action) -> Bool {
   progress = @progress.get(action.id) else return false
-  progress.state == state_during(action.operation)
+  @state_of(action.id) == state_during(action.operation)
     and progress.action_count == action.number
     and @relations.nodes[action.id].name == action.component
 }
@@ -20,7 +20,7 @@ table state_after(operation: Operation, outcome: Outcome) -> State {
 // intent doesn't tell what its job was.
 fn Manager.update_after(edit self, id: Id, own_job: Job?) -> Update {
   claim identical(@relations, old @relations) and @plan.goals() == (old self).plan.goals()
-  claim @has_handed_out(result.actions, (old self).states()) and @has_same_retries(old self)
+  claim @has_handed_out(result.actions, (old self).states.of) and @has_same_retries(old self)
   claim every action: Action {
     if (old self).awaits(action) { @awaits(action) }
   }
@@ -37,24 +37,25 @@ fn Manager.update_after(edit self, id: Id, own_job: Job?) -> Update {
 // requirements can have got there. Returns those that did.
 fn Manager.clear_dead_under(edit self, id: Id) -> List<Id> {
   claim identical(@relations, old @relations) and @plan.goals() == (old self).plan.goals()
-  claim only_clears_dead(old @progress, @progress)
+  claim only_clears_dead((old self).states.of, @states.of)
+    and have_same_counts(old @progress, @progress)
 
   var cleared = List<Id>()
-  if @plan.dead.is_empty() { return cleared }
+  if @states.broken.is_empty() { return cleared }
 
   var candidates = @relations.nodes[id].requires + [id]
   while candidates.pop() is some(each) {
     invariant identical(@relations, old @relations) and @plan.goals() == (old self).plan.goals()
-    invariant only_clears_dead(old @progress, @progress)
+    invariant only_clears_dead((old self).states.of, @states.of)
+      and have_same_counts(old @progress, @progress)
 
     if @state_of(each) != :dead or @plan.is_held(each) or @has_to_wait(each) { continue }
     proof nothing_runs_on(self, each)
-    spec before = @plan
-    @progress[each].state = :stopped
-    @plan.mark_stopped(each)
-    @plan.run_ended(each)
-    prove every user in @plan.broken { needs_one_of(@relations.nodes, user, @plan.dead) } by {
-      still_needs_one(@relations.nodes, user, before.dead, @plan.dead, each)
+    spec before = @states.of
+    @states.set(each, :stopped)
+    @plan.clear_stale(each)
+    prove every user in @states.broken { needs_the_dead(@relations.nodes, @states.of, user) } by {
+      still_needs_the_dead(@relations.nodes, user, before, @states.of, each)
     }
 
     cleared.push(each)

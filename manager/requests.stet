@@ -13,9 +13,8 @@ fn Manager.merge(edit self, changes: [Change]) -> (Update, List<Id>)
   claim identical(@relations, old @relations)
   claim displaces_only_requested((old self).plan.goals(), @plan.goals())
   claim off_stays_off_or_comes_up((old self).plan.goals(), @plan.goals())
-  claim every id, before in old @progress {
-    @progress[id].state == before.state and @progress[id].action_count == before.action_count
-  }
+  claim identical(@states, old @states)
+  claim every id, before in old @progress { @progress[id].action_count == before.action_count }
 
   claim every id, node in @relations.nodes {
     if succeeds
@@ -25,7 +24,7 @@ fn Manager.merge(edit self, changes: [Change]) -> (Update, List<Id>)
   }
 
   targets = @targets_of(changes)
-  shed = @plan.apply(@relations.nodes, targets, id => is_mid_run(@progress, id))
+  shed = @plan.apply(@relations.nodes, @states, targets)
   changed = @plan.take_changes()
   @refill_for_request(targets, changed)
   earlier = @jobs_under(changed)
@@ -56,9 +55,8 @@ fn Manager.targets_of(self, changes: [Change]) -> Targets fails UnknownComponent
 // A request refills the retries of what it starts or restarts by name, and of what it brings back.
 fn Manager.refill_for_request(edit self, targets: Targets, earlier: Map<Id, Intent>) {
   claim identical(@relations, old @relations) and identical(@plan, old @plan)
-  claim every id, before in old @progress {
-    @progress[id].state == before.state and @progress[id].action_count == before.action_count
-  }
+  claim identical(@states, old @states)
+  claim every id, before in old @progress { @progress[id].action_count == before.action_count }
 
   claim every id in targets.ups { id < @progress.size and @progress[id].retries_used == 0 }
 

@@ -178,15 +178,16 @@ pub spec fn spares_the_living(
   before: [Goal],
   after: [Goal],
   group: [Id],
-  dead: Set<Id>,
+  states: [State],
 ) -> Bool {
   every living: [Id] {
-    if is_living_part(nodes, living, group, dead) { spares(nodes, before, after, living) }
+    if is_living_part(nodes, living, group, states) { spares(nodes, before, after, living) }
   }
 }
 
-spec fn is_living_part(nodes: [Node], living: [Id], group: [Id], dead: Set<Id>) -> Bool {
-  can_run_together(nodes, living) and every id in living { group.has(id) and not dead.has(id) }
+spec fn is_living_part(nodes: [Node], living: [Id], group: [Id], states: [State]) -> Bool {
+  can_run_together(nodes, living)
+    and every id in living { group.has(id) and not is_dead(states, id) }
 }
 
 // No component that should be up requires one that shouldn't be.
@@ -226,15 +227,6 @@ spec fn is_used_from_outside(nodes: [Node], goals: [Goal], id: Id, group: [Id]) 
 spec fn is_unneeded(nodes: [Node], goals: [Goal], group: [Id]) -> Bool {
   every id in group {
     id < goals.size and goals[id].is_helper and not is_used_from_outside(nodes, goals, id, group)
-  }
-}
-
-// Each component in the list is one of the roots, or requires an earlier one.
-spec fn depends_on(nodes: [Node], order: [Id], roots: [Id]) -> Bool {
-  every at, id in order {
-    roots.has(id) or any earlier in 0..at {
-      order[earlier] < nodes.size and nodes[order[earlier]].required_by.has(id)
-    }
   }
 }
 

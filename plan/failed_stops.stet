@@ -4,30 +4,32 @@ part of plan
 
 // Accepts that a component is still running, and so gives up on all that waited for it to stop.
 // That includes whatever is dead under it.
-pub fn Plan.stop_failed(edit self, nodes: [Node], id: Id, is_mid_run: fn(Id) -> Bool) {
+pub fn Plan.stop_failed(edit self, nodes: [Node], states: States, id: Id) {
   proved require is_two_way(nodes) and is_sound(nodes, @goals())
   proved require any group: [Id] { can_run_together(nodes, group) and group.has(id) }
-  proved require not @dead.has(id)
+  proved require not is_dead(states.of, id)
   claim is_sound(nodes, @goals()) and is_up(@goals(), id)
   claim every group: [Id] {
     if can_run_together(nodes, group) and group.has(id) {
-      spares_the_living(nodes, (old self).goals(), @goals(), group, @dead)
+      spares_the_living(nodes, (old self).goals(), @goals(), group, states.of)
     }
   }
 
-  claim every each in @dead {
-    if needs(nodes, id, each) { is_held(@goals(), each) }
+  claim every each, state in states.of {
+    if state == :dead and needs(nodes, id, each) { is_held(@goals(), each) }
   }
 
   claim every each: Id {
-    if is_held(@goals(), each) { is_held((old self).goals(), each) or @dead.has(each) }
+    if is_held(@goals(), each) {
+      is_held((old self).goals(), each) or is_dead(states.of, each)
+    }
   }
 
   claim every each: Id {
     if is_newly_requested((old self).goals(), @goals(), each) {
       each == id
         or ((old self).goals()[each] == :displaced
-          and (needs(nodes, id, each) or (is_mid_run(each) and leads_to(nodes, id, each))))
+          and (needs(nodes, id, each) or (states.is_mid_run(each) and leads_to(nodes, id, each))))
     }
   }
 
@@ -37,7 +39,7 @@ pub fn Plan.stop_failed(edit self, nodes: [Node], id: Id, is_mid_run: fn(Id) -> 
 
   claim displaces_only_requested((old self).goals(), @goals())
   claim every each, goal in (old self).goals() {
-    if has_name(goal) and not @dead.has(each) { has_name(@goals()[each]) }
+    if has_name(goal) and not is_dead(states.of, each) { has_name(@goals()[each]) }
   }
 
   required = with_requirements(nodes, [id])
@@ -52,19 +54,19 @@ pub fn Plan.stop_failed(edit self, nodes: [Node], id: Id, is_mid_run: fn(Id) -> 
   // A new search doesn't find the proof without this step.
   proof keys_can_run_together(nodes, required)
 
-  broken = required.filter(each => @broken.has(each))
-  dead = required.keys().filter(each => @dead.has(each))
+  broken = required.filter(each => states.broken.has(each))
+  dead = required.keys().filter(each => states.is_dead(each))
   given_up = dead.filter(each => @intents[each].goal.is_meant_to_run)
   for each in required {
-    invariant identical(@dead, old @dead) and @goals() == (old self).goals()
+    invariant @goals() == (old self).goals()
 
     @set_stale(each, false)
   }
 
-  prove every each in dead { @dead.has(each) }
+  prove every each in dead { states.is_dead(each) }
   prove every each in given_up { dead.has(each) }
-  prove every each in @dead {
-    if needs(nodes, id, each) { dead.has(each) }
+  prove every each, state in states.of {
+    if state == :dead and needs(nodes, id, each) { dead.has(each) }
   }
 
   if @is_up(id) and dead.is_empty() { return }
@@ -72,7 +74,7 @@ pub fn Plan.stop_failed(edit self, nodes: [Node], id: Id, is_mid_run: fn(Id) -> 
   // It counts as named. As a helper, it would be found unneeded and stopped again, perhaps forever.
   // Those of its requirements that were displaced haven't gone down, so they're named again too.
   named = required.keys()
-    .filter(each => each == id or (@intents[each].goal == :displaced and not @dead.has(each)))
+    .filter(each => each == id or (@intents[each].goal == :displaced and not states.is_dead(each)))
   @make_room_for(nodes, named, required, [])
   spec raised = @goals()
   @set_goals(dead, :held)
@@ -92,8 +94,9 @@ pub fn Plan.stop_failed(edit self, nodes: [Node], id: Id, is_mid_run: fn(Id) -> 
   // of the dead. Those that were displaced haven't gone down either.
   wants = @add_wants(
     nodes,
+    states,
     required,
-    (each, goal) => (goal.is_up or (goal != :off and is_mid_run(each)))
+    (each, goal) => (goal.is_up or (goal != :off and states.is_mid_run(each)))
       and not nodes[each].requires.any(other => broken.has(other)),
   )
   spec kept = @goals()
@@ -107,15 +110,14 @@ pub fn Plan.stop_failed(edit self, nodes: [Node], id: Id, is_mid_run: fn(Id) -> 
     }
   }
 
-  prove identical(@dead, old @dead)
   prove every each in dead { is_held(@goals(), each) }
   prove every group: [Id] {
     if can_run_together(nodes, group) and group.has(id) {
-      spares_the_living(nodes, (old self).goals(), @goals(), group, @dead)
+      spares_the_living(nodes, (old self).goals(), @goals(), group, states.of)
     }
   } by {
     prove every living: [Id] {
-      if is_living_part(nodes, living, group, @dead) {
+      if is_living_part(nodes, living, group, states.of) {
         spares(nodes, (old self).goals(), @goals(), living)
       }
     } by {

@@ -84,12 +84,8 @@ pub fn required_for(nodes: [Node], targets: Targets) -> Set<Id> fails Contradict
 
 // Merges a request into the plan. Where it contradicts earlier requests, it wins. Returns the
 // wanted components that were shed.
-pub fn Plan.apply(
-  edit self,
-  nodes: [Node],
-  targets: Targets,
-  is_mid_run: fn(Id) -> Bool,
-) -> List<Id> fails Contradiction {
+pub fn Plan.apply(edit self, nodes: [Node], states: States, targets: Targets) -> List<Id>
+    fails Contradiction {
   proved require is_two_way(nodes) and is_sound(nodes, @goals())
   proved require every id in targets.ups { id < nodes.size }
   proved require every id in targets.stops { id < nodes.size }
@@ -134,13 +130,13 @@ pub fn Plan.apply(
     if is_newly_requested((old self).goals(), between, id) { targets.ups.has(id) }
   }
 
-  @end_runs(nodes, targets.restarts.keys() + @stuck_among(required), is_mid_run)
+  @end_runs(nodes, states, targets.restarts.keys() + @stuck_among(states, required))
   prove every id, goal in (old self).goals() {
     targets.stops.has(id) or survives_request(goal, between[id])
   }
 
   // Wants come after that, so that none is shed for a rival that's no longer needed.
-  shed = @add_wants(nodes, required, (id, _) => not targets.stops.has(id)).shed
+  shed = @add_wants(nodes, states, required, (id, _) => not targets.stops.has(id)).shed
   @return_to_helpers(nodes, restarted_helpers)
   prove every group: [Id] {
     if targets.are_met_by(nodes, group) { spares(nodes, (old self).goals(), @goals(), group) }
@@ -155,16 +151,16 @@ pub fn Plan.apply(
 
 // Ends the present runs of these components, and of all that require them, which brings back any
 // that are held. One that isn't mid-run will get a new run anyway, if it gets one at all.
-fn Plan.end_runs(edit self, nodes: [Node], ids: [Id], is_mid_run: fn(Id) -> Bool) {
+fn Plan.end_runs(edit self, nodes: [Node], states: States, ids: [Id]) {
   proved require is_sound(nodes, @goals())
   claim is_sound(nodes, @goals()) and only_revives((old self).goals(), @goals())
 
-  runs = graph.reachable(ids.filter(is_mid_run), id => {
-    users = nodes[id].required_by.filter(is_mid_run)
-    if not @is_stuck(id) or not @is_up(id) { return users }
+  runs = graph.reachable(ids.filter(id => states.is_mid_run(id)), id => {
+    users = nodes[id].required_by.filter(user => states.is_mid_run(user))
+    if not @is_stuck(states, id) or not @is_up(id) { return users }
 
     // It's to start again, so whatever is dead under it has to come back too.
-    users + nodes[id].requires.filter(other => @is_stuck(other))
+    users + nodes[id].requires.filter(other => @is_stuck(states, other))
   })
 
   for id in runs { @set_stale(id, true) }

@@ -46,42 +46,6 @@ fn Plan.with_dependents(self, nodes: [Node], ids: [Id]) -> Set<Id> {
   found
 }
 
-// Returns a component, and the active ones that require it and aren't included yet.
-fn with_active_dependents(
-  nodes: [Node],
-  root: Id,
-  included: Set<Id>,
-  is_not_stopped: fn(Id) -> Bool,
-) -> Set<Id> {
-  proved require stay_inside(nodes) and root < nodes.size
-  claim result.has(root)
-  claim depends_on(nodes, result.keys(), [root])
-  claim every id in result { id < nodes.size and (id == root or is_not_stopped(id)) }
-  claim every id in result.keys() {
-    every user in nodes[id].required_by {
-      result.has(user) or included.has(user) or not is_not_stopped(user)
-    }
-  }
-
-  graph.reachable([root], id => active_users(nodes, id, included, is_not_stopped))
-}
-
-fn active_users(
-  nodes: [Node],
-  id: Id,
-  included: Set<Id>,
-  is_not_stopped: fn(Id) -> Bool,
-) -> List<Id> {
-  proved require stay_inside(nodes)
-  claim every user in result { user < nodes.size and is_not_stopped(user) }
-  claim id < nodes.size and every user in result { nodes[id].required_by.has(user) }
-  claim id < nodes.size and every user in nodes[id].required_by {
-    result.has(user) or included.has(user) or not is_not_stopped(user)
-  }
-
-  nodes[id].required_by.filter(user => is_not_stopped(user) and not included.has(user))
-}
-
 fn conflict_within(nodes: [Node], group: Set<Id>) -> (Id, Id)? {
   claim if result is some((first, second)) {
     first < nodes.size
@@ -139,10 +103,12 @@ fn Plan.displaced_among(self, group: Set<Id>) -> List<Id> {
 
 // Of a component that's mid-run, says whether a failed stop has left it on a dead one, with no stop
 // to come. The dead one counts as stuck too.
-fn Plan.is_stuck(self, id: Id) -> Bool { @broken.has(id) and not @intents[id].is_stale }
+fn Plan.is_stuck(self, states: States, id: Id) -> Bool {
+  states.broken.has(id) and not @intents[id].is_stale
+}
 
-fn Plan.stuck_among(self, group: Set<Id>) -> List<Id> {
-  if @broken.is_empty() { [] } else { group.keys().filter(id => @is_stuck(id)) }
+fn Plan.stuck_among(self, states: States, group: Set<Id>) -> List<Id> {
+  if states.broken.is_empty() { [] } else { group.keys().filter(id => @is_stuck(states, id)) }
 }
 
 fn missing_from(included: Set<Id>, ids: [Id]) -> List<Id> {

@@ -10,6 +10,7 @@ data AddedWants { shed: List<Id>, were_displaced: List<Id> }
 fn Plan.add_wants(
   edit self,
   nodes: [Node],
+  states: States,
   take included: Set<Id>,
   is_allowed: fn(Id, Goal) -> Bool,
 ) -> AddedWants {
@@ -58,13 +59,18 @@ fn Plan.add_wants(
 
       // Only shedding can go through a component twice, so most calls need no survey.
       if not shed.is_empty()
-          and survey.rules_out(nodes, wanted, included, id => @can_come_up(nodes, id, is_allowed)) {
+          and survey.rules_out(
+            nodes,
+            wanted,
+            included,
+            id => @can_come_up(nodes, states, id, is_allowed),
+          ) {
         shed.add(wanted)
         continue
       }
 
       group = with_missing_requirements(nodes, wanted, included)
-      fits = group.all(id => @can_come_up(nodes, id, is_allowed))
+      fits = group.all(id => @can_come_up(nodes, states, id, is_allowed))
       if fits and conflict_within(nodes, group) is none {
         spec before = @goals()
         prove every id in group.keys() { not is_held(before, id) }
@@ -108,8 +114,14 @@ fn Plan.add_wants(
 }
 
 // Says whether a want may bring this one up, leaving aside what it requires.
-fn Plan.can_come_up(self, nodes: [Node], id: Id, is_allowed: fn(Id, Goal) -> Bool) -> Bool {
-  is_allowed(id, @intents[id].goal) and not @has_rival_up(nodes[id]) and not @stays_dead(id)
+fn Plan.can_come_up(
+  self,
+  nodes: [Node],
+  states: States,
+  id: Id,
+  is_allowed: fn(Id, Goal) -> Bool,
+) -> Bool {
+  is_allowed(id, @intents[id].goal) and not @has_rival_up(nodes[id]) and not @stays_dead(states, id)
 }
 
 fn Plan.has_rival_up(self, node: Node) -> Bool {
@@ -120,10 +132,10 @@ fn Plan.has_rival_up(self, node: Node) -> Bool {
 
 // It's dead, and isn't to come back. A helper that changes hands is released for a moment, so its
 // goal from before this call counts too.
-fn Plan.stays_dead(self, id: Id) -> Bool {
+fn Plan.stays_dead(self, states: States, id: Id) -> Bool {
   claim result or not is_held(@goals(), id)
 
   goal = @intents[id].goal
   if goal.is_up { return goal == :held }
-  @dead.has(id) and not (@intents_before_call.get(id)?.goal.is_meant_to_run else false)
+  states.is_dead(id) and not (@intents_before_call.get(id)?.goal.is_meant_to_run else false)
 }

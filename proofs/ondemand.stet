@@ -2,30 +2,30 @@
 
 part of ondemand
 
-proof fn still_needs_one(nodes: [Node], id: Id, before: Set<Id>, after: Set<Id>, gone: Id) {
-  require needs_one_of(nodes, id, before), not needs(nodes, id, gone)
-  require every each in before { each == gone or after.has(each) }
-  claim needs_one_of(nodes, id, after)
+proof fn still_needs_the_dead(nodes: [Node], id: Id, before: [State], after: [State], gone: Id) {
+  require needs_the_dead(nodes, before, id), not needs(nodes, id, gone)
+  require after == with_state(before, gone, :stopped)
+  claim needs_the_dead(nodes, after, id)
 }
 
 // Once all that directly require a component have stopped, so has all else that needs it.
 proof fn nothing_runs_on(manager: Manager, id: Id) {
   require id < manager.progress.size
   require every user in manager.relations.nodes[id].required_by {
-    manager.progress[user].state == :stopped
+    manager.states.of[user] == :stopped
   }
 
-  claim every user in manager.plan.broken {
+  claim every user in manager.states.broken {
     user == id or not needs(manager.relations.nodes, user, id)
   }
 
-  spec group = manager.active().filter(each => each != id)
+  spec group = manager.not_stopped().filter(each => each != id)
   prove every each: Id {
-    group.has(each) == (each != id and manager.active().has(each))
+    group.has(each) == (each != id and manager.not_stopped().has(each))
   }
 
   prove group.size <= manager.progress.size
-  prove every user in manager.plan.broken { user == id or group.has(user) }
+  prove every user in manager.states.broken { user == id or group.has(user) }
   prove not group.has(id)
   prove can_run_together(manager.relations.nodes, group)
 }
@@ -50,16 +50,16 @@ proof fn handed_out_after_adopting(
   actions: [Action],
 ) {
   require identical(after.relations, before.relations), before.are_ids_of(ids, names)
-  require after.has_handed_out(actions, before.states()), after.has_same_retries(before)
+  require after.has_handed_out(actions, before.states.of), after.has_same_retries(before)
   require every action in actions { not ids.has(action.id) }
   require every id in ids {
-    before.progress[id].state == :running and before.progress[id].retries_used == 0
+    before.states.of[id] == :running and before.progress[id].retries_used == 0
   }
 
   claim every action in actions { not names.has(action.component) }
   claim every id, node in after.relations.nodes {
     if names.has(node.name) {
-      after.progress[id].state == :running
+      after.states.of[id] == :running
         and after.progress[id].retries_used == 0
         and every action in actions { not node.conflicts.has(action.id) }
     }
@@ -70,9 +70,9 @@ proof fn nothing_broken_under(manager: Manager, id: Id) {
   spec nodes = manager.relations.nodes
 
   require id < manager.progress.size
-  require every dead in manager.plan.dead { not needs(nodes, id, dead) }
+  require not needs_the_dead(nodes, manager.states.of, id)
 
-  claim every other in nodes[id].requires { not manager.plan.broken.has(other) } by {
+  claim every other in nodes[id].requires { not manager.states.broken.has(other) } by {
     prove every under: Id {
       if needs(nodes, other, under) { needs(nodes, id, under) }
     }
@@ -81,20 +81,20 @@ proof fn nothing_broken_under(manager: Manager, id: Id) {
 
 proof fn unbroken_stands_on_running(manager: Manager, id: Id) {
   require id < manager.progress.size,
-    manager.progress[id].state == :starting,
-    not manager.plan.broken.has(id)
+    manager.states.of[id] == :starting,
+    not manager.states.broken.has(id)
   claim manager.stands_on_running(id)
 
   spec group = relations.ids_below(manager.progress.size).filter(
     each => each == id
-      or (manager.progress[each].state == :running and not manager.plan.broken.has(each))
+      or (manager.states.of[each] == :running and not manager.states.broken.has(each))
   )
   prove every each: Id {
     group.has(each)
       == (each == id
         or (each < manager.progress.size
-          and manager.progress[each].state == :running
-          and not manager.plan.broken.has(each)))
+          and manager.states.of[each] == :running
+          and not manager.states.broken.has(each)))
   }
 
   prove can_run_together(manager.relations.nodes, group)
