@@ -28,6 +28,9 @@ pub fn States.is_dead(self, id: Id) -> Bool { @of.get(id) == :dead }
 // as stopped.
 pub fn States.is_mid_run(self, id: Id) -> Bool { @of.get(id) is some(:starting | :running | :dead) }
 
+// It's running, and so is all that it requires.
+pub fn States.runs_unbroken(self, id: Id) -> Bool { @of[id] == :running and not @broken.has(id) }
+
 // Records any change of state but a death. A component that stops is no longer broken.
 pub fn States.set(edit self, id: Id, state: State) {
   proved require state != :dead

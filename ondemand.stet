@@ -104,8 +104,8 @@ pub type Manager {
   plan: Plan,
   states: States,
   progress: List<Progress>,
-  // The components that the last update passed over, because that call adopted them.
-  just_adopted: Set<Id> = Set(),
+  // The components that the last update passed over, and that the next one has to try.
+  postponed: Set<Id> = Set(),
 }
   claim @states.of.size == @relations.nodes.size and @progress.size == @relations.nodes.size
 
@@ -182,8 +182,10 @@ pub fn Manager.request(edit self, changes: [Change]) -> Update
   claim if succeeds { @has_handed_out(result.actions, (old self).states.of) }
   claim if succeeds { @has_granted(changes, (old self).plan.goals()) }
 
-  (update, changed) = @merge(changes)
-  Update { ..update, actions: @hand_out(changed) }
+  targets = @targets_of(changes)
+  required = required_for(@relations.nodes, targets)
+  Merged { changed, canceled, shed } = take @merge(targets, required)
+  Update { actions: @hand_out(@take_candidates(changed)), canceled, shed }
 }
 
 // Starts a component and all that it requires, after stopping whatever conflicts with those. What
@@ -249,25 +251,24 @@ pub fn Manager.adopt_all(edit self, names: [Text]) -> Update
 
   changes = names.map(name => Change.start(name))
   prove changes == starts_of(names)
-  ids = @targets_of(changes).ups
-  prove @are_ids_of(ids, names)
-
-  // They're sorted so that what a Contradiction names doesn't depend on their order.
-  in_order = Targets { ups: Set.of(ids.keys().sorted()) }
-  prove every id: Id { in_order.ups.has(id) == ids.has(id) }
-  proof meeting_is_fulfilling(self, in_order, names)
-  required = required_for(@relations.nodes, in_order)
+  targets = @targets_of(changes)
+  prove @are_ids_of(targets.ups, names)
+  proof meeting_is_fulfilling(self, targets, names)
+  required = @required_to_adopt(targets)
   prove @is_possible(changes)
-  proof adoptable_by_ids(self, ids, names)
-  @check_adoption(ids, required)
-  (update, changed) = @merge(changes)
-  prove every id in ids { @progress[id].retries_used == 0 }
-  @mark_adopted(ids)
+  proof adoptable_by_ids(self, targets.ups, names)
+  @check_adoption(targets.ups, required)
+  @plan.inherit_restarts(@relations.nodes, targets.ups)
+
+  // They're still stopped during the merge, so a start that was waiting isn't listed as canceled.
+  Merged { changed, canceled, shed } = take @merge(targets, required)
+  prove every id in targets.ups { @progress[id].retries_used == 0 }
+  @mark_adopted(targets.ups)
   prove @states.of == @with_running((old self).states.of, names)
   spec adopted = self
-  actions = @hand_out(changed, adopted: ids)
-  proof handed_out_after_adopting(adopted, self, ids, names, actions)
-  Update { ..update, actions }
+  actions = @hand_out_to_others(changed, targets.ups)
+  proof handed_out_after_adopting(adopted, self, targets.ups, names, actions)
+  Update { actions, canceled, shed }
 }
 
 // Says how an action ended. A component is stopped after a failed start, and still running after a

@@ -5,17 +5,10 @@ part of ondemand
 // What has to become of another component before this one can take its next step.
 type Wait = until_steady(Id) | until_stopped(Id) | while_leaving(Id)
 
-// Hands out every action that has become possible since these components changed, in the order of
-// the declarations.
-fn Manager.hand_out(edit self, changed: [Id], adopted: Set<Id> = Set()) -> List<Action> {
-  claim @has_handed_out(result, (old self).states.of) and @has_same_retries(old self)
-  claim every action: Action {
-    if (old self).awaits(action) { @awaits(action) }
-  }
-
-  claim every action in result { not adopted.has(action.id) }
-  claim every action in result { is_called_for(action, (old self).plan.intents) }
-  claim identical(@relations, old @relations) and @plan.goals() == (old self).plan.goals()
+// Returns all that may have an action now that these components have changed, along with those that
+// were postponed, in the order of the declarations.
+fn Manager.take_candidates(edit self, changed: [Id]) -> List<Id> {
+  claim identical(self, Manager { ..old self, postponed: @postponed })
 
   var candidates = Set.of(changed)
   for id in changed {
@@ -26,14 +19,23 @@ fn Manager.hand_out(edit self, changed: [Id], adopted: Set<Id> = Set()) -> List<
     candidates.extend(node.conflicts)
   }
 
-  // What's adopted has to be running when that call returns. If it has a restart waiting, its stop
-  // is left for the next update. There will be one, since its requirement's restart awaits a
-  // report.
-  candidates.add_all(@just_adopted)
-  @just_adopted = adopted
+  candidates.add_all(replace(edit @postponed, Set()))
+  candidates.keys().sorted()
+}
+
+// Hands out the next action of each candidate that needn't wait.
+fn Manager.hand_out(edit self, candidates: [Id]) -> List<Action> {
+  claim @has_handed_out(result, (old self).states.of) and @has_same_retries(old self)
+  claim every action: Action {
+    if (old self).awaits(action) { @awaits(action) }
+  }
+
+  claim every action in result { candidates.has(action.id) }
+  claim every action in result { is_called_for(action, (old self).plan.intents) }
+  claim identical(@relations, old @relations) and @plan.goals() == (old self).plan.goals()
 
   var actions = List<Action>()
-  for id in candidates.keys().sorted() {
+  for id in candidates {
     invariant every at, intent in @plan.intents {
       if intent.is_stale { (old self).plan.intents[at].is_stale }
     }
@@ -42,7 +44,7 @@ fn Manager.hand_out(edit self, changed: [Id], adopted: Set<Id> = Set()) -> List<
       action.operation == :stop or not @states.broken.has(action.id)
     }
 
-    if not adopted.has(id) and @try_action(id) is some(action) { actions.push(action) }
+    if @try_action(id) is some(action) { actions.push(action) }
   }
 
   prove every action in actions { action.operation == :stop or @stands_on_running(action.id) } by {
@@ -127,8 +129,7 @@ fn Manager.waits_of(self, id: Id) -> List<Wait> {
 
 fn Manager.is_over(self, wait: Wait) -> Bool {
   match wait {
-    :until_steady(id) =>
-      @state_of(id) == :running and @job_of(id) is none and not @states.broken.has(id)
+    :until_steady(id) => @states.runs_unbroken(id) and @job_of(id) is none
     :until_stopped(id) => @state_of(id) == :stopped
     :while_leaving(id) => @state_of(id) != :stopping and @job_of(id) is not some(:stop | :restart)
   }

@@ -2,6 +2,29 @@
 
 part of ondemand
 
+// Returns all that has to run for an adoption to be met. The order of its names settles ties
+// between wants, but mustn't change what a Contradiction names. So one that's going to be refused
+// is searched in the order of the declarations.
+fn Manager.required_to_adopt(self, targets: Targets) -> Set<Id> fails Contradiction {
+  proved require every id in targets.ups { id < @progress.size }
+  claim succeeds == any group: [Id] { targets.are_met_by(@relations.nodes, group) }
+  claim if succeeds { targets.require_just(@relations.nodes, result) }
+
+  ids = targets.ups
+  if not ids.any(id => @has_obstacle(id, ids)) { return required_for(@relations.nodes, targets) }
+  in_order = Targets { ups: Set.of(ids.keys().sorted()), stops: targets.stops }
+  prove every id: Id { in_order.ups.has(id) == ids.has(id) }
+  required_for(@relations.nodes, in_order)
+}
+
+// Says whether its direct relations rule out adopting it with the others. Without that there's no
+// contradiction either, since all else that they require is already running together.
+fn Manager.has_obstacle(self, id: Id, adopted: Set<Id>) -> Bool {
+  node = @relations.nodes[id]
+  node.requires.any(other => not @states.runs_unbroken(other) and not adopted.has(other))
+    or node.conflicts.any(other => @state_of(other) != :stopped or adopted.has(other))
+}
+
 // Refuses unless the components can go straight from stopped to running. `required` has them and
 // all that they require.
 fn Manager.check_adoption(self, ids: Set<Id>, required: Set<Id>)
@@ -40,7 +63,7 @@ fn Manager.mark_adopted(edit self, ids: Set<Id>) {
     every other in @relations.nodes[id].conflicts { not ids.has(other) }
   }
 
-  claim identical(@relations, old @relations) and @plan.goals() == (old self).plan.goals()
+  claim identical(@relations, old @relations) and identical(@plan, old @plan)
   claim have_same_counts(old @progress, @progress)
   claim every id, before in (old self).states.of {
     @states.of[id] == if ids.has(id) { :running } else { before }
@@ -52,7 +75,6 @@ fn Manager.mark_adopted(edit self, ids: Set<Id>) {
     nothing_broken_under(self, id)
   }
 
-  @plan.runs_adopted(@relations.nodes, ids)
   for id in ids {
     invariant have_same_counts(old @progress, @progress)
     invariant every each: Id {
@@ -69,4 +91,20 @@ fn Manager.mark_adopted(edit self, ids: Set<Id>) {
     // What an earlier start was waiting for mustn't hold up its stop.
     @progress[id].waits.clear()
   }
+}
+
+// What's adopted has to be running when that call returns. If it has a restart waiting, its stop is
+// left for the next update. There will be one, since its requirement's restart awaits a report.
+fn Manager.hand_out_to_others(edit self, changed: [Id], adopted: Set<Id>) -> List<Action> {
+  claim @has_handed_out(result, (old self).states.of) and @has_same_retries(old self)
+  claim every action: Action {
+    if (old self).awaits(action) { @awaits(action) }
+  }
+
+  claim every action in result { not adopted.has(action.id) }
+  claim identical(@relations, old @relations) and @plan.goals() == (old self).plan.goals()
+
+  others = @take_candidates(changed).filter(id => not adopted.has(id))
+  @postponed = adopted
+  @hand_out(others)
 }

@@ -30,7 +30,7 @@ fn Manager.update_after(edit self, id: Id, own_job: Job?) -> Update {
   canceled = @canceled_since(earlier)
   var changed = earlier.keys()
   changed.extend(@clear_dead_under(id))
-  Update { actions: @hand_out(changed), canceled }
+  Update { actions: @hand_out(@take_candidates(changed)), canceled }
 }
 
 // Counts a dead component as stopped once all that require it are. Only this component and its

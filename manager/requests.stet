@@ -2,35 +2,33 @@
 
 part of ondemand
 
-// Does all of a request but hand out its actions. Also returns the components that it changed.
-fn Manager.merge(edit self, changes: [Change]) -> (Update, List<Id>)
-    fails UnknownComponent | Contradiction {
-  claim succeeds == (old self).is_possible(changes)
-  claim (fails UnknownComponent)
-    == any change in changes { not is_declared(@relations.nodes, name_in(change)) }
-  claim if fails { identical(self, old self) }
-  claim if succeeds { @has_granted(changes, (old self).plan.goals()) }
-  claim identical(@relations, old @relations)
-  claim displaces_only_requested((old self).plan.goals(), @plan.goals())
-  claim off_stays_off_or_comes_up((old self).plan.goals(), @plan.goals())
-  claim identical(@states, old @states)
-  claim every id, before in old @progress { @progress[id].action_count == before.action_count }
+data Merged { changed: List<Id>, canceled: List<Canceled>, shed: List<Text> }
 
-  claim every id, node in @relations.nodes {
-    if succeeds
-        and any change in changes { name_in(change) == node.name and change is not :stop(_) } {
-      @progress[id].retries_used == 0
+// Changes the goals and the retries as an accepted request calls for. It hands out no action.
+fn Manager.merge(edit self, targets: Targets, required: Set<Id>) -> Merged {
+  proved require targets.require_just(@relations.nodes, required)
+  proved require every id in targets.stops { id < @progress.size }
+  claim every changes: [Change] {
+    if (old self).are_targets_of(targets, changes) {
+      @has_granted(changes, (old self).plan.goals())
     }
   }
 
-  targets = @targets_of(changes)
-  shed = @plan.apply(@relations.nodes, @states, targets)
+  claim identical(@relations, old @relations) and identical(@states, old @states)
+  claim displaces_only_requested((old self).plan.goals(), @plan.goals())
+  claim off_stays_off_or_comes_up((old self).plan.goals(), @plan.goals())
+  claim every id, before in old @progress { @progress[id].action_count == before.action_count }
+  claim every id in targets.ups { id < @progress.size and @progress[id].retries_used == 0 }
+
+  shed = @plan.apply(@relations.nodes, @states, targets, required)
   changed = @plan.take_changes()
   @refill_for_request(targets, changed)
   earlier = @jobs_under(changed)
-  canceled = @canceled_since(earlier)
-  update = Update { actions: [], canceled, shed: shed.map(id => @relations.nodes[id].name) }
-  (update, earlier.keys())
+  Merged {
+    changed: earlier.keys(),
+    canceled: @canceled_since(earlier),
+    shed: shed.map(id => @relations.nodes[id].name),
+  }
 }
 
 fn Manager.targets_of(self, changes: [Change]) -> Targets fails UnknownComponent {

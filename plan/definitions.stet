@@ -9,6 +9,20 @@ pub spec fn Targets.are_met_by(self, nodes: [Node], group: [Id]) -> Bool {
     and every id in @stops { not group.has(id) }
 }
 
+// The set meets the request, and has only what the request can't be met without.
+pub spec fn Targets.require_just(self, nodes: [Node], required: Set<Id>) -> Bool {
+  @are_met_by(nodes, required.keys())
+    and is_required_by(nodes, required.keys(), @ups.keys())
+    and (every group: [Id] {
+      if @are_met_by(nodes, group) {
+        every id in required { group.has(id) }
+      }
+    })
+    and every id: Id {
+      required.has(id) == any user in @ups { needs(nodes, user, id) }
+    }
+}
+
 pub spec fn Plan.goals(self) -> [Goal] { @intents.map(intent => intent.goal) }
 
 pub spec fn is_up(goals: [Goal], id: Id) -> Bool { id < goals.size and goals[id].is_up }

@@ -40,24 +40,7 @@ Contradiction is Shown {
 pub fn required_for(nodes: [Node], targets: Targets) -> Set<Id> fails Contradiction {
   proved require is_two_way(nodes) and every id in targets.ups { id < nodes.size }
   claim succeeds == any group: [Id] { targets.are_met_by(nodes, group) }
-  claim if succeeds {
-    targets.are_met_by(nodes, result.keys())
-      and is_required_by(nodes, result.keys(), targets.ups.keys())
-  }
-
-  claim if succeeds {
-    every group: [Id] {
-      if targets.are_met_by(nodes, group) {
-        every id in result { group.has(id) }
-      }
-    }
-  }
-
-  claim if succeeds {
-    every id: Id {
-      result.has(id) == any user in targets.ups { needs(nodes, user, id) }
-    }
-  }
+  claim if succeeds { targets.require_just(nodes, result) }
 
   required = with_requirements(nodes, targets.ups.keys())
   proof required_are_needed(nodes, required.keys(), targets.ups.keys())
@@ -84,24 +67,26 @@ pub fn required_for(nodes: [Node], targets: Targets) -> Set<Id> fails Contradict
 
 // Merges a request into the plan. Where it contradicts earlier requests, it wins. Returns the
 // wanted components that were shed.
-pub fn Plan.apply(edit self, nodes: [Node], states: States, targets: Targets) -> List<Id>
-    fails Contradiction {
+pub fn Plan.apply(
+  edit self,
+  nodes: [Node],
+  states: States,
+  targets: Targets,
+  required: Set<Id>,
+) -> List<Id> {
   proved require is_two_way(nodes) and is_sound(nodes, @goals())
-  proved require every id in targets.ups { id < nodes.size }
+  proved require targets.require_just(nodes, required)
   proved require every id in targets.stops { id < nodes.size }
   claim is_sound(nodes, @goals())
-  claim if fails { identical(self, old self) }
-  claim succeeds == any group: [Id] { targets.are_met_by(nodes, group) }
-  claim if succeeds {
-    (every id in targets.ups {
-      is_meant_to_run(@goals(), id) and has_all_it_needs(nodes, @goals(), id)
-    })
-      and (every id in targets.ups {
-        if targets.starts.has(id) { @goals()[id] == :requested }
-      })
-      and every id in targets.stops { id < nodes.size and @goals()[id] == :off }
+  claim every id in targets.ups {
+    is_meant_to_run(@goals(), id) and has_all_it_needs(nodes, @goals(), id)
   }
 
+  claim every id in targets.ups {
+    if targets.starts.has(id) { @goals()[id] == :requested }
+  }
+
+  claim every id in targets.stops { id < nodes.size and @goals()[id] == :off }
   claim every group: [Id] {
     if targets.are_met_by(nodes, group) { spares(nodes, (old self).goals(), @goals(), group) }
   }
@@ -117,7 +102,6 @@ pub fn Plan.apply(edit self, nodes: [Node], states: States, targets: Targets) ->
     targets.stops.has(id) or survives_request(goal, @goals()[id])
   }
 
-  required = required_for(nodes, targets)
   spec needed = required.keys()
   prove targets.are_met_by(nodes, needed)
   restarted_helpers =
@@ -189,12 +173,12 @@ fn Plan.return_to_helpers(edit self, nodes: [Node], ids: [Id]) {
   proof none_idle_after_promoting(nodes, between, @goals(), ids, unused.keys(), stranded, named)
 }
 
-// Notes that these components have been adopted. No start is handed out on a run that has to end,
-// but an adoption may find itself on one, and then its run has to end too.
-pub fn Plan.runs_adopted(edit self, nodes: [Node], ids: Set<Id>) {
+// No start is handed out on a run that has to end, but an adoption may find itself on one. Then the
+// runs that it takes over have to end too.
+pub fn Plan.inherit_restarts(edit self, nodes: [Node], adopted: Set<Id>) {
   claim @goals() == (old self).goals()
 
-  lowest = ids.keys().filter(id => nodes[id].requires.any(other => @intents[other].is_stale))
-  stale = graph.reachable(lowest, id => nodes[id].required_by.filter(user => ids.has(user)))
-  for id in ids { @intents[id].is_stale = stale.has(id) }
+  lowest = adopted.keys().filter(id => nodes[id].requires.any(other => @intents[other].is_stale))
+  stale = graph.reachable(lowest, id => nodes[id].required_by.filter(user => adopted.has(user)))
+  for id in stale { @set_stale(id, true) }
 }

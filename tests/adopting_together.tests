@@ -120,3 +120,16 @@ test "adopting nothing is an empty request" {
   expect app.adopt_all([]) == "stop api" and other.request([]) == "stop api"
   expect app.manager == other.manager
 }
+
+test "which conflict an adoption is refused for doesn't depend on the order of its names" {
+  var app = Driver.new([
+    Component { name: "db", conflicts: ["mock"] },
+    Component { name: "mock" },
+    Component { name: "api", requires: ["db"] },
+    Component { name: "demo", requires: ["mock"] },
+  ])
+
+  app.run(each([], ["api"], ["demo"]))
+  expect app.adopt_all(either_order("api", "demo")) fails Contradiction.conflict("db", "mock")
+  expect app.adopt_all(either_order("db", "mock")) fails Contradiction.conflict("db", "mock")
+}
