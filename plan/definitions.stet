@@ -100,25 +100,47 @@ spec fn only_revives(before: [Goal], after: [Goal]) -> Bool {
   }
 }
 
-// The list has just those that were displaced, and are helpers now.
-spec fn were_brought_back(before: [Goal], after: [Goal], list: [Id]) -> Bool {
-  after.size == before.size and every id: Id {
-    list.has(id) == (id < before.size and before[id] == :displaced and after[id] == :helper)
+spec fn is_named_again(goal: Goal, cause: Cause) -> Bool {
+  goal == :displaced and cause == :failed_stop
+}
+
+spec fn goal_once_up(goal: Goal, cause: Cause) -> Goal {
+  if goal == :requested or is_named_again(goal, cause) { :requested } else { :helper }
+}
+
+spec fn has_brought_up(before: [Goal], after: [Goal], group: Set<Id>, cause: Cause) -> Bool {
+  after.size == before.size and every id, goal in before {
+    after[id] == if group.has(id) { goal_once_up(goal, cause) } else { goal }
   }
 }
 
-// Requirements and wants lead to all of these from the roots.
-spec fn are_reached_from(nodes: [Node], roots: Set<Id>, ids: Set<Id>) -> Bool {
+// Requirements and wants lead to it from the roots.
+spec fn is_reached_from(nodes: [Node], roots: Set<Id>, id: Id) -> Bool {
   every group: [Id] {
-    if has_all_it_uses(nodes, group) and every id in roots { group.has(id) } {
-      every id in ids { group.has(id) }
-    }
+    if has_all_it_uses(nodes, group) and every root in roots { group.has(root) } { group.has(id) }
   }
 }
 
-spec fn only_adds_helpers(before: [Goal], after: [Goal]) -> Bool {
+spec fn is_wanted_by(nodes: [Node], wanters: Set<Id>, id: Id) -> Bool {
+  any wanter: Id {
+    wanters.has(wanter) and wanter < nodes.size and nodes[wanter].wants.has(id)
+  }
+}
+
+// The group is a wanted component and some of its requirements, and the rest of those are up. None
+// of it is held, or conflicts with another of it or with what's up.
+spec fn fits(nodes: [Node], goals: [Goal], wanted: Id, group: Set<Id>) -> Bool {
+  group.has(wanted) and is_required_by(nodes, group.keys(), [wanted]) and every id in group.keys() {
+    id < nodes.size
+      and not is_held(goals, id)
+      and (every other in nodes[id].requires { is_up(goals, other) or group.has(other) })
+      and every other in nodes[id].conflicts { not is_up(goals, other) and not group.has(other) }
+  }
+}
+
+spec fn only_raises(before: [Goal], after: [Goal], cause: Cause) -> Bool {
   after.size == before.size
-    and every id, goal in before { after[id] == goal or after[id] == :helper }
+    and every id, goal in before { after[id] == goal or after[id] == goal_once_up(goal, cause) }
 }
 
 // What a Plan always keeps.

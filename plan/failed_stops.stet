@@ -72,10 +72,7 @@ pub fn Plan.stop_failed(edit self, nodes: [Node], states: States, id: Id) {
   if @is_up(id) and dead.is_empty() { return }
 
   // It counts as named. As a helper, it would be found unneeded and stopped again, perhaps forever.
-  // Those of its requirements that were displaced haven't gone down, so they're named again too.
-  named = required.keys()
-    .filter(each => each == id or (@intents[each].goal == :displaced and not states.is_dead(each)))
-  @make_room_for(nodes, named, required, [])
+  @make_room_for(nodes, [id], required, [], :failed_stop)
   spec raised = @goals()
   @set_goals(dead, :held)
   proof sound_after_holding(nodes, raised, @goals(), required.keys(), id)
@@ -88,28 +85,17 @@ pub fn Plan.stop_failed(edit self, nodes: [Node], states: States, id: Id) {
   proof spares_requested(nodes, held, between, required.keys())
   proof requirements_are_up(nodes, between, required.keys(), [id])
   prove every each in required.keys() { between[each] == held[each] }
-  spec needed = required.keys()
 
   // It keeps the wants that haven't begun to stop, unless they were stopped by name or require one
-  // of the dead. Those that were displaced haven't gone down either.
-  wants = @add_wants(
+  // of the dead.
+  _ = @add_wants(
     nodes,
     states,
     required,
+    :failed_stop,
     (each, goal) => (goal.is_up or (goal != :off and states.is_mid_run(each)))
       and not nodes[each].requires.any(other => broken.has(other)),
   )
-  spec kept = @goals()
-  @set_goals(wants.were_displaced, :requested)
-  proof sound_after_naming(nodes, kept, @goals())
-  prove every each in wants.were_displaced { leads_to(nodes, id, each) } by {
-    prove every group: [Id] {
-      if has_all_it_uses(nodes, group) and group.has(id) { group.has(each) }
-    } by {
-      uses_all_required(nodes, needed, [id], group)
-    }
-  }
-
   prove every each in dead { is_held(@goals(), each) }
   prove every group: [Id] {
     if can_run_together(nodes, group) and group.has(id) {

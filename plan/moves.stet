@@ -2,9 +2,19 @@
 
 part of plan
 
+// Why components are being brought up.
+type Cause = request | failed_stop
+
 // Brings up the named components and all that they require, and takes down their rivals along with
 // the stops.
-fn Plan.make_room_for(edit self, nodes: [Node], named: [Id], required: Set<Id>, stops: [Id]) {
+fn Plan.make_room_for(
+  edit self,
+  nodes: [Node],
+  named: [Id],
+  required: Set<Id>,
+  stops: [Id],
+  cause: Cause,
+) {
   proved require is_two_way(nodes) and is_sound(nodes, @goals())
   proved require is_required_by(nodes, required.keys(), named)
     and can_run_together(nodes, required.keys())
@@ -23,7 +33,9 @@ fn Plan.make_room_for(edit self, nodes: [Node], named: [Id], required: Set<Id>, 
   }
 
   claim every id: Id {
-    if is_newly_requested((old self).goals(), @goals(), id) { named.has(id) }
+    if is_newly_requested((old self).goals(), @goals(), id) {
+      named.has(id) or (required.has(id) and is_named_again((old self).goals()[id], cause))
+    }
   }
 
   claim displaces_only_requested((old self).goals(), @goals())
@@ -34,12 +46,12 @@ fn Plan.make_room_for(edit self, nodes: [Node], named: [Id], required: Set<Id>, 
 
   claim every id, goal in (old self).goals() {
     if has_name(goal) and not stops.has(id) {
-      has_name(@goals()[id]) or (goal == :displaced and required.has(id))
+      has_name(@goals()[id]) or (goal == :displaced and required.has(id) and cause == :request)
     }
   }
 
   @set_goals(named, :requested)
-  @bring_up(required)
+  @bring_up(required, cause)
   rivals = @rivals_up(nodes, required)
   spec leaving = stops + rivals
   spec raised = @goals()
@@ -75,13 +87,18 @@ fn Plan.make_room_for(edit self, nodes: [Node], named: [Id], required: Set<Id>, 
   proof still_no_rivals(nodes, (old self).goals(), @goals(), required.keys())
 }
 
-fn Plan.bring_up(edit self, group: Set<Id>) {
-  claim @goals().size == (old self).goals().size
-  claim every id, goal in (old self).goals() {
-    @goals()[id] == if group.has(id) and not goal.is_meant_to_run { :helper } else { goal }
-  }
+// Those of the group that aren't meant to run become helpers. But a failed stop means that what was
+// displaced doesn't go down after all, so that gets its name back.
+fn Plan.bring_up(edit self, group: Set<Id>, cause: Cause) {
+  claim has_brought_up((old self).goals(), @goals(), group, cause)
 
-  @set_goals(group.keys().filter(id => not @intents[id].goal.is_meant_to_run), :helper)
+  for id in group {
+    match @intents[id].goal {
+      :requested | :helper => {}
+      :displaced if cause == :failed_stop => @set_goal(id, :requested)
+      :held | :released | :displaced | :off => @set_goal(id, :helper)
+    }
+  }
 }
 
 // Plans to stop these components, all that require them, and the helpers that only they needed.

@@ -107,7 +107,7 @@ pub fn Plan.apply(
   restarted_helpers =
     targets.ups.keys().filter(id => { @intents[id].goal == :helper and not targets.starts.has(id) })
 
-  @make_room_for(nodes, targets.ups.keys(), required, targets.stops.keys())
+  @make_room_for(nodes, targets.ups.keys(), required, targets.stops.keys(), :request)
   spec between = @goals()
   prove every id in restarted_helpers { targets.ups.has(id) }
   prove every id: Id {
@@ -120,7 +120,7 @@ pub fn Plan.apply(
   }
 
   // Wants come after that, so that none is shed for a rival that's no longer needed.
-  shed = @add_wants(nodes, states, required, (id, _) => not targets.stops.has(id)).shed
+  shed = @add_wants(nodes, states, required, :request, (id, _) => not targets.stops.has(id))
   @return_to_helpers(nodes, restarted_helpers)
   prove every group: [Id] {
     if targets.are_met_by(nodes, group) { spares(nodes, (old self).goals(), @goals(), group) }

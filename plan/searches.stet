@@ -93,14 +93,6 @@ fn Plan.up_among(self, ids: [Id]) -> List<Id> {
   ids.filter(id => @is_up(id))
 }
 
-fn Plan.displaced_among(self, group: Set<Id>) -> List<Id> {
-  claim every id: Id {
-    result.has(id) == (group.has(id) and id < @goals().size and @goals()[id] == :displaced)
-  }
-
-  group.keys().filter(id => @intents.get(id)?.goal == :displaced)
-}
-
 // Of a component that's mid-run, says whether a failed stop has left it on a dead one, with no stop
 // to come. The dead one counts as stuck too.
 fn Plan.is_stuck(self, states: States, id: Id) -> Bool {

@@ -2,115 +2,131 @@
 
 part of plan
 
-// The wanted components that were shed, and those of the new helpers that had been displaced.
-data AddedWants { shed: List<Id>, were_displaced: List<Id> }
+// How far one call has got with its wants.
+type Wants {
+  // What the call requires, and all that its wants have brought up.
+  included: Set<Id>,
+  // What those want, in the order that they came, for as long as it hasn't been tried.
+  waiting: Deque<Id> = Deque(),
+  shed: Set<Id> = Set(),
+  survey: Survey = Survey.new(),
+}
 
-// Brings up what the included components want, then what those want, and so on, as helpers. A
-// wanted component comes with all that it requires or not at all.
+fn Wants.new(nodes: [Node], take required: Set<Id>) -> Wants {
+  var waiting = Deque<Id>()
+  add_wants_of(edit waiting, nodes, required)
+  Wants { included: required, waiting }
+}
+
+fn Wants.include(edit self, nodes: [Node], group: Set<Id>) {
+  @survey.note_up(nodes, group)
+  @included.add_all(group)
+  add_wants_of(edit @waiting, nodes, group)
+}
+
+fn add_wants_of(edit waiting: Deque<Id>, nodes: [Node], group: Set<Id>) {
+  claim every id: Id {
+    if waiting.has(id) { (old waiting).has(id) or is_wanted_by(nodes, group, id) }
+  }
+
+  for wanter in group {
+    for wanted in nodes[wanter].wants { waiting.push_back(wanted) }
+  }
+}
+
+// Brings up what the required components want, then what those want, and so on. A wanted component
+// comes with all that it requires or not at all. Returns those that were shed.
 fn Plan.add_wants(
   edit self,
   nodes: [Node],
   states: States,
-  take included: Set<Id>,
+  take required: Set<Id>,
+  cause: Cause,
   is_allowed: fn(Id, Goal) -> Bool,
-) -> AddedWants {
+) -> List<Id> {
   proved require is_two_way(nodes) and is_sound(nodes, @goals())
-  proved require every id in included { is_up(@goals(), id) }
-  claim is_sound(nodes, @goals())
+  proved require every id in required { is_up(@goals(), id) }
+  claim is_sound(nodes, @goals()) and only_raises((old self).goals(), @goals(), cause)
 
   // A want never stops anything.
   claim every id, goal in (old self).goals() {
     if goal.is_up or not is_allowed(id, goal) { @goals()[id] == goal }
   }
 
-  claim only_adds_helpers((old self).goals(), @goals())
-  claim were_brought_back((old self).goals(), @goals(), result.were_displaced)
-  claim every group: [Id] {
-    if has_all_it_uses(nodes, group) and every id in old included { group.has(id) } {
-      every id in result.were_displaced { group.has(id) }
-    }
+  claim every id, goal in (old self).goals() {
+    @goals()[id] == goal or is_reached_from(nodes, old required, id)
   }
 
-  var shed = Set<Id>(), were_displaced = List<Id>(), survey = Survey.new(), visited = 0
-  while visited < included.size {
-    invariant were_brought_back((old self).goals(), @goals(), were_displaced)
-    invariant every id in were_displaced { included.has(id) }
-    invariant are_reached_from(nodes, old included, included)
-    invariant only_adds_helpers((old self).goals(), @goals())
-    invariant is_sound(nodes, @goals()) and every id in included { is_up(@goals(), id) }
+  var wants = Wants.new(nodes, required)
+  while wants.waiting.pop_front() is some(wanted) {
+    invariant is_sound(nodes, @goals()) and only_raises((old self).goals(), @goals(), cause)
     invariant every id, goal in (old self).goals() {
-      if goal.is_up or not is_allowed(id, goal) { @goals()[id] == goal }
+      if goal.is_up or not is_allowed(id, goal) or not wants.included.has(id) {
+        @goals()[id] == goal
+      }
     }
 
-    wanter = included.key_at(visited)
-    visited += 1
-    for wanted in nodes[wanter].wants {
-      invariant is_up(@goals(), wanter) and included.has(wanter)
-      invariant were_brought_back((old self).goals(), @goals(), were_displaced)
-      invariant every id in were_displaced { included.has(id) }
-      invariant are_reached_from(nodes, old included, included)
-      invariant only_adds_helpers((old self).goals(), @goals())
-      invariant is_sound(nodes, @goals()) and every id in included { is_up(@goals(), id) }
-      invariant every id, goal in (old self).goals() {
-        if goal.is_up or not is_allowed(id, goal) { @goals()[id] == goal }
-      }
+    invariant every id in wants.included {
+      is_up(@goals(), id) and is_reached_from(nodes, old required, id)
+    }
 
-      if included.has(wanted) or shed.has(wanted) { continue }
+    invariant every id: Id {
+      if wants.waiting.has(id) { is_wanted_by(nodes, wants.included, id) }
+    }
 
-      // Only shedding can go through a component twice, so most calls need no survey.
-      if not shed.is_empty()
-          and survey.rules_out(
-            nodes,
-            wanted,
-            included,
-            id => @can_come_up(nodes, states, id, is_allowed),
-          ) {
-        shed.add(wanted)
-        continue
-      }
-
-      group = with_missing_requirements(nodes, wanted, included)
-      fits = group.all(id => @can_come_up(nodes, states, id, is_allowed))
-      if fits and conflict_within(nodes, group) is none {
-        spec before = @goals()
-        prove every id in group.keys() { not is_held(before, id) }
-        prove every id in group.keys() {
-          every other in nodes[id].conflicts { not is_up(before, other) and not group.has(other) }
-        }
-
-        prove every id in group.keys() {
-          every other in nodes[id].requires { is_up(before, other) or group.has(other) }
-        }
-
-        spec listed = were_displaced
-        displaced = @displaced_among(group)
-        were_displaced.extend(displaced)
-        prove every id: Id {
-          were_displaced.has(id) == (listed.has(id) or displaced.has(id))
-        }
-
-        @bring_up(group)
-        prove were_brought_back((old self).goals(), @goals(), were_displaced)
-        proof group_joined(nodes, before, @goals(), group)
-        prove is_up(before, wanter) and is_user(nodes, @goals(), wanter, wanted)
-        proof none_idle_after_adding(nodes, before, @goals(), group.keys(), [wanted])
-        prove every all: [Id] {
-          if has_all_it_uses(nodes, all) and all.has(wanter) {
-            every id in group { all.has(id) }
-          }
-        } by {
-          uses_all_required(nodes, group.keys(), [wanted], all)
-        }
-
-        survey.note_up(nodes, group)
-        included.add_all(group)
-      } else {
-        shed.add(wanted)
-      }
+    if wants.included.has(wanted) or wants.shed.has(wanted) { continue }
+    if @group_that_fits(nodes, states, wanted, edit wants, is_allowed) is some(group) {
+      proof want_is_reached(nodes, old required, wants.included, wanted, group)
+      @bring_up_want(nodes, wanted, group, cause)
+      wants.include(nodes, group)
+    } else {
+      wants.shed.add(wanted)
     }
   }
 
-  AddedWants { shed: shed.into_list(), were_displaced }
+  (take wants.shed).into_list()
+}
+
+// Returns a wanted component and the requirements that it lacks, if they can all come up.
+fn Plan.group_that_fits(
+  self,
+  nodes: [Node],
+  states: States,
+  wanted: Id,
+  edit wants: Wants,
+  is_allowed: fn(Id, Goal) -> Bool,
+) -> Set<Id>? {
+  proved require is_two_way(nodes) and @intents.size == nodes.size and wanted < nodes.size
+  proved require every id in wants.included { is_up(@goals(), id) }
+  claim identical(wants, Wants { ..old wants, survey: wants.survey })
+  claim if result is some(group) {
+    fits(nodes, @goals(), wanted, group) and every id in group { is_allowed(id, @goals()[id]) }
+  }
+
+  // Only shedding can go through a component twice, so most calls need no survey.
+  if not wants.shed.is_empty() and wants.survey.rules_out(nodes, wanted, wants.included, id => {
+    @can_come_up(nodes, states, id, is_allowed)
+  }) {
+    return none
+  }
+
+  group = with_missing_requirements(nodes, wanted, wants.included)
+  if not group.all(id => @can_come_up(nodes, states, id, is_allowed)) { return none }
+  if conflict_within(nodes, group) is none { group } else { none }
+}
+
+fn Plan.bring_up_want(edit self, nodes: [Node], wanted: Id, group: Set<Id>, cause: Cause) {
+  proved require is_two_way(nodes) and is_sound(nodes, @goals())
+  proved require fits(nodes, @goals(), wanted, group)
+  proved require any user: Id {
+    is_up(@goals(), user) and user < nodes.size and nodes[user].wants.has(wanted)
+  }
+
+  claim is_sound(nodes, @goals()) and has_brought_up((old self).goals(), @goals(), group, cause)
+
+  @bring_up(group, cause)
+  proof group_joined(nodes, (old self).goals(), @goals(), group)
+  proof none_idle_after_adding(nodes, (old self).goals(), @goals(), group.keys(), [wanted])
 }
 
 // Says whether a want may bring this one up, leaving aside what it requires.

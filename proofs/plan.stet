@@ -26,6 +26,26 @@ proof fn uses_all_required(nodes: [Node], order: [Id], roots: [Id], group: [Id])
   claim every at in 0..order.size { group.has(order[at]) }
 }
 
+proof fn want_is_reached(
+  nodes: [Node],
+  roots: Set<Id>,
+  included: Set<Id>,
+  wanted: Id,
+  group: Set<Id>,
+) {
+  require every id in included { is_reached_from(nodes, roots, id) }
+  require is_wanted_by(nodes, included, wanted), is_required_by(nodes, group.keys(), [wanted])
+  claim every id in group { is_reached_from(nodes, roots, id) }
+
+  prove every all: [Id] {
+    if has_all_it_uses(nodes, all) and all.has(wanted) {
+      every id in group { all.has(id) }
+    }
+  } by {
+    uses_all_required(nodes, group.keys(), [wanted], all)
+  }
+}
+
 proof fn required_are_needed(nodes: [Node], order: [Id], roots: [Id]) {
   require is_required_by(nodes, order, roots)
   claim every at in 0..order.size {
@@ -79,9 +99,7 @@ proof fn still_no_rivals(nodes: [Node], before: [Goal], after: [Goal], group: [I
 
 proof fn group_joined(nodes: [Node], before: [Goal], after: [Goal], group: Set<Id>) {
   require is_two_way(nodes), is_sound(nodes, before), after.size == before.size
-  require every id, goal in before {
-    after[id] == if group.has(id) and not goal.is_meant_to_run { :helper } else { goal }
-  }
+  require every id, goal in before { after[id].is_up == (group.has(id) or goal.is_up) }
 
   require every id in group.keys() {
     id < nodes.size
@@ -159,15 +177,6 @@ proof fn none_idle_after_adding(
 
 proof fn sound_after_reviving(nodes: [Node], before: [Goal], after: [Goal]) {
   require is_sound(nodes, before), only_revives(before, after)
-  claim is_sound(nodes, after)
-}
-
-proof fn sound_after_naming(nodes: [Node], before: [Goal], after: [Goal]) {
-  require is_sound(nodes, before), after.size == before.size
-  require every id, goal in before {
-    after[id] == goal or (goal == :helper and after[id] == :requested)
-  }
-
   claim is_sound(nodes, after)
 }
 
