@@ -24,6 +24,12 @@ pub fn States.new(component_count: Size) -> States {
 
 pub fn States.is_dead(self, id: Id) -> Bool { @of.get(id) == :dead }
 
+pub fn States.dead_among(self, group: Set<Id>) -> List<Id> {
+  claim every id: Id { result.has(id) == (group.has(id) and is_dead(@of, id)) }
+
+  group.keys().filter(id => @is_dead(id))
+}
+
 // Its start has been handed out, and its stop hasn't. A dead component's run lasts until it counts
 // as stopped.
 pub fn States.is_mid_run(self, id: Id) -> Bool { @of.get(id) is some(:starting | :running | :dead) }

@@ -222,8 +222,33 @@ pub spec fn spares_the_living(
 }
 
 spec fn is_living_part(nodes: [Node], living: [Id], group: [Id], states: [State]) -> Bool {
-  can_run_together(nodes, living)
-    and every id in living { group.has(id) and not is_dead(states, id) }
+  are_living(nodes, living, states) and every id in living { group.has(id) }
+}
+
+// They could run together, and none is dead.
+spec fn are_living(nodes: [Node], group: [Id], states: [State]) -> Bool {
+  can_run_together(nodes, group) and every id in group { not is_dead(states, id) }
+}
+
+spec fn spares_all_the_living(
+  nodes: [Node],
+  before: [Goal],
+  after: [Goal],
+  states: [State],
+) -> Bool {
+  every living: [Id] {
+    if are_living(nodes, living, states) { spares(nodes, before, after, living) }
+  }
+}
+
+// The component is requested, and it's up with all that it requires, which is the set.
+spec fn stays_up(nodes: [Node], goals: [Goal], id: Id, required: Set<Id>) -> Bool {
+  id < goals.size
+    and goals[id] == :requested
+    and is_required_by(nodes, required.keys(), [id])
+    and can_run_together(nodes, required.keys())
+    and required.has(id)
+    and every each in required { is_up(goals, each) }
 }
 
 // No component that should be up requires one that shouldn't be.

@@ -43,73 +43,97 @@ pub fn Plan.stop_failed(edit self, nodes: [Node], states: States, id: Id) {
   }
 
   required = with_requirements(nodes, [id])
-  prove every group: [Id] {
-    if can_run_together(nodes, group) and group.has(id) {
-      every each in required { group.has(each) }
-    }
-  } by {
-    has_all_required(nodes, required.keys(), [id], group)
-  }
+  proof found_what_it_runs_on(nodes, id, required)
+  dead = states.dead_among(required)
+  were_coming_back = dead.filter(each => @intents[each].goal.is_meant_to_run)
+  @cancel_restarts(required)
 
-  // A new search doesn't find the proof without this step.
-  proof keys_can_run_together(nodes, required)
-
-  broken = required.filter(each => states.broken.has(each))
-  dead = required.keys().filter(each => states.is_dead(each))
-  given_up = dead.filter(each => @intents[each].goal.is_meant_to_run)
-  for each in required {
-    invariant @goals() == (old self).goals()
-
-    @set_stale(each, false)
-  }
-
-  prove every each in dead { states.is_dead(each) }
-  prove every each in given_up { dead.has(each) }
-  prove every each, state in states.of {
-    if state == :dead and needs(nodes, id, each) { dead.has(each) }
-  }
-
+  // If it was only being restarted, all that it requires is still meant to run.
   if @is_up(id) and dead.is_empty() { return }
 
   // It counts as named. As a helper, it would be found unneeded and stopped again, perhaps forever.
   @make_room_for(nodes, [id], required, [], :failed_stop)
-  spec raised = @goals()
+  @hold(nodes, states, id, required, dead)
+  @give_up_dependents(nodes, states, id, required, were_coming_back)
+  @keep_wants(nodes, states, id, required)
+}
+
+fn Plan.cancel_restarts(edit self, required: Set<Id>) {
+  claim @goals() == (old self).goals()
+
+  for each in required { @set_stale(each, false) }
+}
+
+// The dead that it requires can't come back while it runs on them.
+fn Plan.hold(edit self, nodes: [Node], states: States, id: Id, required: Set<Id>, dead: [Id]) {
+  proved require is_sound(nodes, @goals()) and stays_up(nodes, @goals(), id, required)
+  proved require every each in dead {
+    each != id and required.has(each) and is_dead(states.of, each)
+  }
+
+  claim is_sound(nodes, @goals()) and stays_up(nodes, @goals(), id, required)
+  claim spares_all_the_living(nodes, (old self).goals(), @goals(), states.of)
+  claim @goals().size == (old self).goals().size and every each, goal in (old self).goals() {
+    @goals()[each] == if dead.has(each) { :held } else { goal }
+  }
+
   @set_goals(dead, :held)
-  proof sound_after_holding(nodes, raised, @goals(), required.keys(), id)
-  spec held = @goals()
+  proof sound_after_holding(nodes, (old self).goals(), @goals(), required.keys(), id)
+}
 
-  // All else that was to come back with them is given up too.
-  dependents = @with_dependents(nodes, given_up).keys()
+// Gives up all else that was to come back with these dead components.
+fn Plan.give_up_dependents(
+  edit self,
+  nodes: [Node],
+  states: States,
+  id: Id,
+  required: Set<Id>,
+  dead: [Id],
+) {
+  proved require is_two_way(nodes) and is_sound(nodes, @goals())
+  proved require stays_up(nodes, @goals(), id, required)
+  proved require every each in dead { each < nodes.size and is_dead(states.of, each) }
+  claim is_sound(nodes, @goals()) and stays_up(nodes, @goals(), id, required)
+  claim spares_all_the_living(nodes, (old self).goals(), @goals(), states.of)
+  claim only_takes_down((old self).goals(), @goals())
+  claim every each, goal in (old self).goals() {
+    if has_name(goal) { has_name(@goals()[each]) }
+  }
+
+  dependents = @with_dependents(nodes, dead).keys()
   @displace(nodes, missing_from(required, dependents))
-  spec between = @goals()
-  proof spares_requested(nodes, held, between, required.keys())
-  proof requirements_are_up(nodes, between, required.keys(), [id])
-  prove every each in required.keys() { between[each] == held[each] }
+  proof spares_requested(nodes, (old self).goals(), @goals(), required.keys())
+  proof requirements_are_up(nodes, @goals(), required.keys(), [id])
+  prove every living: [Id] {
+    if are_living(nodes, living, states.of) { spares(nodes, (old self).goals(), @goals(), living) }
+  } by {
+    has_no_dependents(nodes, dependents, dead, living)
+  }
+}
 
-  // It keeps the wants that haven't begun to stop, unless they were stopped by name or require one
-  // of the dead.
-  _ = @add_wants(
-    nodes,
-    states,
-    required,
-    :failed_stop,
-    (each, goal) => (goal.is_up or (goal != :off and states.is_mid_run(each)))
-      and not nodes[each].requires.any(other => broken.has(other)),
-  )
-  prove every each in dead { is_held(@goals(), each) }
+// Keeps the wants that haven't begun to stop, unless they were stopped by name or require one of
+// the dead.
+fn Plan.keep_wants(edit self, nodes: [Node], states: States, id: Id, required: Set<Id>) {
+  proved require is_two_way(nodes) and is_sound(nodes, @goals())
+  proved require stays_up(nodes, @goals(), id, required)
+  claim is_sound(nodes, @goals()) and only_raises((old self).goals(), @goals(), :failed_stop)
+  claim spares_all_the_living(nodes, (old self).goals(), @goals(), states.of)
+  claim every each, goal in (old self).goals() {
+    @goals()[each] == goal
+      or (goal is :released | :displaced and states.is_mid_run(each) and leads_to(nodes, id, each))
+  }
+
+  broken = required.filter(each => states.broken.has(each))
+  _ = @add_wants(nodes, states, required, :failed_stop, (each, goal) => {
+    (goal.is_up or (goal != :off and states.is_mid_run(each)))
+      and not nodes[each].requires.any(other => broken.has(other))
+  })
+
   prove every group: [Id] {
-    if can_run_together(nodes, group) and group.has(id) {
-      spares_the_living(nodes, (old self).goals(), @goals(), group, states.of)
+    if has_all_it_uses(nodes, group) and group.has(id) {
+      every each in required { group.has(each) }
     }
   } by {
-    prove every living: [Id] {
-      if is_living_part(nodes, living, group, states.of) {
-        spares(nodes, (old self).goals(), @goals(), living)
-      }
-    } by {
-      has_no_dependents(nodes, dependents, given_up, living)
-      spares_part(nodes, (old self).goals(), raised, held, between, group, living)
-      still_spares(nodes, (old self).goals(), between, @goals(), living)
-    }
+    uses_all_required(nodes, required.keys(), [id], group)
   }
 }

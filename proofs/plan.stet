@@ -20,6 +20,28 @@ proof fn has_all_required(nodes: [Node], order: [Id], roots: [Id], group: [Id]) 
   claim every at in 0..order.size { group.has(order[at]) }
 }
 
+// The component could run, and the set is what a search of its requirements found.
+proof fn found_what_it_runs_on(nodes: [Node], id: Id, required: Set<Id>) {
+  require any group: [Id] { can_run_together(nodes, group) and group.has(id) }
+  require required.has(id), is_required_by(nodes, required.keys(), [id])
+  require every each in required {
+    each < nodes.size and every other in nodes[each].requires { required.has(other) }
+  }
+
+  claim can_run_together(nodes, required.keys())
+  claim every each: Id { required.has(each) == needs(nodes, id, each) }
+
+  prove every group: [Id] {
+    if can_run_together(nodes, group) and group.has(id) {
+      every each in required { group.has(each) }
+    }
+  } by {
+    has_all_required(nodes, required.keys(), [id], group)
+  }
+
+  keys_can_run_together(nodes, required)
+}
+
 proof fn uses_all_required(nodes: [Node], order: [Id], roots: [Id], group: [Id]) {
   require is_required_by(nodes, order, roots)
   require has_all_it_uses(nodes, group), every id in roots { group.has(id) }
@@ -404,23 +426,6 @@ proof fn still_spares(nodes: [Node], before: [Goal], between: [Goal], after: [Go
   }
 
   claim spares(nodes, before, after, group)
-}
-
-// Three changes in a row each spare a part of the group. The second doesn't touch it.
-proof fn spares_part(
-  nodes: [Node],
-  before: [Goal],
-  raised: [Goal],
-  held: [Goal],
-  after: [Goal],
-  group: [Id],
-  living: [Id],
-) {
-  require spares(nodes, before, raised, group),
-    spares(nodes, held, after, living),
-    held.size == raised.size
-  require every id in living { group.has(id) and id < held.size and held[id] == raised[id] }
-  claim spares(nodes, before, after, living)
 }
 
 // A request's own wants can't bring back what it displaced. All that's up afterward could run along
