@@ -249,13 +249,11 @@ pub fn Manager.adopt_all(edit self, names: [Text]) -> Update
   claim if succeeds { @has_granted(starts_of(names), (old self).plan.goals()) }
   claim if succeeds { @has_adopted(names, result.actions, (old self).states.of) }
 
-  changes = names.map(name => Change.start(name))
-  prove changes == starts_of(names)
-  targets = @targets_of(changes)
+  targets = @targets_to_adopt(names)
   prove @are_ids_of(targets.ups, names)
   proof meeting_is_fulfilling(self, targets, names)
   required = @required_to_adopt(targets)
-  prove @is_possible(changes)
+  prove @is_possible(starts_of(names))
   proof adoptable_by_ids(self, targets.ups, names)
   @check_adoption(targets.ups, required)
   @plan.inherit_restarts(@relations.nodes, targets.ups)

@@ -2,6 +2,17 @@
 
 part of ondemand
 
+fn Manager.targets_to_adopt(self, names: [Text]) -> Targets fails UnknownComponent {
+  claim succeeds == every name in names { is_declared(@relations.nodes, name) }
+  claim if succeeds {
+    @are_targets_of(result, starts_of(names)) and result.stops.is_empty()
+  }
+
+  ids = Set.of(names.map(name => @id_of(name)))
+  prove @are_ids_of(ids, names)
+  Targets { ups: ids, starts: ids }
+}
+
 // Returns all that has to run for an adoption to be met. The order of its names settles ties
 // between wants, but mustn't change what a Contradiction names. So one that's going to be refused
 // is searched in the order of the declarations.

@@ -5,7 +5,7 @@ part of ondemand
 data Merged { changed: List<Id>, canceled: List<Canceled>, shed: List<Text> }
 
 // Changes the goals and the retries as an accepted request calls for. It hands out no action.
-fn Manager.merge(edit self, targets: Targets, required: Set<Id>) -> Merged {
+fn Manager.merge(edit self, targets: Targets, take required: Set<Id>) -> Merged {
   proved require targets.require_just(@relations.nodes, required)
   proved require every id in targets.stops { id < @progress.size }
   claim every changes: [Change] {

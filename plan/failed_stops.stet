@@ -113,7 +113,7 @@ fn Plan.give_up_dependents(
 
 // Keeps the wants that haven't begun to stop, unless they were stopped by name or require one of
 // the dead.
-fn Plan.keep_wants(edit self, nodes: [Node], states: States, id: Id, required: Set<Id>) {
+fn Plan.keep_wants(edit self, nodes: [Node], states: States, id: Id, take required: Set<Id>) {
   proved require is_two_way(nodes) and is_sound(nodes, @goals())
   proved require stays_up(nodes, @goals(), id, required)
   claim is_sound(nodes, @goals()) and only_raises((old self).goals(), @goals(), :failed_stop)
@@ -123,6 +123,7 @@ fn Plan.keep_wants(edit self, nodes: [Node], states: States, id: Id, required: S
       or (goal is :released | :displaced and states.is_mid_run(each) and leads_to(nodes, id, each))
   }
 
+  spec needed = required.keys()
   broken = required.filter(each => states.broken.has(each))
   _ = @add_wants(nodes, states, required, :failed_stop, (each, goal) => {
     (goal.is_up or (goal != :off and states.is_mid_run(each)))
@@ -131,9 +132,9 @@ fn Plan.keep_wants(edit self, nodes: [Node], states: States, id: Id, required: S
 
   prove every group: [Id] {
     if has_all_it_uses(nodes, group) and group.has(id) {
-      every each in required { group.has(each) }
+      every each in needed { group.has(each) }
     }
   } by {
-    uses_all_required(nodes, required.keys(), [id], group)
+    uses_all_required(nodes, needed, [id], group)
   }
 }

@@ -72,7 +72,7 @@ pub fn Plan.apply(
   nodes: [Node],
   states: States,
   targets: Targets,
-  required: Set<Id>,
+  take required: Set<Id>,
 ) -> List<Id> {
   proved require is_two_way(nodes) and is_sound(nodes, @goals())
   proved require targets.require_just(nodes, required)
