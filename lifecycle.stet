@@ -61,6 +61,26 @@ pub fn States.set_dead(edit self, nodes: [Node], id: Id) {
   proof dependents_need_root(nodes, newly_broken.keys(), id)
   @of[id] = :dead
   @broken.add_all(newly_broken)
+  prove every user, node in nodes {
+    every other in node.requires {
+      if newly_broken.keys().has(other) { @of[user] == :stopped or @broken.has(user) }
+    }
+  }
+
+  prove every user, node in nodes {
+    every other in node.requires {
+      if (old @broken).has(other) { @of[user] == :stopped or @broken.has(user) }
+    }
+  }
+
+  prove is_dead(@of, id)
+  prove every other: Id {
+    if is_dead(old @of, other) { is_dead(@of, other) }
+  }
+
+  prove every each in newly_broken { needs_the_dead(nodes, @of, each) }
+  prove every each in old @broken { needs_the_dead(nodes, @of, each) }
+  prove every each in @broken { each < nodes.size and needs_the_dead(nodes, @of, each) }
 }
 
 // Returns a component, and those that require it and are neither stopped nor broken.
@@ -75,7 +95,9 @@ fn States.with_unbroken_dependents(self, nodes: [Node], root: Id) -> Set<Id> {
     }
   }
 
-  graph.reachable([root], id => @unbroken_users(nodes, id))
+  found = graph.reachable([root], id => @unbroken_users(nodes, id))
+  prove every id in found.keys() { id < nodes.size }
+  found
 }
 
 fn States.unbroken_users(self, nodes: [Node], id: Id) -> List<Id> {
@@ -86,7 +108,7 @@ fn States.unbroken_users(self, nodes: [Node], id: Id) -> List<Id> {
     result.has(user) or @broken.has(user) or @of[user] == :stopped
   }
 
-  nodes[id].required_by.filter(user => @of[user] != :stopped and not @broken.has(user))
+  nodes[id].required_by.filter(user => @of.get(user) != :stopped and not @broken.has(user))
 }
 
 // What requires a broken component is broken or stopped, and each broken one needs a dead one.

@@ -12,8 +12,8 @@ part manager/progress, manager/definitions, proofs/ondemand
 
 import ./plan {
   Goal, Intent, Plan, Targets, displaces_only_requested, has_all_it_needs, has_name, is_held,
-  is_meant_to_run, is_newly_requested, is_sound, is_up, only_gives_up, required_for, spares,
-  spares_the_living, off_stays_off_or_comes_up, survives_request,
+  is_meant_to_run, is_newly_requested, is_sound, is_up, only_gives_up, order_is_no_matter,
+  required_for, spares, spares_the_living, off_stays_off_or_comes_up, survives_request,
 }
 import ./relations { Id, Node, Relations, can_run_together, is_declared, leads_to, needs }
 import ./lifecycle { States, is_dead, needs_the_dead, with_state }

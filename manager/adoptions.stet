@@ -24,7 +24,7 @@ fn Manager.required_to_adopt(self, targets: Targets) -> Set<Id> fails Contradict
   ids = targets.ups
   if not ids.any(id => @has_obstacle(id, ids)) { return required_for(@relations.nodes, targets) }
   in_order = Targets { ups: Set.of(ids.keys().sorted()), stops: targets.stops }
-  prove every id: Id { in_order.ups.has(id) == ids.has(id) }
+  proof order_is_no_matter(@relations.nodes, in_order, targets)
   required_for(@relations.nodes, in_order)
 }
 

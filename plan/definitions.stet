@@ -230,14 +230,28 @@ spec fn are_living(nodes: [Node], group: [Id], states: [State]) -> Bool {
   can_run_together(nodes, group) and every id in group { not is_dead(states, id) }
 }
 
-spec fn spares_all_the_living(
+// The chain is within a living part of some group that could run along with this component.
+spec fn can_stay(nodes: [Node], chain: [Id], id: Id, states: [State]) -> Bool {
+  opaque
+  any group: [Id] {
+    can_run_together(nodes, group) and group.has(id) and any living: [Id] {
+      is_living_part(nodes, living, group, states) and every each in chain { living.has(each) }
+    }
+  }
+}
+
+// This is `spares_the_living` for each such group, in a form that carries from step to step.
+spec fn spares_what_can_stay(
   nodes: [Node],
   before: [Goal],
   after: [Goal],
+  id: Id,
   states: [State],
 ) -> Bool {
-  every living: [Id] {
-    if are_living(nodes, living, states) { spares(nodes, before, after, living) }
+  every chain: [Id] {
+    if can_stay(nodes, chain, id, states) and is_in_use(nodes, before, chain) {
+      is_in_use(nodes, after, chain)
+    }
   }
 }
 

@@ -51,17 +51,45 @@ pub fn Plan.stop_failed(edit self, nodes: [Node], states: States, id: Id) {
   // If it was only being restarted, all that it requires is still meant to run.
   if @is_up(id) and dead.is_empty() { return }
 
-  // It counts as named. As a helper, it would be found unneeded and stopped again, perhaps forever.
-  @make_room_for(nodes, [id], required, [], :failed_stop)
+  @keep_running(nodes, states, id, required)
   @hold(nodes, states, id, required, dead)
   @give_up_dependents(nodes, states, id, required, were_coming_back)
   @keep_wants(nodes, states, id, required)
+  proof living_are_spared(nodes, (old self).goals(), @goals(), id, states.of)
 }
 
 fn Plan.cancel_restarts(edit self, required: Set<Id>) {
   claim @goals() == (old self).goals()
 
   for each in required { @set_stale(each, false) }
+}
+
+// Brings up all that it requires, and calls off their rivals. It counts as named itself. As a
+// helper, it would be found unneeded and stopped again, perhaps forever.
+fn Plan.keep_running(edit self, nodes: [Node], states: States, id: Id, required: Set<Id>) {
+  proved require is_two_way(nodes) and is_sound(nodes, @goals())
+  proved require is_required_by(nodes, required.keys(), [id]) and required.has(id)
+  proved require can_run_together(nodes, required.keys())
+  claim is_sound(nodes, @goals()) and stays_up(nodes, @goals(), id, required)
+  claim spares_what_can_stay(nodes, (old self).goals(), @goals(), id, states.of)
+  claim displaces_only_requested((old self).goals(), @goals())
+  claim holds_no_more((old self).goals(), @goals())
+  claim every each, goal in (old self).goals() {
+    (not has_name(goal) or has_name(@goals()[each]))
+      and (goal != :off or required.has(each) or @goals()[each] == :off)
+      and (not is_newly_requested((old self).goals(), @goals(), each)
+        or each == id
+        or (required.has(each) and goal == :displaced))
+  }
+
+  @make_room_for(nodes, [id], required, [], :failed_stop)
+  prove every group: [Id] {
+    if can_run_together(nodes, group) and group.has(id) {
+      spares(nodes, (old self).goals(), @goals(), group)
+    }
+  } by {
+    has_all_required(nodes, required.keys(), [id], group)
+  }
 }
 
 // The dead that it requires can't come back while it runs on them.
@@ -72,7 +100,7 @@ fn Plan.hold(edit self, nodes: [Node], states: States, id: Id, required: Set<Id>
   }
 
   claim is_sound(nodes, @goals()) and stays_up(nodes, @goals(), id, required)
-  claim spares_all_the_living(nodes, (old self).goals(), @goals(), states.of)
+  claim spares_what_can_stay(nodes, (old self).goals(), @goals(), id, states.of)
   claim @goals().size == (old self).goals().size and every each, goal in (old self).goals() {
     @goals()[each] == if dead.has(each) { :held } else { goal }
   }
@@ -94,7 +122,7 @@ fn Plan.give_up_dependents(
   proved require stays_up(nodes, @goals(), id, required)
   proved require every each in dead { each < nodes.size and is_dead(states.of, each) }
   claim is_sound(nodes, @goals()) and stays_up(nodes, @goals(), id, required)
-  claim spares_all_the_living(nodes, (old self).goals(), @goals(), states.of)
+  claim spares_what_can_stay(nodes, (old self).goals(), @goals(), id, states.of)
   claim only_takes_down((old self).goals(), @goals())
   claim every each, goal in (old self).goals() {
     if has_name(goal) { has_name(@goals()[each]) }
@@ -117,7 +145,7 @@ fn Plan.keep_wants(edit self, nodes: [Node], states: States, id: Id, take requir
   proved require is_two_way(nodes) and is_sound(nodes, @goals())
   proved require stays_up(nodes, @goals(), id, required)
   claim is_sound(nodes, @goals()) and only_raises((old self).goals(), @goals(), :failed_stop)
-  claim spares_all_the_living(nodes, (old self).goals(), @goals(), states.of)
+  claim spares_what_can_stay(nodes, (old self).goals(), @goals(), id, states.of)
   claim every each, goal in (old self).goals() {
     @goals()[each] == goal
       or (goal is :released | :displaced and states.is_mid_run(each) and leads_to(nodes, id, each))

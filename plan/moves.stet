@@ -93,6 +93,11 @@ fn Plan.bring_up(edit self, group: Set<Id>, cause: Cause) {
   claim has_brought_up((old self).goals(), @goals(), group, cause)
 
   for id in group {
+    invariant @goals().size == (old self).goals().size and every each, goal in (old self).goals() {
+      @goals()[each]
+        == if group.has(each) and not _rest.has(each) { goal_once_up(goal, cause) } else { goal }
+    }
+
     match @intents[id].goal {
       :requested | :helper => {}
       :displaced if cause == :failed_stop => @set_goal(id, :requested)

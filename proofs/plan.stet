@@ -42,6 +42,23 @@ proof fn found_what_it_runs_on(nodes: [Node], id: Id, required: Set<Id>) {
   keys_can_run_together(nodes, required)
 }
 
+pub proof fn order_is_no_matter(nodes: [Node], one: Targets, other: Targets) {
+  require every id: Id {
+    one.ups.has(id) == other.ups.has(id) and one.stops.has(id) == other.stops.has(id)
+  }
+
+  claim every group: [Id] {
+    one.are_met_by(nodes, group) == other.are_met_by(nodes, group)
+  }
+
+  claim every required: Set<Id> {
+    if one.require_just(nodes, required) { other.require_just(nodes, required) }
+  } by {
+    prove every id: Id { one.ups.keys().has(id) == other.ups.keys().has(id) }
+    prove is_required_by(nodes, required.keys(), other.ups.keys())
+  }
+}
+
 proof fn uses_all_required(nodes: [Node], order: [Id], roots: [Id], group: [Id]) {
   require is_required_by(nodes, order, roots)
   require has_all_it_uses(nodes, group), every id in roots { group.has(id) }
@@ -446,4 +463,13 @@ proof fn none_come_back(nodes: [Node], before: [Goal], after: [Goal], targets: T
   prove every id: Id { up.has(id) == is_up(after, id) }
   prove targets.are_met_by(nodes, up)
   spares_requested(nodes, before, after, up)
+}
+
+proof fn living_are_spared(nodes: [Node], before: [Goal], after: [Goal], id: Id, states: [State]) {
+  require spares_what_can_stay(nodes, before, after, id, states)
+  claim every group: [Id] {
+    if can_run_together(nodes, group) and group.has(id) {
+      spares_the_living(nodes, before, after, group, states)
+    }
+  }
 }
