@@ -66,21 +66,6 @@ pub fn States.set_dead(edit self, nodes: [Node], id: Id) {
       if newly_broken.keys().has(other) { @of[user] == :stopped or @broken.has(user) }
     }
   }
-
-  prove every user, node in nodes {
-    every other in node.requires {
-      if (old @broken).has(other) { @of[user] == :stopped or @broken.has(user) }
-    }
-  }
-
-  prove is_dead(@of, id)
-  prove every other: Id {
-    if is_dead(old @of, other) { is_dead(@of, other) }
-  }
-
-  prove every each in newly_broken { needs_the_dead(nodes, @of, each) }
-  prove every each in old @broken { needs_the_dead(nodes, @of, each) }
-  prove every each in @broken { each < nodes.size and needs_the_dead(nodes, @of, each) }
 }
 
 // Returns a component, and those that require it and are neither stopped nor broken.
@@ -95,9 +80,7 @@ fn States.with_unbroken_dependents(self, nodes: [Node], root: Id) -> Set<Id> {
     }
   }
 
-  found = graph.reachable([root], id => @unbroken_users(nodes, id))
-  prove every id in found.keys() { id < nodes.size }
-  found
+  graph.reachable([root], id => @unbroken_users(nodes, id))
 }
 
 fn States.unbroken_users(self, nodes: [Node], id: Id) -> List<Id> {

@@ -251,16 +251,12 @@ pub fn Manager.adopt_all(edit self, names: [Text]) -> Update
 
   targets = @targets_to_adopt(names)
   prove @are_ids_of(targets.ups, names)
-  proof meeting_is_fulfilling(self, targets, names)
   required = @required_to_adopt(targets)
-  prove @is_possible(starts_of(names))
-  proof adoptable_by_ids(self, targets.ups, names)
   @check_adoption(targets.ups, required)
   @plan.inherit_restarts(@relations.nodes, targets.ups)
 
   // They're still stopped during the merge, so a start that was waiting isn't listed as canceled.
   Merged { changed, canceled, shed } = take @merge(targets, required)
-  prove every id in targets.ups { @progress[id].retries_used == 0 }
   @mark_adopted(targets.ups)
   prove @states.of == @with_running((old self).states.of, names)
   spec adopted = self

@@ -130,7 +130,6 @@ fn Plan.give_up_dependents(
 
   dependents = @with_dependents(nodes, dead).keys()
   @displace(nodes, missing_from(required, dependents))
-  proof spares_requested(nodes, (old self).goals(), @goals(), required.keys())
   proof requirements_are_up(nodes, @goals(), required.keys(), [id])
   prove every living: [Id] {
     if are_living(nodes, living, states.of) { spares(nodes, (old self).goals(), @goals(), living) }

@@ -49,6 +49,7 @@ pub fn required_for(nodes: [Node], targets: Targets) -> Set<Id> fails Contradict
       every id in required { group.has(id) }
     }
   } by {
+    // Any group that meets the request has all that the search found, so a clash there refuses it.
     has_all_required(nodes, required.keys(), targets.ups.keys(), group)
   }
 

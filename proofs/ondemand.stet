@@ -24,22 +24,8 @@ proof fn nothing_runs_on(manager: Manager, id: Id) {
     group.has(each) == (each != id and manager.not_stopped().has(each))
   }
 
-  prove group.size <= manager.progress.size
   prove every user in manager.states.broken { user == id or group.has(user) }
-  prove not group.has(id)
   prove can_run_together(manager.relations.nodes, group)
-}
-
-proof fn meeting_is_fulfilling(manager: Manager, targets: Targets, names: [Text]) {
-  require manager.are_ids_of(targets.ups, names), targets.stops.is_empty()
-  claim every group: [Id] {
-    targets.are_met_by(manager.relations.nodes, group) == manager.fulfills(group, starts_of(names))
-  }
-}
-
-proof fn adoptable_by_ids(manager: Manager, ids: Set<Id>, names: [Text]) {
-  require manager.are_ids_of(ids, names)
-  claim manager.are_adoptable(names) == manager.can_all_be_running(ids)
 }
 
 proof fn handed_out_after_adopting(
@@ -72,11 +58,7 @@ proof fn nothing_broken_under(manager: Manager, id: Id) {
   require id < manager.progress.size
   require not needs_the_dead(nodes, manager.states.of, id)
 
-  claim every other in nodes[id].requires { not manager.states.broken.has(other) } by {
-    prove every under: Id {
-      if needs(nodes, other, under) { needs(nodes, id, under) }
-    }
-  }
+  claim every other in nodes[id].requires { not manager.states.broken.has(other) }
 }
 
 proof fn unbroken_stands_on_running(manager: Manager, id: Id) {

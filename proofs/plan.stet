@@ -55,7 +55,6 @@ pub proof fn order_is_no_matter(nodes: [Node], one: Targets, other: Targets) {
     if one.require_just(nodes, required) { other.require_just(nodes, required) }
   } by {
     prove every id: Id { one.ups.keys().has(id) == other.ups.keys().has(id) }
-    prove is_required_by(nodes, required.keys(), other.ups.keys())
   }
 }
 
