@@ -1,4 +1,5 @@
-// Keeps a goal for each component, and works out how a request changes the goals.
+// Keeps a goal for each component, and works out how each call changes the goals. The steps for
+// each kind of call are in plan/.
 //
 // There's no queue of jobs. A component's job is the difference between its state and its goal, so
 // requests that overlap merge just by setting the same goals. A Plan reads the states, and never

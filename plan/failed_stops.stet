@@ -1,4 +1,5 @@
-// How a failed stop changes the goals.
+// How a failed stop changes the goals. In these steps, `id` is the component that failed to stop,
+// and `required` is that one with all that it requires. Some only need those for their claims.
 
 part of plan
 
