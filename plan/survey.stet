@@ -2,7 +2,7 @@
 // for each of them.
 
 import graph
-import /relations { Id, Node }
+import ../relations { Id, Node }
 
 // This only lasts while one call adds its wants. That takes nothing down, so what's barred stays
 // so.
