@@ -64,7 +64,7 @@ An *action* is a start or a stop that has been handed out to you. A *job* is a s
 
 A request, a report, a death or an adoption returns an `Update`, which has three lists:
 - The `actions` can all run now, in any order or at once. Each is returned only once, and you have to report it.
-- `canceled` has the jobs that were waiting, and no longer are. A restart whose stop has been handed out is listed as a `:start`, as `job` shows it. A restart that a stop replaces is listed too, but comes back if that stop is undone.
+- `canceled` has the waiting jobs that the call dropped. A restart whose stop has been handed out is listed as a `:start`, as `job` shows it. A restart that a stop replaces is listed too, but comes back if that stop is undone.
 - `shed` has the wanted components that were left out. Each would have contradicted the request, an earlier want or something that's meant to run, or needs a dead component that isn't to come back.
 
 A request fails with a `Contradiction` if it needs two components that conflict, or needs one that it also stops. Where it only contradicts earlier requests, it replaces their jobs. An action that you've been given is never called back, so the new work follows your report.
@@ -194,11 +194,11 @@ In these rules, an adoption counts as a request to start.
 - A success changes nothing about what's meant to run, and a death adds nothing to it.
 - A start is only handed out for a component that's meant to run, and a stop for one that isn't or that has a restart waiting.
 
-### What isn't taken down
+### What stays meant to run
 Take a component that's meant to run and counts as started by name, along with any chain of its helpers.
-- A request takes none of them down if they could run along with what it requires and without what it stops. So they never give way to a want.
-- A failed start takes none of them down if they could run without the component that failed.
-- A failed stop takes none of them down if they could run along with the component that failed, and none is dead or requires something dead.
+- They're all still meant to run after a request, if they could run along with what it requires and without what it stops. So they never give way to a want.
+- They're all still meant to run after a failed start, if they could run without the component that failed.
+- They're all still meant to run after a failed stop, if they could run along with the component that failed, and none is dead or requires something dead.
 
 ### Retries
 - A component that dies or fails to start uses a retry exactly if it's still meant to run afterward, and had no restart waiting. No report or death changes any other count, and none goes below zero. So without a request, an adoption or a refill, none uses more retries than declared. A restart uses none, so it's only tested that a failing component isn't started again and again.
@@ -222,7 +222,7 @@ The tests in tests/ check those with examples and with four kinds of random run:
 - declaring.tests checks which declarations are refused, and why.
 - taking_over.tests and deaths_during_actions.tests follow this page's steps.
 
-Only examples test the names in a request's `Contradiction`, how errors read, and that neither a repeated report nor another Manager's action is taken for a different action.
+test/readme.sh runs this page's programs. Only examples test the names in a request's `Contradiction`, how errors read, and that neither a repeated report nor another Manager's action is taken for a different action.
 
 Calls aren't proved to end, or never to panic. Indexes and counters are checked at run time.
 

@@ -54,7 +54,7 @@ Action is Shown {
 pub data Update {
   // These can all run now, in any order or at once. No later call returns them again.
   actions: List<Action>,
-  // The jobs that were waiting, and no longer are. A restart that a stop replaces is listed here,
+  // The waiting jobs that the call dropped. A restart that a stop replaces is listed here,
   // but comes back if that stop is undone.
   canceled: List<Canceled>,
   // The components that the request wanted, but left out for a contradiction or a death.
